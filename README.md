@@ -1,0 +1,3 @@
+# handkey
+
+Reads hand-tapped dots and dashes, following the sender's speed and rhythm. SPEC.md describes it.
