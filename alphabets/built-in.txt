@@ -1,0 +1,47 @@
+# The built-in alphabet. Each line has a code, and then the letter that it stands for.
+# Every code has three to five marks, so two letters that are run together never spell a third.
+
+.-.    A
+-.--   B
+..--   C
+...-   D
+...    E
+.---   F
+-...   G
+---    H
+-..    I
+---.   J
+--.-   K
+..-.   L
+.-.-   M
+-.-    N
+.--    O
+-.-.   P
+.....  Q
+....   R
+--.    S
+..-    T
+.-..   U
+--..   V
+.--.   W
+----   X
+-..-   Y
+....-  Z
+...-.  0
+...--  1
+..-..  2
+..-.-  3
+..--.  4
+..---  5
+.-...  6
+.-..-  7
+.-.-.  8
+.-.--  9
+.--..  .
+.--.-  ,
+.---.  ?
+.----  !
+-....  '
+-...-  -
+-..-.  /
+-..--  :

@@ -1,0 +1,113 @@
+// An alphabet, as a code tree that's packed into one table.
+//
+// The tree needs no pointers, because a node's number spells its pattern: a 1 bit, and then a 0 for
+// each dot and a 1 for each dash. So the root is 1, ".-" is 0b101, and a step down is a shift.
+
+// A letter has to fit well inside the few marks that the decoder holds back.
+const max_code_marks = 12
+const node_count = 2 << max_code_marks
+
+pub type Node = Int where 0 <= it < node_count
+pub const root = 1
+pub const off_tree = 0  // Stands for every pattern that no letter starts with.
+
+// What the table says of a node. From first_letter up, it's a position in the list of letters.
+const unused = 0
+const branch = 1
+const first_letter = 2
+
+pub data Letter { symbol: Char, node: Node }
+
+pub type Alphabet { slots: List<u16>, pub readonly letters: List<Letter> }
+  where slots.size == node_count
+
+pub table Problem | message: Str {
+  bad_line        | "expected a code of dots and dashes, and then one character"
+  code_too_long   | "a code can have at most 12 dots and dashes"
+  bad_symbol      | "a letter has to be visible, and can't be a square bracket"
+  repeated_code   | "another letter already has this code"
+  repeated_symbol | "this letter already has a code"
+}
+
+pub type Invalid = line(Int, Problem) | no_letters
+
+pub Invalid is Shown {
+  fn text(self) -> Text {
+    match self {
+      :line(number, problem) => "line {number}: {problem.message}"
+      :no_letters => "it has no letters"
+    }
+  }
+}
+
+const built_in_file: [u8] = embed "../alphabets/built-in.txt"
+
+pub fn built_in() -> Alphabet {
+  parse(built_in_file.utf8_lossy()) catch e { panic("the built-in alphabet is invalid: {e}") }
+}
+
+// Reads lines such as ".-. A". Blank lines, and those that start with #, are skipped.
+pub fn parse(text: Str) -> Alphabet {
+  var alphabet = Alphabet { slots: List.filled(node_count, u16(unused)), letters: [] }
+  for index, line in text.lines() {
+    if line.is_blank() or line.trim_start().starts_with("#") { continue }
+    alphabet.add(parse_letter(line)) catch problem { fail Invalid.line(index + 1, problem) }
+  }
+
+  if alphabet.letters.is_empty() { fail Invalid.no_letters }
+  alphabet
+}
+
+fn parse_letter(line: Str) -> Letter {
+  [code, name] = line.words().list() else fail Problem.bad_line
+  [symbol] = name.char_list() else fail Problem.bad_line
+  if not code.bytes.all(mark => mark is '.' | '-') { fail Problem.bad_line }
+
+  // Brackets are kept for the patterns that aren't letters.
+  if symbol is '[' | ']' or symbol.is_space() or symbol.is_unsafe_to_print() {
+    fail Problem.bad_symbol
+  }
+
+  var node: Node = root
+  for mark in code.bytes {
+    node = Node.of(2 * node + Int(mark == '-')) else fail Problem.code_too_long
+  }
+
+  Letter { symbol, node }
+}
+
+fn Alphabet.add(edit self, letter: Letter) {
+  if @is_letter(letter.node) { fail Problem.repeated_code }
+  if @letters.any(other => other.symbol == letter.symbol) { fail Problem.repeated_symbol }
+
+  @slots[letter.node] = u16(first_letter + @letters.size)
+  @letters.push(letter)
+  var above = letter.node / 2
+  while above >= root {
+    if @slots[above] == unused { @slots[above] = branch }
+    above /= 2
+  }
+}
+
+// Returns the node that one more mark leads to, or off_tree if no letter starts that way.
+pub fn Alphabet.child(self, node: Node, is_dash: Bool) -> Node {
+  next = 2 * node + Int(is_dash)
+  if node == off_tree or next >= node_count or @slots[next] == unused { off_tree } else { next }
+}
+
+pub fn Alphabet.is_letter(self, node: Node) -> Bool { @slots[node] >= first_letter }
+
+// Returns the position in `letters` of the letter whose code ends at this node.
+pub fn Alphabet.find(self, node: Node) -> Size? {
+  if @is_letter(node) { Int(@slots[node]) - first_letter } else { none }
+}
+
+// Returns the dots and dashes that lead to a node.
+pub fn pattern(node: Node) -> Text {
+  var marks = ""
+  for bit in reverse 0..u64(node).bit_width() - 1 {
+    marks.push(if (node >> bit) & 1 == 1 { '-' } else { '.' })
+  }
+
+  marks
+}

@@ -1,0 +1,65 @@
+fn Alphabet.walk(self, code: Str) -> Node {
+  var node: Node = root
+  for mark in code.bytes { node = @child(node, mark == '-') }
+  node
+}
+
+fn Alphabet.spell(self, code: Str) -> Char? {
+  @find(@walk(code)).map(position => @letters[position].symbol)
+}
+
+test "a walk ends at a letter, at a branch or off the tree" {
+  alphabet = parse("# a comment\n\n.-. A\n  .\té \r\n-- #")
+  expect alphabet.spell(".-.") == 'A' and alphabet.spell(".") == 'é' and alphabet.spell("--") == '#'
+  expect alphabet.walk(".-") == 0b101 and alphabet.spell(".-") is none
+  expect alphabet.walk("..") == off_tree
+  expect alphabet.walk("..--") == off_tree  // No walk finds its way back.
+}
+
+test "the longest code is a letter, and one more mark is off the tree" {
+  alphabet = parse("------------ Z")
+  expect alphabet.spell("------------") == 'Z'
+  expect alphabet.walk("-------------") == off_tree
+}
+
+test "the tree agrees with a plain list of codes" (numbers: List<u8>, asked: u8) {
+  var codes = List<Text>(), file = ""
+  for number in numbers + [2] {
+    code = pattern(Int(number) + 2)
+    if codes.has(code) { continue }
+    codes.push(code)
+    file.add("{code} {Char.of(u32(0x100 + codes.size)) else '?'}\n")
+  }
+
+  alphabet = parse(file)
+  for code in codes + [pattern(Int(asked) + 2)] {
+    expect alphabet.find(alphabet.walk(code)) == codes.find(code)
+    expect (alphabet.walk(code) != off_tree) == codes.any(other => other.starts_with(code))
+  }
+}
+
+test pattern {
+  root     => ""
+  0b10     => "."
+  0b1_0110 => ".--."
+}
+
+test "a mistake is reported with its line" {
+  expect parse(". A\nB -") fails :line(2, :bad_line)
+  expect parse(each(".", ". AB", ". A B", ".x A")) fails :line(1, :bad_line)
+  expect parse("............. A") fails :line(1, :code_too_long)
+  expect parse(each(". [", ". ]", ". \u{1b}")) fails :line(1, :bad_symbol)
+  expect parse(". A\n\n. B") fails :line(3, :repeated_code)
+  expect parse(". A\n- A") fails :line(2, :repeated_symbol)
+  expect parse("# nothing\n") fails :no_letters
+}
+
+test "no two built-in letters run together into a third" {
+  alphabet = built_in()
+  expect alphabet.letters.size == 44
+  for first in alphabet.letters {
+    for second in alphabet.letters {
+      expect alphabet.walk(pattern(first.node) + pattern(second.node)) == off_tree
+    }
+  }
+}
