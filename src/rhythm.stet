@@ -1,0 +1,98 @@
+// Running estimates of how long a sender makes each kind of signal.
+import ./level { Level, octave }
+
+// A signal is one key-down, which is a mark, or one key-up, which is a gap.
+pub table Kind | dots: u8 | is_mark: Bool {
+  dot          | 1        | true
+  dash         | 3        | true
+  inner_gap    | 1        | false
+  letter_gap   | 3        | false
+  word_gap     | 7        | false
+}
+
+// The dot's estimate is the sender's speed. The kinds never meet, so a run of misreadings can't
+// leave two of them impossible to tell apart.
+pub type Rhythm {
+  pub readonly dot: Int,
+  pub readonly dash: Int,
+  pub readonly inner_gap: Int,
+  pub readonly letter_gap: Int,
+  pub readonly word_gap: Int,
+}
+  where level.lowest <= dot <= level.highest,
+    min_dash <= dash - dot <= max_dash,
+    -max_inner_gap <= inner_gap - dot <= max_inner_gap,
+    min_letter_gap <= letter_gap - inner_gap <= max_letter_gap,
+    min_word_gap <= word_gap - letter_gap <= max_word_gap
+
+// A dash is 1.9 to 5.3 dots.
+const min_dash = octave * 9 / 10
+const max_dash = octave * 12 / 5
+
+// An inner gap is 0.5 to 2 dots.
+const max_inner_gap = octave
+
+// A letter gap is 1.4 to 11 inner gaps.
+const min_letter_gap = octave / 2
+const max_letter_gap = octave * 7 / 2
+
+// A word gap is 1.7 to 4 letter gaps.
+const min_word_gap = octave * 3 / 4
+const max_word_gap = octave * 2
+
+// An error past this, a factor of 1.74, is a slip. It teaches no more than one of this size would.
+pub const slip = octave * 4 / 5
+
+// The share of an error that moves the speed, and the further share that moves its own kind.
+const speed_divisor = 16
+const kind_divisor = 8
+
+// A key-up is a long pause from three word gaps on.
+const pause_above_word_gap = level.of_dots(3)
+
+pub const perfect = Rhythm {
+  dot: level.of_dots(Kind.dot.dots),
+  dash: level.of_dots(Kind.dash.dots),
+  inner_gap: level.of_dots(Kind.inner_gap.dots),
+  letter_gap: level.of_dots(Kind.letter_gap.dots),
+  word_gap: level.of_dots(Kind.word_gap.dots),
+}
+
+pub fn Rhythm.estimate(self, kind: Kind) -> Int {
+  match kind {
+    :dot => @dot
+    :dash => @dash
+    :inner_gap => @inner_gap
+    :letter_gap => @letter_gap
+    :word_gap => @word_gap
+  }
+}
+
+// Returns how much too long a signal is for its kind, or too short if that's negative.
+pub fn Rhythm.error(self, kind: Kind, heard: Level) -> Int { heard - @estimate(kind) }
+
+pub fn Rhythm.is_pause(self, silence: Level) -> Bool { silence >= @word_gap + pause_above_word_gap }
+
+// Returns the estimates after one more signal of this kind.
+pub fn Rhythm.learn(self, kind: Kind, heard: Level) -> Rhythm {
+  // People stop to think between letters, so those gaps say nothing about their speed.
+  claim if kind is :letter_gap | :word_gap { result.dot == @dot }
+  claim if heard == @estimate(kind) { result == self }
+
+  error = @error(kind, heard).clamp(-slip, slip)
+  speed = if kind is :letter_gap | :word_gap { 0 } else { error / speed_divisor }
+  own = speed + error / kind_divisor
+  @shifted(each_kind => if each_kind == kind { own } else { speed })
+}
+
+// Moves each estimate as far as it may go toward its own distance.
+inline fn Rhythm.shifted(self, distance: fn(Kind) -> Int) -> Rhythm {
+  dot = (@dot + distance(:dot)).clamp(level.lowest, level.highest)
+  dash = dot + (@dash + distance(:dash) - dot).clamp(min_dash, max_dash)
+  inner_gap = dot + (@inner_gap + distance(:inner_gap) - dot).clamp(-max_inner_gap, max_inner_gap)
+  letter_gap = inner_gap
+    + (@letter_gap + distance(:letter_gap) - inner_gap).clamp(min_letter_gap, max_letter_gap)
+  word_gap =
+    letter_gap + (@word_gap + distance(:word_gap) - letter_gap).clamp(min_word_gap, max_word_gap)
+  Rhythm { dot, dash, inner_gap, letter_gap, word_gap }
+}

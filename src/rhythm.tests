@@ -1,0 +1,38 @@
+// Returns an estimate in milliseconds, for a starting dot of 100.
+fn Rhythm.ms(self, kind: Kind) -> F64 { 100.0 * level.to_ratio(F64(@estimate(kind))) }
+
+test "each estimate settles on the sender's own length" {
+  lengths = [140, 330, 180, 300, 900]
+  var rhythm = perfect
+  for _ in 0..100 {
+    for kind in Kind.all {
+      rhythm = rhythm.learn(kind, level.measure(lengths[Int(kind)], 100))
+    }
+  }
+
+  for kind in Kind.all {
+    expect (rhythm.ms(kind) / F64(lengths[Int(kind)]) - 1.0).abs() < 0.01
+  }
+}
+
+test "slower dots slow the other estimates too" {
+  rhythm = perfect.learn(:dot, level.measure(150, 100))
+  for kind in Kind.all { expect rhythm.estimate(kind) > perfect.estimate(kind) }
+}
+
+test "a key that's stuck for an hour moves the speed by under 4%" {
+  expect 100.0 < perfect.learn(:dash, level.measure(3_600_000, 100)).ms(:dot) < 104.0
+}
+
+test "the kinds stay in order, whatever is heard" (signals: List<(Kind, Level)>) {
+  var rhythm = perfect
+  for (kind, heard) in signals {
+    for _ in 0..20 { rhythm = rhythm.learn(kind, heard) }
+    expect rhythm.dot < rhythm.dash and rhythm.inner_gap < rhythm.letter_gap < rhythm.word_gap
+  }
+}
+
+test "at first, a long pause is 21 dots or more" {
+  expect not perfect.is_pause(level.measure(2095, 100))
+  expect perfect.is_pause(level.measure(2100, 100))
+}
