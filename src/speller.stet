@@ -1,0 +1,60 @@
+// Turns signals whose kinds are settled into text.
+import ./alphabet { Alphabet, Node, off_tree, root }
+import ./rhythm { Kind }
+
+pub type Speller { node: Node = root }
+
+pub fn Speller.new() -> Speller { Speller {} }
+
+// Returns the position in the alphabet of the letter that's been spelled so far, if it is one.
+pub fn Speller.letter(self, letters: Alphabet) -> Size? { letters.find(@node) }
+
+pub fn Speller.add(edit self, letters: Alphabet, kind: Kind, edit text: Text) {
+  claim text.starts_with(old text)
+
+  match kind {
+    :dot => @add_mark(letters, false, edit text)
+    :dash => @add_mark(letters, true, edit text)
+    :inner_gap => {}
+    :letter_gap => @end_letter(letters, edit text)
+    :word_gap => {
+      @end_letter(letters, edit text)
+      text.push(' ')
+    }
+  }
+}
+
+pub fn Speller.end_line(edit self, letters: Alphabet, edit text: Text) {
+  claim text.starts_with(old text)
+
+  @end_letter(letters, edit text)
+  text.push('\n')
+}
+
+// A pattern that leaves the tree can't become a letter, so it's shown from then on as it comes.
+// That lets it be of any length, without holding up the text.
+fn Speller.add_mark(edit self, letters: Alphabet, is_dash: Bool, edit text: Text) {
+  next = letters.child(@node, is_dash)
+  if next == off_tree {
+    @open_pattern(edit text)
+    text.push(if is_dash { '-' } else { '.' })
+  }
+
+  @node = next
+}
+
+fn Speller.end_letter(edit self, letters: Alphabet, edit text: Text) {
+  if @letter(letters) is some(position) {
+    text.push_char(letters.letters[position].symbol)
+  } else {
+    @open_pattern(edit text)
+    text.push(']')
+  }
+
+  @node = root
+}
+
+// Shows the marks so far, unless they've been shown already.
+fn Speller.open_pattern(self, edit text: Text) {
+  if @node != off_tree { text.add("[{alphabet.pattern(@node)}") }
+}
