@@ -1,0 +1,190 @@
+// A beam search over the competing readings of the latest signals.
+//
+// Each reading has its own rhythm and its own place in the code tree. Each signal extends every
+// reading in every way that it can be read, and the cheapest few are kept. A signal is settled the
+// way the cheapest reading has it, and the readings that disagree are dropped then, so nothing
+// that's left can contradict it later.
+import ./alphabet { Alphabet, Node, off_tree, root }
+import ./costs { Shakiness }
+import ./level { Level, octave }
+import ./rhythm { Kind, Rhythm }
+
+const width = 8
+
+// A reading that costs this much more than the cheapest one is given up.
+const margin = 3 * costs.unit
+
+// Two readings at one node whose estimates are closer than this, 19%, have much the same future.
+const alike = octave / 4
+
+// The most finished letters that are held back.
+const max_held_letters = 3
+
+// A history has two bits for each of this many signals, with the newest lowest.
+const window = 32
+
+// Each is listed in the order of its two bits in a history.
+const marks = [Kind.dot, :dash]
+const gaps = [Kind.inner_gap, :letter_gap, :word_gap]
+
+type Cost = Int where 0 <= it < margin  // above the cheapest reading's
+type Reading { cost: Cost, rhythm: Rhythm, node: Node, history: u64 }
+
+pub type Beam {
+  readings: [Reading; width],  // The first `count` are alive, with the cheapest first.
+  count: Int = 1,
+  shakiness: Shakiness,
+  pub readonly pending: Int = 0,  // how many signals aren't settled yet
+  pending_gaps: u64 = 0,          // has the lower of a signal's two bits set if it's such a gap
+} where 1 <= count <= width, 0 <= pending <= window
+
+pub fn Beam.new() -> Beam {
+  first = Reading { cost: 0, rhythm: rhythm.perfect, node: root, history: 0 }
+  Beam { readings: [first; width], shakiness: Shakiness.new() }
+}
+
+// A way to extend a reading. It's packed as cost, parent and choice, so that it sorts as a number.
+type Candidate = Int
+
+fn candidate(cost: Int, parent: Int, choice: Int) -> Candidate {
+  (cost * width + parent) * 4 + choice
+}
+
+pub fn Beam.hear(edit self, letters: Alphabet, is_mark: Bool, heard: Level) {
+  require @pending < window
+  claim never allocates
+
+  choices = if is_mark { marks[..] } else { gaps[..] }
+  var ranked = [0; width * 4], ranked_count = 0
+  for parent, reading in @readings[..@count] {
+    for choice, kind in choices {
+      cost = reading.cost
+        + costs.misfit(reading.rhythm.error(kind, heard))
+        + reading.spelling_cost(letters, @shakiness, kind)
+      insert_in_order(edit ranked[..=ranked_count], candidate(cost, parent, choice))
+      ranked_count += 1
+    }
+  }
+
+  parents = @readings
+  cheapest = ranked[0] / (width * 4)
+  @count = 1
+  for rank, packed in ranked[..ranked_count] {
+    cost = Cost.of(packed / (width * 4) - cheapest) else break
+    parent = parents[packed / 4 % width]
+    kind = choices[packed % 4]
+    child = Reading {
+      cost,
+      rhythm: parent.rhythm.learn(kind, heard),
+      node: parent.next_node(letters, kind),
+      history: (parent.history <<% 2) | u64(packed % 4),
+    }
+
+    if rank == 0 {
+      @readings[0] = child
+      @shakiness.add(parent.rhythm.error(kind, heard))
+    } else if not @readings[..@count].any(kept => kept.is_like(child)) {
+      @readings[@count] = child
+      @count += 1
+      if @count == width { break }
+    }
+  }
+
+  @pending += 1
+  @pending_gaps = (@pending_gaps <<% 2) | u64(not is_mark)
+}
+
+// The last slot is free, and the others are in order.
+fn insert_in_order(edit slots: [Candidate], new: Candidate) {
+  var at = slots.size - 1
+  while at > 0 and slots[at - 1] > new {
+    slots[at] = slots[at - 1]
+    at -= 1
+  }
+
+  slots[at] = new
+}
+
+fn Reading.next_node(self, letters: Alphabet, kind: Kind) -> Node {
+  match kind {
+    :dot | :dash => letters.child(@node, kind is :dash)
+    :inner_gap => @node
+    :letter_gap | :word_gap => root
+  }
+}
+
+fn Reading.spelling_cost(self, letters: Alphabet, shakiness: Shakiness, kind: Kind) -> Int {
+  match kind {
+    :dot | :dash if @node == off_tree => shakiness.mark_off_tree()
+    :dot | :dash if @next_node(letters, kind) == off_tree => shakiness.unknown_pattern()
+    :dot | :dash | :inner_gap => 0
+    :letter_gap => @ending_cost(letters, shakiness)
+    :word_gap => @ending_cost(letters, shakiness) + shakiness.word_break()
+  }
+}
+
+// The cost of ending the letter here. A pattern that's off the tree paid when it left.
+fn Reading.ending_cost(self, letters: Alphabet, shakiness: Shakiness) -> Int {
+  if @node == off_tree or letters.is_letter(@node) { 0 } else { shakiness.unknown_pattern() }
+}
+
+fn Reading.is_like(self, other: Reading) -> Bool {
+  @node == other.node
+    and (@rhythm.dot - other.rhythm.dot).abs() < alike
+    and (@rhythm.letter_gap - other.rhythm.letter_gap).abs() < alike
+}
+
+// Returns how many finished letters the cheapest reading holds back. Of the gaps, only the inner
+// one has neither of its bits set.
+fn Beam.held_letters(self) -> Int {
+  history = @readings[0].history
+  ((history | (history >> 1)) & @pending_gaps).count_ones()
+}
+
+pub fn Beam.is_overdue(self) -> Bool { @pending == window or @held_letters() > max_held_letters }
+
+// Settles the oldest signal that's pending, and returns its kind.
+pub fn Beam.settle(edit self) -> Kind {
+  require @pending > 0
+  claim never allocates
+
+  @pending -= 1
+  shift = 2 * @pending
+  choice = (@readings[0].history >> shift) & 3
+  is_gap = (@pending_gaps >> shift) & 1 == 1
+  @pending_gaps &= ~(u64(1) << shift)
+
+  var kept = 1
+  for at in 1..@count {
+    if (@readings[at].history >> shift) & 3 == choice {
+      @readings[kept] = @readings[at]
+      kept += 1
+    }
+  }
+
+  @count = kept
+  if is_gap { gaps[choice] } else { marks[choice] }
+}
+
+// Returns the position of the reading that would win if the sending stopped here.
+fn Beam.winner(self, letters: Alphabet) -> Int {
+  var winner = 0, lowest = Int.max_value()
+  for at, reading in @readings[..@count] {
+    cost = reading.cost + reading.ending_cost(letters, @shakiness)
+    if cost < lowest { (winner, lowest) = (at, cost) }
+  }
+
+  winner
+}
+
+// Returns the estimates of the sender's rhythm. They're the winner's and not the cheapest
+// reading's, so that a pause, which keeps only the winner, can't change them.
+pub fn Beam.rhythm(self, letters: Alphabet) -> Rhythm { @readings[@winner(letters)].rhythm }
+
+// Ends the letter and keeps only the winner, whose signals are then all ready to settle.
+pub fn Beam.stop(edit self, letters: Alphabet) {
+  claim @rhythm(letters) == (old self).rhythm(letters)
+
+  @readings[0] = Reading { ..@readings[@winner(letters)], cost: 0, node: root }
+  @count = 1
+}

@@ -1,0 +1,46 @@
+// What a reading pays for each thing that it asks us to believe. The cheapest reading wins.
+//
+// The weights were tuned on simulated senders like those in decoder.tests.
+import ./level { octave }
+import ./rhythm { slip }
+
+// The unit is the square of an error of one octave.
+pub const unit = octave * octave
+
+// Small errors cost their square. Past a slip the cost grows slowly, so that one stuck key doesn't
+// outweigh all the signals around it.
+pub fn misfit(error: Int) -> Int {
+  claim result >= 0 and (result == 0) == (error == 0)
+
+  size = error.abs()
+  if size <= slip { size * size } else { slip * slip + (size - slip) * (octave / 2) }
+}
+
+// A running mean of the squared errors. It sets how far the alphabet may overrule the timing: not
+// at all for a perfect sender, who means whatever they tap, and a long way for a beginner.
+pub type Shakiness { pub readonly mean: Square = 0, samples: Samples = 0 }
+
+const max_square = unit / 2
+type Square = Int where 0 <= it <= max_square
+
+// The mean follows about this many of the latest signals.
+const memory = 16
+type Samples = Int where 0 <= it <= memory
+
+pub fn Shakiness.new() -> Shakiness { Shakiness {} }
+
+pub fn Shakiness.add(edit self, error: Int) {
+  claim if old @mean == 0 and error == 0 { @mean == 0 }
+
+  @samples = min(@samples + 1, memory)
+  @mean += (min(error * error, max_square) - @mean) / @samples
+}
+
+// The cost of a pattern that isn't a letter.
+pub fn Shakiness.unknown_pattern(self) -> Int { min(16 * @mean, unit * 3 / 2) }
+
+// Without a cost for each further mark, one unknown pattern could swallow a word for free.
+pub fn Shakiness.mark_off_tree(self) -> Int { @unknown_pattern() / 8 }
+
+// Gaps between words are rarer than gaps between letters.
+pub fn Shakiness.word_break(self) -> Int { min(4 * @mean, unit * 3 / 5) }
