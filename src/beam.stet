@@ -141,12 +141,15 @@ fn Beam.held_letters(self) -> Int {
   ((history | (history >> 1)) & @pending_gaps).count_ones()
 }
 
-pub fn Beam.is_overdue(self) -> Bool { @pending == window or @held_letters() > max_held_letters }
+pub fn Beam.is_overdue(self) -> Bool {
+  @pending == window or (@pending > 0 and @held_letters() > max_held_letters)
+}
 
 // Settles the oldest signal that's pending, and returns its kind.
 pub fn Beam.settle(edit self) -> Kind {
   require @pending > 0
   claim never allocates
+  claim if old @count == 1 { @count == 1 and @readings[0] == old @readings[0] }
 
   @pending -= 1
   shift = 2 * @pending

@@ -1,0 +1,73 @@
+import ./sender { Hand, passage }
+
+// Key-ups are negative.
+fn Decoder.feed(edit self, durations: [Int], edit text: Text) {
+  for duration in durations {
+    if duration > 0 { @key_down(duration, edit text) } else { @key_up(-duration, edit text) }
+  }
+}
+
+fn decode(durations: [Int], dot: StartingDot = 100) -> Text {
+  var decoder = Decoder(alphabet.built_in(), dot), text = ""
+  decoder.feed(durations, edit text)
+  decoder.end_line(edit text)
+  text.trim_suffix("\n")
+}
+
+// Returns the mistakes in four sendings of the passage, which are about 600 characters in all.
+fn mistakes_of(hand: Hand) -> Int {
+  var total = 0
+  for seed in 0..4 {
+    total += sender.mistakes(passage, decode(hand.send(passage, seed)))
+  }
+
+  total
+}
+
+test "perfect sending decodes exactly, at any starting speed" {
+  dot = each(1, 7, 100, 60_000)
+  text = "{passage} 0123456789 .,?!'-/: [.] [--][......]E[-----][.-.-.-.-.-.-.-.-.-.-.-.-.-.-]"
+  expect decode(Hand { dot: F64(dot) }.send(text), dot) == text
+}
+
+test "silence alone has no text" { expect decode([]) == "" and decode([-100, -9000]) == "" }
+
+test "two key-downs need a key-up between them" { expect decode([100, 100]) fails MissingKeyUp {} }
+
+test "a key-up may come in pieces" {
+  e = Hand {}.send("E")
+  expect decode(e + [-100, -100, -100] + e + [-350, -350] + e + [-2000, -100] + e) == "EE E\nE"
+}
+
+test "a letter is printed once three more are finished" {
+  var decoder = Decoder(alphabet.built_in(), 100), text = ""
+  decoder.feed(Hand {}.send("TEASE"), edit text)
+  expect text == "T"
+
+  // A long pause prints the rest at once.
+  decoder.key_up(2100, edit text)
+  expect text == "TEASE\n"
+}
+
+test "an uneven hand is read" {
+  expect mistakes_of(Hand { jitter: 0.1 }) == 0
+  expect mistakes_of(Hand { jitter: 0.2 }) <= 24
+}
+
+test "a drifting speed is followed" {
+  expect mistakes_of(Hand { last_dot: each(35.0, 300.0), jitter: 0.1 }) <= 1
+}
+
+test "a personal rhythm is learned" {
+  expect mistakes_of(Hand { dash: 4.2, inner_gap: 0.7, letter_gap: 2.5, jitter: 0.1 }) <= 1
+  expect mistakes_of(Hand { dash: 2.1, inner_gap: 1.3, word_gap: 6.0, jitter: 0.1 }) <= 6
+}
+
+test "letters that are run together are told apart" {
+  expect mistakes_of(Hand { letter_gap: 1.8, word_gap: 5.0, jitter: 0.15 }) <= 12
+}
+
+test "a steady hand's unknown patterns are shown as they were tapped" {
+  text = "WHEN IN DOUBT [........] SEND [.-] OR [-.-.-.]ING"
+  expect decode(Hand { jitter: 0.08 }.send(text, each(0..8))) == text
+}
