@@ -3,7 +3,8 @@
 // A hand errs in proportion: 10% late is as bad on a dash as on a dot. On this scale that's the
 // same distance everywhere, and a change of speed is one addition.
 
-pub type Milliseconds = Int where 1 <= it <= 1_000_000_000_000
+pub const max_milliseconds = 1_000_000_000_000  // 31 years
+pub type Milliseconds = Int where 1 <= it <= max_milliseconds
 pub type StartingDot = Int where 1 <= it <= 60_000  // in milliseconds
 
 // The distance between a duration and its double.

@@ -1,0 +1,70 @@
+// These tests run the real main on a simulated machine.
+import server/scenarios { CommandResult, becomes_true, run_command, start_command }
+import ./sender { Hand }
+
+fn tapped(text: Str, hand: Hand = Hand {}) -> Text {
+  hand.send(text).map(ms => "{ms}").join(" ") + "\n"
+}
+
+fn with_tool(scene: fn()) {
+  scenarios.run(main, autostart: false, files: [("hello", tapped("HELLO WORLD"))], scene)
+}
+
+test "it reads a file or standard input" with scenarios {
+  with_tool(() => {
+    expect run_command("hello") == CommandResult { stdout: "HELLO WORLD\n" }
+    expect run_command(each("", "-"), input: "# an E\n+100 -100 100 100 100")
+      == CommandResult { stdout: "E\n" }
+    expect run_command("") == CommandResult {}
+  })
+}
+
+test "--dot sets the starting speed" with scenarios {
+  with_tool(() => {
+    expect run_command("--dot 300", input: tapped("E", Hand { dot: 300.0 })).stdout == "E\n"
+    expect run_command(each("--dot 0", "--dot 60001", "--dot x")).exit_code == 2
+  })
+}
+
+test "the text follows a live key" with scenarios {
+  with_tool(() => {
+    process = start_command("")
+    process.type_text(tapped("HELLO"))
+    expect becomes_true(1s, () => process.stdout() == "H")
+    process.type_text("-3000\n")
+    expect becomes_true(1s, () => process.stdout() == "HELLO\n")
+    process.close_input()
+    expect process.wait_for_exit(1s) == 0
+  })
+}
+
+test "a mistake in the input is reported after the text before it" with scenarios {
+  with_tool(() => {
+    expect run_command("", input: tapped("HI") + "+100\n") == CommandResult {
+      exit_code: 1,
+      stdout: "HI\n",
+      stderr: "handkey: line 2: two key-downs with no key-up between\n",
+    }
+
+    expect run_command("", input: tapped("HI") + "\n0") == CommandResult {
+      exit_code: 1,
+      stdout: "HI\n",
+      stderr: "handkey: line 3: a duration has to be from 1 to 1,000,000,000,000 milliseconds\n",
+    }
+  })
+}
+
+test "a missing file" with scenarios {
+  with_tool(() => {
+    expect run_command("x")
+      == CommandResult { exit_code: 2, stderr: "handkey: \"x\": no such file or folder\n" }
+  })
+}
+
+test "a reader that goes away ends the tool quietly" with scenarios {
+  with_tool(() => {
+    process = start_command("hello")
+    process.close_output()
+    expect process.wait_for_exit(1m) == 141 and process.stderr() == ""
+  })
+}
