@@ -7,7 +7,7 @@
 import ./alphabet { Alphabet, Node, off_tree, root }
 import ./costs { Shakiness }
 import ./level { Level, octave }
-import ./rhythm { Kind, Rhythm }
+import ./rhythm { Kind, Move, Rhythm }
 
 const width = 8
 
@@ -24,8 +24,8 @@ const max_held_letters = 3
 const window = 32
 
 // Each is listed in the order of its two bits in a history.
-const marks = [Kind.dot, :dash]
-const gaps = [Kind.inner_gap, :letter_gap, :word_gap]
+const marks = [Move.dot, :dash, :dot_at_new_speed, :dash_at_new_speed]
+const gaps = [Move.inner_gap, :letter_gap, :word_gap, :letter_gap_at_new_spacing]
 
 type Cost = Int where 0 <= it < margin  // above the cheapest reading's
 type Reading { cost: Cost, rhythm: Rhythm, node: Node, history: u64 }
@@ -54,13 +54,16 @@ pub fn Beam.hear(edit self, letters: Alphabet, is_mark: Bool, heard: Level) {
   require @pending < window
   claim never allocates
 
-  choices = if is_mark { marks[..] } else { gaps[..] }
+  choices = if is_mark { marks } else { gaps }
   var ranked = [0; width * 4], ranked_count = 0
   for parent, reading in @readings[..@count] {
-    for choice, kind in choices {
-      cost = reading.cost
-        + costs.misfit(reading.rhythm.error(kind, heard))
-        + reading.spelling_cost(letters, @shakiness, kind)
+    for choice, move in choices {
+      error = reading.rhythm.error(move.kind, heard)
+
+      // Only the cheapest reading may jump, or jumps would crowd the others out of the beam.
+      if move.is_jump and (parent > 0 or error.abs() > costs.max_jump) { continue }
+      timing_cost = if move.is_jump { @shakiness.jump(error) } else { costs.misfit(error) }
+      cost = reading.cost + timing_cost + reading.spelling_cost(letters, @shakiness, move.kind)
       insert_in_order(edit ranked[..=ranked_count], candidate(cost, parent, choice))
       ranked_count += 1
     }
@@ -72,17 +75,17 @@ pub fn Beam.hear(edit self, letters: Alphabet, is_mark: Bool, heard: Level) {
   for rank, packed in ranked[..ranked_count] {
     cost = Cost.of(packed / (width * 4) - cheapest) else break
     parent = parents[packed / 4 % width]
-    kind = choices[packed % 4]
+    move = choices[packed % 4]
     child = Reading {
       cost,
-      rhythm: parent.rhythm.learn(kind, heard),
-      node: parent.next_node(letters, kind),
+      rhythm: parent.rhythm.after(move, heard),
+      node: parent.next_node(letters, move.kind),
       history: (parent.history <<% 2) | u64(packed % 4),
     }
 
     if rank == 0 {
       @readings[0] = child
-      @shakiness.add(parent.rhythm.error(kind, heard))
+      @shakiness.add(if move.is_jump { 0 } else { parent.rhythm.error(move.kind, heard) })
     } else if not @readings[..@count].any(kept => kept.is_like(child)) {
       @readings[@count] = child
       @count += 1
@@ -145,8 +148,8 @@ pub fn Beam.is_overdue(self) -> Bool {
   @pending == window or (@pending > 0 and @held_letters() > max_held_letters)
 }
 
-// Settles the oldest signal that's pending, and returns its kind.
-pub fn Beam.settle(edit self) -> Kind {
+// Settles the oldest signal that's pending, and returns how it was read.
+pub fn Beam.settle(edit self) -> Move {
   require @pending > 0
   claim never allocates
   claim if old @count == 1 { @count == 1 and @readings[0] == old @readings[0] }

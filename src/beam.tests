@@ -14,7 +14,7 @@ fn read(durations: [Int]) -> Text {
   letters = alphabet.parse(four_letters)
   var beam = after(letters, durations), names = List<Text>()
   beam.stop(letters)
-  while beam.pending > 0 { names.push(beam.settle().name) }
+  while beam.pending > 0 { names.push(beam.settle().kind.name) }
   names.join(" ")
 }
 
@@ -32,7 +32,7 @@ test "later marks revise a doubtful gap" {
 test "settling a signal drops the readings that disagree" {
   letters = alphabet.parse(four_letters)
   var beam = after(letters, [170])
-  expect beam.count == 2
+  expect beam.count == 4  // a dot or a dash, at this speed or a new one
   expect beam.settle() == :dot
   expect beam.count == 1
 }

@@ -44,3 +44,13 @@ pub fn Shakiness.mark_off_tree(self) -> Int { @unknown_pattern() / 8 }
 
 // Gaps between words are rarer than gaps between letters.
 pub fn Shakiness.word_break(self) -> Int { min(4 * @mean, unit * 3 / 5) }
+
+// The largest sudden change that's considered in one step, a factor of 5.
+pub const max_jump = octave * 23 / 10
+
+// The cost of a sudden change of speed or spacing. It's cheap at first, when the estimates are only
+// a guess.
+pub fn Shakiness.jump(self, distance: Int) -> Int {
+  base = if @samples < memory { unit / 4 } else { unit }
+  base + distance.abs() * (octave / 2)
+}

@@ -72,7 +72,7 @@ pub fn Decoder.end_line(edit self, edit text: Text) {
 
   if @latest is :nothing { return }
   @beam.stop(@letters)
-  while @beam.pending > 0 { @speller.add(@letters, @beam.settle(), edit text) }
+  while @beam.pending > 0 { @speller.add(@letters, @beam.settle().kind, edit text) }
   @speller.end_line(@letters, edit text)
   @latest = :nothing
 }
@@ -81,5 +81,5 @@ fn Decoder.hear(edit self, is_mark: Bool, duration: Milliseconds, edit text: Tex
   claim text.starts_with(old text)
 
   @beam.hear(@letters, is_mark, level.measure(duration, @dot))
-  while @beam.is_overdue() { @speller.add(@letters, @beam.settle(), edit text) }
+  while @beam.is_overdue() { @speller.add(@letters, @beam.settle().kind, edit text) }
 }

@@ -58,13 +58,36 @@ test "a drifting speed is followed" {
   expect mistakes_of(Hand { last_dot: each(35.0, 300.0), jitter: 0.1 }) <= 1
 }
 
+test "a sender who is far from the starting speed is found" {
+  expect mistakes_of(Hand { dot: each(35.0, 60.0, 170.0, 280.0), jitter: 0.1 }) <= 2
+}
+
+test "a sudden change of speed is followed" {
+  var durations = Hand { jitter: 0.1 }.send("THE QUICK ", 1)
+  durations += Hand { dot: 220.0, jitter: 0.1 }.send("BROWN FOX JUMPS ", 2)
+  durations += Hand { dot: 80.0, jitter: 0.1 }.send("OVER THE LAZY DOG", 3)
+  expect decode(durations) == "THE QUICK BROWN FOX JUMPS OVER THE LAZY DOG"
+}
+
+test "a bounce or a stuck key doesn't throw off the speed" {
+  var durations = Hand { jitter: 0.05 }.send("THE QUICK BROWN FOX")
+  durations[6] = 20_000  // the first dash of H
+  durations[18] = 3      // the first dot of Q
+  expect decode(durations) == "THE QUICK BROWN FOX"
+}
+
+test "wide gaps between letters aren't taken for spaces" {
+  expect mistakes_of(Hand { letter_gap: 5.5, word_gap: 13.0, jitter: 0.1 }) <= 6
+}
+
 test "a personal rhythm is learned" {
   expect mistakes_of(Hand { dash: 4.2, inner_gap: 0.7, letter_gap: 2.5, jitter: 0.1 }) <= 1
   expect mistakes_of(Hand { dash: 2.1, inner_gap: 1.3, word_gap: 6.0, jitter: 0.1 }) <= 6
 }
 
 test "letters that are run together are told apart" {
-  expect mistakes_of(Hand { letter_gap: 1.8, word_gap: 5.0, jitter: 0.15 }) <= 12
+  expect mistakes_of(Hand { letter_gap: 1.8, word_gap: 5.0, jitter: 0.15 }) <= 6
+  expect mistakes_of(Hand { dash: 2.6, letter_gap: 1.5, word_gap: 4.0, jitter: 0.1 }) <= 6
 }
 
 test "a steady hand's unknown patterns are shown as they were tapped" {

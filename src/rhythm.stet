@@ -10,6 +10,18 @@ pub table Kind | dots: u8 | is_mark: Bool {
   word_gap     | 7        | false
 }
 
+// A way to read a signal. A jump says that it wasn't mistimed, and that the sender has changed.
+pub table Move              | kind: Kind  | is_jump: Bool {
+  dot                       | :dot        | false
+  dash                      | :dash       | false
+  dot_at_new_speed          | :dot        | true
+  dash_at_new_speed         | :dash       | true
+  inner_gap                 | :inner_gap  | false
+  letter_gap                | :letter_gap | false
+  word_gap                  | :word_gap   | false
+  letter_gap_at_new_spacing | :letter_gap | true
+}
+
 // The dot's estimate is the sender's speed. The kinds never meet, so a run of misreadings can't
 // leave two of them impossible to tell apart.
 pub type Rhythm {
@@ -73,12 +85,26 @@ pub fn Rhythm.error(self, kind: Kind, heard: Level) -> Int { heard - @estimate(k
 
 pub fn Rhythm.is_pause(self, silence: Level) -> Bool { silence >= @word_gap + pause_above_word_gap }
 
-// Returns the estimates after one more signal of this kind.
-pub fn Rhythm.learn(self, kind: Kind, heard: Level) -> Rhythm {
+// Returns the estimates after one more signal that's read this way.
+pub fn Rhythm.after(self, move: Move, heard: Level) -> Rhythm {
   // People stop to think between letters, so those gaps say nothing about their speed.
-  claim if kind is :letter_gap | :word_gap { result.dot == @dot }
-  claim if heard == @estimate(kind) { result == self }
+  claim if move.kind is :letter_gap | :word_gap { result.dot == @dot }
+  claim if heard == @estimate(move.kind) { result == self }
 
+  if move.is_jump { @jump(move.kind, heard) } else { @learn(move.kind, heard) }
+}
+
+// A mark takes all the estimates with it, and a gap only the spacing of letters and words.
+fn Rhythm.jump(self, kind: Kind, heard: Level) -> Rhythm {
+  error = @error(kind, heard)
+  @shifted(each_kind => if kind.is_mark or each_kind is :letter_gap | :word_gap {
+    error
+  } else {
+    0
+  })
+}
+
+fn Rhythm.learn(self, kind: Kind, heard: Level) -> Rhythm {
   error = @error(kind, heard).clamp(-slip, slip)
   speed = if kind is :letter_gap | :word_gap { 0 } else { error / speed_divisor }
   own = speed + error / kind_divisor

@@ -36,3 +36,13 @@ test "at first, a long pause is 21 dots or more" {
   expect not perfect.is_pause(level.measure(2095, 100))
   expect perfect.is_pause(level.measure(2100, 100))
 }
+
+test "a new speed moves every estimate, and a new spacing only two" {
+  slower = perfect.after(:dash_at_new_speed, level.measure(600, 100))
+  for kind in Kind.all {
+    expect slower.estimate(kind) == perfect.estimate(kind) + octave
+  }
+
+  expect perfect.after(:letter_gap_at_new_spacing, level.measure(600, 100))
+    == Rhythm { ..perfect, letter_gap: slower.letter_gap, word_gap: slower.word_gap }
+}
