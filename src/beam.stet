@@ -34,9 +34,13 @@ pub type Beam {
   readings: [Reading; width],  // The first `count` are alive, with the cheapest first.
   count: Int = 1,
   shakiness: Shakiness,
+  levels: [Level; window] = [0; window],  // a ring of the latest signals
+  next_slot: Int = 0,
   pub readonly pending: Int = 0,  // how many signals aren't settled yet
   pending_gaps: u64 = 0,          // has the lower of a signal's two bits set if it's such a gap
-} where 1 <= count <= width, 0 <= pending <= window
+} where 1 <= count <= width, 0 <= pending <= window, 0 <= next_slot < window
+
+pub data Settled { move: Move, heard: Level }
 
 pub fn Beam.new() -> Beam {
   first = Reading { cost: 0, rhythm: rhythm.perfect, node: root, history: 0 }
@@ -93,6 +97,8 @@ pub fn Beam.hear(edit self, letters: Alphabet, is_mark: Bool, heard: Level) {
     }
   }
 
+  @levels[@next_slot] = heard
+  @next_slot = (@next_slot + 1) % window
   @pending += 1
   @pending_gaps = (@pending_gaps <<% 2) | u64(not is_mark)
 }
@@ -148,12 +154,13 @@ pub fn Beam.is_overdue(self) -> Bool {
   @pending == window or (@pending > 0 and @held_letters() > max_held_letters)
 }
 
-// Settles the oldest signal that's pending, and returns how it was read.
-pub fn Beam.settle(edit self) -> Move {
+// Settles the oldest signal that's pending.
+pub fn Beam.settle(edit self) -> Settled {
   require @pending > 0
   claim never allocates
   claim if old @count == 1 { @count == 1 and @readings[0] == old @readings[0] }
 
+  heard = @levels[(@next_slot + window - @pending) % window]
   @pending -= 1
   shift = 2 * @pending
   choice = (@readings[0].history >> shift) & 3
@@ -169,7 +176,7 @@ pub fn Beam.settle(edit self) -> Move {
   }
 
   @count = kept
-  if is_gap { gaps[choice] } else { marks[choice] }
+  Settled { move: if is_gap { gaps[choice] } else { marks[choice] }, heard }
 }
 
 // Returns the position of the reading that would win if the sending stopped here.

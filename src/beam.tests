@@ -14,7 +14,7 @@ fn read(durations: [Int]) -> Text {
   letters = alphabet.parse(four_letters)
   var beam = after(letters, durations), names = List<Text>()
   beam.stop(letters)
-  while beam.pending > 0 { names.push(beam.settle().kind.name) }
+  while beam.pending > 0 { names.push(beam.settle().move.kind.name) }
   names.join(" ")
 }
 
@@ -33,7 +33,7 @@ test "settling a signal drops the readings that disagree" {
   letters = alphabet.parse(four_letters)
   var beam = after(letters, [170])
   expect beam.count == 4  // a dot or a dash, at this speed or a new one
-  expect beam.settle() == :dot
+  expect beam.settle() == Settled { move: :dot, heard: level.measure(170, 100) }
   expect beam.count == 1
 }
 

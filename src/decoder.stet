@@ -2,6 +2,7 @@
 import ./alphabet { Alphabet }
 import ./beam { Beam }
 import ./level { Milliseconds, StartingDot }
+import ./report { Report }
 import ./rhythm { Rhythm }
 import ./speller { Speller }
 
@@ -16,6 +17,7 @@ pub type Decoder {
   dot: StartingDot,
   beam: Beam,
   speller: Speller,
+  timing: Report,
   latest: Latest = :nothing,
 }
   claim not @beam.is_overdue()
@@ -23,10 +25,14 @@ pub type Decoder {
 pub data MissingKeyUp {}
 
 pub fn Decoder.new(take letters: Alphabet, dot: StartingDot) -> Decoder {
-  Decoder { letters, dot, beam: Beam.new(), speller: Speller.new() }
+  timing = Report(letters)
+  Decoder { letters, dot, beam: Beam.new(), speller: Speller.new(), timing }
 }
 
 pub fn Decoder.rhythm(self) -> Rhythm { @beam.rhythm(@letters) }
+
+// Covers the letters that have been printed.
+pub fn Decoder.report(self) -> Text { @timing.write(@letters, @dot) }
 
 pub fn Decoder.key_down(edit self, duration: Milliseconds, edit text: Text) {
   claim text.starts_with(old text)
@@ -72,7 +78,11 @@ pub fn Decoder.end_line(edit self, edit text: Text) {
 
   if @latest is :nothing { return }
   @beam.stop(@letters)
-  while @beam.pending > 0 { @speller.add(@letters, @beam.settle().kind, edit text) }
+  while @beam.pending > 0 {
+    settle(edit @beam, edit @speller, edit @timing, @letters, edit text)
+  }
+
+  @timing.end_letter(@speller.letter(@letters))
   @speller.end_line(@letters, edit text)
   @latest = :nothing
 }
@@ -81,5 +91,21 @@ fn Decoder.hear(edit self, is_mark: Bool, duration: Milliseconds, edit text: Tex
   claim text.starts_with(old text)
 
   @beam.hear(@letters, is_mark, level.measure(duration, @dot))
-  while @beam.is_overdue() { @speller.add(@letters, @beam.settle().kind, edit text) }
+  while @beam.is_overdue() {
+    settle(edit @beam, edit @speller, edit @timing, @letters, edit text)
+  }
+}
+
+// Moves the oldest signal out of the beam, and into the text and the report.
+fn settle(
+  edit beam: Beam,
+  edit speller: Speller,
+  edit timing: Report,
+  letters: Alphabet,
+  edit text: Text,
+) {
+  signal = beam.settle()
+  timing.add(signal)
+  if signal.move.kind is :letter_gap | :word_gap { timing.end_letter(speller.letter(letters)) }
+  speller.add(letters, signal.move.kind, edit text)
 }

@@ -7,7 +7,8 @@ import ./input { Key, Scanner }
 import ./level { Milliseconds, StartingDot }
 
 // Decodes hand-tapped dots and dashes. Reads durations in milliseconds from FILE or standard input,
-// such as +100 for a key-down and -100 for a key-up.
+// such as +100 for a key-down and -100 for a key-up. Prints the text, and then a report on its
+// timing.
 data Options {
   file: cli.FileOrDash?,
   dot: StartingDot = 100,  // the starting speed, as a dot's length in milliseconds
@@ -40,6 +41,7 @@ fn run(options: Options) {
   }
 
   finish(edit decoder, edit text)
+  print(decoder.report())
 }
 
 // Prints what each piece of input settles before it waits for the next, so a live key is followed.
@@ -76,7 +78,12 @@ fn finish(edit decoder: Decoder, edit text: Text) {
 }
 
 fn flush(edit text: Text) {
-  if text.is_empty() { return }
-  io.write_stdout(text) catch e { fail Failure.output_lost(e) }
+  print(text)
   text.clear()
+}
+
+fn print(text: Str) {
+  if not text.is_empty() {
+    io.write_stdout(text) catch e { fail Failure.output_lost(e) }
+  }
 }

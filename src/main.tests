@@ -10,18 +10,29 @@ fn with_tool(scene: fn()) {
   scenarios.run(main, autostart: false, files: [("hello", tapped("HELLO WORLD"))], scene)
 }
 
+fn perfect_report(dot: Int = 100) -> Text {
+  """
+
+    Speed: {dot} ms a dot, from {dot} at the start
+    Rhythm in dots: dash 3.0, inner gap 1.0, letter gap 3.0, word gap 7.0
+    No letter was mistimed.
+
+    """
+}
+
 test "it reads a file or standard input" with scenarios {
   with_tool(() => {
-    expect run_command("hello") == CommandResult { stdout: "HELLO WORLD\n" }
+    expect run_command("hello") == CommandResult { stdout: "HELLO WORLD\n" + perfect_report() }
     expect run_command(each("", "-"), input: "# an E\n+100 -100 100 100 100")
-      == CommandResult { stdout: "E\n" }
+      == CommandResult { stdout: "E\n" + perfect_report() }
     expect run_command("") == CommandResult {}
   })
 }
 
 test "--dot sets the starting speed" with scenarios {
   with_tool(() => {
-    expect run_command("--dot 300", input: tapped("E", Hand { dot: 300.0 })).stdout == "E\n"
+    expect run_command("--dot 300", input: tapped("E", Hand { dot: 300.0 })).stdout
+      == "E\n" + perfect_report(300)
     expect run_command(each("--dot 0", "--dot 60001", "--dot x")).exit_code == 2
   })
 }

@@ -1,0 +1,131 @@
+// Tallies how well each letter is timed, and writes the report.
+//
+// A signal is judged against the sender's own rhythm at that moment, so a drifting speed or a
+// personal style isn't blamed on any letter. A letter answers for its marks, the gaps inside it,
+// and the gap after it unless that ends a word.
+import unicode
+import ./alphabet { Alphabet }
+import ./beam { Settled }
+import ./level { StartingDot }
+import ./rhythm { Kind, Rhythm }
+
+const max_rows = 5
+
+// Sums over some signals of one kind. Errors are distances between levels.
+type Errors { count: Int = 0, signed: Int = 0, absolute: Int = 0 }
+
+type Tally { times_sent: Int = 0, by_kind: [Errors; 5] = [Errors {}; 5] }
+
+pub type Report {
+  rhythm: Rhythm,          // follows the settled signals, and so trails the beam's
+  current: Tally,          // for the letter that's being spelled
+  by_letter: List<Tally>,  // in the alphabet's order
+  unknown_patterns: Int = 0,
+}
+
+pub fn Report.new(letters: Alphabet) -> Report {
+  Report {
+    rhythm: rhythm.perfect,
+    current: Tally {},
+    by_letter: List.filled(letters.letters.size, Tally {}),
+  }
+}
+
+pub fn Report.add(edit self, signal: Settled) {
+  kind = signal.move.kind
+  if kind is not :word_gap {
+    error = if signal.move.is_jump { 0 } else { @rhythm.error(kind, signal.heard) }
+    @current.by_kind[Int(kind)].add(Errors { count: 1, signed: error, absolute: error.abs() })
+  }
+
+  @rhythm = @rhythm.after(signal.move, signal.heard)
+}
+
+// Credits the latest signals to the letter at this position, or to no letter.
+pub fn Report.end_letter(edit self, position: Size?) {
+  finished = replace(edit @current, Tally {})
+  if position is some(at) {
+    edit tally = @by_letter[at]
+    tally.times_sent += 1
+    for kind, errors in finished.by_kind { tally.by_kind[kind].add(errors) }
+  } else {
+    @unknown_patterns += 1
+  }
+}
+
+fn Errors.add(edit self, other: Errors) {
+  @count += other.count
+  @signed += other.signed
+  @absolute += other.absolute
+}
+
+// Returns nothing if nothing was sent.
+pub fn Report.write(self, letters: Alphabet, starting_dot: StartingDot) -> Text {
+  if @unknown_patterns == 0 and @by_letter.all(tally => tally.times_sent == 0) { return "" }
+
+  dot = F64(starting_dot) * level.to_ratio(F64(@rhythm.dot))
+  var text = "\nSpeed: {dot.to_fixed(0)} ms a dot, from {starting_dot} at the start\n"
+  text.add("Rhythm in dots: dash {@in_dots(:dash)}, inner gap {@in_dots(:inner_gap)}, ")
+  text.add("letter gap {@in_dots(:letter_gap)}, word gap {@in_dots(:word_gap)}\n")
+  if @unknown_patterns > 0 {
+    text.add("Patterns outside the alphabet: {@unknown_patterns}\n")
+  }
+
+  text + @worst_letters(letters)
+}
+
+fn Report.in_dots(self, kind: Kind) -> Text {
+  level.to_ratio(F64(@rhythm.estimate(kind) - @rhythm.dot)).to_fixed(1)
+}
+
+fn Report.worst_letters(self, letters: Alphabet) -> Text {
+  var mistimed = List<Int>()
+  for at, tally in @by_letter {
+    if tally.times_sent > 0 and percent(tally.mean_error()) > 0 { mistimed.push(at) }
+  }
+
+  if mistimed.is_empty() { return "No letter was mistimed.\n" }
+  mistimed.sort_by(at => -@by_letter[at].mean_error())
+
+  var rows: List<List<Text>> = [["Worst timed", "Code", "Sent", "Off by", "Main fault"]]
+  for at in mistimed.first_items(max_rows) {
+    letter = letters.letters[at]
+    tally = @by_letter[at]
+    rows.push([
+      "{letter.symbol}",
+      alphabet.pattern(letter.node),
+      "{tally.times_sent}",
+      "{percent(tally.mean_error())}%",
+      tally.main_fault(),
+    ])
+  }
+
+  unicode.format_table(rows, [:left, :left, :right, :right])
+}
+
+fn Tally.mean_error(self) -> F64 {
+  F64(@by_kind.sum(errors => errors.absolute)) / F64(@by_kind.sum(errors => errors.count))
+}
+
+// Names the kind of signal that adds most to the letter's error, and which way it leans if it does.
+fn Tally.main_fault(self) -> Text {
+  kind = Kind.all.max_by(each_kind => @by_kind[Int(each_kind)].absolute)
+    else panic("there are five kinds")
+  errors = @by_kind[Int(kind)]
+  lean = percent(F64(errors.signed) / F64(errors.count))
+  if lean == 0 or 2 * errors.signed.abs() < errors.absolute { return "{signal_name(kind)} uneven" }
+  "{signal_name(kind)} {lean.abs()}% {if lean > 0 { "long" } else { "short" }}"
+}
+
+table signal_name(kind: Kind) -> Str {
+  :dot                     => "dots"
+  :dash                    => "dashes"
+  :inner_gap               => "inner gaps"
+  :letter_gap or :word_gap => "gap after it"
+}
+
+// Returns how much longer a duration is than one that's this far below it.
+fn percent(distance: F64) -> Int {
+  (100.0 * (level.to_ratio(distance) - 1.0)).round().to_int()
+    else panic("no two levels are so far apart")
+}

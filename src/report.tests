@@ -1,0 +1,72 @@
+import ./decoder { Decoder }
+import ./sender { Hand }
+
+// Key-ups are negative.
+fn report_on(durations: [Int]) -> Text {
+  var decoder = Decoder(alphabet.built_in(), 100), text = ""
+  for duration in durations {
+    if duration > 0 {
+      decoder.key_down(duration, edit text)
+    } else {
+      decoder.key_up(-duration, edit text)
+    }
+  }
+
+  decoder.end_line(edit text)
+  decoder.report()
+}
+
+// Returns the words of the table's rows.
+fn rows(report: Str) -> List<Text> {
+  (_, table_text) = report.cut_text("Main fault\n")
+  (table_text else "").lines().map(line => line.words().list().join(" "))
+}
+
+test "perfect sending has nothing to mend" {
+  expect report_on(Hand {}.send("HELLO [.] WORLD")) == """
+
+    Speed: 100 ms a dot, from 100 at the start
+    Rhythm in dots: dash 3.0, inner gap 1.0, letter gap 3.0, word gap 7.0
+    Patterns outside the alphabet: 1
+    No letter was mistimed.
+
+    """
+}
+
+test "there's no report on silence" { expect report_on([-5000]) == "" }
+
+test "one long dash, worked by hand" {
+  // T is ..-, so one of its five signals is 1.5 times too long, and the fifth root of that is 1.08.
+  durations = Hand {}.send("SEA ") + [100, -100, 100, -100, 450]
+  expect rows(report_on(durations)) == ["T ..- 1 8% dashes 50% long"]
+}
+
+test "errors that cancel out are called uneven" {
+  expect rows(report_on([130, -100, 100, -100, 80]))[0].ends_with("dots uneven")
+}
+
+test "the letter that's always fumbled comes first, with its fault" {
+  (fumble, fault) = each(
+    (Hand { dash: 2.0 }, "dashes"),
+    (Hand { inner_gap: 1.4 }, "inner gaps"),
+    (Hand { letter_gap: 1.7 }, "gap after it"),
+  )
+
+  var durations = List<Int>()
+  for seed in 0..4 {
+    durations += Hand { jitter: 0.03 }.tap(sender.encode("AND THE BEST OF T") + " ", seed)
+    durations += fumble.tap(sender.encode("W") + " ") + Hand { jitter: 0.03 }.send("O ", seed)
+  }
+
+  worst = rows(report_on(durations))
+  expect worst.size == 5
+  expect worst[0].starts_with("W .--. 4 ")
+  expect worst[0].contains(fault)
+}
+
+test "a steady personal rhythm and speed are measured" {
+  hand = Hand { dot: 150.0, dash: 2.5, inner_gap: 1.2, letter_gap: 2.2, word_gap: 6.0 }
+  report = report_on(hand.send(sender.passage + " " + sender.passage))
+  expect report.contains("Speed: 150 ms a dot, from 100 at the start")
+  expect report.contains("dash 2.5, inner gap 1.2, letter gap 2.2, word gap 6.0")
+}
