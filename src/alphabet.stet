@@ -21,7 +21,7 @@ pub data Letter { symbol: Char, node: Node }
 pub type Alphabet { slots: List<u16>, pub readonly letters: List<Letter> }
   where slots.size == node_count
 
-pub table Problem | message: Str {
+pub table Problem | message: LogLine {
   bad_line        | "expected a code of dots and dashes, and then one character"
   code_too_long   | "a code can have at most 12 dots and dashes"
   bad_symbol      | "a letter has to be visible, and can't be a square bracket"
@@ -32,7 +32,7 @@ pub table Problem | message: Str {
 pub type Invalid = line(Int, Problem) | no_letters
 
 pub Invalid is Shown {
-  fn text(self) -> Text {
+  fn text(self) -> LogLine {
     match self {
       :line(number, problem) => "line {number}: {problem.message}"
       :no_letters => "it has no letters"

@@ -1,5 +1,7 @@
 import ./sender { Hand, passage }
 
+const morse: [u8] = embed "../alphabets/morse.txt"
+
 // Key-ups are negative.
 fn Decoder.feed(edit self, durations: [Int], edit text: Text) {
   for duration in durations {
@@ -93,4 +95,13 @@ test "letters that are run together are told apart" {
 test "a steady hand's unknown patterns are shown as they were tapped" {
   text = "WHEN IN DOUBT [........] SEND [.-] OR [-.-.-.]ING"
   expect decode(Hand { jitter: 0.08 }.send(text, each(0..8))) == text
+}
+
+// Nearly every short pattern is a letter in Morse, so the tree gives little help.
+test "Morse is read too" {
+  hand = each(Hand { jitter: 0.1 }, Hand { last_dot: 250.0, letter_gap: 2.3, jitter: 0.1 })
+  var decoder = Decoder(alphabet.parse(morse.utf8_lossy()), 100), text = ""
+  decoder.feed(hand.tap(sender.encode(passage, sender.codes_of(morse))), edit text)
+  decoder.end_line(edit text)
+  expect text == "{passage}\n"
 }

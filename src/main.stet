@@ -1,7 +1,7 @@
-// handkey [--dot MS] [FILE]
+// handkey [--dot MS] [--alphabet FILE] [FILE]
 import cli
 import io
-import ./alphabet
+import ./alphabet { Alphabet }
 import ./decoder { Decoder, MissingKeyUp }
 import ./input { Key, Scanner }
 import ./level { Milliseconds, StartingDot }
@@ -12,17 +12,25 @@ import ./level { Milliseconds, StartingDot }
 data Options {
   file: cli.FileOrDash?,
   dot: StartingDot = 100,  // the starting speed, as a dot's length in milliseconds
+  alphabet: cli.File?,     // your own alphabet, with a line such as ".-. A" for each letter
 }
 
-Options is cli.Cli { file as "FILE", dot as "-d --dot MS" }
+Options is cli.Cli {
+  file as "FILE", dot as "-d --dot MS", alphabet as "-a --alphabet FILE"
+}
 
-type Failure = bad_input(line: Int, message: LogLine) | unreadable(io.Error) | output_lost(io.Error)
+type Failure =
+  | bad_input(line: Int, message: LogLine)
+  | bad_alphabet(alphabet.Invalid)
+  | unreadable(io.Error)
+  | output_lost(io.Error)
 
 fn main() -> u8 {
   options = cli.read<Options>("handkey") catch e { return cli.report(e) }
   run(options) catch failure {
     return match failure {
       :bad_input(line, message) => io.report(1, "handkey: line {line}: {message}")
+      :bad_alphabet(e) => io.report(2, "handkey: can't use the alphabet: {e}")
       :unreadable(e) => io.report(2, "handkey: {e}")
       :output_lost(e) if e.reason is :closed => 141
       :output_lost(e) => io.report(3, "handkey: output was lost: {e}")
@@ -33,7 +41,7 @@ fn main() -> u8 {
 }
 
 fn run(options: Options) {
-  var decoder = Decoder(alphabet.built_in(), options.dot), text = ""
+  var decoder = Decoder(load_alphabet(options.alphabet), options.dot), text = ""
   decode_input(options.file, edit decoder, edit text) catch failure {
     // What was tapped before the trouble is still shown.
     if failure is not :output_lost(_) { finish(edit decoder, edit text) }
@@ -42,6 +50,12 @@ fn run(options: Options) {
 
   finish(edit decoder, edit text)
   print(decoder.report())
+}
+
+fn load_alphabet(file: cli.File?) -> Alphabet {
+  named = file else return alphabet.built_in()
+  text = io.read_text(named.path()) catch e { fail Failure.unreadable(e) }
+  alphabet.parse(text.trim_prefix("\u{feff}")) catch e { fail Failure.bad_alphabet(e) }
 }
 
 // Prints what each piece of input settles before it waits for the next, so a live key is followed.

@@ -7,7 +7,13 @@ fn tapped(text: Str, hand: Hand = Hand {}) -> Text {
 }
 
 fn with_tool(scene: fn()) {
-  scenarios.run(main, autostart: false, files: [("hello", tapped("HELLO WORLD"))], scene)
+  files: [(Str, [u8])] = [
+    ("hello", tapped("HELLO WORLD")),
+    ("runes", "\u{feff}# two runes\r\n. ᚠ\r\n-. ᚢ\r\n"),
+    ("clash", ". A\n. B\n"),
+  ]
+
+  scenarios.run(main, autostart: false, files: files, scene)
 }
 
 fn perfect_report(dot: Int = 100) -> Text {
@@ -34,6 +40,20 @@ test "--dot sets the starting speed" with scenarios {
     expect run_command("--dot 300", input: tapped("E", Hand { dot: 300.0 })).stdout
       == "E\n" + perfect_report(300)
     expect run_command(each("--dot 0", "--dot 60001", "--dot x")).exit_code == 2
+  })
+}
+
+test "--alphabet replaces the built-in one" with scenarios {
+  with_tool(() => {
+    expect run_command("--alphabet runes", input: "100 300 300 100 100 700 300").stdout
+      .starts_with("ᚠᚢ [-]\n")
+    expect run_command("-a clash hello") == CommandResult {
+      exit_code: 2,
+      stderr: "handkey: can't use the alphabet: line 2: another letter already has this code\n",
+    }
+
+    expect run_command("-a x hello")
+      == CommandResult { exit_code: 2, stderr: "handkey: \"x\": no such file or folder\n" }
   })
 }
 
