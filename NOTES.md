@@ -11,5 +11,5 @@
 2. Perfectly timed sending at the starting speed always decodes exactly.
 3. A long pause never alters the speed estimate.
 4. A pattern outside the alphabet is shown as its dots and dashes, however long it is.
-5. The text is never far behind the key: at most 3 finished letters, and at most 16 key-downs, are held back.
+5. The text is never far behind the key: the likeliest reading holds back at most 3 finished letters, and only the last 16 key-downs can still be revised.
 6. No dot or dash is lost or made up: each key-down is in the text exactly once.

@@ -1,3 +1,5 @@
+import random
+
 const four_letters = ".- A\n-. N\n.. I\n-- M"
 
 // Hears marks and gaps in turn, starting with a mark, where a dot is 100 ms.
@@ -48,4 +50,103 @@ test "a full window is overdue, even inside one pattern" {
   letters = alphabet.parse(four_letters)
   expect not after(letters, [100; 31]).is_overdue()
   expect after(letters, [100; 32]).is_overdue()
+}
+
+// The plain version keeps lists of moves and patterns as text, where the real one packs them. The
+// two share the costs and the rhythm, so this checks the search and the packing, and not the
+// weights.
+data PlainReading { cost: Int, rhythm: Rhythm, pattern: Text, moves: List<Move>, error: Int = 0 }
+data PlainBeam { codes: List<Text>, readings: List<PlainReading>, shakiness: Shakiness }
+
+// Patterns that no letter starts with are all written as "?".
+fn PlainBeam.extended(self, reading: PlainReading, move: Move, heard: Level) -> PlainReading {
+  error = heard - reading.rhythm.estimate(move.kind)
+  var cost = if move.is_jump { @shakiness.jump(error) } else { costs.misfit(error) }
+  var pattern = copy reading.pattern
+  if move.kind.is_mark and pattern == "?" {
+    cost += @shakiness.mark_off_tree()
+  } else if move.kind.is_mark {
+    pattern += if move.kind is :dot { "." } else { "-" }
+    if not @codes.any(code => code.starts_with(pattern)) {
+      pattern = "?"
+      cost += @shakiness.unknown_pattern()
+    }
+  } else if move.kind is not :inner_gap {
+    if pattern != "?" and not @codes.has(pattern) { cost += @shakiness.unknown_pattern() }
+    if move.kind is :word_gap { cost += @shakiness.word_break() }
+    pattern = ""
+  }
+
+  PlainReading {
+    cost: reading.cost + cost,
+    rhythm: reading.rhythm.after(move, heard),
+    pattern,
+    moves: reading.moves + [move],
+    error: if move.is_jump { 0 } else { error },
+  }
+}
+
+// Returns the moves that this signal settles.
+fn PlainBeam.hear(edit self, is_mark: Bool, heard: Level) -> List<Move> {
+  var children = List<PlainReading>()
+  for rank, reading in @readings {
+    for move in Move.all {
+      may_jump = rank == 0 and (heard - reading.rhythm.estimate(move.kind)).abs() <= costs.max_jump
+      if move.kind.is_mark == is_mark and (may_jump or not move.is_jump) {
+        children.push(@extended(reading, move, heard))
+      }
+    }
+  }
+
+  children.sort_by(child => child.cost)
+  @shakiness.add(children[0].error)
+  @readings.clear()
+  for child in children {
+    is_new = @readings.all(
+      kept => kept.pattern != child.pattern
+        or (kept.rhythm.dot - child.rhythm.dot).abs() >= alike
+        or (kept.rhythm.letter_gap - child.rhythm.letter_gap).abs() >= alike
+    )
+    if is_new and @readings.size < 8 and child.cost < children[0].cost + margin {
+      @readings.push(child)
+    }
+  }
+
+  var settled = List<Move>()
+  while @readings[0].moves.size >= 32
+      or @readings[0].moves.count(move => move.kind is :letter_gap | :word_gap) > 3 {
+    oldest = @readings[0].moves[0]
+    settled.push(oldest)
+    @readings.retain(reading => reading.moves[0] == oldest)
+    for edit reading in @readings { _ = reading.moves.remove(0) }
+  }
+
+  settled
+}
+
+test "the packed beam agrees with a plain one" (seed: u32) {
+  var rng = random.new(seed)
+  codes: List<Text> = [".-", "-.", "...", "..-.", "--", "--.--", "-"]
+  letters = alphabet.parse(".- A\n-. B\n... C\n..-. D\n-- E\n--.-- F\n- G")
+  first = PlainReading { cost: 0, rhythm: rhythm.perfect, pattern: "", moves: [] }
+  var plain = PlainBeam { codes, readings: [first], shakiness: Shakiness.new() }, beam = Beam.new()
+
+  // Some runs have few letter gaps, so that the window fills.
+  (jitter, long_gaps) = (0.5 * rng.float(), 0.6 * rng.float())
+  var levels = Deque<Level>()
+  for at in 0..80 {
+    is_mark = at % 2 == 0
+    length = if rng.chance(if is_mark { 0.5 } else { long_gaps }) { 300.0 } else { 100.0 }
+    heard = level.measure((length * (jitter * rng.normal()).exp()).to_int_clamped(1, 9999), 100)
+    levels.push_back(heard)
+    beam.hear(letters, is_mark, heard)
+    for move in plain.hear(is_mark, heard) {
+      expect beam.is_overdue()
+      expect beam.settle() == Settled { move, heard: levels.pop_front() else panic("too many") }
+    }
+
+    expect not beam.is_overdue()
+    expect beam.readings[..beam.count].map(reading => reading.rhythm)
+      == plain.readings.map(reading => reading.rhythm)
+  }
 }

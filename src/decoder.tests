@@ -1,3 +1,4 @@
+import random
 import ./sender { Hand, passage }
 
 const morse: [u8] = embed "../alphabets/morse.txt"
@@ -104,4 +105,113 @@ test "Morse is read too" {
   decoder.feed(hand.tap(sender.encode(passage, sender.codes_of(morse))), edit text)
   decoder.end_line(edit text)
   expect text == "{passage}\n"
+}
+
+// The tests from here on try NOTES.md's rules on generated sending.
+
+type Break = letter | word | pause
+type Code = Int where 2 <= it < 64  // the bits below the top one are one to five marks
+
+fn marks_of(code: Int) -> Text { code.to_radix(2)[1..].replace("0", ".").replace("1", "-") }
+
+test "perfect sending decodes exactly, in any alphabet" (
+  codes: List<Code>,
+  message: List<(u8, Break)>,
+  dot: StartingDot,
+) {
+  known = Set.of(codes + [2]).keys().first_items(26).map(code => marks_of(code))
+  names = "ABCDEFGHIJKLMNOPQRSTUVWXYZ"
+  var file = ""
+  for at, code in known { file.add("{code} {names[at..=at]}\n") }
+
+  var decoder = Decoder(alphabet.parse(file), dot), text = "", expected = ""
+  for at, (number, after) in message {
+    // About half are letters, and the others are any pattern of up to seven marks.
+    marks = if number % 2 == 0 { known[number / 2 % known.size] } else { marks_of(number / 2 + 2) }
+    decoder.feed(Hand { dot: F64(dot) }.tap(marks), edit text)
+    expected.add(if known.find(marks) is some(i) { "{names[i..=i]}" } else { "[{marks}]" })
+
+    (dots, separator) = match if at == message.size - 1 { Break.pause } else { after } {
+      :letter => (3, "")
+      :word => (7, " ")
+      :pause => (21, "\n")
+    }
+
+    decoder.key_up(dots * dot, edit text)
+    expected.add(separator)
+  }
+
+  expect text == expected
+}
+
+// Returns key-downs and key-ups in turn, with no rhythm at all. It starts and ends on a key-down.
+fn flailing(seed: Int, key_downs: Int) -> List<Int> {
+  var rng = random.new(seed)
+  spread = 0.3 + 2.0 * rng.float()
+  List.filled_by(2 * key_downs - 1, at => {
+    length = (170.0 * (spread * rng.normal()).exp()).to_int_clamped(1, level.max_milliseconds)
+    if at % 2 == 0 { length } else { -length }
+  })
+}
+
+// Returns how many dots and dashes a text stands for, even if it stops inside a pattern.
+fn marks_in(text: Str, codes: Map<Char, Text>) -> Int {
+  sender.encode(text.replace("\n", " "), codes).bytes.count(signal => signal is '.' | '-')
+}
+
+test "the text only grows, keeps up, and ends with every key-down in it" (
+  seed: u32,
+  is_morse: Bool,
+) {
+  codes = if is_morse { sender.codes_of(morse) } else { sender.codes_of() }
+  letters = if is_morse { alphabet.parse(morse.utf8_lossy()) } else { alphabet.built_in() }
+  longest_code = if is_morse { 6 } else { 5 }
+  var decoder = Decoder(letters, 100), text = ""
+  for at, duration in flailing(seed, 40) {
+    before = copy text
+    decoder.feed([duration], edit text)
+    expect text.starts_with(before)
+    expect 0 <= at / 2 + 1 - marks_in(text, codes) <= 16 + longest_code
+  }
+
+  decoder.end_line(edit text)
+  expect marks_in(text, codes) == 40
+}
+
+test "a long pause leaves the estimates alone, and its length changes nothing later" (
+  seed: u32,
+  key_downs: u8,
+  extra: u32,
+) {
+  var short = Decoder(alphabet.built_in(), 100), short_text = ""
+  short.feed(flailing(seed, Int(key_downs) % 30 + 1), edit short_text)
+  var long = copy short, long_text = copy short_text
+
+  before = short.rhythm()
+  word_gap = 100.0 * level.to_ratio(F64(before.word_gap))
+  pause = (3.01 * word_gap).to_int_clamped(1, 1 << 32) + 1
+  short.key_up(pause, edit short_text)
+  long.key_up(pause + Int(extra), edit long_text)
+  expect short.rhythm() == before and long.rhythm() == before
+  expect short_text.ends_with("\n")
+
+  later = flailing(Int(seed) + 1, 10)
+  short.feed(later + [-level.max_milliseconds], edit short_text)
+  long.feed(later + [-level.max_milliseconds], edit long_text)
+  expect short_text == long_text and short.report() == long.report()
+
+  // The report replays the settled signals, and has to arrive at the same speed.
+  dot = 100.0 * level.to_ratio(F64(short.rhythm().dot))
+  expect short.report().contains("Speed: {dot.to_fixed(0)} ms")
+}
+
+test "the shortest and longest durations, in any mix" {
+  dot = each(1, 60_000)
+  (down, up) = (each(1, level.max_milliseconds), each(1, level.max_milliseconds))
+  var decoder = Decoder(alphabet.built_in(), dot), text = ""
+  for _ in 0..1000 { decoder.feed([down, -up, -up], edit text) }
+  for _ in 0..20 { decoder.feed([1, -1, level.max_milliseconds, -1], edit text) }
+  decoder.end_line(edit text)
+  expect marks_in(text, sender.codes_of()) == 1040
+  expect decoder.report().starts_with("\nSpeed: ")
 }
