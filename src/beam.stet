@@ -43,6 +43,8 @@ pub type Beam {
 pub data Settled { move: Move, heard: Level }
 
 pub fn Beam.new() -> Beam {
+  claim result.is_in_time()
+
   first = Reading { cost: 0, rhythm: rhythm.perfect, node: root, history: 0 }
   Beam { readings: [first; width], shakiness: Shakiness.new() }
 }
@@ -54,58 +56,141 @@ fn candidate(cost: Int, parent: Int, choice: Int) -> Candidate {
   (cost * width + parent) * 4 + choice
 }
 
+fn cost_of(packed: Candidate) -> Int { packed / (width * 4) }
+fn parent_of(packed: Candidate) -> Int { packed / 4 % width }
+fn choice_of(packed: Candidate) -> Int { packed % 4 }
+
+// Whether the cheapest reading has found every signal perfectly timed at the starting speed.
+spec fn Beam.is_in_time(self) -> Bool {
+  @shakiness.mean == 0 and @readings[0].cost == 0 and @readings[0].rhythm == rhythm.perfect
+}
+
+// Whether this signal is perfectly timed too, if it's read as this move.
+spec fn Beam.stays_in_time(self, move: Move, heard: Level) -> Bool {
+  @is_in_time() and not move.is_jump and heard == rhythm.perfect.estimate(move.kind)
+}
+
+fn moves(is_mark: Bool) -> [Move; 4] {
+  if is_mark { marks } else { gaps }
+}
+
 pub fn Beam.hear(edit self, letters: Alphabet, is_mark: Bool, heard: Level) {
   require @pending < window
   claim never allocates
 
-  choices = if is_mark { marks } else { gaps }
-  var ranked = [0; width * 4], ranked_count = 0
-  for parent, reading in @readings[..@count] {
-    for choice, move in choices {
-      error = reading.rhythm.error(move.kind, heard)
-
-      // Only the cheapest reading may jump, or jumps would crowd the others out of the beam.
-      if move.is_jump and (parent > 0 or error.abs() > costs.max_jump) { continue }
-      timing_cost = if move.is_jump { @shakiness.jump(error) } else { costs.misfit(error) }
-      cost = reading.cost + timing_cost + reading.spelling_cost(letters, @shakiness, move.kind)
-      insert_in_order(edit ranked[..=ranked_count], candidate(cost, parent, choice))
-      ranked_count += 1
+  // While the timing is perfect, the cheapest reading is what was sent, whatever the alphabet.
+  claim every choice in 0..4 {
+    if (old self).stays_in_time(moves(is_mark)[choice], heard) {
+      @is_in_time() and @readings[0].history == (old @readings[0].history <<% 2) | u64(choice)
     }
   }
 
+  var ranked = [0; width * 4]
+  count = @rank(letters, is_mark, heard, edit ranked)
   parents = @readings
-  cheapest = ranked[0] / (width * 4)
+  best = ranked[0]
+  @readings[0] = extend(parents, letters, is_mark, heard, best, 0)
   @count = 1
-  for rank, packed in ranked[..ranked_count] {
-    cost = Cost.of(packed / (width * 4) - cheapest) else break
-    parent = parents[packed / 4 % width]
-    move = choices[packed % 4]
-    child = Reading {
-      cost,
-      rhythm: parent.rhythm.after(move, heard),
-      node: parent.next_node(letters, move.kind),
-      history: (parent.history <<% 2) | u64(packed % 4),
-    }
-
-    if rank == 0 {
-      @readings[0] = child
-      @shakiness.add(if move.is_jump { 0 } else { parent.rhythm.error(move.kind, heard) })
-    } else if not @readings[..@count].any(kept => kept.is_like(child)) {
-      @readings[@count] = child
-      @count += 1
-      if @count == width { break }
-    }
+  for packed in ranked[1..count] {
+    cost = Cost.of(cost_of(packed) - cost_of(best)) else break
+    child = extend(parents, letters, is_mark, heard, packed, cost)
+    if @readings[..@count].any(kept => kept.is_like(child)) { continue }
+    @readings[@count] = child
+    @count += 1
+    if @count == width { break }
   }
 
+  move = moves(is_mark)[choice_of(best)]
+  error = parents[parent_of(best)].rhythm.error(move.kind, heard)
+  @shakiness.add(if move.is_jump { 0 } else { error })
   @levels[@next_slot] = heard
   @next_slot = (@next_slot + 1) % window
   @pending += 1
   @pending_gaps = (@pending_gaps <<% 2) | u64(not is_mark)
 }
 
-// The last slot is free, and the others are in order.
-fn insert_in_order(edit slots: [Candidate], new: Candidate) {
-  var at = slots.size - 1
+// Lists the ways to extend the readings, cheapest first, and returns how many there are.
+fn Beam.rank(
+  self,
+  letters: Alphabet,
+  is_mark: Bool,
+  heard: Level,
+  edit ranked: [Candidate; width * 4],
+) -> Int {
+  claim every sent in 0..4 {
+    if @stays_in_time(moves(is_mark)[sent], heard) { ranked[0] == candidate(0, 0, sent) }
+  }
+
+  var count = 0
+  for parent in 0..@count {
+    invariant 0 <= count <= 4 * parent and every i in 0..count { ranked[0] <= ranked[i] }
+    invariant every sent in 0..4 {
+      if @stays_in_time(moves(is_mark)[sent], heard) and parent > 0 {
+        count > 0 and ranked[0] == sent
+      }
+    }
+
+    for choice in 0..4 {
+      invariant 0 <= count <= 4 * parent + choice and every i in 0..count { ranked[0] <= ranked[i] }
+      invariant every sent in 0..4 {
+        if @stays_in_time(moves(is_mark)[sent], heard) {
+          if parent > 0 or choice > sent {
+            count > 0 and ranked[0] == sent
+          } else {
+            count == 0 or ranked[0] > sent
+          }
+        }
+      }
+
+      cost = @price(letters, parent, moves(is_mark)[choice], heard) else continue
+      insert_in_order(edit ranked, count, candidate(cost, parent, choice))
+      count += 1
+    }
+  }
+
+  count
+}
+
+// Returns the whole cost of a reading after one more move, or none if it may not make that move.
+inline fn Beam.price(self, letters: Alphabet, parent: Int, move: Move, heard: Level) -> Int? {
+  claim if result is some(cost) { cost >= 0 }
+  claim if parent == 0 and @is_in_time() { (result == 0) == @stays_in_time(move, heard) }
+
+  reading = @readings[parent]
+  error = reading.rhythm.error(move.kind, heard)
+
+  // Only the cheapest reading may jump, or jumps would crowd the others out of the beam.
+  if move.is_jump and (parent > 0 or error.abs() > costs.max_jump) { return none }
+  timing_cost = if move.is_jump { @shakiness.jump(error) } else { costs.misfit(error) }
+  reading.cost + timing_cost + reading.spelling_cost(letters, @shakiness, move.kind)
+}
+
+inline fn extend(
+  parents: [Reading; width],
+  letters: Alphabet,
+  is_mark: Bool,
+  heard: Level,
+  packed: Candidate,
+  cost: Cost,
+) -> Reading {
+  parent = parents[parent_of(packed)]
+  move = moves(is_mark)[choice_of(packed)]
+  Reading {
+    cost,
+    rhythm: parent.rhythm.after(move, heard),
+    node: parent.next_node(letters, move.kind),
+    history: (parent.history <<% 2) | u64(choice_of(packed)),
+  }
+}
+
+// Adds a candidate to the first `count`, which are in order.
+fn insert_in_order(edit slots: [Candidate; width * 4], count: Size, new: Candidate) {
+  require count < slots.size
+  proved require every i in 0..count { slots[0] <= slots[i] }
+  claim every i in 0..count + 1 { slots[0] <= slots[i] }
+  claim slots[0] == if count == 0 { new } else { min(new, old slots[0]) }
+
+  var at = count
   while at > 0 and slots[at - 1] > new {
     slots[at] = slots[at - 1]
     at -= 1
@@ -158,7 +243,7 @@ pub fn Beam.is_overdue(self) -> Bool {
 pub fn Beam.settle(edit self) -> Settled {
   require @pending > 0
   claim never allocates
-  claim if old @count == 1 { @count == 1 and @readings[0] == old @readings[0] }
+  claim @readings[0] == old @readings[0] and @shakiness == old @shakiness and @count <= old @count
 
   heard = @levels[(@next_slot + window - @pending) % window]
   @pending -= 1
@@ -197,6 +282,9 @@ pub fn Beam.rhythm(self, letters: Alphabet) -> Rhythm { @readings[@winner(letter
 // Ends the letter and keeps only the winner, whose signals are then all ready to settle.
 pub fn Beam.stop(edit self, letters: Alphabet) {
   claim @rhythm(letters) == (old self).rhythm(letters)
+  claim if (old self).is_in_time() {
+    @is_in_time() and @readings[0].history == old @readings[0].history
+  }
 
   @readings[0] = Reading { ..@readings[@winner(letters)], cost: 0, node: root }
   @count = 1
