@@ -124,14 +124,8 @@ fn Beam.rank(
   var count = 0
   for parent in 0..@count {
     invariant 0 <= count <= 4 * parent and every i in 0..count { ranked[0] <= ranked[i] }
-    invariant every sent in 0..4 {
-      if @stays_in_time(moves(is_mark)[sent], heard) and parent > 0 {
-        count > 0 and ranked[0] == sent
-      }
-    }
 
     for choice in 0..4 {
-      invariant 0 <= count <= 4 * parent + choice and every i in 0..count { ranked[0] <= ranked[i] }
       invariant every sent in 0..4 {
         if @stays_in_time(moves(is_mark)[sent], heard) {
           if parent > 0 or choice > sent {
