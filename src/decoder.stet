@@ -52,7 +52,8 @@ pub fn Decoder.key_up(edit self, duration: Milliseconds, edit text: Text) {
 
   // No key-up changes an estimate by itself, and a long pause is never heard as a gap later.
   claim @rhythm() == (old self).rhythm()
-  claim if old @latest is :mark and @is_pause(duration) { @latest is :nothing }
+  claim if @latest is :silence(total) { total >= duration and not @is_pause(total) }
+  claim @latest is not :mark
 
   total = match @latest {
     :nothing => return
