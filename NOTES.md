@@ -13,3 +13,14 @@
 4. A pattern outside the alphabet is shown as its dots and dashes, however long it is.
 5. The text is never far behind the key: the likeliest reading holds back at most 3 finished letters, and only the last 16 key-downs can still be revised.
 6. No dot or dash is lost or made up: each key-down is in the text exactly once.
+
+## Other rules that a user would notice
+- A duration is from 1 ms to 10^12 ms, and the starting dot from 1 ms to a minute.
+- Two key-downs in a row are a mistake. At a mistake, the text before it is printed, and there's no report.
+- Silence before the first key-down or after the last is ignored. With no key-down, nothing is printed.
+- A letter is one visible character other than a square bracket, and has one code. A code has at most 12 marks, so that a letter fits inside what can be revised. An unknown pattern has no limit.
+- An unknown pattern is printed as it's settled, so its opening bracket can appear before it ends.
+- The estimates stay apart: a dash is 1.9 to 5.3 dots, an inner gap 0.5 to 2 dots, a letter gap 1.4 to 11 inner gaps, and a word gap 1.7 to 4 letter gaps.
+- A sudden change of speed of up to five times is followed at once. A larger one can cost some letters.
+- The report lists at most five letters, and none whose error rounds to 0%. A letter answers for the gap after it, unless that ends a word. A signal that's read as the start of a new speed or spacing counts as well timed.
+- If whatever reads the output goes away, the program ends quietly with 141.

@@ -99,3 +99,13 @@ test "a reader that goes away ends the tool quietly" with scenarios {
     expect process.wait_for_exit(1m) == 141 and process.stderr() == ""
   })
 }
+
+const beginner: [u8] = embed "../examples/beginner.txt"
+const readme: [u8] = embed "../README.md"
+
+test "README.md shows what the sample prints" with scenarios {
+  with_tool(() => {
+    result = run_command("", input: beginner)
+    expect result.exit_code == 0 and readme.contains("```\n{result.stdout}```")
+  })
+}
