@@ -2,6 +2,8 @@
 import server/scenarios { CommandResult, becomes_true, run_command, start_command }
 import ./sender { Hand }
 
+const morse: [u8] = embed "../alphabets/morse.txt"
+
 fn tapped(text: Str, hand: Hand = Hand {}) -> Text {
   hand.send(text).map(ms => "{ms}").join(" ") + "\n"
 }
@@ -10,6 +12,7 @@ fn with_tool(scene: fn()) {
   files: [(Str, [u8])] = [
     ("hello", tapped("HELLO WORLD")),
     ("runes", "\u{feff}# two runes\r\n. ᚠ\r\n-. ᚢ\r\n"),
+    ("morse", morse),
     ("clash", ". A\n. B\n"),
   ]
 
@@ -97,6 +100,179 @@ test "a reader that goes away ends the tool quietly" with scenarios {
     process = start_command("hello")
     process.close_output()
     expect process.wait_for_exit(1m) == 141 and process.stderr() == ""
+  })
+}
+
+test "eight exact dots after a wobbly HI are shown" with scenarios {
+  with_tool(() => {
+    input = """
+      +390 -70 +250 -110 +230 -290 +320 -80 +70 -110 +130 -700 +100 -100 +100 -100 +100 -100 +100
+      -100 +100 -100 +100 -100 +100 -100 +100
+      """
+    stdout = """
+      HI [........]
+
+      Speed: 100 ms a dot, from 100 at the start
+      Rhythm in dots: dash 2.9, inner gap 1.0, letter gap 3.0, word gap 7.0
+      Patterns outside the alphabet: 1
+      Worst timed  Code  Sent  Off by  Main fault
+      I            -..      1     26%  dots uneven
+      H            ---      1     24%  dashes uneven
+
+      """
+    expect run_command("", input: input) == CommandResult { stdout }
+  })
+}
+
+test "an exact --.-- isn't read as 9" with scenarios {
+  with_tool(() => {
+    input = """
+      +380 -100 +210 -130 +260 -300 +120 -70 +120 -100 +120 -280 +80 -90 +90 -80 +290 -70 +100
+      -260 +120 -70 +80 -80 +390 -100 +70 -340 +120 -60 +380 -120 +310 -700 +300 -100 +300 -100
+      +100 -100 +300 -100 +300 -700 +300 -140 +350 -130 +90 -310 +110 -110 +390 -80 +90 -270 +100
+      -120 +430 -100 +100 -130 +300
+      """
+    stdout = """
+      HELLO [--.--] SAM
+
+      Speed: 102 ms a dot, from 100 at the start
+      Rhythm in dots: dash 3.3, inner gap 1.1, letter gap 3.0, word gap 7.2
+      Patterns outside the alphabet: 1
+      Worst timed  Code  Sent  Off by  Main fault
+      O            .--      1     30%  inner gaps uneven
+      L            ..-.     2     20%  dots 11% short
+      H            ---      1     19%  dashes uneven
+      E            ...      1     18%  dots 18% long
+      S            --.      1     17%  inner gaps 37% long
+
+      """
+    expect run_command("", input: input) == CommandResult { stdout }
+  })
+}
+
+test "a long exact pattern isn't split into letters" with scenarios {
+  with_tool(() => {
+    input = """
+      +340 -140 +220 -140 +110 -230 +90 -100 +140 -80 +90 -320 +70 -110 +110 -90 +90 -700 +300
+      -100 +100 -100 +300 -100 +100 -100 +300 -100 +100 -100 +300 -700 +350 -90 +110 -110 +90 -90
+      +290 -300 +90 -130 +330 -130 +250 -300 +80 -120 +290 -130 +100 -90 +100
+      """
+    stdout = """
+      SEE [-.-.-.-] YOU
+
+      Speed: 97 ms a dot, from 100 at the start
+      Rhythm in dots: dash 3.1, inner gap 1.1, letter gap 3.1, word gap 7.3
+      Patterns outside the alphabet: 1
+      Worst timed  Code  Sent  Off by  Main fault
+      S            --.      1     28%  inner gaps 36% long
+      E            ...      2     20%  dots uneven
+      O            .--      1     16%  inner gaps 28% long
+      U            .-..     1     13%  inner gaps uneven
+      Y            -..-     1     11%  inner gaps uneven
+
+      """
+    expect run_command("", input: input) == CommandResult { stdout }
+  })
+}
+
+test "a short exact pattern isn't joined to the next word" with scenarios {
+  with_tool(() => {
+    input = """
+      +220 -140 +90 -110 +120 -70 +100 -290 +80 -110 +300 -120 +290 -390 +130 -100 +390 -100 +260
+      -410 +80 -150 +130 -80 +100 -100 +370 -700 +100 -100 +300 -700 +110 -110 +250 -130 +100 -370
+      +120 -120 +100 -120 +230
+      """
+    stdout = """
+      GOOD [.-] AT
+
+      Speed: 104 ms a dot, from 100 at the start
+      Rhythm in dots: dash 2.8, inner gap 1.1, letter gap 3.2, word gap 6.8
+      Patterns outside the alphabet: 1
+      Worst timed  Code  Sent  Off by  Main fault
+      D            ...-     1     24%  inner gaps uneven
+      G            -...     1     20%  inner gaps uneven
+      O            .--      2     18%  gap after it 31% long
+      T            ..-      1     15%  dashes 25% short
+      A            .-.      1     13%  inner gaps 15% long
+
+      """
+    expect run_command("", input: input) == CommandResult { stdout }
+  })
+}
+
+test "six exact dots are shown in Morse" with scenarios {
+  with_tool(() => {
+    input = """
+      +100 -70 +120 -80 +120 -120 +80 -250 +70 -220 +80 -110 +240 -130 +80 -70 +130 -310 +120 -70
+      +280 -120 +100 -100 +100 -200 +240 -70 +320 -140 +390 -700 +100 -100 +100 -100 +100 -100
+      +100 -100 +100 -100 +100 -700 +100 -100 +120 -80 +120 -310 +90 -120 +320 -320 +360 -110 +340
+      """
+    stdout = """
+      HELLO [......] SAM
+
+      Speed: 106 ms a dot, from 100 at the start
+      Rhythm in dots: dash 3.1, inner gap 1.0, letter gap 2.8, word gap 6.8
+      Patterns outside the alphabet: 1
+      Worst timed  Code  Sent  Off by  Main fault
+      E            .        1     36%  dots 30% short
+      O            ---      1     32%  inner gaps uneven
+      H            ....     1     22%  inner gaps uneven
+      L            .-..     2     21%  inner gaps uneven
+      A            .-       1     14%  inner gaps 24% long
+
+      """
+    expect run_command("--alphabet morse", input: input) == CommandResult { stdout }
+  })
+}
+
+test "a doubtful gap still splits two letters" with scenarios {
+  with_tool(() => {
+    input = """
+      +310 -130 +240 -120 +280 -280 +150 -100 +100 -120 +130 -300 +110 -80 +90 -90 +220 -70 +70
+      -280 +100 -90 +100 -80 +300 -100 +120 -250 +90 -60 +270 -60 +220 -700 +100 -100 +100 -100
+      +100 -170 +100 -100 +100 -100 +300
+      """
+    stdout = """
+      HELLO ET
+
+      Speed: 101 ms a dot, from 100 at the start
+      Rhythm in dots: dash 2.7, inner gap 0.9, letter gap 2.6, word gap 6.8
+      Worst timed  Code  Sent  Off by  Main fault
+      O            .--      1     24%  inner gaps 32% short
+      E            ...      2     18%  dots 12% long
+      L            ..-.     2     17%  inner gaps 13% short
+      H            ---      1     15%  inner gaps 23% long
+      T            ..-      1      9%  inner gaps 15% long
+
+      """
+    expect run_command("", input: input) == CommandResult { stdout }
+  })
+}
+
+test "letters that are always crowded are still told apart" with scenarios {
+  with_tool(() => {
+    input = """
+      +340 -120 +310 -100 +310 -210 +100 -90 +90 -110 +80 -230 +110 -120 +110 -100 +310 -80 +100
+      -220 +90 -110 +110 -90 +300 -90 +110 -250 +100 -120 +260 -100 +300 -590 +90 -100 +280 -100
+      +300 -100 +340 -200 +90 -100 +100 -110 +100 -100 +90 -180 +90 -110 +300 -100 +280 -190 +100
+      -100 +320 -110 +100 -110 +300 -650 +90 -130 +100 -80 +310 -180 +290 -100 +290 -120 +310 -190
+      +120 -90 +90 -100 +110 -510 +320 -100 +250 -90 +100 -160 +370 -100 +300 -120 +320 -200 +100
+      -100 +110 -90 +120 -170 +110 -110 +100 -90 +100 -100 +270
+      """
+    stdout = """
+      HELLO FROM THE SHED
+
+      Speed: 102 ms a dot, from 100 at the start
+      Rhythm in dots: dash 2.9, inner gap 1.0, letter gap 2.0, word gap 6.4
+      Worst timed  Code  Sent  Off by  Main fault
+      T            ..-      1     17%  inner gaps uneven
+      S            --.      1     13%  gap after it 28% short
+      E            ...      3     13%  dots uneven
+      L            ..-.     2     11%  inner gaps uneven
+      H            ---      3     10%  gap after it 20% short
+
+      """
+    expect run_command("", input: input) == CommandResult { stdout }
   })
 }
 
