@@ -70,6 +70,20 @@ spec fn Beam.stays_in_time(self, move: Move, heard: Level) -> Bool {
   @is_in_time() and not move.is_jump and heard == rhythm.perfect.estimate(move.kind)
 }
 
+// Whether a candidate respects what its signal clearly is, by the estimates of its own reading.
+spec fn is_allowed(
+  parents: [Reading; width],
+  is_mark: Bool,
+  heard: Level,
+  packed: Candidate,
+) -> Bool {
+  packed >= 0
+    and rhythm.allows(
+      parents[parent_of(packed)].rhythm.judge(is_mark, heard),
+      moves(is_mark)[choice_of(packed)],
+    )
+}
+
 fn moves(is_mark: Bool) -> [Move; 4] {
   if is_mark { marks } else { gaps }
 }
@@ -167,6 +181,9 @@ inline fn extend(
   packed: Candidate,
   cost: Cost,
 ) -> Reading {
+  // No reading ever takes a clear signal for something else, whatever it would save.
+  proved require is_allowed(parents, is_mark, heard, packed)
+
   parent = parents[parent_of(packed)]
   move = moves(is_mark)[choice_of(packed)]
   Reading {

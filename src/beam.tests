@@ -52,6 +52,41 @@ test "a full window is overdue, even inside one pattern" {
   expect after(letters, [100; 32]).is_overdue()
 }
 
+// README.md's rule on clear signals, in plain ratios. Levels are rounded, so a signal that's just
+// on a limit is passed over.
+fn expect_clear_signal_kept(estimates: Rhythm, signal: Settled) {
+  off_by = Kind.all.map(kind => level.to_ratio(F64(signal.heard - estimates.estimate(kind)).abs()))
+  near = Kind.all.filter(kind => off_by[Int(kind)] < 1.299)
+  far = Kind.all.filter(kind => off_by[Int(kind)] > 1.701)
+  kind = signal.move.kind
+  if not kind.is_mark {
+    if near.has(:inner_gap) and far.has(:letter_gap) { expect kind is :inner_gap }
+    if (near.has(:letter_gap) or near.has(:word_gap)) and far.has(:inner_gap) {
+      expect kind is not :inner_gap
+    }
+  } else if not signal.move.is_jump {
+    if near.has(:dot) and far.has(:dash) { expect kind is :dot }
+    if near.has(:dash) and far.has(:dot) { expect kind is :dash }
+  }
+}
+
+test "a clear signal is settled as what it is, however shaky the sender" (seed: u32) {
+  var rng = random.new(seed), beam = Beam.new(), estimates = rhythm.perfect
+  letters = alphabet.parse(four_letters)
+  jitter = 0.5 * rng.float()
+  for at in 0..120 {
+    is_mark = at % 2 == 0
+    length = [100.0, 300.0, 100.0, 700.0][rng.below(if is_mark { 2 } else { 4 })]
+    duration = (length * (jitter * rng.normal()).exp()).to_int_clamped(1, 9999)
+    beam.hear(letters, is_mark, level.measure(duration, 100))
+    while beam.is_overdue() {
+      signal = beam.settle()
+      expect_clear_signal_kept(estimates, signal)
+      estimates = estimates.after(signal.move, signal.heard)
+    }
+  }
+}
+
 // The plain version keeps lists of moves and patterns as text, where the real one packs them. The
 // two share the costs and the rhythm, so this checks the search and the packing, and not the
 // weights.

@@ -85,6 +85,39 @@ pub fn Rhythm.error(self, kind: Kind, heard: Level) -> Int { heard - @estimate(k
 
 pub fn Rhythm.is_pause(self, silence: Level) -> Bool { silence >= @word_gap + pause_above_word_gap }
 
+// What a signal's length alone says it is.
+pub type Verdict = dot | dash | inside_letter | ends_letter | doubtful
+
+// A signal is near an estimate within a factor of 1.3, and far from it beyond a factor of 1.7.
+const near = level.measure(130, 100)
+const far = level.measure(170, 100)
+
+fn Rhythm.is_near(self, kind: Kind, heard: Level) -> Bool { @error(kind, heard).abs() <= near }
+fn Rhythm.is_far(self, kind: Kind, heard: Level) -> Bool { @error(kind, heard).abs() > far }
+
+pub fn Rhythm.judge(self, is_mark: Bool, heard: Level) -> Verdict {
+  if is_mark {
+    if @is_near(:dot, heard) and @is_far(:dash, heard) { return :dot }
+    if @is_near(:dash, heard) and @is_far(:dot, heard) { return :dash }
+  } else {
+    if @is_near(:inner_gap, heard) and @is_far(:letter_gap, heard) { return :inside_letter }
+    is_long = @is_near(:letter_gap, heard) or @is_near(:word_gap, heard)
+    if is_long and @is_far(:inner_gap, heard) { return :ends_letter }
+  }
+
+  :doubtful
+}
+
+// Whether a signal may be read this way. Only a new speed can overrule a verdict, on a mark.
+pub table allows(verdict: Verdict, move: Move) -> Bool {
+  :dot           | :dash      => false
+  :dash          | :dot       => false
+  :inside_letter | :inner_gap => true
+  :inside_letter | _          => false
+  :ends_letter   | :inner_gap => false
+  _              | _          => true
+}
+
 // Returns the estimates after one more signal that's read this way.
 pub fn Rhythm.after(self, move: Move, heard: Level) -> Rhythm {
   // People stop to think between letters, so those gaps say nothing about their speed.

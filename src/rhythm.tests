@@ -46,3 +46,26 @@ test "a new speed moves every estimate, and a new spacing only two" {
   expect perfect.after(:letter_gap_at_new_spacing, level.measure(600, 100))
     == Rhythm { ..perfect, letter_gap: slower.letter_gap, word_gap: slower.word_gap }
 }
+
+// Key-ups are negative.
+fn Rhythm.verdict_on(self, duration: Int) -> Verdict {
+  @judge(duration > 0, level.measure(duration.abs(), 100))
+}
+
+test "at first, a signal is clear within a factor of 1.3" {
+  expect perfect.verdict_on(each(77, 130)) is :dot
+  expect perfect.verdict_on(each(231, 390)) is :dash
+  expect perfect.verdict_on(each(-77, -130)) is :inside_letter
+  expect perfect.verdict_on(each(-231, -390, -539, -910)) is :ends_letter
+  for duration in [76, 131, 230, 391, -76, -131, -230, -391, -538, -911] {
+    expect perfect.verdict_on(duration) is :doubtful
+  }
+}
+
+test "a signal is doubtful within a factor of 1.7 of the other kind" {
+  two_dots = level.of_dots(2)
+  crowded = Rhythm { ..perfect, dash: two_dots, letter_gap: two_dots }
+  expect crowded.verdict_on(117) is :dot and crowded.verdict_on(171) is :dash
+  expect crowded.verdict_on(-117) is :inside_letter and crowded.verdict_on(-171) is :ends_letter
+  expect crowded.verdict_on(each(118, 170, -118, -170)) is :doubtful
+}
