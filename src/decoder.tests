@@ -72,6 +72,14 @@ test "a sudden change of speed is followed" {
   expect decode(durations) == "THE QUICK BROWN FOX JUMPS OVER THE LAZY DOG"
 }
 
+// The last dash and the word gap would also pass for a slow dot and a slow letter gap.
+test "slowing down between words doesn't change the letter before" {
+  had: List<Int> = [
+    356, -104, 337, -85, 268, -372, 136, -97, 309, -96, 89, -319, 85, -138, 78, -98, 105, -115, 333,
+  ]
+  expect decode(had + [-848] + Hand { dot: 300.0 }.send("AND")) == "HAD AND"
+}
+
 test "a bounce or a stuck key doesn't throw off the speed" {
   var durations = Hand { jitter: 0.05 }.send("THE QUICK BROWN FOX")
   durations[6] = 20_000  // the first dash of H
