@@ -34,8 +34,17 @@ This prints `HI`, and a report:
 
     echo 80 80 80 80 80 80 80 240 80 80 80 | ./handkey --dot 80 --alphabet alphabets/morse.txt
 
+## Wrong patterns, and letters that are run together
+Timing can't always tell these apart, so there's one rule. A duration is *near* a kind of signal when it's within a factor of 1.3 of the sender's current estimate for that kind, and *far* when it's off by more than a factor of 1.7. However shaky the sender has been, these signals are *clear*:
+
+- A key-down that's near a dot and far from a dash is a dot, and the other way round. The one exception is a change of speed.
+- A gap that's near the inner gap and far from the letter gap never ends a letter.
+- A gap that's near the letter gap or the word gap, and far from the inner gap, always ends one.
+
+Any other signal is doubtful, and the shakier the sender, the more readily it's read in a way that spells letters. So **a pattern with a doubtful signal, in it or on either side of it, may be read as letters.** The estimates are the sender's own: once their letter gap seems to be under 1.7 inner gaps, even an exact inner gap is doubtful.
+
 ## How it works
-Durations become fixed-point logarithms (src/level.stet). Up to eight readings compete (src/beam.stet), each with its own five estimates (src/rhythm.stet), its place in the packed code tree (src/alphabet.stet), and its last 32 choices in one 64-bit word. A reading pays for mistimed signals, for sudden changes of speed, and for patterns that aren't letters (src/costs.stet). That last price grows with the sender's shakiness, so a beginner's run-together letters are split while a perfect sender is taken at their word. It knows no language, so two letters with no gap between them that spell a third, as many do in Morse, are read as the third.
+Durations become fixed-point logarithms (src/level.stet). Up to eight readings compete (src/beam.stet), each with its own five estimates (src/rhythm.stet), its place in the packed code tree (src/alphabet.stet), and its last 32 choices in one 64-bit word. A reading has to take a signal that's clear to its estimates for what it is. It pays for mistimed signals, for sudden changes of speed, and for patterns that aren't letters (src/costs.stet). That last price grows with the sender's shakiness, so a beginner's run-together letters are split while a perfect sender is taken at their word. It knows no language, so two letters with no gap between them that spell a third, as many do in Morse, are read as the third.
 
 It decodes about 1.5 million durations a second, in memory that doesn't grow with the input.
 
@@ -44,12 +53,14 @@ It decodes about 1.5 million durations a second, in memory that doesn't grow wit
 - The decoder only ever adds to the end of its text, so it never changes a letter.
 - No key-up changes the estimates when it arrives, and one that's judged a long pause is discarded. Gaps between letters and words never teach a reading a new speed. Judging what's a long pause is only tested.
 - While every signal is perfectly timed at the starting speed, the likeliest reading takes each for what it is, in any alphabet. Measuring the durations before that, and turning the reading into text after it, are only tested.
+- No reading takes a signal that's judged clear by its own estimates for something else, except a key-down at a new speed, and every signal leaves at least one reading. Judging which signals are clear, and turning the reading into text, are only tested.
 - After each duration, fewer than 32 signals are open to revision, and the likeliest reading holds back at most 3 finished letters. Counting those letters is only tested.
 
 **Tested**
 - Perfect sending, from durations to text, in generated alphabets, with unknown patterns, at generated speeds.
 - On random tapping, each key-down ends up in the text once, and the length of a long pause changes nothing.
-- The packed beam and tree against plain versions. The plain beam shares the costs and the estimates.
+- On shaky tapping, each clear signal is settled as the rule above says.
+- The packed beam and tree against plain versions. The plain beam shares the costs, the estimates and the judging of signals.
 - Accuracy on simulated hands that are shaky, drift, change speed at once, or run letters together. No recording of a real hand has been tried.
 - The report, the input's format, the exit codes, live output, and a million letters through the built program.
 

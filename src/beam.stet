@@ -1,8 +1,8 @@
 // A beam search over the competing readings of the latest signals.
 //
 // Each reading has its own rhythm and its own place in the code tree. Each signal extends every
-// reading in every way that it can be read, and the cheapest few are kept. A signal is settled the
-// way the cheapest reading has it, and the readings that disagree are dropped then, so nothing
+// reading in every way that its rhythm allows, and the cheapest few are kept. A signal is settled
+// the way the cheapest reading has it, and the readings that disagree are dropped then, so nothing
 // that's left can contradict it later.
 import ./alphabet { Alphabet, Node, off_tree, root }
 import ./costs { Shakiness }
@@ -131,6 +131,7 @@ fn Beam.rank(
   heard: Level,
   edit ranked: [Candidate; width * 4],
 ) -> Int {
+  claim result > 0 and every i in 0..result { is_allowed(@readings, is_mark, heard, ranked[i]) }
   claim every sent in 0..4 {
     if @stays_in_time(moves(is_mark)[sent], heard) { ranked[0] == candidate(0, 0, sent) }
   }
@@ -138,8 +139,16 @@ fn Beam.rank(
   var count = 0
   for parent in 0..@count {
     invariant 0 <= count <= 4 * parent and every i in 0..count { ranked[0] <= ranked[i] }
+    invariant every i in 0..count { is_allowed(@readings, is_mark, heard, ranked[i]) }
+    invariant parent == 0 or count > 0
 
     for choice in 0..4 {
+      invariant every i in 0..count { is_allowed(@readings, is_mark, heard, ranked[i]) }
+      invariant count > 0
+        or (parent == 0
+          and (choice == 0
+            or (choice == 1
+              and not rhythm.allows(@readings[0].rhythm.judge(is_mark, heard), moves(is_mark)[0]))))
       invariant every sent in 0..4 {
         if @stays_in_time(moves(is_mark)[sent], heard) {
           if parent > 0 or choice > sent {
@@ -165,11 +174,17 @@ inline fn Beam.price(self, letters: Alphabet, parent: Int, move: Move, heard: Le
   claim if parent == 0 and @is_in_time() { (result == 0) == @stays_in_time(move, heard) }
 
   reading = @readings[parent]
+  verdict = reading.rhythm.judge(move.kind.is_mark, heard)
+  if not rhythm.allows(verdict, move) { return none }
   error = reading.rhythm.error(move.kind, heard)
 
   // Only the cheapest reading may jump, or jumps would crowd the others out of the beam.
   if move.is_jump and (parent > 0 or error.abs() > costs.max_jump) { return none }
-  timing_cost = if move.is_jump { @shakiness.jump(error) } else { costs.misfit(error) }
+  var timing_cost = if move.is_jump { @shakiness.jump(error) } else { costs.misfit(error) }
+  if move is :dot_at_new_speed and verdict is :dash and reading.node != root {
+    timing_cost += @shakiness.slowing_in_letter()
+  }
+
   reading.cost + timing_cost + reading.spelling_cost(letters, @shakiness, move.kind)
 }
 
@@ -200,6 +215,11 @@ fn insert_in_order(edit slots: [Candidate; width * 4], count: Size, new: Candida
   proved require every i in 0..count { slots[0] <= slots[i] }
   claim every i in 0..count + 1 { slots[0] <= slots[i] }
   claim slots[0] == if count == 0 { new } else { min(new, old slots[0]) }
+  claim every i in 0..count + 1 {
+    slots[i] == new
+      or (i < count and slots[i] == old slots[i])
+      or (i > 0 and slots[i] == old slots[i - 1])
+  }
 
   var at = count
   while at > 0 and slots[at - 1] > new {

@@ -97,6 +97,12 @@ data PlainBeam { codes: List<Text>, readings: List<PlainReading>, shakiness: Sha
 fn PlainBeam.extended(self, reading: PlainReading, move: Move, heard: Level) -> PlainReading {
   error = heard - reading.rhythm.estimate(move.kind)
   var cost = if move.is_jump { @shakiness.jump(error) } else { costs.misfit(error) }
+  if move is :dot_at_new_speed
+      and reading.pattern != ""
+      and reading.rhythm.judge(true, heard) is :dash {
+    cost += @shakiness.slowing_in_letter()
+  }
+
   var pattern = copy reading.pattern
   if move.kind.is_mark and pattern == "?" {
     cost += @shakiness.mark_off_tree()
@@ -127,7 +133,8 @@ fn PlainBeam.hear(edit self, is_mark: Bool, heard: Level) -> List<Move> {
   for rank, reading in @readings {
     for move in Move.all {
       may_jump = rank == 0 and (heard - reading.rhythm.estimate(move.kind)).abs() <= costs.max_jump
-      if move.kind.is_mark == is_mark and (may_jump or not move.is_jump) {
+      is_possible = rhythm.allows(reading.rhythm.judge(is_mark, heard), move)
+      if move.kind.is_mark == is_mark and is_possible and (may_jump or not move.is_jump) {
         children.push(@extended(reading, move, heard))
       }
     }

@@ -54,3 +54,7 @@ pub fn Shakiness.jump(self, distance: Int) -> Int {
   base = if @samples < memory { unit / 4 } else { unit }
   base + distance.abs() * (octave / 2)
 }
+
+// The further cost of taking a clear dash inside a letter for a slow dot. People mostly slow down
+// between letters, and the slow signals that follow would pay for either reading's jump.
+pub fn Shakiness.slowing_in_letter(self) -> Int { @unknown_pattern() }
