@@ -124,6 +124,17 @@ test "Morse is read too" {
   expect text == "{passage}\n"
 }
 
+// At three times the speed, a dot and an inner gap would be Morse's T and a letter gap.
+test "a clear pattern isn't taken for letters at another speed" {
+  hi = [130, -70, 75, -125, 140, -80, 70, -290, 125, -135, 75, -700]
+  dots = ".".repeat(each(6, 8, 40))
+  var decoder = Decoder(alphabet.parse(morse.utf8_lossy()), 100), text = ""
+  decoder.feed(hi, edit text)
+  decoder.feed(Hand {}.tap(dots), edit text)
+  decoder.end_line(edit text)
+  expect text == "HI [{dots}]\n"
+}
+
 // The tests from here on try NOTES.md's rules on generated sending.
 
 type Break = letter | word | pause
