@@ -1,5 +1,7 @@
 import random
+import ./sender { Hand, passage }
 
+const morse: [u8] = embed "../alphabets/morse.txt"
 const four_letters = ".- A\n-. N\n.. I\n-- M"
 
 // Hears marks and gaps in turn, starting with a mark, where a dot is 100 ms.
@@ -83,6 +85,70 @@ test "a clear signal is settled as what it is, however shaky the sender" (seed: 
       signal = beam.settle()
       expect_clear_signal_kept(estimates, signal)
       estimates = estimates.after(signal.move, signal.heard)
+    }
+  }
+}
+
+// Hears a mark or a gap, whichever is next, and adds what that settles.
+fn Beam.follow(edit self, letters: Alphabet, heard: Level, edit settled: List<Settled>) {
+  @hear(letters, (settled.size + @pending) % 2 == 0, heard)
+  while @is_overdue() { settled.push(@settle()) }
+}
+
+// Returns a gap that ends a letter, and then a pattern. Runs of dots are the commonest wrong
+// patterns, and the likeliest to pass for letters at another speed.
+fn draw_pattern(edit rng: random.Rng) -> List<Kind> {
+  dashes = if rng.chance(0.5) { 0.0 } else { 0.5 }
+  List.filled_by(2 + 2 * rng.below(20), at => if at % 2 == 1 {
+    if rng.chance(dashes) { Kind.dash } else { Kind.dot }
+  } else if at > 0 {
+    Kind.inner_gap
+  } else if rng.chance(0.5) {
+    Kind.letter_gap
+  } else {
+    Kind.word_gap
+  })
+}
+
+test "a clear pattern is read as it was tapped, whatever came before it" (
+  seed: u32,
+  is_morse: Bool,
+) {
+  var rng = random.new(seed)
+  codes = if is_morse { sender.codes_of(morse) } else { sender.codes_of() }
+  letters = if is_morse { alphabet.parse(morse.utf8_lossy()) } else { alphabet.built_in() }
+  for _ in 0..20 {
+    var beam = Beam.new(), settled = List<Settled>()
+    hand = Hand { letter_gap: 2.0 + 2.0 * rng.float(), jitter: 0.4 * rng.float() }
+    words = sender.encode(passage[..1 + rng.below(20)].trim(), codes)
+    before = hand.tap(words, rng.below(1 << 30))
+    for duration in before {
+      beam.follow(letters, level.measure(duration.abs(), 100), edit settled)
+    }
+
+    // Each signal is within 20% of its estimate, which is clear unless the estimates are crowded.
+    start = beam.rhythm(letters)
+    pattern = draw_pattern(edit rng)
+    var estimates = start, is_clear = true
+    for kind in pattern {
+      heard = estimates.estimate(kind) + rng.below(octave / 2) - octave / 4
+      is_clear = is_clear and estimates.judge(kind.is_mark, heard) is not :doubtful
+      beam.follow(letters, heard, edit settled)
+      estimates = estimates.after(
+        Move.all.first_where(move => move.kind == kind) else panic("each kind has a move"),
+        heard,
+      )
+    }
+
+    beam.stop(letters)
+    while beam.pending > 0 { settled.push(beam.settle()) }
+
+    // If the earlier signals were revised, so were the estimates that the pattern was clear to.
+    var revised = rhythm.perfect
+    for signal in settled[..before.size] { revised = revised.after(signal.move, signal.heard) }
+    if is_clear and revised == start {
+      kinds = settled[before.size..].map(signal => signal.move.kind)
+      expect kinds[0] is not :inner_gap and kinds[1..] == pattern[1..]
     }
   }
 }
