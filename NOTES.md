@@ -1,7 +1,8 @@
 # Notes
 
 ## Open questions about the spec
-None.
+- **Is a clear pattern ever a change of speed?** In Morse, six exact dots are also six Ts at three times the speed. The alphabet is never taken as a reason to believe that, so the pattern is shown. Lone marks are the exception: `[-][-][-]` may be a slow E.
+- **Whose is the "current estimate" while readings compete?** Each reading is held to its own, so the text obeys the estimates that the report follows. Rarely, very shaky letters are revised along with their estimates, and a signal that seemed clear as it arrived becomes doubtful.
 
 ## Rules that must always hold
 1. A letter that's been printed is never changed.

@@ -41,10 +41,12 @@ Timing can't always tell these apart, so there's one rule. A duration is *near* 
 - A gap that's near the inner gap and far from the letter gap never ends a letter.
 - A gap that's near the letter gap or the word gap, and far from the inner gap, always ends one.
 
-Any other signal is doubtful, and the shakier the sender, the more readily it's read in a way that spells letters. So **a pattern with a doubtful signal, in it or on either side of it, may be read as letters.** The estimates are the sender's own: once their letter gap seems to be under 1.7 inner gaps, even an exact inner gap is doubtful.
+A pattern whose signals are all clear is shown as it was tapped. But clear dashes that each stand alone are just what a slower sender's dots look like, so they may be followed as a change of speed.
+
+Any other signal is doubtful, and the shakier the sender, the more readily it's read in a way that spells letters. So **a pattern with a doubtful signal, in it or on either side of it, may be read as letters.** The estimates are the sender's own: once their letter gap seems to be under 1.7 inner gaps, even an exact inner gap is doubtful. And if the last few letters are revised, the estimates are revised with them.
 
 ## How it works
-Durations become fixed-point logarithms (src/level.stet). Up to eight readings compete (src/beam.stet), each with its own five estimates (src/rhythm.stet), its place in the packed code tree (src/alphabet.stet), and its last 32 choices in one 64-bit word. A reading has to take a signal that's clear to its estimates for what it is. It pays for mistimed signals, for sudden changes of speed, and for patterns that aren't letters (src/costs.stet). That last price grows with the sender's shakiness, so a beginner's run-together letters are split while a perfect sender is taken at their word. It knows no language, so two letters with no gap between them that spell a third, as many do in Morse, are read as the third.
+Durations become fixed-point logarithms (src/level.stet). Up to eight readings compete (src/beam.stet), each with its own five estimates (src/rhythm.stet), its place in the packed code tree (src/alphabet.stet), and its last 32 choices in one 64-bit word. A reading has to take a signal that's clear to its estimates for what it is. It pays for mistimed signals, for sudden changes of speed, and for patterns that aren't letters (src/costs.stet). That last price grows with the sender's shakiness, so a beginner's run-together letters are split while a perfect sender is taken at their word. A clear pattern of two marks or more doesn't pay it. It knows no language, so two letters with no gap between them that spell a third, as many do in Morse, are read as the third.
 
 It decodes about 1.5 million durations a second, in memory that doesn't grow with the input.
 
@@ -59,7 +61,7 @@ It decodes about 1.5 million durations a second, in memory that doesn't grow wit
 **Tested**
 - Perfect sending, from durations to text, in generated alphabets, with unknown patterns, at generated speeds.
 - On random tapping, each key-down ends up in the text once, and the length of a long pause changes nothing.
-- On shaky tapping, each clear signal is settled as the rule above says.
+- On shaky tapping, each clear signal is settled as the rule above says, and a clear pattern is read as it was tapped, if the estimates that it was clear to aren't revised.
 - The packed beam and tree against plain versions. The plain beam shares the costs, the estimates and the judging of signals.
 - Accuracy on simulated hands that are shaky, drift, change speed at once, or run letters together. No recording of a real hand has been tried.
 - The report, the input's format, the exit codes, live output, and a million letters through the built program.

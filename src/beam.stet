@@ -7,7 +7,7 @@
 import ./alphabet { Alphabet, Node, off_tree, root }
 import ./costs { Shakiness }
 import ./level { Level, octave }
-import ./rhythm { Kind, Move, Rhythm }
+import ./rhythm { Kind, Move, Rhythm, Verdict }
 
 const width = 8
 
@@ -28,7 +28,19 @@ const marks = [Move.dot, :dash, :dot_at_new_speed, :dash_at_new_speed]
 const gaps = [Move.inner_gap, :letter_gap, :word_gap, :letter_gap_at_new_spacing]
 
 type Cost = Int where 0 <= it < margin  // above the cheapest reading's
-type Reading { cost: Cost, rhythm: Rhythm, node: Node, history: u64 }
+type Reading { cost: Cost, rhythm: Rhythm, node: Node, history: u64, clarity: Clarity = :starting }
+
+// Whether all of the latest pattern has been clear at one speed, along with the gap before it.
+// Until its first inner gap it's only starting, since a slow sender's dots look like lone dashes.
+type Clarity = starting | clear | doubtful
+
+table next_clarity(clarity: Clarity, verdict: Verdict, move: Move) -> Clarity {
+  _         | :doubtful      | _                                       => :doubtful
+  _         | _              | :dot_at_new_speed or :dash_at_new_speed => :doubtful
+  _         | :ends_letter   | _                                       => :starting
+  :starting | :inside_letter | _                                       => :clear
+  _         | _              | _                                       => clarity
+}
 
 pub type Beam {
   readings: [Reading; width],  // The first `count` are alive, with the cheapest first.
@@ -185,7 +197,11 @@ inline fn Beam.price(self, letters: Alphabet, parent: Int, move: Move, heard: Le
     timing_cost += @shakiness.slowing_in_letter()
   }
 
-  reading.cost + timing_cost + reading.spelling_cost(letters, @shakiness, move.kind)
+  // A clear pattern is meant. If it had a price, a made-up change of speed could undercut it.
+  is_meant = reading.clarity is :clear and next_clarity(:clear, verdict, move) is not :doubtful
+  spelling_cost = if is_meant { 0 } else { reading.spelling_cost(letters, @shakiness, move.kind) }
+  break_cost = if move is :word_gap { @shakiness.word_break() } else { 0 }
+  reading.cost + timing_cost + spelling_cost + break_cost
 }
 
 inline fn extend(
@@ -206,6 +222,7 @@ inline fn extend(
     rhythm: parent.rhythm.after(move, heard),
     node: parent.next_node(letters, move.kind),
     history: (parent.history <<% 2) | u64(choice_of(packed)),
+    clarity: next_clarity(parent.clarity, parent.rhythm.judge(is_mark, heard), move),
   }
 }
 
@@ -243,8 +260,7 @@ fn Reading.spelling_cost(self, letters: Alphabet, shakiness: Shakiness, kind: Ki
     :dot | :dash if @node == off_tree => shakiness.mark_off_tree()
     :dot | :dash if @next_node(letters, kind) == off_tree => shakiness.unknown_pattern()
     :dot | :dash | :inner_gap => 0
-    :letter_gap => @ending_cost(letters, shakiness)
-    :word_gap => @ending_cost(letters, shakiness) + shakiness.word_break()
+    :letter_gap | :word_gap => @ending_cost(letters, shakiness)
   }
 }
 
@@ -299,7 +315,8 @@ pub fn Beam.settle(edit self) -> Settled {
 fn Beam.winner(self, letters: Alphabet) -> Int {
   var winner = 0, lowest = Int.max_value()
   for at, reading in @readings[..@count] {
-    cost = reading.cost + reading.ending_cost(letters, @shakiness)
+    var cost: Int = reading.cost
+    if reading.clarity is :doubtful { cost += reading.ending_cost(letters, @shakiness) }
     if cost < lowest { (winner, lowest) = (at, cost) }
   }
 
@@ -317,6 +334,6 @@ pub fn Beam.stop(edit self, letters: Alphabet) {
     @is_in_time() and @readings[0].history == old @readings[0].history
   }
 
-  @readings[0] = Reading { ..@readings[@winner(letters)], cost: 0, node: root }
+  @readings[0] = Reading { ..@readings[@winner(letters)], cost: 0, node: root, clarity: :starting }
   @count = 1
 }

@@ -156,33 +156,44 @@ test "a clear pattern is read as it was tapped, whatever came before it" (
 // The plain version keeps lists of moves and patterns as text, where the real one packs them. The
 // two share the costs and the rhythm, so this checks the search and the packing, and not the
 // weights.
-data PlainReading { cost: Int, rhythm: Rhythm, pattern: Text, moves: List<Move>, error: Int = 0 }
+data PlainReading {
+  cost: Int,
+  rhythm: Rhythm,
+  pattern: Text,
+  moves: List<Move>,
+  error: Int = 0,
+  verdicts: List<Verdict> = [],  // on the gap before the latest pattern, and on its signals
+}
+
 data PlainBeam { codes: List<Text>, readings: List<PlainReading>, shakiness: Shakiness }
 
 // Patterns that no letter starts with are all written as "?".
 fn PlainBeam.extended(self, reading: PlainReading, move: Move, heard: Level) -> PlainReading {
   error = heard - reading.rhythm.estimate(move.kind)
   var cost = if move.is_jump { @shakiness.jump(error) } else { costs.misfit(error) }
-  if move is :dot_at_new_speed
-      and reading.pattern != ""
-      and reading.rhythm.judge(true, heard) is :dash {
+  verdict = reading.rhythm.judge(move.kind.is_mark, heard)
+  if move is :dot_at_new_speed and verdict is :dash and reading.pattern != "" {
     cost += @shakiness.slowing_in_letter()
   }
 
-  var pattern = copy reading.pattern
+  var pattern = copy reading.pattern, spelling = 0
   if move.kind.is_mark and pattern == "?" {
-    cost += @shakiness.mark_off_tree()
+    spelling = @shakiness.mark_off_tree()
   } else if move.kind.is_mark {
     pattern += if move.kind is :dot { "." } else { "-" }
     if not @codes.any(code => code.starts_with(pattern)) {
       pattern = "?"
-      cost += @shakiness.unknown_pattern()
+      spelling = @shakiness.unknown_pattern()
     }
   } else if move.kind is not :inner_gap {
-    if pattern != "?" and not @codes.has(pattern) { cost += @shakiness.unknown_pattern() }
+    if pattern != "?" and not @codes.has(pattern) { spelling = @shakiness.unknown_pattern() }
     if move.kind is :word_gap { cost += @shakiness.word_break() }
     pattern = ""
   }
+
+  latest: Verdict = if move.is_jump and move.kind.is_mark { :doubtful } else { verdict }
+  verdicts = reading.verdicts + [latest]
+  if verdicts.has(:doubtful) or not verdicts.has(:inside_letter) { cost += spelling }
 
   PlainReading {
     cost: reading.cost + cost,
@@ -190,6 +201,7 @@ fn PlainBeam.extended(self, reading: PlainReading, move: Move, heard: Level) -> 
     pattern,
     moves: reading.moves + [move],
     error: if move.is_jump { 0 } else { error },
+    verdicts: if pattern == "" { [latest] } else { verdicts },
   }
 }
 

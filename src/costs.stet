@@ -16,8 +16,8 @@ pub fn misfit(error: Int) -> Int {
   if size <= slip { size * size } else { slip * slip + (size - slip) * (octave / 2) }
 }
 
-// A running mean of the squared errors. It sets how far the alphabet may overrule the timing: not
-// at all for a perfect sender, who means whatever they tap, and a long way for a beginner.
+// A running mean of the squared errors. It sets how far the alphabet may overrule doubtful timing:
+// not at all for a perfect sender, who means whatever they tap, and a long way for a beginner.
 pub type Shakiness { pub readonly mean: Square = 0, samples: Samples = 0 }
 
 const max_square = unit / 2

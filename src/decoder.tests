@@ -135,6 +135,19 @@ test "a clear pattern isn't taken for letters at another speed" {
   expect text == "HI [{dots}]\n"
 }
 
+test "a lone clear mark at the end of a line isn't taken for a new speed" {
+  var decoder = Decoder(alphabet.parse(". E\n-. N"), 100), text = ""
+  decoder.feed([400, -65, 145, -700, 300], edit text)
+  decoder.end_line(edit text)
+  expect text == "N [-]\n"
+}
+
+// At a third of the speed, E looks just like three clear dashes that are each a pattern.
+test "slow dots are still followed as a change of speed" {
+  durations = Hand { jitter: 0.15 }.send("THE QUICK ", 1) + Hand { dot: 300.0 }.send("EAT")
+  expect decode(durations) == "THE QUICK EAT"
+}
+
 // The tests from here on try NOTES.md's rules on generated sending.
 
 type Break = letter | word | pause
