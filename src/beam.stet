@@ -116,6 +116,12 @@ pub fn Beam.hear(edit self, letters: Alphabet, is_mark: Bool, heard: Level) {
   parents = @readings
   best = ranked[0]
   @readings[0] = extend(parents, letters, is_mark, heard, best, 0)
+  prove every choice in 0..4 {
+    if (old self).stays_in_time(moves(is_mark)[choice], heard) {
+      parent_of(best) == 0 and choice_of(best) == choice and @readings[0].rhythm == rhythm.perfect
+    }
+  }
+
   @count = 1
   for packed in ranked[1..count] {
     cost = Cost.of(cost_of(packed) - cost_of(best)) else break
@@ -156,11 +162,14 @@ fn Beam.rank(
 
     for choice in 0..4 {
       invariant every i in 0..count { is_allowed(@readings, is_mark, heard, ranked[i]) }
-      invariant count > 0
-        or (parent == 0
-          and (choice == 0
-            or (choice == 1
-              and not rhythm.allows(@readings[0].rhythm.judge(is_mark, heard), moves(is_mark)[0]))))
+
+      // No verdict rules out both of the first two choices, so there's always a candidate.
+      invariant if count == 0 {
+        parent == 0 and every earlier in 0..min(choice, 2) {
+          not is_allowed(@readings, is_mark, heard, candidate(0, 0, earlier))
+        }
+      }
+
       invariant every sent in 0..4 {
         if @stays_in_time(moves(is_mark)[sent], heard) {
           if parent > 0 or choice > sent {
