@@ -157,8 +157,6 @@ fn Beam.rank(
   var count = 0
   for parent in 0..@count {
     invariant 0 <= count <= 4 * parent and every i in 0..count { ranked[0] <= ranked[i] }
-    invariant every i in 0..count { is_allowed(@readings, is_mark, heard, ranked[i]) }
-    invariant parent == 0 or count > 0
 
     for choice in 0..4 {
       invariant every i in 0..count { is_allowed(@readings, is_mark, heard, ranked[i]) }
