@@ -19,6 +19,6 @@
 - A letter is one visible character other than a square bracket, and has one code. A code has at most 12 marks, so that a letter fits inside what can be revised. An unknown pattern has no limit.
 - An unknown pattern is printed as it's settled, so its opening bracket can appear before it ends.
 - The estimates stay apart: a dash is 1.9 to 5.3 dots, an inner gap 0.5 to 2 dots, a letter gap 1.4 to 11 inner gaps, and a word gap 1.7 to 4 letter gaps.
-- A sudden change of speed of up to five times is followed at once. A larger one can cost some letters.
+- A sudden change of speed of up to five times is followed at once. A larger one can cost some letters, and so can one of about three times, which makes dots and dashes look like each other. A shaky sender is taken to slow down between letters sooner than inside one.
 - The report lists at most five letters, and none whose error rounds to 0%. A letter answers for the gap after it, unless that ends a word. A signal that's read as the start of a new speed or spacing counts as well timed.
 - If whatever reads the output goes away, the program ends quietly with 141.

@@ -45,6 +45,8 @@ A pattern whose signals are all clear is shown as it was tapped. But clear dashe
 
 Any other signal is doubtful, and the shakier the sender, the more readily it's read in a way that spells letters. So **a pattern with a doubtful signal, in it or on either side of it, may be read as letters.** The estimates are the sender's own: once their letter gap seems to be under 1.7 inner gaps, even an exact inner gap is doubtful. And if the last few letters are revised, the estimates are revised with them.
 
+The rule cuts both ways. Until a sender's crowding has been learned, two letters with a gap of 1.3 dots or less between them are one pattern.
+
 ## How it works
 Durations become fixed-point logarithms (src/level.stet). Up to eight readings compete (src/beam.stet), each with its own five estimates (src/rhythm.stet), its place in the packed code tree (src/alphabet.stet), and its last 32 choices in one 64-bit word. A reading has to take a signal that's clear to its estimates for what it is. It pays for mistimed signals, for sudden changes of speed, and for patterns that aren't letters (src/costs.stet). That last price grows with the sender's shakiness, so a beginner's run-together letters are split while a perfect sender is taken at their word. A clear pattern of two marks or more doesn't pay it. It knows no language, so two letters with no gap between them that spell a third, as many do in Morse, are read as the third.
 
@@ -55,7 +57,7 @@ It decodes about 1.5 million durations a second, in memory that doesn't grow wit
 - The decoder only ever adds to the end of its text, so it never changes a letter.
 - No key-up changes the estimates when it arrives, and one that's judged a long pause is discarded. Gaps between letters and words never teach a reading a new speed. Judging what's a long pause is only tested.
 - While every signal is perfectly timed at the starting speed, the likeliest reading takes each for what it is, in any alphabet. Measuring the durations before that, and turning the reading into text after it, are only tested.
-- No reading takes a signal that's judged clear by its own estimates for something else, except a key-down at a new speed, and every signal leaves at least one reading. Judging which signals are clear, and turning the reading into text, are only tested.
+- No reading takes a signal that's judged clear by its own estimates for something else, except a key-down at a new speed, and every signal leaves at least one reading. Judging which signals are clear and what that rules out, and turning the reading into text, are only tested.
 - After each duration, fewer than 32 signals are open to revision, and the likeliest reading holds back at most 3 finished letters. Counting those letters is only tested.
 
 **Tested**
