@@ -151,26 +151,42 @@ test "slow dots are still followed as a change of speed" {
 // The tests from here on try NOTES.md's rules on generated sending.
 
 type Break = letter | word | pause
-type Code = Int where 2 <= it < 64  // the bits below the top one are one to five marks
 
-fn marks_of(code: Int) -> Text { code.to_radix(2)[1..].replace("0", ".").replace("1", "-") }
+// A code has 1 to 12 marks, which are the low bits of a number. Its length is drawn separately, so
+// that short codes are as common as long ones.
+type CodeSize = Int where 1 <= it <= 12
+data Code { size: CodeSize, bits: u16 }
+
+fn Code.marks(self) -> Text { marks_of((1 << @size) + @bits % (1 << @size)) }
+
+// A number picks one of the alphabet's letters.
+type Pattern = letter(u8) | cut_short(u8, CodeSize) | run_on(u8, Code) | other(Code)
+
+fn Pattern.marks(self, known: [Text]) -> Text {
+  match self {
+    :letter(number) => known[number % known.size]
+    :cut_short(number, size) => known[number % known.size].first_bytes(size)
+    :run_on(number, more) => known[number % known.size] + more.marks()
+    :other(code) => code.marks()
+  }
+}
 
 test "perfect sending decodes exactly, in any alphabet" (
+  first_code: Code,
   codes: List<Code>,
-  message: List<(u8, Break)>,
+  message: List<(Pattern, Break)>,
   dot: StartingDot,
 ) {
-  known = Set.of(codes + [2]).keys().first_items(26).map(code => marks_of(code))
-  names = "ABCDEFGHIJKLMNOPQRSTUVWXYZ"
+  names = "Aé.ᚠ-🔑#HIJKLMNOPQRSTUVWXYZ".char_list()
+  known = Set.of((codes + [first_code]).map(code => code.marks())).keys().first_items(names.size)
   var file = ""
-  for at, code in known { file.add("{code} {names[at..=at]}\n") }
+  for at, code in known { file.add("{code} {names[at]}\n") }
 
   var decoder = Decoder(alphabet.parse(file), dot), text = "", expected = ""
-  for at, (number, after) in message {
-    // About half are letters, and the others are any pattern of up to seven marks.
-    marks = if number % 2 == 0 { known[number / 2 % known.size] } else { marks_of(number / 2 + 2) }
+  for at, (pattern, after) in message {
+    marks = pattern.marks(known)
     decoder.feed(Hand { dot: F64(dot) }.tap(marks), edit text)
-    expected.add(if known.find(marks) is some(i) { "{names[i..=i]}" } else { "[{marks}]" })
+    expected.add(if known.find(marks) is some(i) { "{names[i]}" } else { "[{marks}]" })
 
     (dots, separator) = match if at == message.size - 1 { Break.pause } else { after } {
       :letter => (3, "")
@@ -183,6 +199,24 @@ test "perfect sending decodes exactly, in any alphabet" (
   }
 
   expect text == expected
+}
+
+// The bits below a number's top one are its marks.
+fn marks_of(number: Int) -> Text { number.to_radix(2)[1..].replace("0", ".").replace("1", "-") }
+
+test "perfect sending decodes exactly, where every code of up to 12 marks is a letter" {
+  var file = "", expected = "", patterns = List<Text>()
+  for number in 2..1 << 13 {
+    name = Char.of(u32(0x4e00 + number)) else panic("these are all Chinese characters")
+    file.add("{marks_of(number)} {name}\n")
+    patterns.push(marks_of(number))
+    expected.push_char(name)
+  }
+
+  var decoder = Decoder(alphabet.parse(file), 100), text = ""
+  decoder.feed(Hand {}.tap(patterns.join(" ") + "/-------------"), edit text)
+  decoder.end_line(edit text)
+  expect text == "{expected} [-------------]\n"
 }
 
 // Returns key-downs and key-ups in turn, with no rhythm at all. It starts and ends on a key-down.
