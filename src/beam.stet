@@ -126,7 +126,7 @@ pub fn Beam.hear(edit self, letters: Alphabet, is_mark: Bool, heard: Level) {
   for packed in ranked[1..count] {
     cost = Cost.of(cost_of(packed) - cost_of(best)) else break
     child = extend(parents, letters, is_mark, heard, packed, cost)
-    if @readings[..@count].any(kept => kept.is_like(child)) { continue }
+    if @readings[..@count].any(kept => kept.stands_in_for(child)) { continue }
     @readings[@count] = child
     @count += 1
     if @count == width { break }
@@ -276,8 +276,11 @@ fn Reading.ending_cost(self, letters: Alphabet, shakiness: Shakiness) -> Int {
   if @node == off_tree or letters.is_letter(@node) { 0 } else { shakiness.unknown_pattern() }
 }
 
-fn Reading.is_like(self, other: Reading) -> Bool {
+// Whether this reading makes a dearer one needless. A doubtful pattern can't stand in for a clear
+// one, since only the doubtful one would pay for leaving the alphabet.
+fn Reading.stands_in_for(self, other: Reading) -> Bool {
   @node == other.node
+    and not (@clarity is :doubtful and other.clarity is :clear)
     and (@rhythm.dot - other.rhythm.dot).abs() < alike
     and (@rhythm.letter_gap - other.rhythm.letter_gap).abs() < alike
 }

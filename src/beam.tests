@@ -167,6 +167,10 @@ data PlainReading {
 
 data PlainBeam { codes: List<Text>, readings: List<PlainReading>, shakiness: Shakiness }
 
+fn is_clear_pattern(verdicts: [Verdict]) -> Bool {
+  verdicts.has(:inside_letter) and not verdicts.has(:doubtful)
+}
+
 // Patterns that no letter starts with are all written as "?".
 fn PlainBeam.extended(self, reading: PlainReading, move: Move, heard: Level) -> PlainReading {
   error = heard - reading.rhythm.estimate(move.kind)
@@ -193,7 +197,7 @@ fn PlainBeam.extended(self, reading: PlainReading, move: Move, heard: Level) -> 
 
   latest: Verdict = if move.is_jump and move.kind.is_mark { :doubtful } else { verdict }
   verdicts = reading.verdicts + [latest]
-  if verdicts.has(:doubtful) or not verdicts.has(:inside_letter) { cost += spelling }
+  if not is_clear_pattern(verdicts) { cost += spelling }
 
   PlainReading {
     cost: reading.cost + cost,
@@ -224,6 +228,7 @@ fn PlainBeam.hear(edit self, is_mark: Bool, heard: Level) -> List<Move> {
   for child in children {
     is_new = @readings.all(
       kept => kept.pattern != child.pattern
+        or (kept.verdicts.has(:doubtful) and is_clear_pattern(child.verdicts))
         or (kept.rhythm.dot - child.rhythm.dot).abs() >= alike
         or (kept.rhythm.letter_gap - child.rhythm.letter_gap).abs() >= alike
     )

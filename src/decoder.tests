@@ -135,6 +135,16 @@ test "a clear pattern isn't taken for letters at another speed" {
   expect text == "HI [{dots}]\n"
 }
 
+// These dots drift, so a reading with a slightly new speed becomes cheaper than the clear one.
+test "a clear pattern isn't dropped for a doubtful one that's much like it" {
+  th: List<Int> = [216, -312, 113, -107, 144, -86, 98, -90, 130, -334]
+  dots = [100, -83, 129, -107, 139, -125, 135, -132, 148, -86, 122, -88, 133]
+  var decoder = Decoder(alphabet.parse(morse.utf8_lossy()), 100), text = ""
+  decoder.feed(th + dots, edit text)
+  decoder.end_line(edit text)
+  expect text == "TH[.......]\n"
+}
+
 test "a lone clear mark at the end of a line isn't taken for a new speed" {
   var decoder = Decoder(alphabet.parse(". E\n-. N"), 100), text = ""
   decoder.feed([400, -65, 145, -700, 300], edit text)
