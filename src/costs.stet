@@ -45,8 +45,8 @@ pub fn Shakiness.mark_off_tree(self) -> Int { @unknown_pattern() / 8 }
 // Gaps between words are rarer than gaps between letters.
 pub fn Shakiness.word_break(self) -> Int { min(4 * @mean, unit * 3 / 5) }
 
-// The largest sudden change that's considered in one step, a factor of 5.
-pub const max_jump = octave * 23 / 10
+// The largest sudden change that's considered in one step: a factor of 5, with room for rounding.
+pub const max_jump = octave * 7 / 3
 
 // The cost of a sudden change of speed or spacing. It's cheap at first, when the estimates are only
 // a guess.

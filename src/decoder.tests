@@ -72,6 +72,11 @@ test "a sudden change of speed is followed" {
   expect decode(durations) == "THE QUICK BROWN FOX JUMPS OVER THE LAZY DOG"
 }
 
+test "a sudden change of five times is followed at once" {
+  durations = Hand {}.send("THE QUICK ") + Hand { dot: each(20.0, 500.0) }.send("BROWN FOX")
+  expect decode(durations) == "THE QUICK BROWN FOX"
+}
+
 // The last dash and the word gap would also pass for a slow dot and a slow letter gap.
 test "slowing down between words doesn't change the letter before" {
   had: List<Int> = [
