@@ -117,6 +117,7 @@ test "a clear pattern is read as it was tapped, whatever came before it" (
   var rng = random.new(seed)
   codes = if is_morse { sender.codes_of(morse) } else { sender.codes_of() }
   letters = if is_morse { alphabet.parse(morse.utf8_lossy()) } else { alphabet.built_in() }
+  var checked = 0
   for _ in 0..20 {
     var beam = Beam.new(), settled = List<Settled>()
     hand = Hand { letter_gap: 2.0 + 2.0 * rng.float(), jitter: 0.4 * rng.float() }
@@ -149,8 +150,11 @@ test "a clear pattern is read as it was tapped, whatever came before it" (
     if is_clear and revised == start {
       kinds = settled[before.size..].map(signal => signal.move.kind)
       expect kinds[0] is not :inner_gap and kinds[1..] == pattern[1..]
+      checked += 1
     }
   }
+
+  expect checked >= 10
 }
 
 // The plain version keeps lists of moves and patterns as text, where the real one packs them. The

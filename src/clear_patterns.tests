@@ -1,0 +1,154 @@
+// Tries README.md's promise that a pattern whose signals are all clear is shown as it was tapped,
+// from the durations to the text. Which signals are clear is worked out here, in plain ratios.
+import random
+import ./alphabet { Alphabet }
+import ./beam { Beam, Settled }
+import ./decoder { Decoder }
+import ./level
+import ./rhythm { Kind, Move, Rhythm }
+import ./sender { Hand, passage }
+
+const built_in: [u8] = embed "../alphabets/built-in.txt"
+const morse: [u8] = embed "../alphabets/morse.txt"
+
+data Tap { kind: Kind, duration: Int }
+
+// Returns an estimate in milliseconds, for a starting dot of 100.
+fn expected_ms(estimates: Rhythm, kind: Kind) -> F64 {
+  100.0 * level.to_ratio(F64(estimates.estimate(kind)))
+}
+
+fn Tap.factor_off(self, estimates: Rhythm, kind: Kind) -> F64 {
+  ratio = F64(@duration) / expected_ms(estimates, kind)
+  max(ratio, 1.0 / ratio)
+}
+
+fn Tap.teach(self, estimates: Rhythm) -> Rhythm {
+  move = Move.from_name(@kind.name) else panic("each kind has a move of the same name")
+  estimates.after(move, level.measure(@duration, 100))
+}
+
+table rival(kind: Kind) -> Kind {
+  :dot                     => :dash
+  :dash                    => :dot
+  :inner_gap               => :letter_gap
+  :letter_gap or :word_gap => :inner_gap
+}
+
+// Durations are measured to about 0.1%, so one that's just on a limit doesn't count.
+fn are_clear(taps: [Tap], start: Rhythm) -> Bool {
+  var estimates = start
+  for tap in taps {
+    if tap.factor_off(estimates, tap.kind) > 1.297 { return false }
+    if tap.factor_off(estimates, rival(tap.kind)) < 1.703 { return false }
+    estimates = tap.teach(estimates)
+  }
+
+  true
+}
+
+// Runs of dots are the commonest wrong patterns, and the likeliest to pass for letters at another
+// speed.
+fn draw_marks(edit rng: random.Rng) -> Text {
+  dashes = if rng.chance(0.5) { 0.0 } else { 0.5 }
+  var marks = ""
+  for _ in 0..=rng.below(20) {
+    marks.push(if rng.chance(dashes) { '-' } else { '.' })
+  }
+
+  marks
+}
+
+// Taps a gap that ends a letter, and then the marks. Each is within the factor `spread` of its
+// estimate.
+fn tap_closely(marks: Str, start: Rhythm, spread: F64, edit rng: random.Rng) -> List<Tap> {
+  var estimates = start, taps = List<Tap>()
+  for at, mark in marks.bytes {
+    gap: Kind = if at > 0 { :inner_gap } else if rng.chance(0.5) { :letter_gap } else { :word_gap }
+    for kind in [gap, if mark == '-' { Kind.dash } else { Kind.dot }] {
+      length = expected_ms(estimates, kind) * spread.pow(2.0 * rng.float() - 1.0)
+      tap = Tap { kind, duration: length.round().to_int_clamped(1, 1 << 32) }
+      estimates = tap.teach(estimates)
+      taps.push(tap)
+    }
+  }
+
+  taps
+}
+
+// Key-downs and key-ups take turns.
+fn decode(letters: Alphabet, durations: [Int]) -> Text {
+  var decoder = Decoder(letters, 100), text = ""
+  for at, duration in durations {
+    if at % 2 == 0 {
+      decoder.key_down(duration, edit text)
+    } else {
+      decoder.key_up(duration.abs(), edit text)
+    }
+  }
+
+  decoder.end_line(edit text)
+  text
+}
+
+// Returns how each duration is read in the end. A long pause isn't read at all.
+fn settle_all(letters: Alphabet, durations: [Int]) -> List<Settled?> {
+  var beam = Beam.new(), settled = List<Settled?>()
+  for at, duration in durations + [level.max_milliseconds] {
+    heard = level.measure(duration.abs(), 100)
+    if at % 2 == 1 and beam.rhythm(letters).is_pause(heard) {
+      beam.stop(letters)
+      while beam.pending > 0 { settled.push(beam.settle()) }
+      settled.push(none)
+    } else {
+      beam.hear(letters, at % 2 == 0, heard)
+      while beam.is_overdue() { settled.push(beam.settle()) }
+    }
+  }
+
+  settled
+}
+
+// Returns the estimates after the first few durations, as those are read once all have been heard.
+fn estimates_at(letters: Alphabet, durations: [Int], count: Int) -> Rhythm {
+  var estimates = rhythm.perfect
+  for reading in settle_all(letters, durations)[..count] {
+    if reading is some(signal) { estimates = estimates.after(signal.move, signal.heard) }
+  }
+
+  estimates
+}
+
+// The seed is fixed, so that the counts can show how many patterns were really checked.
+test "a clear pattern is shown as it was tapped, whatever came before it" {
+  file = each(built_in, morse)
+  (codes, letters) = (sender.codes_of(file), alphabet.parse(file.utf8_lossy()))
+  var rng = random.new(1), checked = 0, checked_after_revision = 0, lost = 0
+  for _ in 0..10_000 {
+    hand = Hand { letter_gap: 2.0 + 2.0 * rng.float(), jitter: 0.4 * rng.float() }
+    words = sender.encode(passage[..1 + rng.below(20)].trim(), codes)
+    before = hand.tap(words, rng.below(1 << 30))
+    at_first = estimates_at(letters, before, before.size)
+    marks = draw_marks(edit rng)
+    taps = tap_closely(marks, at_first, if rng.chance(0.5) { 1.29 } else { 1.05 }, edit rng)
+    durations = before + taps.map(tap => tap.duration)
+    letter = codes.keys().first_where(name => codes[name] == marks)
+    ending = if letter is some(name) { "{name}\n" } else { "[{marks}]\n" }
+    text = decode(letters, durations)
+
+    // The pattern may have revised the letters before it, and the estimates with them.
+    in_the_end = estimates_at(letters, durations, before.size)
+    if are_clear(taps, in_the_end) {
+      expect text.ends_with(ending)
+      checked += 1
+      if in_the_end != at_first { checked_after_revision += 1 }
+    } else if are_clear(taps, at_first) and not text.ends_with(ending) {
+      lost += 1
+    }
+  }
+
+  expect checked >= 9000 and checked_after_revision >= 10
+
+  // A pattern that only seemed clear as it arrived has no promise, but it's seldom misread.
+  expect lost <= 15
+}
