@@ -61,7 +61,12 @@ pub fn measure(duration: Milliseconds, dot: StartingDot) -> Level {
   of_ratio(u64((duration << ratio_bits) / dot))
 }
 
-pub fn of_dots(dots: u8) -> Level { of_ratio(u64(dots) << ratio_bits) }
+pub fn of_dots(dots: u8) -> Level {
+  require dots > 0
+  claim never panics
+
+  of_ratio(u64(dots) << ratio_bits)
+}
 
 fn of_ratio(ratio: u64) -> Level {
   require ratio > 0

@@ -1,5 +1,7 @@
 // Running estimates of how long a sender makes each kind of signal.
-import ./level { Level, octave }
+part proofs/rhythm
+
+import ./level { Level, length, octave }
 
 // A signal is one key-down, which is a mark, or one key-up, which is a gap.
 pub table Kind | dots: u8 | is_mark: Bool {
@@ -83,7 +85,14 @@ pub fn Rhythm.estimate(self, kind: Kind) -> Int {
 // Returns how much too long a signal is for its kind, or too short if that's negative.
 pub fn Rhythm.error(self, kind: Kind, heard: Level) -> Int { heard - @estimate(kind) }
 
-pub fn Rhythm.is_pause(self, silence: Level) -> Bool { silence >= @word_gap + pause_above_word_gap }
+pub fn Rhythm.is_pause(self, silence: Level) -> Bool {
+  // It's three word gaps or more, to within a thousandth of one.
+  claim if 1000 * length(silence) >= 3001 * length(@word_gap) { result }
+  claim if 1000 * length(silence) <= 2999 * length(@word_gap) { not result }
+
+  proof pause_is_three_word_gaps(silence, @word_gap)
+  silence >= @word_gap + pause_above_word_gap
+}
 
 // What a signal's length alone says it is.
 pub type Verdict = dot | dash | inside_letter | ends_letter | doubtful
@@ -116,6 +125,39 @@ pub table allows(verdict: Verdict, move: Move) -> Bool {
   :inside_letter | _          => false
   :ends_letter   | :inner_gap => false
   _              | _          => true
+}
+
+// README.md's rule on clear signals, in plain lengths and with its factors in thousandths. It
+// shares nothing with `judge` or `allows`.
+pub spec fn Rhythm.rules_out(self, move: Move, heard: Level, within: Int, beyond: Int) -> Bool {
+  match move {
+    :dot => is_within(within, @dash, heard) and not is_within(beyond, @dot, heard)
+    :dash => is_within(within, @dot, heard) and not is_within(beyond, @dash, heard)
+    :dot_at_new_speed | :dash_at_new_speed => false
+    :inner_gap => (is_within(within, @letter_gap, heard) or is_within(within, @word_gap, heard))
+      and not is_within(beyond, @inner_gap, heard)
+    :letter_gap | :word_gap | :letter_gap_at_new_spacing =>
+      is_within(within, @inner_gap, heard) and not is_within(beyond, @letter_gap, heard)
+  }
+}
+
+spec fn is_within(thousandths: Int, estimate: Int, heard: Int) -> Bool {
+  1000 * length(heard) <= thousandths * length(estimate)
+    and 1000 * length(estimate) <= thousandths * length(heard)
+}
+
+// The code refuses just the moves that the rule does, with the factors 1.3 and 1.7 right to a
+// thousandth.
+pub proof fn judging_follows_the_rule(estimates: Rhythm, move: Move, heard: Level) {
+  spec is_allowed = allows(estimates.judge(move.kind.is_mark, heard), move)
+  claim if estimates.rules_out(move, heard, 1299, 1701) { not is_allowed }
+  claim if not estimates.rules_out(move, heard, 1301, 1699) { is_allowed }
+
+  limits_are_factors(estimates.dot, heard)
+  limits_are_factors(estimates.dash, heard)
+  limits_are_factors(estimates.inner_gap, heard)
+  limits_are_factors(estimates.letter_gap, heard)
+  limits_are_factors(estimates.word_gap, heard)
 }
 
 // Returns the estimates after one more signal that's read this way.

@@ -9,17 +9,11 @@ proof fn doubles(octaves: Int, step: Int) {
   if octaves > 0 { doubles(octaves - 1, step) }
 }
 
-// The build checks the logarithms against the powers.
-const tables_agree: Bool = every i in 0..1024 {
-  10_000 * 1024 * powers[fractions[i]] <= 10_002 * 1_000_000 * (1024 + i)
-    and 10_000 * 1_000_000 * (1025 + i) <= 10_012 * 1024 * powers[fractions[i]]
-}
-
+// Sets each of the logarithms against the powers.
 proof fn fraction_is_close(i: Int) {
   require 0 <= i < 1024
   claim 10_000 * 1024 * powers[fractions[i]] <= 10_002 * 1_000_000 * (1024 + i)
   claim 10_000 * 1_000_000 * (1025 + i) <= 10_012 * 1024 * powers[fractions[i]]
-  prove tables_agree
 }
 
 proof fn top_bits(ratio: u64, zeros: Int, index: u64) {
@@ -38,4 +32,65 @@ proof fn top_bits_give_length(ratio: u64, zeros: Int, index: u64) {
   top_bits(ratio, zeros, index)
   fraction_is_close(Int(index))
   doubles(64 - zeros, fractions[index])
+}
+
+proof fn rises(lower: Int, upper: Int) {
+  require bottom <= lower <= upper
+  decreases upper - lower
+  claim length(lower) <= length(upper)
+
+  if lower < upper {
+    rises_by_step(lower)
+    rises(lower + 1, upper)
+  }
+}
+
+proof fn powers_rise(step: Int) {
+  require 0 <= step < octave - 1
+  claim powers[step] <= powers[step + 1]
+}
+
+proof fn rises_by_step(level: Int) {
+  require level >= bottom
+  decreases level - bottom
+  claim length(level) <= length(level + 1)
+
+  if level >= bottom + octave {
+    rises_by_step(level - octave)
+  } else if level + 1 < bottom + octave {
+    powers_rise(level - bottom)
+  }
+}
+
+// Levels that are this far apart differ by a factor between these two, which are in thousandths.
+// For a constant, the build checks that in the lowest octave.
+pub data Span { distance: Int, low: Int, high: Int }
+  where 0 <= distance < 2 * octave,
+    every step in 0..octave {
+      low * powers[step] < 1000 * power_above(step + distance) < high * powers[step]
+    }
+
+fn power_above(steps: Int) -> Int { powers[steps % octave] << (steps / octave) }
+
+proof fn spans_everywhere(level: Int, span: Span) {
+  require level >= bottom
+  decreases level - bottom
+  claim span.low * length(level) < 1000 * length(level + span.distance) < span.high * length(level)
+
+  if level >= bottom + octave {
+    spans_everywhere(level - octave, span)
+  } else {
+    steps = level - bottom + span.distance
+    doubles(steps / octave, steps % octave)
+  }
+}
+
+// Turns a distance between two levels into a factor between their lengths.
+pub proof fn compare(a: Int, b: Int, span: Span) {
+  require a >= bottom, b >= bottom
+  claim if a - b >= span.distance { 1000 * length(a) > span.low * length(b) }
+  claim if a - b <= span.distance { 1000 * length(a) < span.high * length(b) }
+
+  spans_everywhere(b, span)
+  rises(min(a, b + span.distance), max(a, b + span.distance))
 }
