@@ -2,6 +2,7 @@
 //
 // The tree needs no pointers, because a node's number spells its pattern: a 1 bit, and then a 0 for
 // each dot and a 1 for each dash. So the root is 1, ".-" is 0b101, and a step down is a shift.
+part proofs/alphabet
 
 // A letter has to fit well inside the few marks that the decoder holds back.
 const max_code_marks = 12
@@ -20,6 +21,42 @@ pub data Letter { symbol: Char, node: Node }
 
 pub type Alphabet { slots: List<u16>, pub readonly letters: List<Letter> }
   where slots.size == node_count
+  // The table and the list have the same letters.
+  claim every at, letter in @letters {
+    letter.node >= root and @slots[letter.node] == first_letter + at
+  }
+  claim every node in 0..node_count {
+    @slots[node] < first_letter
+      or (@letters.get(@slots[node] - first_letter) is some(letter) and letter.node == node)
+  }
+
+  // The way to a letter is never cut off.
+  claim every node in root + 1..node_count { @slots[node] == unused or @slots[node / 2] != unused }
+
+pub spec fn mark_of(is_dash: Bool) -> Char {
+  if is_dash { '-' } else { '.' }
+}
+
+// The dots and dashes that lead to a node.
+pub spec fn marks_to(node: Int) -> [Char] {
+  decreases node
+  claim result.is_empty() == (node <= root)
+
+  if node <= root { [] } else { marks_to(node / 2) + [mark_of(node % 2 == 1)] }
+}
+
+// The letter that has this code, going by the list alone.
+pub spec fn Alphabet.position_of(self, marks: [Char]) -> Int? {
+  @letters.find_where(letter => marks_to(letter.node) == marks)
+}
+
+pub spec fn Alphabet.starts_no_letter(self, marks: [Char]) -> Bool {
+  every letter in @letters { not marks.is_prefix_of(marks_to(letter.node)) }
+}
+
+pub spec fn utf8(characters: [Char]) -> [u8] {
+  characters.flat_map(character => "{character}".bytes)
+}
 
 pub table Problem | message: LogLine {
   bad_line        | "expected a code of dots and dashes, and then one character"
@@ -77,6 +114,8 @@ fn parse_letter(line: Str) -> Letter {
 }
 
 fn Alphabet.add(edit self, letter: Letter) {
+  proved require letter.node >= root
+
   if @is_letter(letter.node) { fail Problem.repeated_code }
   if @letters.any(other => other.symbol == letter.symbol) { fail Problem.repeated_symbol }
 
@@ -84,6 +123,19 @@ fn Alphabet.add(edit self, letter: Letter) {
   @letters.push(letter)
   var above = letter.node / 2
   while above >= root {
+    invariant 0 <= above < node_count
+    invariant every node in 0..node_count {
+      if node == letter.node {
+        @slots[node] == first_letter + old @letters.size
+      } else {
+        @slots[node] == old @slots[node] or (old @slots[node] == unused and @slots[node] == branch)
+      }
+    }
+
+    invariant every node in root + 1..node_count {
+      @slots[node] == unused or @slots[node / 2] != unused or node / 2 == above
+    }
+
     if @slots[above] == unused { @slots[above] = branch }
     above /= 2
   }
@@ -91,7 +143,12 @@ fn Alphabet.add(edit self, letter: Letter) {
 
 // Returns the node that one more mark leads to, or off_tree if no letter starts that way.
 pub fn Alphabet.child(self, node: Node, is_dash: Bool) -> Node {
+  spec marks = marks_to(node) + [mark_of(is_dash)]
+  claim if result != off_tree { node != off_tree and marks_to(result) == marks }
+  claim if result == off_tree { node == off_tree or @starts_no_letter(marks) }
+
   next = 2 * node + Int(is_dash)
+  proof if node != off_tree { unused_node_starts_no_letter(self, next) }
   if node == off_tree or next >= node_count or @slots[next] == unused { off_tree } else { next }
 }
 
@@ -99,13 +156,26 @@ pub fn Alphabet.is_letter(self, node: Node) -> Bool { @slots[node] >= first_lett
 
 // Returns the position in `letters` of the letter whose code ends at this node.
 pub fn Alphabet.find(self, node: Node) -> Size? {
+  claim if node == off_tree { result is none } else { result == @position_of(marks_to(node)) }
+
+  prove every letter in @letters {
+    if node != off_tree and marks_to(letter.node) == marks_to(node) { letter.node == node }
+  } by {
+    marks_name_one_node(letter.node, node)
+  }
+
   if @is_letter(node) { Int(@slots[node]) - first_letter } else { none }
 }
 
 // Returns the dots and dashes that lead to a node.
 pub fn pattern(node: Node) -> Text {
+  claim result.bytes == utf8(marks_to(node))
+
   var marks = ""
   for bit in reverse 0..u64(node).bit_width() - 1 {
+    invariant marks.bytes == utf8(marks_to(node >> max(bit, 0)))
+
+    prove node >> bit > root and (node >> bit) / 2 == node >> (bit + 1)
     marks.push(if (node >> bit) & 1 == 1 { '-' } else { '.' })
   }
 
