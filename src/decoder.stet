@@ -21,6 +21,7 @@ pub type Decoder {
   latest: Latest = :nothing,
 }
   claim not @beam.is_overdue()
+  claim @speller.fits(@letters)
 
 pub data MissingKeyUp {}
 
@@ -105,6 +106,9 @@ fn settle(
   letters: Alphabet,
   edit text: Text,
 ) {
+  proved require speller.fits(letters)
+  claim speller.fits(letters) and text.starts_with(old text)
+
   signal = beam.settle()
   timing.add(signal)
   if signal.move.kind is :letter_gap | :word_gap { timing.end_letter(speller.letter(letters)) }

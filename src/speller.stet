@@ -1,16 +1,38 @@
 // Turns signals whose kinds are settled into text.
-import ./alphabet { Alphabet, Node, off_tree, root }
+import ./alphabet { Alphabet, Node, mark_of, marks_to, off_tree, root, utf8 }
 import ./rhythm { Kind }
+import ./transcript { Draft }
 
-pub type Speller { node: Node = root }
+pub type Speller { node: Node = root, pub readonly draft: ProofOnly<Draft> = proof_only(Draft {}) }
 
-pub fn Speller.new() -> Speller { Speller {} }
+// All that's been added to the text so far.
+pub spec fn Speller.printed(self) -> [u8] {
+  utf8(if @node == off_tree { @draft.finished + ['['] + @draft.pattern } else { @draft.finished })
+}
+
+// Whether the node is where the latest pattern leads in this alphabet.
+pub spec fn Speller.fits(self, letters: Alphabet) -> Bool {
+  if @node == off_tree {
+    letters.starts_no_letter(@draft.pattern)
+  } else {
+    marks_to(@node) == @draft.pattern
+  }
+}
+
+pub fn Speller.new() -> Speller {
+  claim result.draft == Draft {} and result.printed().is_empty()
+
+  Speller {}
+}
 
 // Returns the position in the alphabet of the letter that's been spelled so far, if it is one.
 pub fn Speller.letter(self, letters: Alphabet) -> Size? { letters.find(@node) }
 
 pub fn Speller.add(edit self, letters: Alphabet, kind: Kind, edit text: Text) {
+  proved require @fits(letters)
   claim text.starts_with(old text)
+  claim @printed() == (old self).printed() + text.bytes[old text.size..]
+  claim @fits(letters) and @draft == (old @draft).after(letters, kind)
 
   match kind {
     :dot => @add_mark(letters, false, edit text)
@@ -22,13 +44,20 @@ pub fn Speller.add(edit self, letters: Alphabet, kind: Kind, edit text: Text) {
       text.push(' ')
     }
   }
+
+  @draft = proof_only(@draft.after(letters, kind))
 }
 
 pub fn Speller.end_line(edit self, letters: Alphabet, edit text: Text) {
+  proved require @fits(letters)
   claim text.starts_with(old text)
+  claim @printed() == (old self).printed() + text.bytes[old text.size..]
+  claim @fits(letters) and @draft == (old @draft).ended(letters, ['\n'])
+  claim @printed() == utf8(@draft.finished)
 
   @end_letter(letters, edit text)
   text.push('\n')
+  @draft = proof_only(@draft.ended(letters, ['\n']))
 }
 
 // A pattern that leaves the tree can't become a letter, so it's shown from then on as it comes.
