@@ -33,6 +33,14 @@ pub type Alphabet { slots: List<u16>, pub readonly letters: List<Letter> }
   // The way to a letter is never cut off.
   claim every node in root + 1..node_count { @slots[node] == unused or @slots[node / 2] != unused }
 
+  // No letter looks like another, or like anything else that's in the text.
+  claim every at, letter in @letters {
+    not is_reserved(letter.symbol)
+      and every earlier in 0..at { @letters[earlier].symbol != letter.symbol }
+  }
+
+spec fn is_reserved(symbol: Char) -> Bool { symbol is '[' | ']' | ' ' | '\n' }
+
 pub spec fn mark_of(is_dash: Bool) -> Char {
   if is_dash { '-' } else { '.' }
 }
@@ -114,7 +122,7 @@ fn parse_letter(line: Str) -> Letter {
 }
 
 fn Alphabet.add(edit self, letter: Letter) {
-  proved require letter.node >= root
+  proved require letter.node >= root and not is_reserved(letter.symbol)
 
   if @is_letter(letter.node) { fail Problem.repeated_code }
   if @letters.any(other => other.symbol == letter.symbol) { fail Problem.repeated_symbol }

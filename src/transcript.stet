@@ -1,6 +1,8 @@
 // What the text should be for some signals. This is only for claims, and knows nothing of the code
 // tree or the speller.
-import ./alphabet { Alphabet, mark_of }
+part proofs/transcript
+
+import ./alphabet { Alphabet, mark_of, marks_to }
 import ./rhythm { Kind }
 
 // A pattern is written as its letter, or else as itself in square brackets.
@@ -26,4 +28,54 @@ pub spec fn Draft.after(self, letters: Alphabet, kind: Kind) -> Draft {
     :letter_gap => @ended(letters, [])
     :word_gap => @ended(letters, [' '])
   }
+}
+
+// A long pause is never a signal, so two marks in a row had the end of a line between them.
+pub spec fn draft_of(letters: Alphabet, kinds: [Kind]) -> Draft {
+  kind = kinds.last() else return Draft {}
+  earlier = kinds[..kinds.size - 1]
+  so_far = draft_of(letters, earlier)
+  if kind.is_mark and ends_with_mark(earlier) {
+    so_far.ended(letters, ['\n']).after(letters, kind)
+  } else {
+    so_far.after(letters, kind)
+  }
+}
+
+pub spec fn ends_with_mark(kinds: [Kind]) -> Bool { kinds.last() is some(kind) and kind.is_mark }
+
+// The whole text, once the last line has ended.
+pub spec fn text_of(letters: Alphabet, kinds: [Kind]) -> [Char] {
+  if kinds.is_empty() { [] } else { draft_of(letters, kinds).ended(letters, ['\n']).finished }
+}
+
+// No dot or dash is lost, made up or changed: reading the text back gives just those marks.
+pub proof fn text_has_each_mark_once(letters: Alphabet, kinds: [Kind]) {
+  claim read_back(letters, text_of(letters, kinds)) == marks_among(kinds)
+
+  draft_reads_back(letters, kinds)
+  ending_reads_back(letters, draft_of(letters, kinds), ['\n'])
+}
+
+pub spec fn marks_among(kinds: [Kind]) -> [Char] {
+  kinds.filter(kind => kind.is_mark).map(kind => mark_of(kind is :dash))
+}
+
+// The dots and dashes that a text stands for, as a person would look them up.
+pub spec fn read_back(letters: Alphabet, text: [Char]) -> [Char] {
+  symbol = text.last() else return []
+  earlier = text[..text.size - 1]
+  read_back(letters, earlier)
+    + if is_in_brackets(earlier) and symbol != ']' {
+      [symbol]
+    } else if letters.letters.find_where(letter => letter.symbol == symbol) is some(at) {
+      marks_to(letters.letters[at].node)
+    } else {
+      []
+    }
+}
+
+spec fn is_in_brackets(text: [Char]) -> Bool {
+  symbol = text.last() else return false
+  symbol == '[' or (symbol != ']' and is_in_brackets(text[..text.size - 1]))
 }
