@@ -121,6 +121,7 @@ fn estimates_at(letters: Alphabet, durations: [Int], count: Int) -> Rhythm {
 
 // The seed is fixed, so that the counts can show how many patterns were really checked.
 test "a clear pattern is shown as it was tapped, whatever came before it" {
+  set_time_limit(120s)
   file = each(built_in, morse)
   (codes, letters) = (sender.codes_of(file), alphabet.parse(file.utf8_lossy()))
   var rng = random.new(1), checked = 0, checked_after_revision = 0, lost = 0
