@@ -4,6 +4,8 @@
 // reading in every way that its rhythm allows, and the cheapest few are kept. A signal is settled
 // the way the cheapest reading has it, and the readings that disagree are dropped then, so nothing
 // that's left can contradict it later.
+part proofs/beam
+
 import ./alphabet { Alphabet, Node, off_tree, root }
 import ./costs { Shakiness }
 import ./level { Level, octave }
@@ -51,8 +53,51 @@ pub type Beam {
   pub readonly pending: Int = 0,  // how many signals aren't settled yet
   pending_gaps: u64 = 0,          // has the lower of a signal's two bits set if it's such a gap
 } where 1 <= count <= width, 0 <= pending <= window, 0 <= next_slot < window
+  claim @pending_gaps & ~lower_bits(@pending) == 0
 
 pub data Settled { move: Move, heard: Level }
+
+// The lower of the two bits, for each of this many signals.
+spec fn lower_bits(signals: Int) -> u64 {
+  if 0 < signals <= window { u64(0x5555_5555_5555_5555) >> (64 - 2 * signals) } else { 0 }
+}
+
+// What all the readings share about the latest signals.
+spec data Trail { levels: [Level; window], next_slot: Int, pending_gaps: u64 }
+
+spec fn Beam.trail(self) -> Trail {
+  Trail { levels: @levels, next_slot: @next_slot, pending_gaps: @pending_gaps }
+}
+
+// The two bits of one signal. The newest has the age 0.
+spec fn bits_at(word: u64, age: Int) -> Int {
+  claim 0 <= result < 4
+
+  if 0 <= age < window { Int((word >> (2 * age)) & 3) } else { 0 }
+}
+
+spec fn Trail.signal(self, history: u64, age: Int) -> Settled {
+  Settled {
+    move: moves(bits_at(@pending_gaps, age) % 2 == 0)[bits_at(history, age)],
+    heard: @levels[(@next_slot - 1 - age).floor_mod(window)],
+  }
+}
+
+// This many of the latest signals, as a history reads them, with the oldest first.
+spec fn Trail.unpack(self, history: u64, count: Int) -> [Settled] {
+  decreases count
+  claim result.size == max(count, 0)
+  claim every at, signal in result { signal == @signal(history, count - 1 - at) }
+
+  if count <= 0 { [] } else { [@signal(history, count - 1)] + @unpack(history, count - 1) }
+}
+
+// The signals that can still be revised, as the cheapest reading has them.
+pub spec fn Beam.held(self) -> [Settled] { @trail().unpack(@readings[0].history, @pending) }
+
+pub spec fn finished_letters(signals: [Settled]) -> Int {
+  signals.count(signal => signal.move.kind is :letter_gap | :word_gap)
+}
 
 pub fn Beam.new() -> Beam {
   claim result.is_in_time()
@@ -288,11 +333,16 @@ fn Reading.stands_in_for(self, other: Reading) -> Bool {
 // Returns how many finished letters the cheapest reading holds back. Of the gaps, only the inner
 // one has neither of its bits set.
 fn Beam.held_letters(self) -> Int {
+  claim result == finished_letters(@held())
+
   history = @readings[0].history
+  proof bits_count_letters(@trail(), history, @pending)
   ((history | (history >> 1)) & @pending_gaps).count_ones()
 }
 
 pub fn Beam.is_overdue(self) -> Bool {
+  claim result == (@held().size >= 32 or finished_letters(@held()) > 3)
+
   @pending == window or (@pending > 0 and @held_letters() > max_held_letters)
 }
 

@@ -1,6 +1,6 @@
 // Takes key-downs and key-ups one at a time, and adds to the text as letters are settled.
 import ./alphabet { Alphabet }
-import ./beam { Beam }
+import ./beam { Beam, finished_letters }
 import ./level { Milliseconds, StartingDot }
 import ./report { Report }
 import ./rhythm { Rhythm }
@@ -20,7 +20,8 @@ pub type Decoder {
   timing: Report,
   latest: Latest = :nothing,
 }
-  claim not @beam.is_overdue()
+  // Fewer than 32 signals can still be revised, and they finish at most 3 letters.
+  claim @beam.held().size < 32 and finished_letters(@beam.held()) <= 3
   claim @speller.fits(@letters)
 
 pub data MissingKeyUp {}
