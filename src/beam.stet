@@ -51,22 +51,46 @@ pub type Beam {
   levels: [Level; window] = [0; window],  // a ring of the latest signals
   next_slot: Int = 0,
   pub readonly pending: Int = 0,  // how many signals aren't settled yet
-  pending_gaps: u64 = 0,          // has the lower of a signal's two bits set if it's such a gap
+  pending_gaps: u64 = 0,  // has the lower of a signal's two bits set if it's such a gap
+  pub readonly signals: ProofOnly<List<Signal>> = proof_only([]),  // all that it has heard
+  pub readonly settled: ProofOnly<List<Settled>> = proof_only([]),
 } where 1 <= count <= width, 0 <= pending <= window, 0 <= next_slot < window
   claim @pending_gaps & ~lower_bits(@pending) == 0
 
+  // Each signal is settled or held, once and in order.
+  claim is_reading_of(@likeliest(), @signals)
+
 pub data Settled { move: Move, heard: Level }
+pub spec data Signal { is_mark: Bool, heard: Int }
+
+pub spec fn is_reading_of(read: [Settled], signals: [Signal]) -> Bool {
+  read.size == signals.size and every at, signal in signals {
+    read[at].move.kind.is_mark == signal.is_mark and read[at].heard == signal.heard
+  }
+}
 
 // The lower of the two bits, for each of this many signals.
 spec fn lower_bits(signals: Int) -> u64 {
   if 0 < signals <= window { u64(0x5555_5555_5555_5555) >> (64 - 2 * signals) } else { 0 }
 }
 
-// What all the readings share about the latest signals.
-spec data Trail { levels: [Level; window], next_slot: Int, pending_gaps: u64 }
+// What all the readings share about the signals so far.
+spec data Trail {
+  settled: List<Settled>,
+  levels: [Level; window],
+  next_slot: Int,
+  pending: Int,
+  pending_gaps: u64,
+}
 
 spec fn Beam.trail(self) -> Trail {
-  Trail { levels: @levels, next_slot: @next_slot, pending_gaps: @pending_gaps }
+  Trail {
+    settled: @settled,
+    levels: @levels,
+    next_slot: @next_slot,
+    pending: @pending,
+    pending_gaps: @pending_gaps,
+  }
 }
 
 // The two bits of one signal. The newest has the age 0.
@@ -77,6 +101,7 @@ spec fn bits_at(word: u64, age: Int) -> Int {
 }
 
 spec fn Trail.signal(self, history: u64, age: Int) -> Settled {
+  opaque
   Settled {
     move: moves(bits_at(@pending_gaps, age) % 2 == 0)[bits_at(history, age)],
     heard: @levels[(@next_slot - 1 - age).floor_mod(window)],
@@ -92,6 +117,14 @@ spec fn Trail.unpack(self, history: u64, count: Int) -> [Settled] {
   if count <= 0 { [] } else { [@signal(history, count - 1)] + @unpack(history, count - 1) }
 }
 
+// All the signals so far, as a history reads them.
+spec fn Trail.read(self, history: u64) -> [Settled] {
+  opaque
+  @settled + @unpack(history, @pending)
+}
+
+pub spec fn Beam.likeliest(self) -> [Settled] { @trail().read(@readings[0].history) }
+
 // The signals that can still be revised, as the cheapest reading has them.
 pub spec fn Beam.held(self) -> [Settled] { @trail().unpack(@readings[0].history, @pending) }
 
@@ -100,7 +133,7 @@ pub spec fn finished_letters(signals: [Settled]) -> Int {
 }
 
 pub fn Beam.new() -> Beam {
-  claim result.is_in_time()
+  claim result.is_in_time() and result.signals.is_empty()
 
   first = Reading { cost: 0, rhythm: rhythm.perfect, node: root, history: 0 }
   Beam { readings: [first; width], shakiness: Shakiness.new() }
@@ -148,6 +181,7 @@ fn moves(is_mark: Bool) -> [Move; 4] {
 pub fn Beam.hear(edit self, letters: Alphabet, is_mark: Bool, heard: Level) {
   require @pending < window
   claim never allocates
+  claim @signals == old @signals + [Signal { is_mark, heard }] and @settled == old @settled
 
   // While the timing is perfect, the cheapest reading is what was sent, whatever the alphabet.
   claim every choice in 0..4 {
@@ -156,6 +190,13 @@ pub fn Beam.hear(edit self, letters: Alphabet, is_mark: Bool, heard: Level) {
     }
   }
 
+  claim every choice in 0..4 {
+    if (old self).stays_in_time(moves(is_mark)[choice], heard) {
+      @likeliest() == (old self).likeliest() + [Settled { move: moves(is_mark)[choice], heard }]
+    }
+  }
+
+  spec trail = @trail()
   var ranked = [0; width * 4]
   count = @rank(letters, is_mark, heard, edit ranked)
   parents = @readings
@@ -167,8 +208,11 @@ pub fn Beam.hear(edit self, letters: Alphabet, is_mark: Bool, heard: Level) {
     }
   }
 
+  spec cheapest = @readings[0]
   @count = 1
   for packed in ranked[1..count] {
+    invariant @readings[0] == cheapest and 1 <= @count < width
+
     cost = Cost.of(cost_of(packed) - cost_of(best)) else break
     child = extend(parents, letters, is_mark, heard, packed, cost)
     if @readings[..@count].any(kept => kept.stands_in_for(child)) { continue }
@@ -184,6 +228,17 @@ pub fn Beam.hear(edit self, letters: Alphabet, is_mark: Bool, heard: Level) {
   @next_slot = (@next_slot + 1) % window
   @pending += 1
   @pending_gaps = (@pending_gaps <<% 2) | u64(not is_mark)
+  @signals = proof_only(@signals + [Signal { is_mark, heard }])
+  proof {
+    prove @trail() == trail.hearing(is_mark, heard)
+    hearing_appends(trail, parents[parent_of(best)].history, is_mark, heard, choice_of(best))
+    histories_read_the_same_signals(
+      trail,
+      parents[0].history,
+      parents[parent_of(best)].history,
+      old @signals,
+    )
+  }
 }
 
 // Lists the ways to extend the readings, cheapest first, and returns how many there are.
@@ -351,7 +406,10 @@ pub fn Beam.settle(edit self) -> Settled {
   require @pending > 0
   claim never allocates
   claim @readings[0] == old @readings[0] and @shakiness == old @shakiness and @count <= old @count
+  claim @settled == old @settled + [result]
+  claim @likeliest() == (old self).likeliest() and @signals == old @signals
 
+  spec trail = @trail()
   heard = @levels[(@next_slot + window - @pending) % window]
   @pending -= 1
   shift = 2 * @pending
@@ -368,7 +426,15 @@ pub fn Beam.settle(edit self) -> Settled {
   }
 
   @count = kept
-  Settled { move: if is_gap { gaps[choice] } else { marks[choice] }, heard }
+  signal = Settled { move: if is_gap { gaps[choice] } else { marks[choice] }, heard }
+  @settled = proof_only(@settled + [signal])
+  proof {
+    prove signal == trail.signal(@readings[0].history, @pending)
+    prove @trail() == trail.settling(@readings[0].history)
+    settling_changes_nothing(trail, @readings[0].history, @readings[0].history)
+  }
+
+  signal
 }
 
 // Returns the position of the reading that would win if the sending stopped here.
@@ -390,8 +456,11 @@ pub fn Beam.rhythm(self, letters: Alphabet) -> Rhythm { @readings[@winner(letter
 // Ends the letter and keeps only the winner, whose signals are then all ready to settle.
 pub fn Beam.stop(edit self, letters: Alphabet) {
   claim @rhythm(letters) == (old self).rhythm(letters)
+  claim @signals == old @signals and @settled == old @settled
   claim if (old self).is_in_time() {
-    @is_in_time() and @readings[0].history == old @readings[0].history
+    @is_in_time()
+      and @readings[0].history == old @readings[0].history
+      and @likeliest() == (old self).likeliest()
   }
 
   @readings[0] = Reading { ..@readings[@winner(letters)], cost: 0, node: root, clarity: :starting }

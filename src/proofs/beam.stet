@@ -28,3 +28,76 @@ proof fn bits_count_letters(trail: Trail, history: u64, count: Int) {
     letter_end_bit(history, trail.pending_gaps, count - 1)
   }
 }
+
+proof fn histories_read_the_same_signals(trail: Trail, one: u64, other: u64, signals: [Signal]) {
+  require is_reading_of(trail.read(one), signals)
+  claim is_reading_of(trail.read(other), signals)
+}
+
+spec fn Trail.hearing(self, is_mark: Bool, heard: Level) -> Trail {
+  require 0 <= @next_slot < window
+
+  var levels = @levels
+  levels[@next_slot] = heard
+  Trail {
+    settled: @settled,
+    levels,
+    next_slot: (@next_slot + 1) % window,
+    pending: @pending + 1,
+    pending_gaps: (@pending_gaps <<% 2) | u64(not is_mark),
+  }
+}
+
+proof fn shifting_ages_bits(word: u64, newest: Int) {
+  require 0 <= newest < 4
+  claim bits_at((word <<% 2) | u64(newest), 0) == newest
+  claim every age in 1..32 {
+    bits_at((word <<% 2) | u64(newest), age) == bits_at(word, age - 1)
+  }
+}
+
+proof fn hearing_appends(trail: Trail, history: u64, is_mark: Bool, heard: Level, choice: Int) {
+  require 0 <= trail.next_slot < window, 0 <= trail.pending < window, 0 <= choice < 4
+
+  spec next = trail.hearing(is_mark, heard)
+  spec extended = (history <<% 2) | u64(choice)
+  spec newest = Settled { move: moves(is_mark)[choice], heard }
+  claim next.read(extended) == trail.read(history) + [newest]
+
+  shifting_ages_bits(history, choice)
+  shifting_ages_bits(trail.pending_gaps, Int(not is_mark))
+  prove next.signal(extended, 0) == newest
+  prove every age in 1..window { next.signal(extended, age) == trail.signal(history, age - 1) }
+  prove next.unpack(extended, next.pending) == trail.unpack(history, trail.pending) + [newest]
+}
+
+spec fn Trail.settling(self, history: u64) -> Trail {
+  require 0 < @pending <= window
+
+  Trail {
+    ..self,
+    settled: @settled + [@signal(history, @pending - 1)],
+    pending: @pending - 1,
+    pending_gaps: @pending_gaps & ~(u64(1) <<% (2 * (@pending - 1))),
+  }
+}
+
+proof fn clearing_keeps_newer_bits(word: u64, oldest: Int) {
+  require 0 <= oldest < window
+  claim every age in 0..oldest {
+    bits_at(word & ~(u64(1) <<% (2 * oldest)), age) == bits_at(word, age)
+  }
+}
+
+// A history that agrees with the cheapest one on the oldest signal reads the same afterward.
+proof fn settling_changes_nothing(trail: Trail, cheapest: u64, history: u64) {
+  require 0 < trail.pending <= window
+  require bits_at(history, trail.pending - 1) == bits_at(cheapest, trail.pending - 1)
+
+  spec next = trail.settling(cheapest)
+  claim next.read(history) == trail.read(history)
+
+  clearing_keeps_newer_bits(trail.pending_gaps, next.pending)
+  prove every age in 0..next.pending { next.signal(history, age) == trail.signal(history, age) }
+  prove next.unpack(history, next.pending) == trail.unpack(history, next.pending)
+}
