@@ -60,12 +60,31 @@ pub type Beam {
   // Each signal is settled or held, once and in order.
   claim is_reading_of(@likeliest(), @signals)
 
+  // A reading's estimates are those that its own signals teach, and it respects what's clear to
+  // them.
+  claim every at in 0..@count {
+    @trail().explains(@readings[at].history, @readings[at].rhythm)
+  }
+
 pub data Settled { move: Move, heard: Level }
 pub spec data Signal { is_mark: Bool, heard: Int }
 
 pub spec fn is_reading_of(read: [Settled], signals: [Signal]) -> Bool {
   read.size == signals.size and every at, signal in signals {
     read[at].move.kind.is_mark == signal.is_mark and read[at].heard == signal.heard
+  }
+}
+
+pub spec fn estimates_after(read: [Settled]) -> Rhythm {
+  latest = read.last() else return rhythm.perfect
+  estimates_after(read[..read.size - 1]).after(latest.move, latest.heard)
+}
+
+// Whether README.md's rule allows the way that each signal is read, by the estimates at that point.
+pub spec fn respects_clear_signals(read: [Settled]) -> Bool {
+  opaque
+  every at, signal in read {
+    not estimates_after(read[..at]).rules_out(signal.move, signal.heard, 1299, 1701)
   }
 }
 
@@ -121,6 +140,11 @@ spec fn Trail.unpack(self, history: u64, count: Int) -> [Settled] {
 spec fn Trail.read(self, history: u64) -> [Settled] {
   opaque
   @settled + @unpack(history, @pending)
+}
+
+spec fn Trail.explains(self, history: u64, estimates: Rhythm) -> Bool {
+  opaque
+  estimates == estimates_after(@read(history)) and respects_clear_signals(@read(history))
 }
 
 pub spec fn Beam.likeliest(self) -> [Settled] { @trail().read(@readings[0].history) }
@@ -209,10 +233,14 @@ pub fn Beam.hear(edit self, letters: Alphabet, is_mark: Bool, heard: Level) {
   }
 
   spec cheapest = @readings[0]
+  spec next = trail.hearing(is_mark, heard)
+  proof child_is_explained(trail, parents, is_mark, heard, best)
   @count = 1
   for packed in ranked[1..count] {
     invariant @readings[0] == cheapest and 1 <= @count < width
+    invariant every at in 0..@count { next.explains(@readings[at].history, @readings[at].rhythm) }
 
+    proof child_is_explained(trail, parents, is_mark, heard, packed)
     cost = Cost.of(cost_of(packed) - cost_of(best)) else break
     child = extend(parents, letters, is_mark, heard, packed, cost)
     if @readings[..@count].any(kept => kept.stands_in_for(child)) { continue }
@@ -230,7 +258,7 @@ pub fn Beam.hear(edit self, letters: Alphabet, is_mark: Bool, heard: Level) {
   @pending_gaps = (@pending_gaps <<% 2) | u64(not is_mark)
   @signals = proof_only(@signals + [Signal { is_mark, heard }])
   proof {
-    prove @trail() == trail.hearing(is_mark, heard)
+    prove @trail() == next
     hearing_appends(trail, parents[parent_of(best)].history, is_mark, heard, choice_of(best))
     histories_read_the_same_signals(
       trail,
@@ -250,6 +278,7 @@ fn Beam.rank(
   edit ranked: [Candidate; width * 4],
 ) -> Int {
   claim result > 0 and every i in 0..result { is_allowed(@readings, is_mark, heard, ranked[i]) }
+  claim every i in 0..result { parent_of(ranked[i]) < @count }
   claim every sent in 0..4 {
     if @stays_in_time(moves(is_mark)[sent], heard) { ranked[0] == candidate(0, 0, sent) }
   }
@@ -260,6 +289,7 @@ fn Beam.rank(
 
     for choice in 0..4 {
       invariant every i in 0..count { is_allowed(@readings, is_mark, heard, ranked[i]) }
+      invariant every i in 0..count { parent_of(ranked[i]) < @count }
 
       // No verdict rules out both of the first two choices, so there's always a candidate.
       invariant if count == 0 {
@@ -417,9 +447,17 @@ pub fn Beam.settle(edit self) -> Settled {
   is_gap = (@pending_gaps >> shift) & 1 == 1
   @pending_gaps &= ~(u64(1) << shift)
 
+  spec cheapest = @readings[0]
+  spec next = trail.settling(cheapest.history)
+  proof settling_changes_nothing(trail, cheapest.history, cheapest)
   var kept = 1
   for at in 1..@count {
+    invariant 1 <= kept <= at and @readings[0] == cheapest
+    invariant every later in at..@count { @readings[later] == old @readings[later] }
+    invariant every i in 0..kept { next.explains(@readings[i].history, @readings[i].rhythm) }
+
     if (@readings[at].history >> shift) & 3 == choice {
+      proof settling_changes_nothing(trail, cheapest.history, @readings[at])
       @readings[kept] = @readings[at]
       kept += 1
     }
@@ -430,8 +468,7 @@ pub fn Beam.settle(edit self) -> Settled {
   @settled = proof_only(@settled + [signal])
   proof {
     prove signal == trail.signal(@readings[0].history, @pending)
-    prove @trail() == trail.settling(@readings[0].history)
-    settling_changes_nothing(trail, @readings[0].history, @readings[0].history)
+    prove @trail() == next
   }
 
   signal

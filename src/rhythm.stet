@@ -165,6 +165,7 @@ pub fn Rhythm.after(self, move: Move, heard: Level) -> Rhythm {
   // People stop to think between letters, so those gaps say nothing about their speed.
   claim if move.kind is :letter_gap | :word_gap { result.dot == @dot }
   claim if heard == @estimate(move.kind) { result == self }
+  claim never panics
 
   if move.is_jump { @jump(move.kind, heard) } else { @learn(move.kind, heard) }
 }

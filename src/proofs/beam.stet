@@ -71,6 +71,42 @@ proof fn hearing_appends(trail: Trail, history: u64, is_mark: Bool, heard: Level
   prove next.unpack(extended, next.pending) == trail.unpack(history, trail.pending) + [newest]
 }
 
+proof fn one_more_signal(read: [Settled], signal: Settled) {
+  spec estimates = estimates_after(read)
+
+  require respects_clear_signals(read)
+  require rhythm.allows(estimates.judge(signal.move.kind.is_mark, signal.heard), signal.move)
+
+  claim respects_clear_signals(read + [signal])
+  claim estimates_after(read + [signal]) == estimates.after(signal.move, signal.heard)
+
+  rhythm.judging_follows_the_rule(estimates, signal.move, signal.heard)
+  prove every at in 0..=read.size { (read + [signal])[..at] == read[..at] }
+}
+
+proof fn child_is_explained(
+  trail: Trail,
+  parents: [Reading; width],
+  is_mark: Bool,
+  heard: Level,
+  packed: Candidate,
+) {
+  require 0 <= trail.next_slot < window, 0 <= trail.pending < window
+  require is_allowed(parents, is_mark, heard, packed)
+
+  spec parent = parents[parent_of(packed)]
+  spec choice = choice_of(packed)
+  spec move = moves(is_mark)[choice]
+
+  require trail.explains(parent.history, parent.rhythm)
+
+  claim trail.hearing(is_mark, heard)
+    .explains((parent.history <<% 2) | u64(choice), parent.rhythm.after(move, heard))
+
+  hearing_appends(trail, parent.history, is_mark, heard, choice)
+  one_more_signal(trail.read(parent.history), Settled { move, heard })
+}
+
 spec fn Trail.settling(self, history: u64) -> Trail {
   require 0 < @pending <= window
 
@@ -89,13 +125,16 @@ proof fn clearing_keeps_newer_bits(word: u64, oldest: Int) {
   }
 }
 
-// A history that agrees with the cheapest one on the oldest signal reads the same afterward.
-proof fn settling_changes_nothing(trail: Trail, cheapest: u64, history: u64) {
+// A reading that agrees with the cheapest one on the oldest signal reads the same afterward.
+proof fn settling_changes_nothing(trail: Trail, cheapest: u64, reading: Reading) {
+  spec history = reading.history
+
   require 0 < trail.pending <= window
   require bits_at(history, trail.pending - 1) == bits_at(cheapest, trail.pending - 1)
 
   spec next = trail.settling(cheapest)
   claim next.read(history) == trail.read(history)
+  claim if trail.explains(history, reading.rhythm) { next.explains(history, reading.rhythm) }
 
   clearing_keeps_newer_bits(trail.pending_gaps, next.pending)
   prove every age in 0..next.pending { next.signal(history, age) == trail.signal(history, age) }
