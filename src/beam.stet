@@ -476,6 +476,8 @@ pub fn Beam.settle(edit self) -> Settled {
 
 // Returns the position of the reading that would win if the sending stopped here.
 fn Beam.winner(self, letters: Alphabet) -> Int {
+  claim 0 <= result < @count
+
   var winner = 0, lowest = Int.max_value()
   for at, reading in @readings[..@count] {
     var cost: Int = reading.cost
@@ -488,11 +490,16 @@ fn Beam.winner(self, letters: Alphabet) -> Int {
 
 // Returns the estimates of the sender's rhythm. They're the winner's and not the cheapest
 // reading's, so that a pause, which keeps only the winner, can't change them.
-pub fn Beam.rhythm(self, letters: Alphabet) -> Rhythm { @readings[@winner(letters)].rhythm }
+pub fn Beam.rhythm(self, letters: Alphabet) -> Rhythm {
+  claim if @pending == 0 { result == estimates_after(@likeliest()) }
+
+  @readings[@winner(letters)].rhythm
+}
 
 // Ends the letter and keeps only the winner, whose signals are then all ready to settle.
 pub fn Beam.stop(edit self, letters: Alphabet) {
   claim @rhythm(letters) == (old self).rhythm(letters)
+  claim estimates_after(@likeliest()) == (old self).rhythm(letters)
   claim @signals == old @signals and @settled == old @settled
   claim if (old self).is_in_time() {
     @is_in_time()

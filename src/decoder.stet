@@ -1,10 +1,9 @@
 // Takes key-downs and key-ups one at a time, and adds to the text as letters are settled.
 import ./alphabet { Alphabet }
-import ./beam { Beam, finished_letters }
+import ./beam { finished_letters }
 import ./level { Milliseconds, StartingDot }
-import ./report { Report }
+import ./pipeline { Pipeline }
 import ./rhythm { Rhythm }
-import ./speller { Speller }
 
 // What was heard last. A key-up may come in pieces, so it's only a gap once a key-down ends it.
 type Latest =
@@ -12,29 +11,20 @@ type Latest =
   | mark
   | silence(Milliseconds)
 
-pub type Decoder {
-  letters: Alphabet,
-  dot: StartingDot,
-  beam: Beam,
-  speller: Speller,
-  timing: Report,
-  latest: Latest = :nothing,
-}
+pub type Decoder { dot: StartingDot, pipeline: Pipeline, latest: Latest = :nothing }
   // Fewer than 32 signals can still be revised, and they finish at most 3 letters.
-  claim @beam.held().size < 32 and finished_letters(@beam.held()) <= 3
-  claim @speller.fits(@letters)
+  claim @pipeline.beam.held().size < 32 and finished_letters(@pipeline.beam.held()) <= 3
 
 pub data MissingKeyUp {}
 
 pub fn Decoder.new(take letters: Alphabet, dot: StartingDot) -> Decoder {
-  timing = Report(letters)
-  Decoder { letters, dot, beam: Beam.new(), speller: Speller.new(), timing }
+  Decoder { dot, pipeline: Pipeline(letters) }
 }
 
-pub fn Decoder.rhythm(self) -> Rhythm { @beam.rhythm(@letters) }
+pub fn Decoder.rhythm(self) -> Rhythm { @pipeline.rhythm() }
 
 // Covers the letters that have been printed.
-pub fn Decoder.report(self) -> Text { @timing.write(@letters, @dot) }
+pub fn Decoder.report(self) -> Text { @pipeline.timing.write(@pipeline.letters, @dot) }
 
 pub fn Decoder.key_down(edit self, duration: Milliseconds, edit text: Text) {
   claim text.starts_with(old text)
@@ -42,10 +32,10 @@ pub fn Decoder.key_down(edit self, duration: Milliseconds, edit text: Text) {
   match @latest {
     :nothing => {}
     :mark => fail MissingKeyUp {}
-    :silence(gap) => @hear(false, gap, edit text)
+    :silence(gap) => @pipeline.hear(false, level.measure(gap, @dot), edit text)
   }
 
-  @hear(true, duration, edit text)
+  @pipeline.hear(true, level.measure(duration, @dot), edit text)
   @latest = :mark
 }
 
@@ -80,38 +70,6 @@ pub fn Decoder.end_line(edit self, edit text: Text) {
   claim @rhythm() == (old self).rhythm() and @latest is :nothing
 
   if @latest is :nothing { return }
-  @beam.stop(@letters)
-  while @beam.pending > 0 {
-    settle(edit @beam, edit @speller, edit @timing, @letters, edit text)
-  }
-
-  @timing.end_letter(@speller.letter(@letters))
-  @speller.end_line(@letters, edit text)
+  @pipeline.end_line(edit text)
   @latest = :nothing
-}
-
-fn Decoder.hear(edit self, is_mark: Bool, duration: Milliseconds, edit text: Text) {
-  claim text.starts_with(old text)
-
-  @beam.hear(@letters, is_mark, level.measure(duration, @dot))
-  while @beam.is_overdue() {
-    settle(edit @beam, edit @speller, edit @timing, @letters, edit text)
-  }
-}
-
-// Moves the oldest signal out of the beam, and into the text and the report.
-fn settle(
-  edit beam: Beam,
-  edit speller: Speller,
-  edit timing: Report,
-  letters: Alphabet,
-  edit text: Text,
-) {
-  proved require speller.fits(letters)
-  claim speller.fits(letters) and text.starts_with(old text)
-
-  signal = beam.settle()
-  timing.add(signal)
-  if signal.move.kind is :letter_gap | :word_gap { timing.end_letter(speller.letter(letters)) }
-  speller.add(letters, signal.move.kind, edit text)
 }
