@@ -59,6 +59,7 @@ pub type Beam {
 
   // Each signal is settled or held, once and in order.
   claim is_reading_of(@likeliest(), @signals)
+  claim @settled.size + @pending == @signals.size and @settled.is_prefix_of(@likeliest())
 
   // A reading's estimates are those that its own signals teach, and it respects what's clear to
   // them.
@@ -74,6 +75,8 @@ pub spec fn is_reading_of(read: [Settled], signals: [Signal]) -> Bool {
     read[at].move.kind.is_mark == signal.is_mark and read[at].heard == signal.heard
   }
 }
+
+pub spec fn kinds_of(read: [Settled]) -> [Kind] { read.map(signal => signal.move.kind) }
 
 pub spec fn estimates_after(read: [Settled]) -> Rhythm {
   latest = read.last() else return rhythm.perfect

@@ -1,6 +1,6 @@
 // Takes key-downs and key-ups one at a time, and adds to the text as letters are settled.
 import ./alphabet { Alphabet }
-import ./beam { finished_letters }
+import ./beam { Signal, finished_letters }
 import ./level { Milliseconds, StartingDot }
 import ./pipeline { Pipeline }
 import ./rhythm { Rhythm }
@@ -14,6 +14,21 @@ type Latest =
 pub type Decoder { dot: StartingDot, pipeline: Pipeline, latest: Latest = :nothing }
   // Fewer than 32 signals can still be revised, and they finish at most 3 letters.
   claim @pipeline.beam.held().size < 32 and finished_letters(@pipeline.beam.held()) <= 3
+  claim @pipeline.is_line_ended == (@latest is :nothing)
+  claim @latest is :nothing or @pipeline.is_after_mark()
+
+spec fn Decoder.printed(self) -> [u8] { @pipeline.printed() }
+spec fn Decoder.signals(self) -> [Signal] { @pipeline.beam.signals }
+
+// The signals that a key-down adds: the key-up before it, unless that was a long pause, and itself.
+spec fn Decoder.new_signals(self, duration: Milliseconds) -> [Signal] {
+  mark = Signal { is_mark: true, heard: level.measure(duration, @dot) }
+  if @latest is :silence(gap) {
+    [Signal { is_mark: false, heard: level.measure(gap, @dot) }, mark]
+  } else {
+    [mark]
+  }
+}
 
 pub data MissingKeyUp {}
 
@@ -28,6 +43,11 @@ pub fn Decoder.report(self) -> Text { @pipeline.timing.write(@pipeline.letters, 
 
 pub fn Decoder.key_down(edit self, duration: Milliseconds, edit text: Text) {
   claim text.starts_with(old text)
+  claim @printed() == (old self).printed() + text.bytes[old text.size..]
+  claim fails == (old @latest is :mark)
+  claim if succeeds {
+    @signals() == (old self).signals() + (old self).new_signals(duration) and @latest is :mark
+  }
 
   match @latest {
     :nothing => {}
@@ -41,11 +61,12 @@ pub fn Decoder.key_down(edit self, duration: Milliseconds, edit text: Text) {
 
 pub fn Decoder.key_up(edit self, duration: Milliseconds, edit text: Text) {
   claim text.starts_with(old text)
+  claim @printed() == (old self).printed() + text.bytes[old text.size..]
 
   // No key-up changes an estimate by itself, and a long pause is never heard as a gap later.
   claim @rhythm() == (old self).rhythm()
   claim if @latest is :silence(total) { total >= duration and not @is_pause(total) }
-  claim @latest is not :mark
+  claim @latest is not :mark and @signals() == (old self).signals()
 
   total = match @latest {
     :nothing => return
@@ -67,7 +88,9 @@ fn Decoder.is_pause(self, silence: Milliseconds) -> Bool {
 // Settles all that's held back, for a long pause or the end of the input.
 pub fn Decoder.end_line(edit self, edit text: Text) {
   claim text.starts_with(old text)
+  claim @printed() == (old self).printed() + text.bytes[old text.size..]
   claim @rhythm() == (old self).rhythm() and @latest is :nothing
+  claim @signals() == (old self).signals()
 
   if @latest is :nothing { return }
   @pipeline.end_line(edit text)

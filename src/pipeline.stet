@@ -1,20 +1,64 @@
 // Carries measured signals through the beam, and into the text and the report.
-import ./alphabet { Alphabet }
-import ./beam { Beam }
+import ./alphabet { Alphabet, utf8 }
+import ./beam { Beam, Signal, estimates_after, kinds_of }
 import ./level { Level }
 import ./report { Report }
-import ./rhythm { Rhythm }
+import ./rhythm { Kind, Rhythm }
 import ./speller { Speller }
+import ./transcript { Draft, draft_of, ends_with_mark, text_of }
 
 pub type Pipeline {
   pub readonly letters: Alphabet,
   pub readonly beam: Beam,
   speller: Speller,
   pub readonly timing: Report,
+  pub readonly is_line_ended: ProofOnly<Bool> = proof_only(true),
 }
+  // The text spells the settled signals, and the report has the estimates that they teach.
   claim @speller.fits(@letters)
+  claim @speller.draft
+    == if @is_line_blank() {
+      Draft { finished: text_of(@letters, @kinds()) }
+    } else {
+      draft_of(@letters, @kinds())
+    }
+  claim @timing.rhythm == estimates_after(@beam.settled)
+
+  // The end of a line holds nothing back.
+  claim if @is_line_ended {
+    @beam.pending == 0 and @printed() == utf8(text_of(@letters, @kinds()))
+  }
+
+  // A line starts and ends with a mark, and has a gap between any two.
+  claim if @is_line_ended {
+    @beam.signals.is_empty() or @is_after_mark()
+  } else {
+    not @beam.signals.is_empty()
+  }
+  claim every at in @beam.settled.size + 1..@beam.signals.size {
+    not (@beam.signals[at - 1].is_mark and @beam.signals[at].is_mark)
+  }
+
+pub spec fn Pipeline.kinds(self) -> [Kind] { kinds_of(@beam.settled) }
+
+// All that's been added to the text so far.
+pub spec fn Pipeline.printed(self) -> [u8] { @speller.printed() }
+
+pub spec fn Pipeline.is_after_mark(self) -> Bool {
+  @beam.signals.last() is some(signal) and signal.is_mark
+}
+
+// Whether a line has ended, and nothing of the next is settled.
+spec fn Pipeline.is_line_blank(self) -> Bool {
+  @is_line_ended
+    or (ends_with_mark(@kinds())
+      and @beam.signals.get(@beam.settled.size) is some(next)
+      and next.is_mark)
+}
 
 pub fn Pipeline.new(take letters: Alphabet) -> Pipeline {
+  claim result.is_line_ended and result.beam.signals.is_empty() and result.printed().is_empty()
+
   timing = Report(letters)
   Pipeline { letters, beam: Beam.new(), speller: Speller.new(), timing }
 }
@@ -22,34 +66,50 @@ pub fn Pipeline.new(take letters: Alphabet) -> Pipeline {
 pub fn Pipeline.rhythm(self) -> Rhythm { @beam.rhythm(@letters) }
 
 pub fn Pipeline.hear(edit self, is_mark: Bool, heard: Level, edit text: Text) {
+  proved require is_mark == (@is_line_ended or not @is_after_mark())
   claim text.starts_with(old text)
-  claim not @beam.is_overdue()
+  claim @printed() == (old self).printed() + text.bytes[old text.size..]
+  claim @beam.signals == old @beam.signals + [Signal { is_mark, heard }]
+  claim not @is_line_ended and not @beam.is_overdue()
 
   @beam.hear(@letters, is_mark, heard)
-  while @beam.is_overdue() { @settle(edit text) }
+  @is_line_ended = proof_only(false)
+  while @beam.is_overdue() {
+    invariant text.starts_with(old text)
+    invariant @printed() == (old self).printed() + text.bytes[old text.size..]
+    invariant @beam.signals == old @beam.signals + [Signal { is_mark, heard }]
+
+    @settle(edit text)
+  }
 }
 
 // Settles all that's held back.
 pub fn Pipeline.end_line(edit self, edit text: Text) {
+  proved require not @is_line_ended and @is_after_mark()
   claim text.starts_with(old text)
-  claim @rhythm() == (old self).rhythm() and @beam.pending == 0
+  claim @printed() == (old self).printed() + text.bytes[old text.size..]
+  claim @rhythm() == (old self).rhythm() and @beam.signals == old @beam.signals and @is_line_ended
 
   @beam.stop(@letters)
   spec read = @beam.likeliest()
   while @beam.pending > 0 {
-    invariant @beam.likeliest() == read
+    invariant text.starts_with(old text)
+    invariant @printed() == (old self).printed() + text.bytes[old text.size..]
+    invariant @beam.likeliest() == read and @beam.signals == old @beam.signals
 
     @settle(edit text)
   }
 
   @timing.end_letter(@speller.letter(@letters))
   @speller.end_line(@letters, edit text)
+  @is_line_ended = proof_only(true)
 }
 
 // Moves the oldest signal out of the beam, and into the text and the report.
 fn Pipeline.settle(edit self, edit text: Text) {
   claim text.starts_with(old text)
-  claim @beam.likeliest() == (old @beam).likeliest()
+  claim @printed() == (old self).printed() + text.bytes[old text.size..]
+  claim @beam.likeliest() == (old @beam).likeliest() and @beam.signals == old @beam.signals
 
   signal = @beam.settle()
   @timing.add(signal)

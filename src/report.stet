@@ -17,9 +17,9 @@ type Errors { count: Int = 0, signed: Int = 0, absolute: Int = 0 }
 type Tally { times_sent: Int = 0, by_kind: [Errors; 5] = [Errors {}; 5] }
 
 pub type Report {
-  rhythm: Rhythm,          // follows the settled signals, and so trails the beam's
-  current: Tally,          // for the letter that's being spelled
-  by_letter: List<Tally>,  // in the alphabet's order
+  pub readonly rhythm: Rhythm,  // follows the settled signals, and so trails the beam's
+  current: Tally,               // for the letter that's being spelled
+  by_letter: List<Tally>,       // in the alphabet's order
   unknown_patterns: Int = 0,
 }
 
