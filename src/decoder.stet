@@ -1,9 +1,12 @@
 // Takes key-downs and key-ups one at a time, and adds to the text as letters are settled.
-import ./alphabet { Alphabet }
-import ./beam { Signal, finished_letters }
+part guarantees
+
+import ./alphabet { Alphabet, utf8 }
+import ./beam { Settled, Signal, kinds_of }
 import ./level { Milliseconds, StartingDot }
 import ./pipeline { Pipeline }
 import ./rhythm { Rhythm }
+import ./transcript { read_back, text_of }
 
 // What was heard last. A key-up may come in pieces, so it's only a gap once a key-down ends it.
 type Latest =
@@ -13,7 +16,7 @@ type Latest =
 
 pub type Decoder { dot: StartingDot, pipeline: Pipeline, latest: Latest = :nothing }
   // Fewer than 32 signals can still be revised, and they finish at most 3 letters.
-  claim @pipeline.beam.held().size < 32 and finished_letters(@pipeline.beam.held()) <= 3
+  claim @pipeline.beam.held().size < 32 and beam.finished_letters(@pipeline.beam.held()) <= 3
   claim @pipeline.is_line_ended == (@latest is :nothing)
   claim @latest is :nothing or @pipeline.is_after_mark()
 

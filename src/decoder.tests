@@ -305,3 +305,9 @@ test "the shortest and longest durations, in any mix" {
   expect marks_in(text, sender.codes_of()) == 1040
   expect decoder.report().starts_with("\nSpeed: ")
 }
+
+// A claim only covers the calls that return, so these show that the proved ones do.
+test "the function that's proved for any sending runs" {
+  strokes: List<Stroke> = [:up(5), :down(100), :up(60), :up(40), :down(300), :up(9000), :down(100)]
+  expect decode_any_sending(alphabet.parse(".- A"), 100, strokes).text == "A\n[.]\n"
+}
