@@ -178,13 +178,18 @@ fn parent_of(packed: Candidate) -> Int { packed / 4 % width }
 fn choice_of(packed: Candidate) -> Int { packed % 4 }
 
 // Whether the cheapest reading has found every signal perfectly timed at the starting speed.
-spec fn Beam.is_in_time(self) -> Bool {
+pub spec fn Beam.is_in_time(self) -> Bool {
   @shakiness.mean == 0 and @readings[0].cost == 0 and @readings[0].rhythm == rhythm.perfect
 }
 
 // Whether this signal is perfectly timed too, if it's read as this move.
 spec fn Beam.stays_in_time(self, move: Move, heard: Level) -> Bool {
   @is_in_time() and not move.is_jump and heard == rhythm.perfect.estimate(move.kind)
+}
+
+// The kind that a signal is, if it's perfectly timed at the starting speed.
+pub spec fn perfect_kind(is_mark: Bool, heard: Int) -> Kind? {
+  Kind.all.first_where(kind => kind.is_mark == is_mark and heard == rhythm.perfect.estimate(kind))
 }
 
 // Whether a candidate respects what its signal clearly is, by the estimates of its own reading.
@@ -217,10 +222,8 @@ pub fn Beam.hear(edit self, letters: Alphabet, is_mark: Bool, heard: Level) {
     }
   }
 
-  claim every choice in 0..4 {
-    if (old self).stays_in_time(moves(is_mark)[choice], heard) {
-      @likeliest() == (old self).likeliest() + [Settled { move: moves(is_mark)[choice], heard }]
-    }
+  claim if (old self).is_in_time() and perfect_kind(is_mark, heard) is some(kind) {
+    @is_in_time() and kinds_of(@likeliest()) == kinds_of((old self).likeliest()) + [kind]
   }
 
   spec trail = @trail()
@@ -233,6 +236,11 @@ pub fn Beam.hear(edit self, letters: Alphabet, is_mark: Bool, heard: Level) {
     if (old self).stays_in_time(moves(is_mark)[choice], heard) {
       parent_of(best) == 0 and choice_of(best) == choice and @readings[0].rhythm == rhythm.perfect
     }
+  }
+
+  prove if (old self).is_in_time() and perfect_kind(is_mark, heard) is some(kind) {
+    (old self).stays_in_time(moves(is_mark)[choice_of(best)], heard)
+      and moves(is_mark)[choice_of(best)].kind == kind
   }
 
   spec cheapest = @readings[0]
@@ -495,6 +503,7 @@ fn Beam.winner(self, letters: Alphabet) -> Int {
 // reading's, so that a pause, which keeps only the winner, can't change them.
 pub fn Beam.rhythm(self, letters: Alphabet) -> Rhythm {
   claim if @pending == 0 { result == estimates_after(@likeliest()) }
+  claim if @is_in_time() { result == rhythm.perfect }
 
   @readings[@winner(letters)].rhythm
 }

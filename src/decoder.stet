@@ -5,7 +5,7 @@ import ./alphabet { Alphabet, utf8 }
 import ./beam { Settled, Signal, kinds_of }
 import ./level { Milliseconds, StartingDot }
 import ./pipeline { Pipeline }
-import ./rhythm { Rhythm }
+import ./rhythm { Kind, Rhythm }
 import ./transcript { read_back, text_of }
 
 // What was heard last. A key-up may come in pieces, so it's only a gap once a key-down ends it.
@@ -22,6 +22,13 @@ pub type Decoder { dot: StartingDot, pipeline: Pipeline, latest: Latest = :nothi
 
 spec fn Decoder.printed(self) -> [u8] { @pipeline.printed() }
 spec fn Decoder.signals(self) -> [Signal] { @pipeline.beam.signals }
+spec fn Decoder.likeliest(self) -> [Kind] { kinds_of(@pipeline.beam.likeliest()) }
+spec fn Decoder.is_in_time(self) -> Bool { @pipeline.beam.is_in_time() }
+
+spec fn Decoder.perfect_kind(self, is_mark: Bool, duration: Milliseconds) -> Kind? {
+  opaque
+  beam.perfect_kind(is_mark, level.measure(duration, @dot))
+}
 
 // The signals that a key-down adds: the key-up before it, unless that was a long pause, and itself.
 spec fn Decoder.new_signals(self, duration: Milliseconds) -> [Signal] {
@@ -52,6 +59,15 @@ pub fn Decoder.key_down(edit self, duration: Milliseconds, edit text: Text) {
     @signals() == (old self).signals() + (old self).new_signals(duration) and @latest is :mark
   }
 
+  // Perfectly timed signals are taken for what they are.
+  claim if (old self).is_in_time() and @perfect_kind(true, duration) is some(mark) {
+    if old @latest is :nothing {
+      @is_in_time() and @likeliest() == (old self).likeliest() + [mark]
+    } else if old @latest is :silence(silence) and @perfect_kind(false, silence) is some(gap) {
+      @is_in_time() and @likeliest() == (old self).likeliest() + [gap, mark]
+    }
+  }
+
   match @latest {
     :nothing => {}
     :mark => fail MissingKeyUp {}
@@ -70,6 +86,10 @@ pub fn Decoder.key_up(edit self, duration: Milliseconds, edit text: Text) {
   claim @rhythm() == (old self).rhythm()
   claim if @latest is :silence(total) { total >= duration and not @is_pause(total) }
   claim @latest is not :mark and @signals() == (old self).signals()
+  claim if (old self).is_in_time() { @is_in_time() and @likeliest() == (old self).likeliest() }
+  claim if old @latest is :mark {
+    @latest == if (old self).is_pause(duration) { Latest.nothing } else { Latest.silence(duration) }
+  }
 
   total = match @latest {
     :nothing => return
@@ -85,6 +105,11 @@ pub fn Decoder.key_up(edit self, duration: Milliseconds, edit text: Text) {
 }
 
 fn Decoder.is_pause(self, silence: Milliseconds) -> Bool {
+  claim if @is_in_time() and silence >= 21 * @dot { result }
+  claim if @is_in_time() and silence <= 7 * @dot { not result }
+
+  proof if silence >= 21 * @dot { level.longer_is_never_lower(21 * @dot, silence, @dot) }
+  proof if silence <= 7 * @dot { level.longer_is_never_lower(silence, 7 * @dot, @dot) }
   @rhythm().is_pause(level.measure(silence, @dot))
 }
 
@@ -94,6 +119,7 @@ pub fn Decoder.end_line(edit self, edit text: Text) {
   claim @printed() == (old self).printed() + text.bytes[old text.size..]
   claim @rhythm() == (old self).rhythm() and @latest is :nothing
   claim @signals() == (old self).signals()
+  claim if (old self).is_in_time() { @is_in_time() and @likeliest() == (old self).likeliest() }
 
   if @latest is :nothing { return }
   @pipeline.end_line(edit text)

@@ -62,3 +62,55 @@ proof fn marks_are_read_as_marks(read: [Settled], signals: [Signal]) {
     marks_are_read_as_marks(read[..read.size - 1], signals[..signals.size - 1])
   }
 }
+
+// A message starts and ends with a mark, and has no two gaps in a row.
+pub spec fn is_message(kinds: [Kind]) -> Bool {
+  every at, kind in kinds {
+    kind.is_mark or (0 < at < kinds.size - 1 and kinds[at - 1].is_mark)
+  }
+}
+
+// Sends each signal for its exact length, with this long pause between two marks in a row.
+pub fn decode_perfect_sending(
+  letters: Alphabet,
+  dot: StartingDot,
+  message: [Kind],
+  pause: Milliseconds,
+) -> Text {
+  proved require is_message(message) and pause >= 21 * dot
+  claim succeeds and result.bytes == utf8(text_of(letters, message))
+
+  var decoder = Decoder(letters, dot), text = ""
+  for at, kind in message {
+    invariant identical(decoder.pipeline.letters, letters) and decoder.dot == dot
+    invariant text.bytes == decoder.printed() and decoder.is_in_time()
+    invariant if at == 0 {
+      decoder.latest is :nothing and decoder.likeliest().is_empty()
+    } else if message[at - 1].is_mark {
+      decoder.latest is :mark and decoder.likeliest() == message[..at]
+    } else {
+      decoder.latest is :silence(gap)
+        and gap == message[at - 1].dots * dot
+        and decoder.likeliest() == message[..at - 1]
+    }
+
+    proof exact_length_is_perfect(decoder, kind)
+    proof if at > 0 { exact_length_is_perfect(decoder, message[at - 1]) }
+    if kind.is_mark and at > 0 and message[at - 1].is_mark { decoder.key_up(pause, edit text) }
+    match kind {
+      :dot => decoder.key_down(dot, edit text)
+      :dash => decoder.key_down(3 * dot, edit text)
+      :inner_gap => decoder.key_up(dot, edit text)
+      :letter_gap => decoder.key_up(3 * dot, edit text)
+      :word_gap => decoder.key_up(7 * dot, edit text)
+    }
+  }
+
+  decoder.end_line(edit text)
+  prove decoder.pipeline.beam.settled == decoder.pipeline.beam.likeliest()
+  text
+}
+
+proof fn exact_length_is_perfect(decoder: Decoder, kind: Kind) {
+  claim decoder.perfect_kind(kind.is_mark, kind.dots * decoder.dot) == kind by { cases kind }
+}

@@ -1,6 +1,6 @@
 // Carries measured signals through the beam, and into the text and the report.
 import ./alphabet { Alphabet, utf8 }
-import ./beam { Beam, Signal, estimates_after, kinds_of }
+import ./beam { Beam, Signal, estimates_after, kinds_of, perfect_kind }
 import ./level { Level }
 import ./report { Report }
 import ./rhythm { Kind, Rhythm }
@@ -71,10 +71,16 @@ pub fn Pipeline.hear(edit self, is_mark: Bool, heard: Level, edit text: Text) {
   claim @printed() == (old self).printed() + text.bytes[old text.size..]
   claim @beam.signals == old @beam.signals + [Signal { is_mark, heard }]
   claim not @is_line_ended and not @beam.is_overdue()
+  claim if (old @beam).is_in_time() and perfect_kind(is_mark, heard) is some(kind) {
+    @beam.is_in_time() and kinds_of(@beam.likeliest()) == kinds_of((old @beam).likeliest()) + [kind]
+  }
 
   @beam.hear(@letters, is_mark, heard)
   @is_line_ended = proof_only(false)
+  spec extended = @beam
   while @beam.is_overdue() {
+    invariant @beam.likeliest() == extended.likeliest()
+      and @beam.is_in_time() == extended.is_in_time()
     invariant text.starts_with(old text)
     invariant @printed() == (old self).printed() + text.bytes[old text.size..]
     invariant @beam.signals == old @beam.signals + [Signal { is_mark, heard }]
@@ -89,12 +95,16 @@ pub fn Pipeline.end_line(edit self, edit text: Text) {
   claim text.starts_with(old text)
   claim @printed() == (old self).printed() + text.bytes[old text.size..]
   claim @rhythm() == (old self).rhythm() and @beam.signals == old @beam.signals and @is_line_ended
+  claim if (old @beam).is_in_time() {
+    @beam.is_in_time() and @beam.likeliest() == (old @beam).likeliest()
+  }
 
   @beam.stop(@letters)
   spec read = @beam.likeliest()
   while @beam.pending > 0 {
     invariant text.starts_with(old text)
     invariant @printed() == (old self).printed() + text.bytes[old text.size..]
+    invariant if (old @beam).is_in_time() { @beam.is_in_time() }
     invariant @beam.likeliest() == read and @beam.signals == old @beam.signals
 
     @settle(edit text)
@@ -110,6 +120,7 @@ fn Pipeline.settle(edit self, edit text: Text) {
   claim text.starts_with(old text)
   claim @printed() == (old self).printed() + text.bytes[old text.size..]
   claim @beam.likeliest() == (old @beam).likeliest() and @beam.signals == old @beam.signals
+  claim @beam.is_in_time() == (old @beam).is_in_time()
 
   signal = @beam.settle()
   @timing.add(signal)

@@ -94,3 +94,40 @@ pub proof fn compare(a: Int, b: Int, span: Span) {
   spans_everywhere(b, span)
   rises(min(a, b + span.distance), max(a, b + span.distance))
 }
+
+proof fn fractions_rise_by_step(i: Int) {
+  require 0 <= i < 1023
+  claim fractions[i] <= fractions[i + 1]
+}
+
+proof fn fractions_rise(lower: Int, upper: Int) {
+  require 0 <= lower <= upper < 1024
+  decreases upper - lower
+  claim fractions[lower] <= fractions[upper]
+
+  if lower < upper {
+    fractions_rise_by_step(lower)
+    fractions_rise(lower + 1, upper)
+  }
+}
+
+proof fn larger_ratio_is_never_lower(small: u64, large: u64) {
+  require 0 < small <= large
+  claim of_ratio(small) <= of_ratio(large)
+
+  (small_zeros, large_zeros) = (small.leading_zeros(), large.leading_zeros())
+  small_index = (small <<% small_zeros <<% 1) >> 54
+  large_index = (large <<% large_zeros <<% 1) >> 54
+  prove large_zeros <= small_zeros
+  if small_zeros == large_zeros {
+    prove small_index <= large_index by bits
+    fractions_rise(Int(small_index), Int(large_index))
+  }
+}
+
+pub proof fn longer_is_never_lower(short: Milliseconds, long: Milliseconds, dot: StartingDot) {
+  require short <= long
+  claim measure(short, dot) <= measure(long, dot)
+
+  larger_ratio_is_never_lower(u64((short << ratio_bits) / dot), u64((long << ratio_bits) / dot))
+}
