@@ -3,7 +3,7 @@ part guarantees
 
 import ./alphabet { Alphabet, utf8 }
 import ./beam { Settled, Signal, kinds_of }
-import ./level { Milliseconds, StartingDot }
+import ./level { Milliseconds, StartingDot, length }
 import ./pipeline { Pipeline }
 import ./rhythm { Kind, Rhythm }
 import ./transcript { read_back, text_of }
@@ -91,6 +91,17 @@ pub fn Decoder.key_up(edit self, duration: Milliseconds, edit text: Text) {
     @latest == if (old self).is_pause(duration) { Latest.nothing } else { Latest.silence(duration) }
   }
 
+  // Key-ups add up, and the line ends once they reach three word gaps, to 0.2% and a millisecond.
+  spec silent_ms = duration + if old @latest is :silence(earlier) { earlier } else { 0 }
+  spec word_gap = old @dot * length((old self).rhythm().word_gap)
+  claim if @latest is :silence(total) {
+    total == silent_ms and 1000 * (silent_ms - 1) * length(0) < 3005 * word_gap
+  }
+
+  claim if @latest is :nothing and old @latest is not :nothing {
+    1000 * silent_ms * length(0) > 2995 * word_gap or silent_ms > level.max_milliseconds
+  }
+
   total = match @latest {
     :nothing => return
     :mark => duration
@@ -105,6 +116,9 @@ pub fn Decoder.key_up(edit self, duration: Milliseconds, edit text: Text) {
 }
 
 fn Decoder.is_pause(self, silence: Milliseconds) -> Bool {
+  spec word_gap = @dot * length(@rhythm().word_gap)
+  claim if result { 1000 * silence * length(0) > 2995 * word_gap }
+  claim if not result { 1000 * (silence - 1) * length(0) < 3005 * word_gap }
   claim if @is_in_time() and silence >= 21 * @dot { result }
   claim if @is_in_time() and silence <= 7 * @dot { not result }
 
