@@ -4,6 +4,8 @@
 // each dot and a 1 for each dash. So the root is 1, ".-" is 0b101, and a step down is a shift.
 part proofs/alphabet
 
+import unicode
+
 // A letter has to fit well inside the few marks that the decoder holds back.
 const max_code_marks = 12
 const node_count = 2 << max_code_marks
@@ -109,9 +111,7 @@ fn parse_letter(line: Str) -> Letter {
   if not code.bytes.all(mark => mark is '.' | '-') { fail Problem.bad_line }
 
   // Brackets are kept for the patterns that aren't letters.
-  if symbol is '[' | ']' or symbol.is_space() or symbol.is_unsafe_to_print() {
-    fail Problem.bad_symbol
-  }
+  if symbol is '[' | ']' or not is_visible(symbol) { fail Problem.bad_symbol }
 
   var node: Node = root
   for mark in code.bytes {
@@ -119,6 +119,10 @@ fn parse_letter(line: Str) -> Letter {
   }
 
   Letter { symbol, node }
+}
+
+fn is_visible(symbol: Char) -> Bool {
+  not (symbol.is_space() or symbol.is_unsafe_to_print() or unicode.is_default_ignorable(symbol))
 }
 
 fn Alphabet.add(edit self, letter: Letter) {

@@ -54,6 +54,12 @@ test "a mistake is reported with its line" {
   expect parse("# nothing\n") fails :no_letters
 }
 
+// A no-break space, a zero-width space, a soft hyphen and a byte-order mark.
+test "a letter that can't be seen is refused" {
+  symbol = each("\u{a0}", "\u{200b}", "\u{ad}", "\u{feff}")
+  expect parse(". {symbol}") fails :line(1, :bad_symbol)
+}
+
 test "no two built-in letters run together into a third" {
   alphabet = built_in()
   expect alphabet.letters.size == 44
