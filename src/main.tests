@@ -13,6 +13,7 @@ fn with_tool(scene: fn()) {
     ("hello", tapped("HELLO WORLD")),
     ("runes", "\u{feff}# two runes\r\n. ᚠ\r\n-. ᚢ\r\n"),
     ("morse", morse),
+    ("empty", "# no letters yet\n"),
     ("clash", ". A\n. B\n"),
   ]
 
@@ -55,6 +56,11 @@ test "--alphabet replaces the built-in one" with scenarios {
       stderr: "handkey: can't use the alphabet: line 2: another letter already has this code\n",
     }
 
+    expect run_command("-a empty hello") == CommandResult {
+      exit_code: 2,
+      stderr: "handkey: can't use the alphabet: it has no letters\n",
+    }
+
     expect run_command("-a x hello")
       == CommandResult { exit_code: 2, stderr: "handkey: \"x\": no such file or folder\n" }
   })
@@ -67,6 +73,20 @@ test "the text follows a live key" with scenarios {
     expect becomes_true(1s, () => process.stdout() == "H")
     process.type_text("-3000\n")
     expect becomes_true(1s, () => process.stdout() == "HELLO\n")
+    process.close_input()
+    expect process.wait_for_exit(1s) == 0
+  })
+}
+
+test "an unknown pattern is printed while it's still being tapped" with scenarios {
+  with_tool(() => {
+    process = start_command("")
+
+    // The last 16 key-downs can still be revised.
+    process.type_text("+300 -100\n".repeat(24))
+    expect becomes_true(1s, () => process.stdout() == "[--------")
+    process.type_text("-3000\n")
+    expect becomes_true(1s, () => process.stdout() == "[{"-".repeat(24)}]\n")
     process.close_input()
     expect process.wait_for_exit(1s) == 0
   })

@@ -70,3 +70,19 @@ test "a steady personal rhythm and speed are measured" {
   expect report.contains("Speed: 150 ms a dot, from 100 at the start")
   expect report.contains("dash 2.5, inner gap 1.2, letter gap 2.2, word gap 6.0")
 }
+
+test "a letter whose error rounds to 0% isn't listed" {
+  expect report_on([100, -100, 100, -100, 303]).ends_with("No letter was mistimed.\n")
+  expect rows(report_on([100, -100, 100, -100, 312])) == ["T ..- 1 1% dashes 4% long"]
+}
+
+test "a letter answers for the gap after it, unless that ends a word" {
+  (e, t) = (Hand {}.send("E"), Hand {}.send("T"))
+  expect rows(report_on(e + [-360] + t)) == ["E ... 1 3% gap after it 20% long"]
+  expect report_on(e + [-840] + t).ends_with("No letter was mistimed.\n")
+}
+
+test "the start of a new speed counts as well timed" {
+  report = report_on(Hand {}.send("SEA ") + Hand { dot: 200.0 }.send("SIDE"))
+  expect report.contains("Speed: 200 ms") and report.ends_with("No letter was mistimed.\n")
+}

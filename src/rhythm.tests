@@ -69,3 +69,19 @@ test "a signal is doubtful within a factor of 1.7 of the other kind" {
   expect crowded.verdict_on(-117) is :inside_letter and crowded.verdict_on(-171) is :ends_letter
   expect crowded.verdict_on(each(118, 170, -118, -170)) is :doubtful
 }
+
+// These are the limits in NOTES.md.
+test "two estimates can be pulled just as far together and apart as their limits" {
+  (kind, unit, least, most) = each(
+    (Kind.dash, Kind.dot, "1.9", "5.3"),
+    (Kind.inner_gap, Kind.dot, "0.5", "2.0"),
+    (Kind.letter_gap, Kind.inner_gap, "1.4", "11.3"),
+    (Kind.word_gap, Kind.letter_gap, "1.7", "4.0"),
+  )
+
+  (pull, limit) = each((-octave, least), (octave, most))
+  var rhythm = perfect
+  for _ in 0..40 { rhythm = rhythm.learn(kind, rhythm.estimate(kind) + pull) }
+
+  expect (rhythm.ms(kind) / rhythm.ms(unit)).to_fixed(1) == limit
+}
