@@ -135,15 +135,6 @@ fn Alphabet.add(edit self, letter: Letter) {
   @letters.push(letter)
   var above = letter.node / 2
   while above >= root {
-    invariant 0 <= above < node_count
-    invariant every node in 0..node_count {
-      if node == letter.node {
-        @slots[node] == first_letter + old @letters.size
-      } else {
-        @slots[node] == old @slots[node] or (old @slots[node] == unused and @slots[node] == branch)
-      }
-    }
-
     invariant every node in root + 1..node_count {
       @slots[node] == unused or @slots[node / 2] != unused or node / 2 == above
     }

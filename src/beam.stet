@@ -245,6 +245,8 @@ pub fn Beam.hear(edit self, letters: Alphabet, is_mark: Bool, heard: Level) {
 
   spec cheapest = @readings[0]
   spec next = trail.hearing(is_mark, heard)
+
+  // A child reads what its parent did, and then one more signal in a way that's allowed.
   proof child_is_explained(trail, parents, is_mark, heard, best)
   @count = 1
   for packed in ranked[1..count] {
@@ -299,9 +301,6 @@ fn Beam.rank(
     invariant 0 <= count <= 4 * parent and every i in 0..count { ranked[0] <= ranked[i] }
 
     for choice in 0..4 {
-      invariant every i in 0..count { is_allowed(@readings, is_mark, heard, ranked[i]) }
-      invariant every i in 0..count { parent_of(ranked[i]) < @count }
-
       // No verdict rules out both of the first two choices, so there's always a candidate.
       invariant if count == 0 {
         parent == 0 and every earlier in 0..min(choice, 2) {

@@ -112,5 +112,5 @@ pub fn decode_perfect_sending(
 }
 
 proof fn exact_length_is_perfect(decoder: Decoder, kind: Kind) {
-  claim decoder.perfect_kind(kind.is_mark, kind.dots * decoder.dot) == kind by { cases kind }
+  claim decoder.perfect_kind(kind.is_mark, kind.dots * decoder.dot) == kind
 }

@@ -77,16 +77,7 @@ pub fn Pipeline.hear(edit self, is_mark: Bool, heard: Level, edit text: Text) {
 
   @beam.hear(@letters, is_mark, heard)
   @is_line_ended = proof_only(false)
-  spec extended = @beam
-  while @beam.is_overdue() {
-    invariant @beam.likeliest() == extended.likeliest()
-      and @beam.is_in_time() == extended.is_in_time()
-    invariant text.starts_with(old text)
-    invariant @printed() == (old self).printed() + text.bytes[old text.size..]
-    invariant @beam.signals == old @beam.signals + [Signal { is_mark, heard }]
-
-    @settle(edit text)
-  }
+  while @beam.is_overdue() { @settle(edit text) }
 }
 
 // Settles all that's held back.

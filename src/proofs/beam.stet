@@ -4,9 +4,7 @@ part of beam
 proof fn one_more_bit(word: u64, age: Int) {
   require 0 <= age < window
   claim (word & lower_bits(age + 1)).count_ones()
-      == (word & lower_bits(age)).count_ones() + bits_at(word, age) % 2 by {
-    cases age
-  }
+    == (word & lower_bits(age)).count_ones() + bits_at(word, age) % 2
 }
 
 proof fn letter_end_bit(history: u64, gap_bits: u64, age: Int) {
@@ -66,9 +64,7 @@ proof fn hearing_appends(trail: Trail, history: u64, is_mark: Bool, heard: Level
 
   shifting_ages_bits(history, choice)
   shifting_ages_bits(trail.pending_gaps, Int(not is_mark))
-  prove next.signal(extended, 0) == newest
   prove every age in 1..window { next.signal(extended, age) == trail.signal(history, age - 1) }
-  prove next.unpack(extended, next.pending) == trail.unpack(history, trail.pending) + [newest]
 }
 
 proof fn one_more_signal(read: [Settled], signal: Settled) {
@@ -81,7 +77,6 @@ proof fn one_more_signal(read: [Settled], signal: Settled) {
   claim estimates_after(read + [signal]) == estimates.after(signal.move, signal.heard)
 
   rhythm.judging_follows_the_rule(estimates, signal.move, signal.heard)
-  prove every at in 0..=read.size { (read + [signal])[..at] == read[..at] }
 }
 
 proof fn child_is_explained(
@@ -138,5 +133,4 @@ proof fn settling_changes_nothing(trail: Trail, cheapest: u64, reading: Reading)
 
   clearing_keeps_newer_bits(trail.pending_gaps, next.pending)
   prove every age in 0..next.pending { next.signal(history, age) == trail.signal(history, age) }
-  prove next.unpack(history, next.pending) == trail.unpack(history, next.pending)
 }

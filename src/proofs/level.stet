@@ -118,11 +118,7 @@ proof fn larger_ratio_is_never_lower(small: u64, large: u64) {
   (small_zeros, large_zeros) = (small.leading_zeros(), large.leading_zeros())
   small_index = (small <<% small_zeros <<% 1) >> 54
   large_index = (large <<% large_zeros <<% 1) >> 54
-  prove large_zeros <= small_zeros
-  if small_zeros == large_zeros {
-    prove small_index <= large_index by bits
-    fractions_rise(Int(small_index), Int(large_index))
-  }
+  if small_zeros == large_zeros { fractions_rise(Int(small_index), Int(large_index)) }
 }
 
 pub proof fn longer_is_never_lower(short: Milliseconds, long: Milliseconds, dot: StartingDot) {
