@@ -420,9 +420,9 @@ fn Reading.ending_cost(self, letters: Alphabet, shakiness: Shakiness) -> Int {
 // one, since only the doubtful one would pay for leaving the alphabet.
 fn Reading.stands_in_for(self, other: Reading) -> Bool {
   @node == other.node
-    and not (@clarity is :doubtful and other.clarity is :clear)
     and (@rhythm.dot - other.rhythm.dot).abs() < alike
     and (@rhythm.letter_gap - other.rhythm.letter_gap).abs() < alike
+    and not (@clarity is :doubtful and other.clarity is :clear)
 }
 
 // Returns how many finished letters the cheapest reading holds back. Of the gaps, only the inner
