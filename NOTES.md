@@ -1,6 +1,7 @@
 # Notes
 
 ## Open questions about the spec
+- **Should rule 4 forbid every change of speed inside a clear pattern?** It doesn't yet, so the rule has a rare exception. If the signals stray up to the limit of 1.3, a new speed or spacing can fit their timing better, and the pattern can then come out as letters. That happened to about 1 in 80,000 simulated patterns in Morse, and 1 in a million in the built-in alphabet. In Morse, `407 373 130 107 135 128 129 120 94 95 120 98 87 91 88 103 92` gives nine Ts, and not a T and eight dots. Forbidding it would make a real change of speed harder to follow.
 - **Is a clear pattern ever a change of speed?** In Morse, six exact dots are also six Ts at three times the speed. The alphabet is never taken as a reason to believe that, so the pattern is shown. Lone marks are the exception: `[-][-][-]` may be a slow E.
 - **Whose is the "current estimate" while readings compete?** Each reading is held to its own, so the text obeys the estimates that the report follows. Rarely, very shaky letters are revised along with their estimates, and a signal that seemed clear as it arrived becomes doubtful.
 
@@ -19,6 +20,6 @@
 - A letter is one visible character other than a square bracket, and has one code. A code has at most 12 marks, so that a letter fits inside what can be revised. An unknown pattern has no limit.
 - An unknown pattern is printed as it's settled, so its opening bracket can appear before it ends.
 - The estimates stay apart: a dash is 1.9 to 5.3 dots, an inner gap 0.5 to 2 dots, a letter gap 1.4 to 11 inner gaps, and a word gap 1.7 to 4 letter gaps.
-- A sudden change of speed of up to five times is followed at once. A larger one can cost some letters, and so can one of about three times, which makes dots and dashes look like each other. A shaky sender is taken to slow down between letters sooner than inside one.
+- A sudden change of speed of up to five times is followed at once. A larger one can cost some letters, and so can one of about three times, which makes dots and dashes look like each other. So can slowing down just before a run of dots, if a lone dash is a letter, as in Morse. A shaky sender is taken to slow down between letters sooner than inside one.
 - The report lists at most five letters, and none whose error rounds to 0%. A letter answers for the gap after it, unless that ends a word. A signal that's read as the start of a new speed or spacing counts as well timed.
 - If whatever reads the output goes away, the program ends quietly with 141.

@@ -41,7 +41,7 @@ Timing can't always tell these apart, so there's one rule. A duration is *near* 
 - A gap that's near the inner gap and far from the letter gap never ends a letter.
 - A gap that's near the letter gap or the word gap, and far from the inner gap, always ends one.
 
-A pattern whose signals are all clear is shown as it was tapped. But clear dashes that each stand alone are just what a slower sender's dots look like, so they may be followed as a change of speed.
+A pattern whose signals are all clear is shown as it was tapped. But clear dashes that each stand alone are just what a slower sender's dots look like, so they may be followed as a change of speed. Very rarely, so is a pattern whose signals stray to the edge of what's clear (see NOTES.md).
 
 Any other signal is doubtful, and the shakier the sender, the more readily it's read in a way that spells letters. So **a pattern with a doubtful signal, in it or on either side of it, may be read as letters.** The estimates are the sender's own: once their letter gap seems to be under 1.7 inner gaps, even an exact inner gap is doubtful. And if the last few letters are revised, the estimates are revised with them.
 
@@ -53,19 +53,26 @@ Durations become fixed-point logarithms (src/level.stet). Up to eight readings c
 It decodes about 1.5 million durations a second, in memory that doesn't grow with the input.
 
 ## How it's checked
+The proofs run from the durations that the decoder is given to the text that it returns, for any alphabet and starting speed. The main claims are in [src/guarantees.stet](src/guarantees.stet), and [src/transcript.stet](src/transcript.stet) says what text some signals should give.
+
 **Proved**
+- Perfectly timed sending at the starting speed decodes exactly, with its unknown patterns, its spaces, and a new line for any pause of 21 dots or more. That's for key-ups that each come in one piece.
 - The decoder only ever adds to the end of its text, so it never changes a letter.
-- No key-up changes the estimates when it arrives, and one that's judged a long pause is discarded. Gaps between letters and words never teach a reading a new speed. Judging what's a long pause is only tested.
-- While every signal is perfectly timed at the starting speed, the likeliest reading takes each for what it is, in any alphabet. Measuring the durations before that, and turning the reading into text after it, are only tested.
-- No reading takes a signal that's judged clear by its own estimates for something else, except a key-down at a new speed, and every signal leaves at least one reading. Judging which signals are clear and what that rules out, and turning the reading into text, are only tested.
-- After each duration, fewer than 32 signals are open to revision, and the likeliest reading holds back at most 3 finished letters. Counting those letters is only tested.
+- A pattern, as it was read, is written as its letter if it has one, and otherwise as its dots and dashes in square brackets, however long it is.
+- Whatever the timing, the final text stands for exactly one dot or dash for each key-down. The decoder refuses nothing but two key-downs in a row.
+- Key-ups in a row add up, and are a long pause from three word gaps on, to within 0.2% and a millisecond, or once they pass 10^12 ms. A long pause ends the line and holds nothing back. It changes no estimate, then or later, since the estimates come from the other signals alone. Gaps between letters and words never change the speed either.
+- The text never takes a clear signal for something else, except a key-down that's read as a new speed, and the rule on clear signals forbids nothing more. Its factors of 1.3 and 1.7 hold to 0.001, on measured durations. The estimates are those that the earlier signals teach, as they were finally read. When a change of speed or spacing is believed is only tested, and so is the promise about a whole clear pattern.
+- A duration is measured to within 0.12% and a millionth of the starting dot.
+- After each duration, fewer than 32 signals are open to revision, and the likeliest reading holds back at most 3 finished letters. Every letter that ended before those signals is in the text.
 
-**Tested**
-- Perfect sending, from durations to text, in generated alphabets, with unknown patterns, at generated speeds.
-- On random tapping, each key-down ends up in the text once, and the length of a long pause changes nothing.
-- On shaky tapping, each clear signal is settled as the rule above says, and a clear pattern is read as it was tapped, if the estimates that it was clear to aren't revised.
-- The packed beam and tree against plain versions. The plain beam shares the costs, the estimates and the judging of signals.
+**Only tested**
+- All that's around the decoder: reading the durations and the alphabet's file, printing the text as it comes, and the exit codes. A million letters go through the built program.
+- A clear pattern is shown as it was tapped, after shaky sending. Of 20,000 simulated tries, at least 18,000 have to be clear by the test's own ratios, and all of those have to be right in the text. They include some whose estimates were revised.
+- Which reading wins when the timing is doubtful. The packed beam is compared with a plain one, which shares the costs, the estimates and the judging of signals.
 - Accuracy on simulated hands that are shaky, drift, change speed at once, or run letters together. No recording of a real hand has been tried.
-- The report, the input's format, the exit codes, live output, and a million letters through the built program.
+- The report's figures and wording, and the limits on the estimates.
 
-Indexes and arithmetic that the compiler doesn't prove safe are checked at run time.
+Tests also try the proved rules on generated sending, in alphabets with up to 12 marks a letter.
+
+**Checked at run time**
+- Indexes and arithmetic that the compiler doesn't prove safe. The proofs are about calls that return, and don't say that the decoder never panics.

@@ -1,6 +1,5 @@
 // The rules that are about a whole sending, from its durations to its text. Only tests run these
-// functions. They call the decoder as main does, so that a claim can speak of all the calls at
-// once.
+// functions. They call the decoder as main does, so that one claim can cover all the calls.
 part of decoder
 
 pub type Stroke = down(Milliseconds) | up(Milliseconds)
