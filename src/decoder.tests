@@ -11,7 +11,11 @@ fn Decoder.feed(edit self, durations: [Int], edit text: Text) {
 }
 
 fn decode(durations: [Int], dot: StartingDot = 100) -> Text {
-  var decoder = Decoder(alphabet.built_in(), dot), text = ""
+  decode_in(alphabet.built_in(), durations, dot)
+}
+
+fn decode_in(letters: Alphabet, durations: [Int], dot: StartingDot = 100) -> Text {
+  var decoder = Decoder(letters, dot), text = ""
   decoder.feed(durations, edit text)
   decoder.end_line(edit text)
   text.trim_suffix("\n")
@@ -127,6 +131,20 @@ test "Morse is read too" {
   decoder.feed(hand.tap(sender.encode(passage, sender.codes_of(morse))), edit text)
   decoder.end_line(edit text)
   expect text == "{passage}\n"
+}
+
+// A lone mark is a letter in Morse, so nothing in the alphabet speaks against a row of Es and Ts.
+test "long inner gaps don't go on being taken for letter gaps" {
+  hand = Hand { inner_gap: 1.8, letter_gap: 4.0, word_gap: 9.0 }
+  durations = hand.tap(sender.encode(passage, sender.codes_of(morse)))
+  text = decode_in(alphabet.parse(morse.utf8_lossy()), durations)
+  expect text.ends_with(passage.trim_prefix("THE QUICK"))
+}
+
+test "the spaces come back when a sender stops lingering between words" {
+  lingering = Hand { letter_gap: 4.0, word_gap: 16.0 }.send(passage + " ")
+  expect decode(lingering + Hand {}.send(passage))
+    .ends_with(passage.trim_prefix("THE QUICK BROWN FOX"))
 }
 
 // At three times the speed, a dot and an inner gap would be Morse's T and a letter gap.
