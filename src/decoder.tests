@@ -262,6 +262,43 @@ fn flailing(seed: Int, key_downs: Int) -> List<Int> {
   })
 }
 
+fn between(low: F64, high: F64, edit rng: random.Rng) -> F64 { low * (high / low).pow(rng.float()) }
+
+// Returns a steady hand whose rhythm is inside NOTES.md's limits on the estimates.
+fn draw_hand(edit rng: random.Rng) -> Hand {
+  inner_gap = between(0.55, 1.9, edit rng)
+  letter_gap = inner_gap * between(1.9, 5.0, edit rng)
+  Hand {
+    dot: between(50.0, 200.0, edit rng),
+    dash: between(2.2, 4.5, edit rng),
+    inner_gap,
+    letter_gap,
+    word_gap: letter_gap * between(1.9, 4.0, edit rng),
+    jitter: 0.03,
+  }
+}
+
+test "a steady sender is soon read correctly, whatever came before" (seed: u32, is_morse: Bool) {
+  codes = if is_morse { sender.codes_of(morse) } else { sender.codes_of() }
+  letters = if is_morse { alphabet.parse(morse.utf8_lossy()) } else { alphabet.built_in() }
+  var rng = random.new(seed)
+  start = sender.encode("THE QUICK BROWN FOX JUMPS OVER THE LAZY DOG", codes)
+  earlier = match rng.below(3) {
+    0 => flailing(seed, 1 + rng.below(30))
+    1 => Hand { jitter: 0.7 * rng.float() }.tap(start, seed)
+    else => draw_hand(edit rng).tap(start, seed)
+  }
+
+  (signals, ending) = (sender.encode(passage, codes), " THE WEATHER IN THE NORTH OF TOWN")
+  expect decode_in(letters, earlier + [-700] + Hand {}.tap(signals)).ends_with(ending)
+
+  // Wide gaps between letters are also what one-letter words look like, so they may stay spaces.
+  personal = decode_in(letters, earlier + [-700] + draw_hand(edit rng).tap(signals, seed))
+  words = personal.words().list()
+  expect words.join("").ends_with(ending.replace(" ", ""))
+  expect words.last_items(7).all(word => ending.contains(word))
+}
+
 // Returns how many dots and dashes a text stands for, even if it stops inside a pattern.
 fn marks_in(text: Str, codes: Map<Char, Text>) -> Int {
   sender.encode(text.replace("\n", " "), codes).bytes.count(signal => signal is '.' | '-')
