@@ -61,6 +61,9 @@ pub const slip = octave * 4 / 5
 const speed_divisor = 16
 const kind_divisor = 8
 
+// A letter gap that's 1.5 times too long may really be a word gap, whose own estimate is too long.
+const suspect_letter_gap = level.measure(150, 100)
+
 // A key-up is a long pause from three word gaps on.
 const pause_above_word_gap = level.of_dots(3)
 
@@ -184,7 +187,19 @@ fn Rhythm.learn(self, kind: Kind, heard: Level) -> Rhythm {
   error = @error(kind, heard).clamp(-slip, slip)
   speed = if kind is :letter_gap | :word_gap { 0 } else { error / speed_divisor }
   own = speed + error / kind_divisor
-  @shifted(each_kind => if each_kind == kind { own } else { speed })
+  learned = @shifted(each_kind => if each_kind == kind { own } else { speed })
+  if kind is :letter_gap and error > suspect_letter_gap {
+    learned.with_word_gap_toward(heard)
+  } else {
+    learned
+  }
+}
+
+// If only the gaps that are read as word gaps taught that estimate, it could never come back from
+// being so long that none is.
+fn Rhythm.with_word_gap_toward(self, heard: Level) -> Rhythm {
+  step = @error(:word_gap, heard).clamp(-slip, 0) / kind_divisor
+  @shifted(kind => if kind is :word_gap { step } else { 0 })
 }
 
 // Moves each estimate as far as it may go toward its own distance.
