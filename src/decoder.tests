@@ -141,6 +141,13 @@ test "long inner gaps don't go on being taken for letter gaps" {
   expect text.ends_with(passage.trim_prefix("THE QUICK"))
 }
 
+test "a long drill of lone marks is read as letters, unless it's crowded" {
+  drill = "ETTE TEET ".repeat(20) + "TEE"
+  hand = Hand { letter_gap: each(2.3, 3.0), jitter: each(0.0, 0.05) }
+  durations = hand.tap(sender.encode(drill, sender.codes_of(morse)))
+  expect decode_in(alphabet.parse(morse.utf8_lossy()), durations) == drill
+}
+
 test "the spaces come back when a sender stops lingering between words" {
   lingering = Hand { letter_gap: 4.0, word_gap: 16.0 }.send(passage + " ")
   expect decode(lingering + Hand {}.send(passage))

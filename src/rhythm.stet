@@ -32,6 +32,7 @@ pub type Rhythm {
   pub readonly inner_gap: Int,
   pub readonly letter_gap: Int,
   pub readonly word_gap: Int,
+  lone_marks: LoneMarks = 0,  // the letters since the last inner gap, if they're crowded
 }
   where level.lowest <= dot <= level.highest,
     min_dash <= dash - dot <= max_dash,
@@ -63,6 +64,10 @@ const kind_divisor = 8
 
 // A letter gap that's 1.5 times too long may really be a word gap, whose own estimate is too long.
 const suspect_letter_gap = level.measure(150, 100)
+
+// The longest run of lone marks that's believed. ETIQUETTE TEETERS has nine in Morse.
+const max_lone_marks = 19
+type LoneMarks = Int where 0 <= it <= max_lone_marks
 
 // A key-up is a long pause from three word gaps on.
 const pause_above_word_gap = level.of_dots(3)
@@ -167,10 +172,38 @@ pub proof fn judging_follows_the_rule(estimates: Rhythm, move: Move, heard: Leve
 pub fn Rhythm.after(self, move: Move, heard: Level) -> Rhythm {
   // People stop to think between letters, so those gaps say nothing about their speed.
   claim if move.kind is :letter_gap | :word_gap { result.dot == @dot }
-  claim if heard == @estimate(move.kind) { result == self }
+  claim if heard == @estimate(move.kind) and @lone_marks < max_lone_marks {
+    result == Rhythm { ..self, lone_marks: result.lone_marks }
+  }
+
+  claim if heard == @estimate(move.kind) and self == perfect { result == perfect }
   claim never panics
 
-  if move.is_jump { @jump(move.kind, heard) } else { @learn(move.kind, heard) }
+  next = if move.is_jump { @jump(move.kind, heard) } else { @learn(move.kind, heard) }
+  if move.kind.is_mark { next } else { next.counting_lone_marks(move.kind) }
+}
+
+// A long run of lone marks, no further apart than the marks of one letter may be, means that the
+// sender's inner gaps are being read as letter gaps. They fit that estimate well, and never teach
+// their own, so nothing else would put it right.
+fn Rhythm.counting_lone_marks(self, gap: Kind) -> Rhythm {
+  if gap is :inner_gap or @letter_gap - @dot > max_inner_gap {
+    Rhythm { ..self, lone_marks: 0 }
+  } else if @lone_marks < max_lone_marks {
+    Rhythm { ..self, lone_marks: @lone_marks + 1 }
+  } else {
+    Rhythm { ..@with_gaps_renamed(), lone_marks: 0 }
+  }
+}
+
+// Takes the letter gap for the inner gap, and the word gap for the letter gap.
+fn Rhythm.with_gaps_renamed(self) -> Rhythm {
+  @shifted(kind => match kind {
+    :dot | :dash => 0
+    :inner_gap => @letter_gap - @inner_gap
+    :letter_gap => @word_gap - @letter_gap
+    :word_gap => perfect.word_gap - perfect.letter_gap
+  })
 }
 
 // A mark takes all the estimates with it, and a gap only the spacing of letters and words.
@@ -211,5 +244,5 @@ inline fn Rhythm.shifted(self, distance: fn(Kind) -> Int) -> Rhythm {
     + (@letter_gap + distance(:letter_gap) - inner_gap).clamp(min_letter_gap, max_letter_gap)
   word_gap =
     letter_gap + (@word_gap + distance(:word_gap) - letter_gap).clamp(min_word_gap, max_word_gap)
-  Rhythm { dot, dash, inner_gap, letter_gap, word_gap }
+  Rhythm { dot, dash, inner_gap, letter_gap, word_gap, lone_marks: @lone_marks }
 }

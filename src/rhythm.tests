@@ -70,6 +70,23 @@ test "a signal is doubtful within a factor of 1.7 of the other kind" {
   expect crowded.verdict_on(each(118, 170, -118, -170)) is :doubtful
 }
 
+test "20 crowded letter gaps in a row were inner gaps" {
+  gap = level.measure(180, 100)
+  var rhythm = perfect.after(:letter_gap_at_new_spacing, gap)
+  for _ in 2..=19 {
+    rhythm = rhythm.after(:dot, rhythm.dot).after(:letter_gap, gap)
+  }
+
+  expect rhythm.verdict_on(-180) is :ends_letter
+
+  renamed = rhythm.after(:letter_gap, gap)
+  expect Kind.all.map(kind => renamed.ms(kind).round()) == [100.0, 300.0, 180.0, 420.0, 980.0]
+
+  // One inner gap starts the count again.
+  interrupted = rhythm.after(:inner_gap, rhythm.inner_gap).after(:letter_gap, gap)
+  expect interrupted.verdict_on(-180) is :ends_letter
+}
+
 // These are the limits in NOTES.md.
 test "two estimates can be pulled just as far together and apart as their limits" {
   (kind, unit, least, most) = each(
