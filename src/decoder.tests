@@ -182,6 +182,12 @@ test "a lone clear mark at the end of a line isn't taken for a new speed" {
   expect text == "N [-]\n"
 }
 
+// If the word gap were a letter gap at a new spacing, the gap after the dot would be doubtful.
+test "a lone clear dot isn't joined to the next letter" {
+  th: List<Int> = [95, -77, 154, -129, 374, -461, 550, -116, 275, -96, 219]
+  expect decode(th + [-568, 85, -255] + [88, -141, 106, -117, 96]) == "TH [.]E"
+}
+
 // At a third of the speed, E looks just like three clear dashes that are each a pattern.
 test "slow dots are still followed as a change of speed" {
   durations = Hand { jitter: 0.15 }.send("THE QUICK ", 1) + Hand { dot: 300.0 }.send("EAT")
