@@ -153,3 +153,30 @@ test "a clear pattern is shown as it was tapped, whatever came before it" {
   // A pattern that only seemed clear as it arrived has no promise, but it's seldom misread.
   expect lost <= 15
 }
+
+// The letters that follow can revise a pattern too. The seed is fixed, since NOTES.md gives a rare
+// exception.
+test "a clear pattern is shown between two shaky letters" {
+  set_time_limit(120s)
+  marks = each(".", "..", ".-", "-.", "--", "......")
+  (codes, letters) = (sender.codes_of(), alphabet.built_in())
+  var rng = random.new(1), checked = 0
+  for _ in 0..1500 {
+    hand = Hand { letter_gap: 2.0 + 2.0 * rng.float(), jitter: 0.4 * rng.float() }
+    words = sender.encode(passage[..1 + rng.below(10)].trim(), codes)
+    before = hand.tap(words, rng.below(1 << 30))
+
+    var estimates = estimates_at(letters, before, before.size)
+    var taps = tap_closely(marks, estimates, 1.15, edit rng)
+    for tap in taps { estimates = tap.teach(estimates) }
+    taps.push(tap_closely(".", estimates, 1.15, edit rng)[0])  // the gap after the pattern
+
+    durations = before + taps.map(tap => tap.duration) + hand.tap(words, rng.below(1 << 30))
+    if are_clear(taps, estimates_at(letters, durations, before.size)) {
+      expect decode(letters, durations).contains("[{marks}]")
+      checked += 1
+    }
+  }
+
+  expect checked >= 1350
+}
