@@ -33,15 +33,15 @@ type Cost = Int where 0 <= it < margin  // above the cheapest reading's
 type Reading { cost: Cost, rhythm: Rhythm, node: Node, history: u64, clarity: Clarity = :starting }
 
 // Whether all of the latest pattern has been clear at one speed, along with the gap before it.
-// Until its first inner gap it's only starting, since a slow sender's dots look like lone dashes.
+// Until a dot or an inner gap it's only starting, since a slow sender's dots look like lone dashes.
 type Clarity = starting | clear | doubtful
 
 table next_clarity(clarity: Clarity, verdict: Verdict, move: Move) -> Clarity {
-  _         | :doubtful      | _                                       => :doubtful
-  _         | _              | :dot_at_new_speed or :dash_at_new_speed => :doubtful
-  _         | :ends_letter   | _                                       => :starting
-  :starting | :inside_letter | _                                       => :clear
-  _         | _              | _                                       => clarity
+  _         | :doubtful              | _                                       => :doubtful
+  _         | _                      | :dot_at_new_speed or :dash_at_new_speed => :doubtful
+  _         | :ends_letter           | _                                       => :starting
+  :starting | :dot or :inside_letter | _                                       => :clear
+  _         | _                      | _                                       => clarity
 }
 
 pub type Beam {

@@ -172,7 +172,7 @@ data PlainReading {
 data PlainBeam { codes: List<Text>, readings: List<PlainReading>, shakiness: Shakiness }
 
 fn is_clear_pattern(verdicts: [Verdict]) -> Bool {
-  verdicts.has(:inside_letter) and not verdicts.has(:doubtful)
+  (verdicts.has(:dot) or verdicts.has(:inside_letter)) and not verdicts.has(:doubtful)
 }
 
 // Patterns that no letter starts with are all written as "?".
