@@ -1,7 +1,12 @@
 # Notes
 
 ## Open questions about the spec
-- **Should rule 4 forbid every change of speed inside a clear pattern?** It doesn't yet, so the rule has a rare exception. If the signals stray up to the limit of 1.3, a new speed or spacing can fit their timing better, and the pattern can then come out as letters. That happened to about 1 in 80,000 simulated patterns in Morse, and 1 in a million in the built-in alphabet. In Morse, `407 373 130 107 135 128 129 120 94 95 120 98 87 91 88 103 92` gives nine Ts, and not a T and eight dots. Forbidding it would make a real change of speed harder to follow.
+- **Should rule 4 outrank a change of speed or spacing?** It doesn't yet, so the rule has an exception. A change that's believed can start inside a clear pattern, or at the gap before it. In Morse, a sending that starts with an exact `HI [......]` gives `HI ATTTT` if the rest of that word is 2.5 times as fast. Signals that stray up to the limit of 1.3 can do it alone: `407 373 130 107 135 128 129 120 94 95 120 98 87 91 88 103 92` gives nine Ts, and not a T and eight dots. Between shaky letters, 1 or 2 in 10,000 simulated clear patterns are misread. Forbidding it would make a real change of speed harder to follow.
+- **Should a gap that's longer than the letter gap always end a letter?** By README.md's rule it's doubtful unless it's near the letter gap or the word gap. So a shaky sender's silence of 4.5 dots, or of 10 to 20, can be read as an inner gap, and then slows the speed by 3.5%. `390 70 250 110 230 290 320 80 70 110 130 2000 100 700 100 100 300 100 100` gives `HG A`, and not `HI [.] A`.
+- **Should a change of speed that lasts for one letter count against it?** It doesn't, so a Q that's always rushed at twice the speed can get "No letter was mistimed."
+- **Should a long row of one-letter words be taken for wide spacing?** It isn't, since a drill looks the same. So a sender whose letter gaps fit the word gap's estimate, as with gaps of 10 and 23 dots from the start, can get a space after every letter for good.
+- **Is a long, crowded run of lone marks a drill?** It's taken for long inner gaps, by the rule below. So in Morse, a real drill of Es and Ts that are at most 2 dots apart is joined into other letters after the twentieth.
+- **Should Ctrl-C print the letters that are held back, and the report?** It ends the program at once. Only the end of the input prints the report.
 - **Is a clear pattern ever a change of speed?** In Morse, six exact dots are also six Ts at three times the speed. The alphabet is never taken as a reason to believe that, so the pattern is shown. Lone marks are the exception: `[-][-][-]` may be a slow E.
 - **Whose is the "current estimate" while readings compete?** Each reading is held to its own, so the text obeys the estimates that the report follows. Rarely, very shaky letters are revised along with their estimates, and a signal that seemed clear as it arrived becomes doubtful.
 
@@ -16,10 +21,13 @@
 ## Other rules that a user would notice
 - A duration is from 1 ms to 10^12 ms, and the starting dot from 1 ms to a minute.
 - Two key-downs in a row are a mistake. At a mistake, the text before it is printed, and there's no report.
+- A comment ends only at a line feed. The alphabet may start with a byte-order mark, but the durations may not.
 - Silence before the first key-down or after the last is ignored. With no key-down, nothing is printed.
 - A letter is one visible character other than a square bracket, and has one code. A code has at most 12 marks, so that a letter fits inside what can be revised. An unknown pattern has no limit.
 - An unknown pattern is printed as it's settled, so its opening bracket can appear before it ends.
 - The estimates stay apart: a dash is 1.9 to 5.3 dots, an inner gap 0.5 to 2 dots, a letter gap 1.4 to 11 inner gaps, and a word gap 1.7 to 4 letter gaps.
+- After 20 letters in a row of one mark each, with a letter gap of at most 2 dots, the letter gap is taken to be the inner gap, and the word gap to be the letter gap.
+- A letter gap that's over 1.5 times its estimate also draws the word gap's estimate toward it, so lost spaces come back in a few words.
 - A sudden change of speed of up to five times is followed at once. A larger one can cost some letters, and so can one of about three times, which makes dots and dashes look like each other. So can slowing down just before a run of dots, if a lone dash is a letter, as in Morse. A shaky sender is taken to slow down between letters sooner than inside one.
 - The report lists at most five letters, and none whose error rounds to 0%. A letter answers for the gap after it, unless that ends a word. A signal that's read as the start of a new speed or spacing counts as well timed.
 - If whatever reads the output goes away, the program ends quietly with 141.

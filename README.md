@@ -27,7 +27,7 @@ N            -.-      1     11%  inner gaps 16% short
 - **`--dot`** is the starting speed, 100 ms a dot by default. In perfect timing a dash is 3 dots, and the gaps are 1 inside a letter, 3 between letters and 7 between words.
 - **A long pause,** three word gaps or more, prints all that's held back and ends the line. Key-ups in a row add up, so a live key can report a silence while it lasts.
 - **The alphabet** is the invented one in [alphabets/built-in.txt](alphabets/built-in.txt). For your own, write a file like it. A pattern outside it is shown in square brackets.
-- **The report** compares each letter with the sender's own rhythm at the time. "Off by" is the average error of its signals. A letter that was sent only once or twice may be there by chance, or through a misreading.
+- **The report** compares each letter with the sender's own rhythm at the time. "Off by" is the average error of its signals, where half as long and twice as long both count as 100%. A letter that was sent only once or twice may be there by chance, or through a misreading.
 - **The exit code** is 1 for a mistake in the durations, 2 for a wrong option, a wrong alphabet or a file that can't be read, and 3 if output was lost.
 
 This prints `HI`, and a report:
@@ -41,14 +41,14 @@ Timing can't always tell these apart, so there's one rule. A duration is *near* 
 - A gap that's near the inner gap and far from the letter gap never ends a letter.
 - A gap that's near the letter gap or the word gap, and far from the inner gap, always ends one.
 
-A pattern whose signals are all clear is shown as it was tapped. But clear dashes that each stand alone are just what a slower sender's dots look like, so they may be followed as a change of speed. Very rarely, so is a pattern whose signals stray to the edge of what's clear (see NOTES.md).
+A pattern whose signals are all clear is shown as it was tapped. But clear dashes that each stand alone are just what a slower sender's dots look like, so they may be followed as a change of speed. And a change of speed or spacing next to a clear pattern, even one that only seems so, can be read as part of it (see NOTES.md).
 
 Any other signal is doubtful, and the shakier the sender, the more readily it's read in a way that spells letters. So **a pattern with a doubtful signal, in it or on either side of it, may be read as letters.** The estimates are the sender's own: once their letter gap seems to be under 1.7 inner gaps, even an exact inner gap is doubtful. And if the last few letters are revised, the estimates are revised with them.
 
 The rule cuts both ways. Until a sender's crowding has been learned, two letters with a gap of 1.3 dots or less between them are one pattern.
 
 ## How it works
-Durations become fixed-point logarithms (src/level.stet). Up to eight readings compete (src/beam.stet), each with its own five estimates (src/rhythm.stet), its place in the packed code tree (src/alphabet.stet), and its last 32 choices in one 64-bit word. A reading has to take a signal that's clear to its estimates for what it is. It pays for mistimed signals, for sudden changes of speed, and for patterns that aren't letters (src/costs.stet). That last price grows with the sender's shakiness, so a beginner's run-together letters are split while a perfect sender is taken at their word. A clear pattern of two marks or more doesn't pay it. It knows no language, so two letters with no gap between them that spell a third, as many do in Morse, are read as the third.
+Durations become fixed-point logarithms (src/level.stet). Up to eight readings compete (src/beam.stet), each with its own five estimates (src/rhythm.stet), its place in the packed code tree (src/alphabet.stet), and its last 32 choices in one 64-bit word. A reading has to take a signal that's clear to its estimates for what it is. It pays for mistimed signals, for sudden changes of speed, and for patterns that aren't letters (src/costs.stet). That last price grows with the sender's shakiness, so a beginner's run-together letters are split while a perfect sender is taken at their word. A clear pattern doesn't pay it from its first dot or inner gap on. It knows no language, so two letters with no gap between them that spell a third, as many do in Morse, are read as the third.
 
 It decodes about 1.5 million durations a second, in memory that doesn't grow with the input.
 
@@ -67,9 +67,10 @@ The proofs run from the durations that the decoder is given to the text that it 
 
 **Only tested**
 - All that's around the decoder: reading the durations and the alphabet's file, printing the text as it comes, and the exit codes. A million letters go through the built program.
-- A clear pattern is shown as it was tapped, after shaky sending. Of 20,000 simulated tries, at least 18,000 have to be clear by the test's own ratios, and all of those have to be right in the text. They include some whose estimates were revised.
+- A clear pattern is shown as it was tapped, after shaky sending. Of 20,000 simulated tries, at least 18,000 have to be clear by the test's own ratios, and all of those have to be right in the text. They include some whose estimates were revised. Another 9,000 tries have shaky letters after the pattern too. The seeds are fixed, and more tries do find the exception in NOTES.md.
 - Which reading wins when the timing is doubtful. The packed beam is compared with a plain one, which shares the costs, the estimates and the judging of signals.
 - Accuracy on simulated hands that are shaky, drift, change speed at once, or run letters together. No recording of a real hand has been tried.
+- A steady sender's letters are right again by the end of a 32-word passage, whatever was tapped before it.
 - The report's figures and wording, and the limits on the estimates.
 
 Tests also try the proved rules on generated sending, in alphabets with up to 12 marks a letter.
