@@ -296,6 +296,47 @@ test "letters that are always crowded are still told apart" with scenarios {
   })
 }
 
+test "two seconds of silence aren't inside a letter" with scenarios {
+  with_tool(() => {
+    input = """
+      +390 -70 +250 -110 +230 -290 +320 -80 +70 -110 +130 -2000 +100 -700 +100 -100 +300 -100 +100
+      """
+    stdout = """
+      HI [.] A
+
+      Speed: 100 ms a dot, from 100 at the start
+      Rhythm in dots: dash 3.0, inner gap 1.0, letter gap 3.0, word gap 7.4
+      Patterns outside the alphabet: 1
+      Worst timed  Code  Sent  Off by  Main fault
+      I            -..      1     26%  dots uneven
+      H            ---      1     24%  dashes uneven
+      A            .-.      1      2%  inner gaps 4% long
+
+      """
+    expect run_command("", input: input) == CommandResult { stdout }
+  })
+}
+
+test "a silence of four dots shows a broken letter" with scenarios {
+  with_tool(() => {
+    input = """
+      +390 -70 +250 -110 +230 -290 +320 -80 +70 -110 +130 -700 +100 -100 +300 -420 +300 -100 +300
+      """
+    stdout = """
+      HI [.-][--]
+
+      Speed: 100 ms a dot, from 100 at the start
+      Rhythm in dots: dash 3.0, inner gap 1.0, letter gap 3.1, word gap 7.0
+      Patterns outside the alphabet: 2
+      Worst timed  Code  Sent  Off by  Main fault
+      I            -..      1     26%  dots uneven
+      H            ---      1     24%  dashes uneven
+
+      """
+    expect run_command("", input: input) == CommandResult { stdout }
+  })
+}
+
 const beginner: [u8] = embed "../examples/beginner.txt"
 const readme: [u8] = embed "../README.md"
 
