@@ -63,7 +63,7 @@ fn expect_clear_signal_kept(estimates: Rhythm, signal: Settled) {
   kind = signal.move.kind
   if not kind.is_mark {
     if near.has(:inner_gap) and far.has(:letter_gap) { expect kind is :inner_gap }
-    if (near.has(:letter_gap) or near.has(:word_gap)) and far.has(:inner_gap) {
+    if (near.has(:letter_gap) or signal.heard >= estimates.letter_gap) and far.has(:inner_gap) {
       expect kind is not :inner_gap
     }
   } else if not signal.move.is_jump {

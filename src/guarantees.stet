@@ -15,6 +15,16 @@ pub fn decode_any_sending(letters: Alphabet, dot: StartingDot, strokes: [Stroke]
 
   claim if succeeds { beam.respects_clear_signals(result.read) }
 
+  // However shaky the sender, a silence inside a letter is never both as long as their letter gap
+  // and far from their inner gap.
+  claim if succeeds {
+    every at, signal in result.read {
+      if signal.move is :inner_gap {
+        not is_long_silence(beam.estimates_after(result.read[..at]), signal.heard)
+      }
+    }
+  }
+
   // Reading the text back gives one dot or dash for each key-down.
   claim if succeeds {
     read_back(letters, text_of(letters, kinds_of(result.read))).size
@@ -51,6 +61,11 @@ pub fn decode_any_sending(letters: Alphabet, dot: StartingDot, strokes: [Stroke]
   }
 
   Decoded { text, reported: decoder.pipeline.timing.rhythm, read: proof_only(read) }
+}
+
+spec fn is_long_silence(estimates: Rhythm, heard: Int) -> Bool {
+  length(heard) >= length(estimates.letter_gap)
+    and 1000 * length(heard) > 1701 * length(estimates.inner_gap)
 }
 
 proof fn marks_are_read_as_marks(read: [Settled], signals: [Signal]) {

@@ -142,7 +142,7 @@ pub spec fn Rhythm.rules_out(self, move: Move, heard: Level, within: Int, beyond
     :dot => is_within(within, @dash, heard) and not is_within(beyond, @dot, heard)
     :dash => is_within(within, @dot, heard) and not is_within(beyond, @dash, heard)
     :dot_at_new_speed | :dash_at_new_speed => false
-    :inner_gap => (is_within(within, @letter_gap, heard) or is_within(within, @word_gap, heard))
+    :inner_gap => (is_within(within, @letter_gap, heard) or length(heard) >= length(@letter_gap))
       and not is_within(beyond, @inner_gap, heard)
     :letter_gap | :word_gap | :letter_gap_at_new_spacing =>
       is_within(within, @inner_gap, heard) and not is_within(beyond, @letter_gap, heard)
@@ -165,7 +165,8 @@ pub proof fn judging_follows_the_rule(estimates: Rhythm, move: Move, heard: Leve
   limits_are_factors(estimates.dash, heard)
   limits_are_factors(estimates.inner_gap, heard)
   limits_are_factors(estimates.letter_gap, heard)
-  limits_are_factors(estimates.word_gap, heard)
+  level.compare(heard, estimates.letter_gap, near_span)
+  level.compare(estimates.letter_gap, heard, near_span)
 }
 
 // Returns the estimates after one more signal that's read this way.
