@@ -2,7 +2,6 @@
 
 ## Open questions about the spec
 - **Should rule 4 outrank a change of speed or spacing?** It doesn't yet, so the rule has an exception. A change that's believed can start inside a clear pattern, or at the gap before it. In Morse, a sending that starts with an exact `HI [......]` gives `HI ATTTT` if the rest of that word is 2.5 times as fast. Signals that stray up to the limit of 1.3 can do it alone: `407 373 130 107 135 128 129 120 94 95 120 98 87 91 88 103 92` gives nine Ts, and not a T and eight dots. Between shaky letters, 1 or 2 in 10,000 simulated clear patterns are misread. Forbidding it would make a real change of speed harder to follow.
-- **Should a gap that's longer than the letter gap always end a letter?** By README.md's rule it's doubtful unless it's near the letter gap or the word gap. So a shaky sender's silence of 4.5 dots, or of 10 to 20, can be read as an inner gap, and then slows the speed by 3.5%. `390 70 250 110 230 290 320 80 70 110 130 2000 100 700 100 100 300 100 100` gives `HG A`, and not `HI [.] A`.
 - **Should a change of speed that lasts for one letter count against it?** It doesn't, so a Q that's always rushed at twice the speed can get "No letter was mistimed."
 - **Should a long row of one-letter words be taken for wide spacing?** It isn't, since a drill looks the same. So a sender whose letter gaps fit the word gap's estimate, as with gaps of 10 and 23 dots from the start, can get a space after every letter for good.
 - **Is a long, crowded run of lone marks a drill?** It's taken for long inner gaps, by the rule below. So in Morse, a real drill of Es and Ts that are at most 2 dots apart is joined into other letters after the twentieth.
@@ -17,6 +16,7 @@
 4. A pattern outside the alphabet is shown as its dots and dashes, however long it is. If it's tapped clearly, that holds whatever was tapped before it. README.md says which signals are clear.
 5. The text is never far behind the key: the likeliest reading holds back at most 3 finished letters, and only the last 16 key-downs can still be revised.
 6. No dot or dash is lost or made up: each key-down is in the text exactly once.
+7. However shaky the sender has been, a silence that's as long as their letter gap, and far from their inner gap, is never inside a letter.
 
 ## Other rules that a user would notice
 - A duration is from 1 ms to 10^12 ms, and the starting dot from 1 ms to a minute.

@@ -39,7 +39,7 @@ Timing can't always tell these apart, so there's one rule. A duration is *near* 
 
 - A key-down that's near a dot and far from a dash is a dot, and the other way round. The one exception is a change of speed.
 - A gap that's near the inner gap and far from the letter gap never ends a letter.
-- A gap that's near the letter gap or the word gap, and far from the inner gap, always ends one.
+- A gap that's near the letter gap or longer than it, and far from the inner gap, always ends one.
 
 A pattern whose signals are all clear is shown as it was tapped. But clear dashes that each stand alone are just what a slower sender's dots look like, so they may be followed as a change of speed. And a change of speed or spacing next to a clear pattern, even one that only seems so, can be read as part of it (see NOTES.md).
 
@@ -62,6 +62,7 @@ The proofs run from the durations that the decoder is given to the text that it 
 - Whatever the timing, the final text stands for exactly one dot or dash for each key-down. The decoder refuses nothing but two key-downs in a row.
 - Key-ups in a row add up, and are a long pause from three word gaps on, to within 0.2% and a millisecond, or once they pass 10^12 ms. A long pause ends the line and holds nothing back. It changes no estimate, then or later, since the estimates come from the other signals alone. Gaps between letters and words never change the speed either.
 - The text never takes a clear signal for something else, except a key-down that's read as a new speed, and the rule on clear signals forbids nothing more. Its factors of 1.3 and 1.7 hold to 0.001, on measured durations. The estimates are those that the earlier signals teach, as they were finally read. When a change of speed or spacing is believed is only tested, and so is the promise about a whole clear pattern.
+- However shaky the sender, a silence that's at least the letter gap's estimate, and far from the inner gap's, is never inside a letter or a pattern. That's by the same estimates and measured durations.
 - A duration is measured to within 0.12% and a millionth of the starting dot.
 - After each duration, fewer than 32 signals are open to revision, and the likeliest reading holds back at most 3 finished letters. Every letter that ended before those signals is in the text.
 

@@ -118,7 +118,7 @@ pub fn Rhythm.judge(self, is_mark: Bool, heard: Level) -> Verdict {
     if @is_near(:dash, heard) and @is_far(:dot, heard) { return :dash }
   } else {
     if @is_near(:inner_gap, heard) and @is_far(:letter_gap, heard) { return :inside_letter }
-    is_long = @is_near(:letter_gap, heard) or @is_near(:word_gap, heard)
+    is_long = @is_near(:letter_gap, heard) or heard >= @letter_gap
     if is_long and @is_far(:inner_gap, heard) { return :ends_letter }
   }
 

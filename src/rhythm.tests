@@ -57,9 +57,16 @@ test "at first, a signal is clear within a factor of 1.3" {
   expect perfect.verdict_on(each(231, 390)) is :dash
   expect perfect.verdict_on(each(-77, -130)) is :inside_letter
   expect perfect.verdict_on(each(-231, -390, -539, -910)) is :ends_letter
-  for duration in [76, 131, 230, 391, -76, -131, -230, -391, -538, -911] {
+  for duration in [76, 131, 230, 391, -76, -131, -230] {
     expect perfect.verdict_on(duration) is :doubtful
   }
+}
+
+test "a gap beyond the letter gap is clear, if it's far from the inner gap" {
+  expect perfect.verdict_on(each(-391, -538, -911, -2099)) is :ends_letter
+
+  crowded = Rhythm { ..perfect, letter_gap: level.measure(150, 100), word_gap: level.of_dots(4) }
+  expect crowded.verdict_on(-170) is :doubtful and crowded.verdict_on(-171) is :ends_letter
 }
 
 test "a signal is doubtful within a factor of 1.7 of the other kind" {
