@@ -92,6 +92,17 @@ test "an unknown pattern is printed while it's still being tapped" with scenario
   })
 }
 
+test "Ctrl-C prints the letters that are held back, and the report" with scenarios {
+  with_tool(() => {
+    process = start_command("")
+    process.type_text(tapped("HELLO FROM SAM"))
+    expect becomes_true(1s, () => process.stdout() == "HELLO FRO")
+    process.signal(:int)
+    expect process.wait_for_exit(1s) == 130
+    expect process.stdout() == "HELLO FROM SAM\n" + perfect_report() and process.stderr() == ""
+  })
+}
+
 test "a mistake in the input is reported after the text before it" with scenarios {
   with_tool(() => {
     expect run_command("", input: tapped("HI") + "+100\n") == CommandResult {
