@@ -1,4 +1,5 @@
 // These tests run the real main on a simulated machine.
+import random
 import server/scenarios { CommandResult, becomes_true, run_command, start_command }
 import ./sender { Hand }
 
@@ -100,6 +101,34 @@ test "Ctrl-C prints the letters that are held back, and the report" with scenari
     process.signal(:int)
     expect process.wait_for_exit(1s) == 130
     expect process.stdout() == "HELLO FROM SAM\n" + perfect_report() and process.stderr() == ""
+  })
+}
+
+test "Ctrl-C after any byte is like the end of the durations that are whole" (seed: u32)
+    with scenarios {
+  var rng = random.new(seed)
+  hand = Hand { jitter: 0.3 * rng.float() }
+  sending = "+" + tapped("HI [......]", hand) + "-9000 # a new line\n" + tapped("SAM", hand)
+  typed = sending[..rng.below(sending.size + 1)]
+  whole = typed[..(typed.bytes.find_last_where(byte => byte.is_space()) else 0)]
+  with_tool(() => {
+    process = start_command("")
+    process.type_text(typed)
+    expect process.wait_for_exit(1s) is none
+    process.signal(:int)
+    expect process.wait_for_exit(1s) == 130
+    expect process.stdout() == run_command("", input: whole).stdout and process.stderr() == ""
+  })
+}
+
+test "Ctrl-C ignores a last number or sign with nothing after it" with scenarios {
+  with_tool(() => {
+    process = start_command("")
+    process.type_text(tapped("HELLO") + "-100 " + each("+", "-", "0", "+3", "300"))
+    expect becomes_true(1s, () => process.stdout() == "H")
+    process.signal(:int)
+    expect process.wait_for_exit(1s) == 130
+    expect process.stdout() == "HELLO\n" + perfect_report() and process.stderr() == ""
   })
 }
 
