@@ -5,7 +5,6 @@
 - **Should a change of speed that lasts for one letter count against it?** It doesn't, so a Q that's always rushed at twice the speed can get "No letter was mistimed."
 - **Should a long row of one-letter words be taken for wide spacing?** It isn't, since a drill looks the same. So a sender whose letter gaps fit the word gap's estimate, as with gaps of 10 and 23 dots from the start, can get a space after every letter for good.
 - **Is a long, crowded run of lone marks a drill?** It's taken for long inner gaps, by the rule below. So in Morse, a real drill of Es and Ts that are at most 2 dots apart is joined into other letters after the twentieth.
-- **Should Ctrl-C print the letters that are held back, and the report?** It ends the program at once. Only the end of the input prints the report.
 - **Is a clear pattern ever a change of speed?** In Morse, six exact dots are also six Ts at three times the speed. The alphabet is never taken as a reason to believe that, so the pattern is shown. Lone marks are the exception: `[-][-][-]` may be a slow E.
 - **Whose is the "current estimate" while readings compete?** Each reading is held to its own, so the text obeys the estimates that the report follows. Rarely, very shaky letters are revised along with their estimates, and a signal that seemed clear as it arrived becomes doubtful.
 
@@ -17,6 +16,7 @@
 5. The text is never far behind the key: the likeliest reading holds back at most 3 finished letters, and only the last 16 key-downs can still be revised.
 6. No dot or dash is lost or made up: each key-down is in the text exactly once.
 7. However shaky the sender has been, a silence that's as long as their letter gap, and far from their inner gap, is never inside a letter.
+8. Stopping by Ctrl-C loses nothing that had been read in full.
 
 ## Other rules that a user would notice
 - A duration is from 1 ms to 10^12 ms, and the starting dot from 1 ms to a minute.
@@ -31,3 +31,4 @@
 - A sudden change of speed of up to five times is followed at once. A larger one can cost some letters, and so can one of about three times, which makes dots and dashes look like each other. So can slowing down just before a run of dots, if a lone dash is a letter, as in Morse. A shaky sender is taken to slow down between letters sooner than inside one.
 - The report lists at most five letters, and none whose error rounds to 0%. A letter answers for the gap after it, unless that ends a word. A signal that's read as the start of a new speed or spacing counts as well timed.
 - If whatever reads the output goes away, the program ends quietly with 141.
+- After Ctrl-C, the program waits as long as it takes for its output to be read. A second Ctrl-C, 200 ms or more later, ends it at once, as other signals do.

@@ -26,6 +26,7 @@ N            -.-      1     11%  inner gaps 16% short
 - **Input** is whole milliseconds: `+100` for a key-down and `-100` for a key-up. Durations with no sign take turns, starting with a key-down. `#` starts a comment.
 - **`--dot`** is the starting speed, 100 ms a dot by default. In perfect timing a dash is 3 dots, and the gaps are 1 inside a letter, 3 between letters and 7 between words.
 - **A long pause,** three word gaps or more, prints all that's held back and ends the line. Key-ups in a row add up, so a live key can report a silence while it lasts.
+- **Ctrl-C** prints what the end of the input would: all that's held back, and the report. A last number or sign with nothing after it yet is ignored, since it may have been cut short. The program then ends by that signal, so a shell sees 130.
 - **The alphabet** is the invented one in [alphabets/built-in.txt](alphabets/built-in.txt). For your own, write a file like it. A pattern outside it is shown in square brackets.
 - **The report** compares each letter with the sender's own rhythm at the time. "Off by" is the average error of its signals, where half as long and twice as long both count as 100%. A letter that was sent only once or twice may be there by chance, or through a misreading.
 - **The exit code** is 1 for a mistake in the durations, 2 for a wrong option, a wrong alphabet or a file that can't be read, and 3 if output was lost.
@@ -67,7 +68,7 @@ The proofs run from the durations that the decoder is given to the text that it 
 - After each duration, fewer than 32 signals are open to revision, and the likeliest reading holds back at most 3 finished letters. Every letter that ended before those signals is in the text.
 
 **Only tested**
-- All that's around the decoder: reading the durations and the alphabet's file, printing the text as it comes, and the exit codes. A million letters go through the built program.
+- All that's around the decoder: reading the durations and the alphabet's file, printing the text as it comes, Ctrl-C, and the exit codes. A million letters go through the built program, and it's interrupted while its input is idle and while its output is blocked.
 - A clear pattern is shown as it was tapped, after shaky sending. Of 20,000 simulated tries, at least 18,000 have to be clear by the test's own ratios, and all of those have to be right in the text. They include some whose estimates were revised. Another 9,000 tries have shaky letters after the pattern too. The seeds are fixed, and more tries do find the exception in NOTES.md.
 - Which reading wins when the timing is doubtful. The packed beam is compared with a plain one, which shares the costs, the estimates and the judging of signals.
 - Accuracy on simulated hands that are shaky, drift, change speed at once, or run letters together. No recording of a real hand has been tried.

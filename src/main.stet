@@ -1,6 +1,8 @@
 // handkey [--dot MS] [--alphabet FILE] [FILE]
 import cli
 import io
+import sockets
+import tasks
 import ./alphabet { Alphabet }
 import ./decoder { Decoder, MissingKeyUp }
 import ./input { Key, Scanner }
@@ -41,8 +43,15 @@ fn main() -> u8 {
 }
 
 fn run(options: Options) {
-  var decoder = Decoder(load_alphabet(options.alphabet), options.dot), text = ""
-  decode_input(options.file, edit decoder, edit text) catch failure {
+  var decoder = Decoder(load_alphabet(options.alphabet), options.dot)
+  (_, received) = sockets.until_signal([:int], forever, () => decode(options.file, edit decoder))
+  if received is some(signal) { Signals.exit_with_signal(signal) }
+}
+
+// Prints the text up to the end of the input or Ctrl-C, and then the report.
+fn decode(file: cli.FileOrDash?, edit decoder: Decoder) {
+  var text = ""
+  decode_input(file, edit decoder, edit text) catch failure {
     // What was tapped before the trouble is still shown.
     if failure is not :output_lost(_) { finish(edit decoder, edit text) }
     fail failure
@@ -63,12 +72,15 @@ fn decode_input(file: cli.FileOrDash?, edit decoder: Decoder, edit text: Text) {
   var scanner = Scanner.new()
   {
     var reader = io.reader_or_stdin(file?.path())
-    while reader.next() is some(bytes) {
+    while next_piece(edit reader) is some(bytes) {
       scanner.scan(bytes, (key, duration) => feed(edit decoder, key, duration, edit text))
       flush(edit text)
     }
 
-    scanner.end_duration((key, duration) => feed(edit decoder, key, duration, edit text))
+    // Ctrl-C may have cut the last number short.
+    if not is_interrupted() {
+      scanner.end_duration((key, duration) => feed(edit decoder, key, duration, edit text))
+    }
   } catch e {
     fail match e {
       input.Problem(problem) => Failure.bad_input(scanner.line, problem.message)
@@ -78,6 +90,15 @@ fn decode_input(file: cli.FileOrDash?, edit decoder: Decoder, edit text: Text) {
     }
   }
 }
+
+// Returns none at the end of the input, or after Ctrl-C.
+fn next_piece(edit reader: io.Reader) -> List<u8>? {
+  if is_interrupted() { return none }
+  reader.next() catch io.Error { reason: :canceled, .. } { none }
+}
+
+// Ctrl-C cancels this task, which only finds out when it waits or yields.
+fn is_interrupted() -> Bool { not tasks.yield_now() }
 
 fn feed(edit decoder: Decoder, key: Key, duration: Milliseconds, edit text: Text) {
   match key {
@@ -96,8 +117,9 @@ fn flush(edit text: Text) {
   text.clear()
 }
 
+// Ctrl-C never cuts the output short, however slowly it's read.
 fn print(text: Str) {
   if not text.is_empty() {
-    io.write_stdout(text) catch e { fail Failure.output_lost(e) }
+    tasks.uncanceled(forever, () => io.write_stdout(text)) catch e { fail Failure.output_lost(e) }
   }
 }
