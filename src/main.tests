@@ -377,6 +377,68 @@ test "a silence of four dots shows a broken letter" with scenarios {
   })
 }
 
+test "a letter that's rushed is reported" with scenarios {
+  with_tool(() => {
+    input = """
+      +100 -100 +100 -100 +300 -300 +300 -100 +300 -100 +300 -300 +100 -100 +100 -100 +100 -700
+      +50 -50 +50 -50 +50 -50 +50 -50 +50 -150 +100 -100 +300 -100 +100 -100 +100 -300 +300 -100
+      +100 -100 +100 -300 +100 -100 +100 -100 +300 -100 +300 -300 +300 -100 +300 -100 +100 -100
+      +300
+      """
+    stdout = """
+      THE QUICK
+
+      Speed: 100 ms a dot, from 100 at the start
+      Rhythm in dots: dash 3.0, inner gap 1.0, letter gap 3.0, word gap 7.0
+      Worst timed  Code   Sent  Off by  Main fault
+      Q            .....     1    100%  dots 50% short
+
+      """
+    expect run_command("", input: input) == CommandResult { stdout }
+  })
+}
+
+test "a letter that's rushed once in two is reported by its average" with scenarios {
+  with_tool(() => {
+    input = """
+      +100 -100 +100 -100 +300 -300 +300 -100 +300 -100 +300 -300 +100 -100 +100 -100 +100 -700
+      +50 -50 +50 -50 +50 -50 +50 -50 +50 -150 +100 -100 +300 -100 +100 -100 +100 -300 +300 -100
+      +100 -100 +100 -300 +100 -100 +100 -100 +300 -100 +300 -300 +300 -100 +300 -100 +100 -100
+      +300 -700 +100 -100 +100 -100 +100 -100 +100 -100 +100 -300 +100 -100 +300 -100 +100 -100
+      +100 -300 +300 -100 +100 -100 +100 -300 +100 -100 +100 -100 +100 -100 +100 -100 +300
+      """
+    stdout = """
+      THE QUICK QUIZ
+
+      Speed: 100 ms a dot, from 100 at the start
+      Rhythm in dots: dash 3.0, inner gap 1.0, letter gap 3.0, word gap 7.0
+      Worst timed  Code   Sent  Off by  Main fault
+      Q            .....     2     41%  dots 29% short
+
+      """
+    expect run_command("", input: input) == CommandResult { stdout }
+  })
+}
+
+test "a new speed that lasts isn't reported" with scenarios {
+  with_tool(() => {
+    input = """
+      +100 -100 +100 -100 +300 -300 +300 -100 +300 -100 +300 -300 +100 -100 +100 -100 +100 -700
+      +50 -50 +50 -50 +50 -50 +50 -50 +50 -150 +50 -50 +150 -50 +50 -50 +50 -150 +150 -50 +50 -50
+      +50 -150 +50 -50 +50 -50 +150 -50 +150 -150 +150 -50 +150 -50 +50 -50 +150
+      """
+    stdout = """
+      THE QUICK
+
+      Speed: 50 ms a dot, from 100 at the start
+      Rhythm in dots: dash 3.0, inner gap 1.0, letter gap 3.0, word gap 7.0
+      No letter was mistimed.
+
+      """
+    expect run_command("", input: input) == CommandResult { stdout }
+  })
+}
+
 const beginner: [u8] = embed "../examples/beginner.txt"
 const readme: [u8] = embed "../README.md"
 
