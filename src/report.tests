@@ -1,4 +1,6 @@
+import random
 import ./decoder { Decoder }
+import ./rhythm { Move }
 import ./sender { Hand }
 
 // Key-ups are negative.
@@ -85,4 +87,86 @@ test "a letter answers for the gap after it, unless that ends a word" {
 test "the start of a new speed counts as well timed" {
   report = report_on(Hand {}.send("SEA ") + Hand { dot: 200.0 }.send("SIDE"))
   expect report.contains("Speed: 200 ms") and report.ends_with("No letter was mistimed.\n")
+}
+
+// In a shorter letter, two changes of speed aren't always believed.
+test "a letter of five marks is blamed for a speed of its own, and not for one that lasts" {
+  (dot, off_by) = each((50.0, "100%"), (200.0, "100%"), (25.0, "300%"))
+  gap = Hand { dot, letter_gap: each(3.0, 7.0, 100.0) }.tap(" ")
+  for letter, code in sender.codes_of() {
+    if code.size < 5 { continue }
+    before = Hand {}.send("THE ") + Hand { dot }.tap(code) + gap
+    undone = rows(report_on(before + Hand {}.send("[.-.-.-]")))
+    expect undone.size == 1 and undone[0].starts_with("{letter} {code} 1 {off_by} ")
+    expect report_on(before + Hand { dot }.send("AND")).ends_with("No letter was mistimed.\n")
+  }
+}
+
+// A letter or a pattern as it was read, with the gap after it unless that was a long pause.
+data Sent { position: Size?, signals: List<Settled>, estimates: List<Rhythm> }
+
+// Many of the signals start a new speed or spacing, and one in four is exactly timed.
+fn draw_sent(edit estimates: Rhythm, edit rng: random.Rng) -> Sent {
+  var moves = List<Move>()
+  for at in 0..=rng.below(3) {
+    if at > 0 { moves.push(:inner_gap) }
+    moves.push([Move.dot, :dash, :dot_at_new_speed, :dash_at_new_speed][rng.below(4)])
+  }
+
+  endings = [Move.letter_gap, :letter_gap_at_new_spacing, :word_gap]
+  if endings.get(rng.below(4)) is some(gap) { moves.push(gap) }
+
+  position: Size? = if rng.chance(0.8) { rng.below(4) } else { none }
+  var sent = Sent { position, signals: [], estimates: [] }
+  for move in moves {
+    error = if rng.chance(0.25) { 0 } else { rng.below(2 * level.octave) - level.octave }
+    heard = estimates.estimate(move.kind) + error
+    sent.signals.push(Settled { move, heard })
+    sent.estimates.push(estimates)
+    estimates = estimates.after(move, heard)
+  }
+
+  sent
+}
+
+fn Sent.change_of_speed(self) -> Int {
+  first = @signals[0]
+  if first.move.is_jump { first.heard - @estimates[0].estimate(first.move.kind) } else { 0 }
+}
+
+// README.md's rule, with the whole sending in view.
+fn plain_tally(sending: [Sent], position: Size) -> Tally {
+  var tally = Tally {}
+  for at, sent in sending {
+    if sent.position != position { continue }
+    tally.times_sent += 1
+    is_undone =
+      sending.get(at + 1) is some(next) and sent.change_of_speed() * next.change_of_speed() < 0
+    for i, signal in sent.signals {
+      if signal.move is :word_gap { continue }
+      edit errors = tally.by_kind[Int(signal.move.kind)]
+      errors.count += 1
+      if signal.move.is_jump and not is_undone { continue }
+      estimates = sent.estimates[if is_undone { 0 } else { i }]
+      error = signal.heard - estimates.estimate(signal.move.kind)
+      errors.signed += error
+      errors.absolute += error.abs()
+    }
+  }
+
+  tally
+}
+
+test "the tallies agree with plain ones, wherever the speed changes" (seed: u32) {
+  var rng = random.new(seed), estimates = rhythm.perfect
+  var report = Report(alphabet.built_in()), sending = List<Sent>()
+  for _ in 0..12 {
+    sent = draw_sent(edit estimates, edit rng)
+    for signal in sent.signals { report.add(signal) }
+    report.end_letter(sent.position)
+    sending.push(sent)
+    for position in 0..4 {
+      expect report.by_letter[position] == plain_tally(sending, position)
+    }
+  }
 }
