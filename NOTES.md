@@ -2,7 +2,6 @@
 
 ## Open questions about the spec
 - **Should rule 4 outrank a change of speed or spacing?** It doesn't yet, so the rule has an exception. A change that's believed can start inside a clear pattern, or at the gap before it. In Morse, a sending that starts with an exact `HI [......]` gives `HI ATTTT` if the rest of that word is 2.5 times as fast. Signals that stray up to the limit of 1.3 can do it alone: `407 373 130 107 135 128 129 120 94 95 120 98 87 91 88 103 92` gives nine Ts, and not a T and eight dots. Between shaky letters, 1 or 2 in 10,000 simulated clear patterns are misread. Forbidding it would make a real change of speed harder to follow.
-- **Should a change of speed that lasts for one letter count against it?** It doesn't, so a Q that's always rushed at twice the speed can get "No letter was mistimed."
 - **Should a long row of one-letter words be taken for wide spacing?** It isn't, since a drill looks the same. So a sender whose letter gaps fit the word gap's estimate, as with gaps of 10 and 23 dots from the start, can get a space after every letter for good.
 - **Is a long, crowded run of lone marks a drill?** It's taken for long inner gaps, by the rule below. So in Morse, a real drill of Es and Ts that are at most 2 dots apart is joined into other letters after the twentieth.
 - **Is a clear pattern ever a change of speed?** In Morse, six exact dots are also six Ts at three times the speed. The alphabet is never taken as a reason to believe that, so the pattern is shown. Lone marks are the exception: `[-][-][-]` may be a slow E.
@@ -17,6 +16,7 @@
 6. No dot or dash is lost or made up: each key-down is in the text exactly once.
 7. However shaky the sender has been, a silence that's as long as their letter gap, and far from their inner gap, is never inside a letter.
 8. Stopping by Ctrl-C loses nothing that had been read in full.
+9. A change of speed that lasts counts against no letter, and one that's undone at the next letter counts against the letter that had it. That's for a change that's read as a new speed.
 
 ## Other rules that a user would notice
 - A duration is from 1 ms to 10^12 ms, and the starting dot from 1 ms to a minute.
@@ -29,6 +29,6 @@
 - After 20 letters in a row of one mark each, with a letter gap of at most 2 dots, the letter gap is taken to be the inner gap, and the word gap to be the letter gap.
 - A letter gap that's over 1.5 times its estimate also draws the word gap's estimate toward it, so lost spaces come back in a few words.
 - A sudden change of speed of up to five times is followed at once. A larger one can cost some letters, and so can one of about three times, which makes dots and dashes look like each other. So can slowing down just before a run of dots, if a lone dash is a letter, as in Morse. A shaky sender is taken to slow down between letters sooner than inside one.
-- The report lists at most five letters, and none whose error rounds to 0%. A letter answers for the gap after it, unless that ends a word. A signal that's read as the start of a new speed or spacing counts as well timed.
+- The report lists at most five letters, and none whose error rounds to 0%. A letter answers for the gap after it, unless that ends a word. A signal that's read as the start of a new speed or spacing counts as well timed, unless its letter's speed is undone.
 - If whatever reads the output goes away, the program ends quietly with 141.
 - After Ctrl-C, the program waits as long as it takes for its output to be read. A second Ctrl-C, 200 ms or more later, ends it at once, as other signals do.

@@ -29,6 +29,7 @@ N            -.-      1     11%  inner gaps 16% short
 - **Ctrl-C** prints what the end of the input would: all that's held back, and the report. A last number or sign with nothing after it yet is ignored, since it may have been cut short. The program then ends by that signal, so a shell sees 130.
 - **The alphabet** is the invented one in [alphabets/built-in.txt](alphabets/built-in.txt). For your own, write a file like it. A pattern outside it is shown in square brackets.
 - **The report** compares each letter with the sender's own rhythm at the time. "Off by" is the average error of its signals, where half as long and twice as long both count as 100%. A letter that was sent only once or twice may be there by chance, or through a misreading.
+- **A letter that's rushed or dragged** is reported. When a new speed begins at a letter's first key-down, and another begins in the opposite direction at the first key-down of the next letter or pattern, after any gap, all of that letter is compared with the rhythm from just before it. No other new speed counts against a letter.
 - **The exit code** is 1 for a mistake in the durations, 2 for a wrong option, a wrong alphabet or a file that can't be read, and 3 if output was lost.
 
 This prints `HI`, and a report:
@@ -73,7 +74,7 @@ The proofs run from the durations that the decoder is given to the text that it 
 - Which reading wins when the timing is doubtful. The packed beam is compared with a plain one, which shares the costs, the estimates and the judging of signals.
 - Accuracy on simulated hands that are shaky, drift, change speed at once, or run letters together. No recording of a real hand has been tried.
 - A steady sender's letters are right again by the end of a 32-word passage, whatever was tapped before it.
-- The report's figures and wording, and the limits on the estimates.
+- The report's figures and wording, and the limits on the estimates. Its tallies are compared with plain ones, on drawn changes of speed.
 
 Tests also try the proved rules on generated sending, in alphabets with up to 12 marks a letter.
 

@@ -3,6 +3,9 @@
 // A signal is judged against the sender's own rhythm at that moment, so a drifting speed or a
 // personal style isn't blamed on any letter. A letter answers for its marks, the gaps inside it,
 // and the gap after it unless that ends a word.
+//
+// A new speed that the next letter or pattern undoes was a fault of the letter that had it, so all
+// of that letter is judged against the rhythm from just before it.
 import unicode
 import ./alphabet { Alphabet }
 import ./beam { Settled }
@@ -16,10 +19,19 @@ type Errors { count: Int = 0, signed: Int = 0, absolute: Int = 0 }
 
 type Tally { times_sent: Int = 0, by_kind: [Errors; 5] = [Errors {}; 5] }
 
+// A new speed that began at a letter's first key-down. Only the next letter shows whether it lasts.
+type NewSpeed {
+  direction: Int,  // 1 for slower, and -1 for faster
+  before: Rhythm,
+  if_undone: Tally = Tally {},  // what judging against `before` would add to the letter's tally
+  letter: Size? = none,         // its position, once it has ended
+}
+
 pub type Report {
   pub readonly rhythm: Rhythm,  // follows the settled signals, and so trails the beam's
   current: Tally,               // for the letter that's being spelled
   by_letter: List<Tally>,       // in the alphabet's order
+  new_speed: NewSpeed? = none,  // for the latest letter or pattern
   unknown_patterns: Int = 0,
 }
 
@@ -32,13 +44,32 @@ pub fn Report.new(letters: Alphabet) -> Report {
 }
 
 pub fn Report.add(edit self, signal: Settled) {
+  if @current.is_empty() { @start_letter(signal) }
   kind = signal.move.kind
   if kind is not :word_gap {
     error = if signal.move.is_jump { 0 } else { @rhythm.error(kind, signal.heard) }
     @current.by_kind[Int(kind)].add(Errors { count: 1, signed: error, absolute: error.abs() })
+    if edit @new_speed is some(speed) {
+      speed.if_undone.by_kind[Int(kind)].revise(error, speed.before.error(kind, signal.heard))
+    }
   }
 
   @rhythm = @rhythm.after(signal.move, signal.heard)
+}
+
+// Blames the letter before, if this first key-down undoes its speed.
+fn Report.start_letter(edit self, first: Settled) {
+  direction = if first.move.is_jump {
+    @rhythm.error(first.move.kind, first.heard).sign()
+  } else {
+    0
+  }
+
+  if @new_speed is some(speed) and speed.direction == -direction and speed.letter is some(at) {
+    @by_letter[at].add_errors(speed.if_undone)
+  }
+
+  @new_speed = if direction == 0 { none } else { NewSpeed { direction, before: @rhythm } }
 }
 
 // Credits the latest signals to the letter at this position, or to no letter.
@@ -47,16 +78,29 @@ pub fn Report.end_letter(edit self, position: Size?) {
   if position is some(at) {
     edit tally = @by_letter[at]
     tally.times_sent += 1
-    for kind, errors in finished.by_kind { tally.by_kind[kind].add(errors) }
+    tally.add_errors(finished)
+    if edit @new_speed is some(speed) { speed.letter = at }
   } else {
     @unknown_patterns += 1
   }
+}
+
+fn Tally.is_empty(self) -> Bool { @by_kind.all(errors => errors.count == 0) }
+
+fn Tally.add_errors(edit self, other: Tally) {
+  for kind, errors in other.by_kind { @by_kind[kind].add(errors) }
 }
 
 fn Errors.add(edit self, other: Errors) {
   @count += other.count
   @signed += other.signed
   @absolute += other.absolute
+}
+
+// Changes one signal's error.
+fn Errors.revise(edit self, from: Int, to: Int) {
+  @signed += to - from
+  @absolute += to.abs() - from.abs()
 }
 
 // Returns nothing if nothing was sent.
