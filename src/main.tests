@@ -439,6 +439,65 @@ test "a new speed that lasts isn't reported" with scenarios {
   })
 }
 
+test "a word that's three times as slow is read, though it starts with two dots" with scenarios {
+  with_tool(() => {
+    input = """
+      +100 -100 +100 -100 +300 -300 +300 -100 +300 -100 +300 -300 +100 -100 +100 -100 +100 -700
+      +300 -300 +300 -300 +900 -300 +900 -900 +300 -300 +900 -300 +900 -900 +300 -300 +300 -300
+      +900 -300 +300 -900 +300 -300 +300 -300 +300 -300 +900
+      """
+    stdout = """
+      THE COLD
+
+      Speed: 300 ms a dot, from 100 at the start
+      Rhythm in dots: dash 3.0, inner gap 1.0, letter gap 3.0, word gap 7.0
+      No letter was mistimed.
+
+      """
+    expect run_command("", input: input) == CommandResult { stdout }
+  })
+}
+
+test "a word that's three times as slow is read, though it starts with a dot" with scenarios {
+  with_tool(() => {
+    input = """
+      +240 -80 +240 -80 +240 -240 +80 -80 +80 -80 +80 -240 +80 -80 +80 -80 +240 -80 +80 -240 +80
+      -80 +80 -80 +240 -80 +80 -240 +80 -80 +240 -80 +240 -560 +240 -240 +720 -240 +720 -240 +720
+      -720 +240 -240 +240 -240 +240 -240 +240 -720 +240 -240 +720 -240 +720 -720 +240 -240 +720
+      -240 +240 -240 +720 -1680 +720 -240 +720 -240 +240 -720 +240 -240 +720 -240 +240 -720 +240
+      -240 +720 -240 +240 -240 +720
+      """
+    stdout = """
+      HELLO FROM SAM
+
+      Speed: 240 ms a dot, from 80 at the start
+      Rhythm in dots: dash 3.0, inner gap 1.0, letter gap 3.0, word gap 7.0
+      No letter was mistimed.
+
+      """
+    expect run_command("--dot 80", input: input) == CommandResult { stdout }
+  })
+}
+
+test "two lone dashes aren't taken for dots that are three times as slow" with scenarios {
+  with_tool(() => {
+    input = """
+      +100 -100 +100 -100 +300 -300 +300 -100 +300 -100 +300 -300 +100 -100 +100 -100 +100 -700
+      +300 -300 +300 -300 +100 -100 +300 -100 +300
+      """
+    stdout = """
+      THE [-][-]O
+
+      Speed: 100 ms a dot, from 100 at the start
+      Rhythm in dots: dash 3.0, inner gap 1.0, letter gap 3.0, word gap 7.0
+      Patterns outside the alphabet: 2
+      No letter was mistimed.
+
+      """
+    expect run_command("", input: input) == CommandResult { stdout }
+  })
+}
+
 const beginner: [u8] = embed "../examples/beginner.txt"
 const readme: [u8] = embed "../README.md"
 
