@@ -194,6 +194,14 @@ test "slow dots are still followed as a change of speed" {
   expect decode(durations) == "THE QUICK EAT"
 }
 
+test "a real lone dash is kept, if what follows doesn't make it a slow dot" {
+  stray = Hand {}.send("THE [-]")
+  slow = Hand { dot: each(200.0, 250.0, 400.0, 500.0) }
+  expect decode(stray + [-300] + slow.send("HAT")) == "THE [-]HAT"
+  expect decode(stray + [-700] + Hand { dot: 300.0 }.send("HAT")) == "THE [-] HAT"
+  expect decode(stray + [-300, 180, -100] + Hand {}.tap(".-..")) == "THE [-]2"
+}
+
 // The tests from here on try NOTES.md's rules on generated sending.
 
 type Break = letter | word | pause
@@ -310,6 +318,44 @@ test "a steady sender is soon read correctly, whatever came before" (seed: u32, 
   words = personal.words().list()
   expect words.join("").ends_with(ending.replace(" ", ""))
   expect words.last_items(7).all(word => ending.contains(word))
+}
+
+// Returns a word of built-in letters.
+fn draw_word(size: Int, edit rng: random.Rng) -> Text {
+  names = sender.codes_of().keys()
+  List.filled_by(size, _ => "{names[rng.below(names.size)]}").join("")
+}
+
+test "any letter that doesn't begin with three dots is read at any speed down to a fifth" {
+  set_time_limit(120s)
+  (letters, before) = (alphabet.built_in(), Hand {}.send("THE "))
+  for name, code in sender.codes_of() {
+    if code.starts_with("...") { continue }
+    for dot in 100..=500 {
+      expect decode_in(letters, before + Hand { dot: F64(dot) }.tap(code)) == "THE {name}"
+    }
+  }
+}
+
+test "a perfect sender who slows by up to five times at a word is read exactly" (
+  seed: u32,
+  dot: StartingDot,
+) {
+  var rng = random.new(seed)
+  letters = alphabet.built_in()
+  earlier =
+    draw_word(1, edit rng) + " ".repeat(rng.below(2)) + draw_word(2 + rng.below(4), edit rng)
+  later = draw_word(rng.below(3), edit rng) + " " + draw_word(1 + rng.below(3), edit rng)
+  (gap, separator) = if rng.chance(0.75) { (7, " ") } else { (21, "\n") }
+  before = Hand { dot: F64(dot) }.send(earlier) + [-gap * dot]
+
+  // At three times, the slow dots are exact dashes.
+  slow = Hand { dot: F64(if rng.chance(0.25) { 3 * dot } else { dot + rng.below(4 * dot + 1) }) }
+  for name, code in sender.codes_of() {
+    if code.starts_with("...") { continue }
+    expect decode_in(letters, before + slow.send("{name}{later}"), dot)
+      == "{earlier}{separator}{name}{later}"
+  }
 }
 
 // Returns how many dots and dashes a text stands for, even if it stops inside a pattern.
