@@ -49,8 +49,14 @@ Any other signal is doubtful, and the shakier the sender, the more readily it's 
 
 The rule cuts both ways. Until a sender's crowding has been learned, two letters with a gap of 1.3 dots or less between them are one pattern.
 
+## Slowing down
+With otherwise perfect timing in the built-in alphabet, a sender who slows by up to five times at a word's first key-down, after three letters or more, is read exactly. There are two limits, since slow dots look like lone dashes:
+
+- **A word that begins with three or more dots** can be misread. An E that's three times as slow is exactly `[-][-][-]`.
+- **Where a lone dash is a letter, as in Morse,** even one slow dot can be read as that letter.
+
 ## How it works
-Durations become fixed-point logarithms (src/level.stet). Up to eight readings compete (src/beam.stet), each with its own five estimates (src/rhythm.stet), its place in the packed code tree (src/alphabet.stet), and its last 32 choices in one 64-bit word. A reading has to take a signal that's clear to its estimates for what it is. It pays for mistimed signals, for sudden changes of speed, and for patterns that aren't letters (src/costs.stet). That last price grows with the sender's shakiness, so a beginner's run-together letters are split while a perfect sender is taken at their word. A clear pattern doesn't pay it from its first dot or inner gap on. It knows no language, so two letters with no gap between them that spell a third, as many do in Morse, are read as the third.
+Durations become fixed-point logarithms (src/level.stet). Up to eight readings compete (src/beam.stet), each with its own five estimates (src/rhythm.stet), its place in the packed code tree (src/alphabet.stet), and its last 32 choices in one 64-bit word. A reading has to take a signal that's clear to its estimates for what it is. It pays for mistimed signals, for sudden changes of speed, and for patterns that aren't letters (src/costs.stet). That last price grows with the sender's shakiness, so a beginner's run-together letters are split while a perfect sender is taken at their word. A clear pattern doesn't pay it from its first dot or inner gap on. Even a perfect sender pays for a lone dash that isn't a letter, if a much slower mark comes next. It knows no language, so two letters with no gap between them that spell a third, as many do in Morse, are read as the third.
 
 It decodes about 1.5 million durations a second, in memory that doesn't grow with the input.
 
@@ -73,6 +79,7 @@ The proofs run from the durations that the decoder is given to the text that it 
 - A clear pattern is shown as it was tapped, after shaky sending. Of 20,000 simulated tries, at least 18,000 have to be clear by the test's own ratios, and all of those have to be right in the text. They include some whose estimates were revised. Another 9,000 tries have shaky letters after the pattern too. The seeds are fixed, and more tries do find the exception in NOTES.md.
 - Which reading wins when the timing is doubtful. The packed beam is compared with a plain one, which shares the costs, the estimates and the judging of signals.
 - Accuracy on simulated hands that are shaky, drift, change speed at once, or run letters together. No recording of a real hand has been tried.
+- The promise on slowing down, for every first letter that it covers at 401 speeds, and for drawn words and starting speeds.
 - A steady sender's letters are right again by the end of a 32-word passage, whatever was tapped before it.
 - The report's figures and wording, and the limits on the estimates. Its tallies are compared with plain ones, on drawn changes of speed.
 

@@ -12,6 +12,7 @@ const node_count = 2 << max_code_marks
 
 pub type Node = Int where 0 <= it < node_count
 pub const root = 1
+pub const lone_dash = 0b11
 pub const off_tree = 0  // Stands for every pattern that no letter starts with.
 
 // What the table says of a node. From first_letter up, it's a position in the list of letters.

@@ -6,7 +6,7 @@
 // that's left can contradict it later.
 part proofs/beam
 
-import ./alphabet { Alphabet, Node, off_tree, root }
+import ./alphabet { Alphabet, Node, lone_dash, off_tree, root }
 import ./costs { Shakiness }
 import ./level { Level, octave }
 import ./rhythm { Kind, Move, Rhythm, Verdict }
@@ -30,7 +30,15 @@ const marks = [Move.dot, :dash, :dot_at_new_speed, :dash_at_new_speed]
 const gaps = [Move.inner_gap, :letter_gap, :word_gap, :letter_gap_at_new_spacing]
 
 type Cost = Int where 0 <= it < margin  // above the cheapest reading's
-type Reading { cost: Cost, rhythm: Rhythm, node: Node, history: u64, clarity: Clarity = :starting }
+
+type Reading {
+  cost: Cost,
+  rhythm: Rhythm,
+  node: Node,
+  history: u64,
+  clarity: Clarity = :starting,
+  is_after_stray_dash: Bool = false,  // A letter gap has just ended a lone dash that's no letter.
+}
 
 // Whether all of the latest pattern has been clear at one speed, along with the gap before it.
 // Until a dot or an inner gap it's only starting, since a slow sender's dots look like lone dashes.
@@ -344,6 +352,10 @@ inline fn Beam.price(self, letters: Alphabet, parent: Int, move: Move, heard: Le
     timing_cost += @shakiness.slowing_in_letter()
   }
 
+  if reading.is_after_stray_dash and reading.rhythm.is_much_slower(move, heard) {
+    timing_cost += @shakiness.slowing_after_stray_dash(move.is_jump)
+  }
+
   // A clear pattern is meant. If it had a price, a made-up change of speed could undercut it.
   is_meant = reading.clarity is :clear and next_clarity(:clear, verdict, move) is not :doubtful
   spelling_cost = if is_meant { 0 } else { reading.spelling_cost(letters, @shakiness, move.kind) }
@@ -370,6 +382,9 @@ inline fn extend(
     node: parent.next_node(letters, move.kind),
     history: (parent.history <<% 2) | u64(choice_of(packed)),
     clarity: next_clarity(parent.clarity, parent.rhythm.judge(is_mark, heard), move),
+    is_after_stray_dash: move is :letter_gap
+      and parent.node == lone_dash
+      and not letters.is_letter(lone_dash),
   }
 }
 

@@ -166,6 +166,7 @@ data PlainReading {
   pattern: Text,
   moves: List<Move>,
   error: Int = 0,
+  previous: Text = "",           // the pattern before the latest move
   verdicts: List<Verdict> = [],  // on the gap before the latest pattern, and on its signals
 }
 
@@ -182,6 +183,11 @@ fn PlainBeam.extended(self, reading: PlainReading, move: Move, heard: Level) -> 
   verdict = reading.rhythm.judge(move.kind.is_mark, heard)
   if move is :dot_at_new_speed and verdict is :dash and reading.pattern != "" {
     cost += @shakiness.slowing_in_letter()
+  }
+
+  if reading.previous == "-" and not @codes.has("-") and reading.moves.last() == :letter_gap {
+    expected = reading.rhythm.estimate(if move is :dot_at_new_speed { :dot } else { :dash })
+    if heard - expected > rhythm.slip { cost += @shakiness.slowing_after_stray_dash(move.is_jump) }
   }
 
   var pattern = copy reading.pattern, spelling = 0
@@ -209,6 +215,7 @@ fn PlainBeam.extended(self, reading: PlainReading, move: Move, heard: Level) -> 
     pattern,
     moves: reading.moves + [move],
     error: if move.is_jump { 0 } else { error },
+    previous: reading.pattern,
     verdicts: if pattern == "" { [latest] } else { verdicts },
   }
 }
@@ -253,20 +260,23 @@ fn PlainBeam.hear(edit self, is_mark: Bool, heard: Level) -> List<Move> {
   settled
 }
 
-test "the packed beam agrees with a plain one" (seed: u32) {
+test "the packed beam agrees with a plain one" (seed: u32, is_dash_a_letter: Bool) {
   var rng = random.new(seed)
-  codes: List<Text> = [".-", "-.", "...", "..-.", "--", "--.--", "-"]
-  letters = alphabet.parse(".- A\n-. B\n... C\n..-. D\n-- E\n--.-- F\n- G")
+  lone = if is_dash_a_letter { "-" } else { "." }
+  codes: List<Text> = [".-", "-.", "...", "..-.", "--", "--.--", lone]
+  letters = alphabet.parse(".- A\n-. B\n... C\n..-. D\n-- E\n--.-- F\n{lone} G")
   first = PlainReading { cost: 0, rhythm: rhythm.perfect, pattern: "", moves: [] }
   var plain = PlainBeam { codes, readings: [first], shakiness: Shakiness.new() }, beam = Beam.new()
 
   // Some runs have few letter gaps, so that the window fills.
   (jitter, long_gaps) = (0.5 * rng.float(), 0.6 * rng.float())
+  slows_at = rng.below(160)  // Half of the runs end before this.
   var levels = Deque<Level>()
   for at in 0..80 {
     is_mark = at % 2 == 0
     length = if rng.chance(if is_mark { 0.5 } else { long_gaps }) { 300.0 } else { 100.0 }
-    heard = level.measure((length * (jitter * rng.normal()).exp()).to_int_clamped(1, 9999), 100)
+    duration = length * (jitter * rng.normal()).exp() * if at < slows_at { 1.0 } else { 3.0 }
+    heard = level.measure(duration.to_int_clamped(1, 9999), 100)
     levels.push_back(heard)
     beam.hear(letters, is_mark, heard)
     for move in plain.hear(is_mark, heard) {

@@ -58,3 +58,11 @@ pub fn Shakiness.jump(self, distance: Int) -> Int {
 // The further cost of taking a clear dash inside a letter for a slow dot. People mostly slow down
 // between letters, and the slow signals that follow would pay for either reading's jump.
 pub fn Shakiness.slowing_in_letter(self) -> Int { @unknown_pattern() }
+
+// The further cost of a much slower mark, just after a lone dash that isn't a letter. That dash was
+// more likely a slow dot, so its price is made up to a minimum, even for a perfect sender. Taking
+// the mark for a slip is cheaper than a jump at the dash, while a late jump only ties with that.
+pub fn Shakiness.slowing_after_stray_dash(self, is_jump: Bool) -> Int {
+  least = if is_jump { unit / 64 } else { unit / 2 }
+  max(least - @unknown_pattern(), 0)
+}

@@ -93,6 +93,11 @@ pub fn Rhythm.estimate(self, kind: Kind) -> Int {
 // Returns how much too long a signal is for its kind, or too short if that's negative.
 pub fn Rhythm.error(self, kind: Kind, heard: Level) -> Int { heard - @estimate(kind) }
 
+// Whether a mark starts a much slower speed, or is much too long even for a dash at this one.
+pub fn Rhythm.is_much_slower(self, move: Move, heard: Level) -> Bool {
+  move.kind.is_mark and @error(if move.is_jump { move.kind } else { :dash }, heard) > slip
+}
+
 pub fn Rhythm.is_pause(self, silence: Level) -> Bool {
   // It's three word gaps or more, to within a thousandth of one.
   claim if 1000 * length(silence) >= 3001 * length(@word_gap) { result }
