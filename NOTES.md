@@ -1,17 +1,15 @@
 # Notes
 
 ## Open questions about the spec
-- **Should rule 4 outrank a change of speed or spacing?** It doesn't yet, so the rule has an exception. A change that's believed can start inside a clear pattern, or at the gap before it. In Morse, a sending that starts with an exact `HI [......]` gives `HI ATTTT` if the rest of that word is 2.5 times as fast. Signals that stray up to the limit of 1.3 can do it alone: `407 373 130 107 135 128 129 120 94 95 120 98 87 91 88 103 92` gives nine Ts, and not a T and eight dots. Between shaky letters, 1 or 2 in 10,000 simulated clear patterns are misread. Forbidding it would make a real change of speed harder to follow.
-- **Should a long row of one-letter words be taken for wide spacing?** It isn't, since a drill looks the same. So a sender whose letter gaps fit the word gap's estimate, as with gaps of 10 and 23 dots from the start, can get a space after every letter for good.
-- **Is a long, crowded run of lone marks a drill?** It's taken for long inner gaps, by the rule below. So in Morse, a real drill of Es and Ts that are at most 2 dots apart is joined into other letters after the twentieth.
-- **Is a clear pattern ever a change of speed?** In Morse, six exact dots are also six Ts at three times the speed. The alphabet is never taken as a reason to believe that, so the pattern is shown. Lone marks are the exception: `[-][-][-]` may be a slow E.
-- **Whose is the "current estimate" while readings compete?** Each reading is held to its own, so the text obeys the estimates that the report follows. Rarely, very shaky letters are revised along with their estimates, and a signal that seemed clear as it arrived becomes doubtful.
+- **Does the promise on slowing down cover a word gap that's already slow?** It's taken to start at the word's first key-down, as in the owner's cases, since from three times on such a gap is a long pause. Between 2.3 and 3 times, a slow gap often turns a dash just before it into a slow dot: SAM, and then a gap and HERE at 2.5 times, gives `SAU HERE`. Early in a sending, it can also lose a space or a dot's place in its letter. A mend would cost a sender who really slows at a word's last dot.
+- **Does rule 9 cover a gentle change of speed?** Slowing by up to about 1.5 times is mostly learned a little at a time, and not read as a new speed. So the next few letters are measured against estimates that lag: THE, and then QUICK 1.3 times as slow, has its Q off by 18%. The lag can also spoil a second slowing of nearly five times, soon after.
+- **Should a good letter between two rushed ones be reported?** By README.md's rule it is, as dragged, since it starts a slower speed that the next letter undoes.
 
 ## Rules that must always hold
 1. A letter that's been printed is never changed.
 2. Perfectly timed sending at the starting speed always decodes exactly.
 3. A long pause never alters the speed estimate.
-4. A pattern outside the alphabet is shown as its dots and dashes, however long it is. If it's tapped clearly, that holds whatever was tapped before it. README.md says which signals are clear.
+4. A pattern outside the alphabet is shown as its dots and dashes, however long it is. If it's tapped clearly, that holds whatever was tapped before it, except where a change of speed or spacing is believed, in the pattern or next to it. The alphabet is never a reason to read a clear pattern as a change of speed, except for lone marks. README.md says which signals are clear, and each reading is held to its own estimates.
 5. The text is never far behind the key: the likeliest reading holds back at most 3 finished letters, and only the last 16 key-downs can still be revised.
 6. No dot or dash is lost or made up: each key-down is in the text exactly once.
 7. However shaky the sender has been, a silence that's as long as their letter gap, and far from their inner gap, is never inside a letter.

@@ -43,11 +43,16 @@ Timing can't always tell these apart, so there's one rule. A duration is *near* 
 - A gap that's near the inner gap and far from the letter gap never ends a letter.
 - A gap that's near the letter gap or longer than it, and far from the inner gap, always ends one.
 
-A pattern whose signals are all clear is shown as it was tapped. But clear dashes that each stand alone are just what a slower sender's dots look like, so they may be followed as a change of speed. And a change of speed or spacing next to a clear pattern, even one that only seems so, can be read as part of it (see NOTES.md).
+A pattern whose signals are all clear is shown as it was tapped. But clear dashes that each stand alone are just what a slower sender's dots look like, so they may be followed as a change of speed. And a change of speed or spacing next to a clear pattern, even one that only seems so, can be read as part of it. Between shaky letters, that befalls 1 or 2 in 10,000 simulated clear patterns.
 
 Any other signal is doubtful, and the shakier the sender, the more readily it's read in a way that spells letters. So **a pattern with a doubtful signal, in it or on either side of it, may be read as letters.** The estimates are the sender's own: once their letter gap seems to be under 1.7 inner gaps, even an exact inner gap is doubtful. And if the last few letters are revised, the estimates are revised with them.
 
 The rule cuts both ways. Until a sender's crowding has been learned, two letters with a gap of 1.3 dots or less between them are one pattern.
+
+Two kinds of sending have the same timing as something else:
+
+- **A long, crowded run of lone marks** is taken for long inner gaps. So in Morse, a real drill of Es and Ts that are at most 2 dots apart is joined into other letters after the twentieth.
+- **A long row of one-letter words** isn't taken for wide spacing. So widely spaced letters, as with gaps of 10 and 23 dots from the start, can each come out as a word.
 
 ## Slowing down
 With otherwise perfect timing in the built-in alphabet, a sender who slows by up to five times at a word's first key-down, after three letters or more, is read exactly. There are two limits, since slow dots look like lone dashes:
@@ -76,7 +81,7 @@ The proofs run from the durations that the decoder is given to the text that it 
 
 **Only tested**
 - All that's around the decoder: reading the durations and the alphabet's file, printing the text as it comes, Ctrl-C, and the exit codes. A million letters go through the built program, and it's interrupted while its input is idle and while its output is blocked.
-- A clear pattern is shown as it was tapped, after shaky sending. Of 20,000 simulated tries, at least 18,000 have to be clear by the test's own ratios, and all of those have to be right in the text. They include some whose estimates were revised. Another 9,000 tries have shaky letters after the pattern too. The seeds are fixed, and more tries do find the exception in NOTES.md.
+- A clear pattern is shown as it was tapped, after shaky sending. Of 20,000 simulated tries, at least 18,000 have to be clear by the test's own ratios, and all of those have to be right in the text. They include some whose estimates were revised. Another 9,000 tries have shaky letters after the pattern too. The seeds are fixed, and more tries do find the exception to NOTES.md's rule 4.
 - Which reading wins when the timing is doubtful. The packed beam is compared with a plain one, which shares the costs, the estimates and the judging of signals.
 - Accuracy on simulated hands that are shaky, drift, change speed at once, or run letters together. No recording of a real hand has been tried.
 - The promise on slowing down, for every first letter that it covers at 401 speeds, and for drawn words and starting speeds.

@@ -39,7 +39,9 @@ table rival(kind: Kind) -> Kind {
 fn are_clear(taps: [Tap], start: Rhythm) -> Bool {
   var estimates = start
   for tap in taps {
-    if tap.factor_off(estimates, tap.kind) > 1.297 { return false }
+    is_long_gap = tap.kind is :letter_gap | :word_gap
+      and F64(tap.duration) >= expected_ms(estimates, :letter_gap)
+    if tap.factor_off(estimates, tap.kind) > 1.297 and not is_long_gap { return false }
     if tap.factor_off(estimates, rival(tap.kind)) < 1.703 { return false }
     estimates = tap.teach(estimates)
   }
@@ -179,4 +181,25 @@ test "a clear pattern is shown between two shaky letters" {
   }
 
   expect checked >= 1350
+}
+
+test "a clear pattern is shown after a silence of any length from the letter gap up" {
+  marks = each(".", ".-", "--")
+  letters = alphabet.built_in()
+  var rng = random.new(1), checked = 0
+  for _ in 0..1000 {
+    words = sender.encode(passage[..1 + rng.below(10)].trim())
+    before = Hand { jitter: 0.4 * rng.float() }.tap(words, rng.below(1 << 30))
+    estimates = estimates_at(letters, before, before.size)
+    silence = expected_ms(estimates, :letter_gap) * F64(7).pow(rng.float())
+    var taps = tap_closely(marks, estimates, 1.05, edit rng)
+    taps[0] = Tap { kind: :word_gap, duration: silence.ceil().to_int_clamped(1, 1 << 32) }
+    durations = before + taps.map(tap => tap.duration)
+    if are_clear(taps, estimates_at(letters, durations, before.size)) {
+      expect decode(letters, durations).ends_with("[{marks}]\n")
+      checked += 1
+    }
+  }
+
+  expect checked >= 900
 }
