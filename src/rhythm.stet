@@ -170,7 +170,8 @@ pub proof fn judging_follows_the_rule(estimates: Rhythm, move: Move, heard: Leve
   limits_are_factors(estimates.dash, heard)
   limits_are_factors(estimates.inner_gap, heard)
   limits_are_factors(estimates.letter_gap, heard)
-  level.compare(heard, estimates.letter_gap, near_span)
+
+  // A gap that's as long as the letter gap is near it or beyond it.
   level.compare(estimates.letter_gap, heard, near_span)
 }
 
