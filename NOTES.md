@@ -1,9 +1,7 @@
 # Notes
 
 ## Open questions about the spec
-- **Does the promise on slowing down cover a word gap that's already slow?** It's taken to start at the word's first key-down, as in the owner's cases, since from three times on such a gap is a long pause. Between 2.3 and 3 times, a slow gap often turns a dash just before it into a slow dot: SAM, and then a gap and HERE at 2.5 times, gives `SAU HERE`. Early in a sending, it can also lose a space or a dot's place in its letter. A mend would cost a sender who really slows at a word's last dot.
-- **Does rule 9 cover a gentle change of speed?** Slowing by up to about 1.5 times is mostly learned a little at a time, and not read as a new speed. So the next few letters are measured against estimates that lag: THE, and then QUICK 1.3 times as slow, has its Q off by 18%. The lag can also spoil a second slowing of nearly five times, soon after.
-- **Should a good letter between two rushed ones be reported?** By README.md's rule it is, as dragged, since it starts a slower speed that the next letter undoes.
+- **Should a letter that falls apart just before an early stop be blamed alone?** Ties go to the longest beginning, so its pieces are paired with letters that weren't tried. For THE QUICK, stopping after a Q that's read as five dashes gives `QUICK read as [-][-][-][-][-] (wrong taps)`, and Q isn't tabled.
 
 ## Rules that must always hold
 1. A letter that's been printed is never changed.
@@ -14,7 +12,10 @@
 6. No dot or dash is lost or made up: each key-down is in the text exactly once.
 7. However shaky the sender has been, a silence that's as long as their letter gap, and far from their inner gap, is never inside a letter.
 8. Stopping by Ctrl-C loses nothing that had been read in full.
-9. A change of speed that lasts counts against no letter, and one that's undone at the next letter counts against the letter that had it. That's for a change that's read as a new speed.
+9. A change of speed that lasts counts against no letter, and one that's undone at the next letter counts against the letter that had it. That's for a change that's read as a new speed. The letters of a slip in practice are the exception: they're measured by the estimates from before the slip, or not at all.
+10. The practice text never changes what's read, when it's printed, or the report's lines above the table.
+11. Each letter of the practice text is exactly one of these: right, in one slip, or not reached.
+12. Sending the practice text perfectly at the starting speed gets every letter right, with no slip.
 
 ## Other rules that a user would notice
 - A duration is from 1 ms to 10^12 ms, and the starting dot from 1 ms to a minute.
@@ -30,3 +31,6 @@
 - The report lists at most five letters, and none whose error rounds to 0%. A letter answers for the gap after it, unless that ends a word. A signal that's read as the start of a new speed or spacing counts as well timed, unless its letter's speed is undone.
 - If whatever reads the output goes away, the program ends quietly with 141.
 - After Ctrl-C, the program waits as long as it takes for its output to be read. A second Ctrl-C, 200 ms or more later, ends it at once, as other signals do.
+- In a practice text, white space is any of Unicode's. A capital is a single character, so ß doesn't stand for SS, and an accent that's written as a separate character is a character of its own.
+- A line's end inside a slip is shown as a space. Slips that differ only in their spaces get a line each.
+- The last letter that's marked still answers for the gap after it, and for a new speed that the next letter undoes.

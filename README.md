@@ -29,7 +29,9 @@ N            -.-      1     11%  inner gaps 16% short
 - **Ctrl-C** prints what the end of the input would: all that's held back, and the report. A last number or sign with nothing after it yet is ignored, since it may have been cut short. The program then ends by that signal, so a shell sees 130.
 - **The alphabet** is the invented one in [alphabets/built-in.txt](alphabets/built-in.txt). For your own, write a file like it. A pattern outside it is shown in square brackets.
 - **The report** compares each letter with the sender's own rhythm at the time. "Off by" is the average error of its signals, where half as long and twice as long both count as 100%. A letter that was sent only once or twice may be there by chance, or through a misreading.
-- **A letter that's rushed or dragged** is reported. When a new speed begins at a letter's first key-down, and another begins in the opposite direction at the first key-down of the next letter or pattern, after any gap, all of that letter is compared with the rhythm from just before it. No other new speed counts against a letter.
+- **A letter that's rushed or dragged** is reported. When a new speed begins at a letter's first key-down, and another begins in the opposite direction at the first key-down of the next letter or pattern, after any gap, all of that letter is compared with the rhythm from just before it. No other new speed counts against a letter. That has two limits:
+  - A good letter between two rushed ones is reported as dragged, since it starts a slower speed that the next letter undoes.
+  - A gentle change of speed, up to about 1.5 times, can count against the next few letters. It's mostly learned a little at a time, and not read as a new speed.
 - **The exit code** is 1 for a mistake in the durations, 2 for a wrong option, a wrong alphabet or a file that can't be read, and 3 if output was lost.
 
 This prints `HI`, and a report:
@@ -59,6 +61,8 @@ With otherwise perfect timing in the built-in alphabet, a sender who slows by up
 
 - **A word that begins with three or more dots** can be misread. An E that's three times as slow is exactly `[-][-][-]`.
 - **Where a lone dash is a letter, as in Morse,** even one slow dot can be read as that letter.
+
+The promise doesn't cover **a word gap that's already slow.** One that's 2.3 to 3 times as slow often turns a dash just before it into a slow dot: SAM, and then a gap and HERE at 2.5 times, gives `SAU HERE`. Early in a sending, it can also lose a space or a dot's place in its letter. And the estimates lag after a gentle change of speed, which can spoil a slowing of nearly five times soon after.
 
 ## How it works
 Durations become fixed-point logarithms (src/level.stet). Up to eight readings compete (src/beam.stet), each with its own five estimates (src/rhythm.stet), its place in the packed code tree (src/alphabet.stet), and its last 32 choices in one 64-bit word. A reading has to take a signal that's clear to its estimates for what it is. It pays for mistimed signals, for sudden changes of speed, and for patterns that aren't letters (src/costs.stet). That last price grows with the sender's shakiness, so a beginner's run-together letters are split while a perfect sender is taken at their word. A clear pattern doesn't pay it from its first dot or inner gap on. Even a perfect sender pays for a lone dash that isn't a letter, if a much slower mark comes next. It knows no language, so two letters with no gap between them that spell a third, as many do in Morse, are read as the third.
