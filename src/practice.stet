@@ -1,0 +1,49 @@
+// The text that the sender means to send.
+import unicode
+import ./alphabet { Alphabet }
+
+const max_letters = 2000
+
+// One letter of the text, by its position in the alphabet.
+pub data Meant { position: Size, ends_word: Bool }
+
+pub type Invalid = unknown(Char) | no_letters | too_long
+
+pub Invalid is Shown {
+  fn text(self) -> LogLine {
+    match self {
+      // The number tells apart characters that are invisible, or that look like a letter.
+      :unknown(symbol) => "{symbol} (U+{Int(symbol).hex(4).upper_ascii()}) isn't in the alphabet"
+      :no_letters => "it has no letters"
+      :too_long => "it has over 2,000 letters"
+    }
+  }
+}
+
+pub fn parse(text: Str, letters: Alphabet) -> List<Meant> {
+  var meant = List<Meant>()
+  for symbol in text.chars {
+    if symbol.is_space() {
+      end_word(edit meant)
+    } else {
+      position = position_for(symbol, letters) else fail Invalid.unknown(symbol)
+      if meant.size == max_letters { fail Invalid.too_long }
+      meant.push(Meant { position, ends_word: false })
+    }
+  }
+
+  if meant.is_empty() { fail Invalid.no_letters }
+  end_word(edit meant)
+  meant
+}
+
+fn end_word(edit meant: List<Meant>) {
+  if edit meant.last() is some(letter) { letter.ends_word = true }
+}
+
+// A character outside the alphabet stands for its capital.
+fn position_for(symbol: Char, letters: Alphabet) -> Size? {
+  capital = unicode.upper_char(symbol)
+  letters.letters.find_where(letter => letter.symbol == symbol)
+    else letters.letters.find_where(letter => letter.symbol == capital)
+}
