@@ -42,8 +42,12 @@ spec fn Decoder.new_signals(self, duration: Milliseconds) -> [Signal] {
 
 pub data MissingKeyUp {}
 
-pub fn Decoder.new(take letters: Alphabet, dot: StartingDot) -> Decoder {
-  Decoder { dot, pipeline: Pipeline(letters) }
+pub fn Decoder.new(
+  take letters: Alphabet,
+  dot: StartingDot,
+  letters_to_record: Size = 0,
+) -> Decoder {
+  Decoder { dot, pipeline: Pipeline(letters, letters_to_record) }
 }
 
 pub fn Decoder.rhythm(self) -> Rhythm { @pipeline.rhythm() }

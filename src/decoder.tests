@@ -430,3 +430,40 @@ test "the function that's proved for perfect sending runs" {
   message: List<Kind> = [:dot, :inner_gap, :dash, :letter_gap, :dash, :word_gap, :dot, :dot]
   expect decode_perfect_sending(alphabet.parse(".- A\n. E"), 7, message, 147) == "A[-] E\nE\n"
 }
+
+type Limit = Int where 0 <= it <= 60
+
+test "the first letters are recorded as they're printed, and that changes nothing" (
+  seed: u32,
+  limit: Limit,
+) {
+  letters = alphabet.built_in()
+  var plain = Decoder(letters, 100), plain_text = ""
+  var decoder = Decoder(letters, 100, limit), text = ""
+  for duration in flailing(seed, 100) {
+    plain.feed([duration], edit plain_text)
+    decoder.feed([duration], edit text)
+    expect text == plain_text
+  }
+
+  plain.end_line(edit plain_text)
+  decoder.end_line(edit text)
+  expect text == plain_text and decoder.report() == plain.report()
+
+  recording = decoder.pipeline.recording
+  var recorded = ""
+  for sent in recording.sent {
+    recorded.add(
+      if sent.position is some(at) { "{letters.letters[at].symbol}" } else { "[{sent.pattern()}]" }
+    )
+
+    if sent.ends_word() { recorded.push(' ') }
+  }
+
+  if recording.next_key_down is some(next) {
+    expect next.move.kind.is_mark and recording.sent.size == limit
+    expect text.replace("\n", " ").starts_with(recorded) and recorded.size < text.size
+  } else {
+    expect recorded == text.replace("\n", " ") and recording.sent.size <= limit
+  }
+}

@@ -7,7 +7,12 @@ pub type Stroke = down(Milliseconds) | up(Milliseconds)
 // `read` is how each signal was settled.
 pub data Decoded { text: Text, reported: Rhythm, read: ProofOnly<List<Settled>> }
 
-pub fn decode_any_sending(letters: Alphabet, dot: StartingDot, strokes: [Stroke]) -> Decoded {
+pub fn decode_any_sending(
+  letters: Alphabet,
+  dot: StartingDot,
+  strokes: [Stroke],
+  letters_to_record: Size = 0,
+) -> Decoded {
   // The text spells the signals as they were read, and none is read against the rule on clear ones.
   claim if succeeds {
     result.text.bytes == utf8(text_of(letters, kinds_of(result.read)))
@@ -39,7 +44,7 @@ pub fn decode_any_sending(letters: Alphabet, dot: StartingDot, strokes: [Stroke]
     any at in 1..strokes.size { strokes[at - 1] is :down(_) and strokes[at] is :down(_) }
   }
 
-  var decoder = Decoder(letters, dot), text = ""
+  var decoder = Decoder(letters, dot, letters_to_record), text = ""
   for at, stroke in strokes {
     invariant identical(decoder.pipeline.letters, letters) and text.bytes == decoder.printed()
     invariant decoder.signals().count(signal => signal.is_mark)
@@ -90,11 +95,12 @@ pub fn decode_perfect_sending(
   dot: StartingDot,
   message: [Kind],
   pause: Milliseconds,
+  letters_to_record: Size = 0,
 ) -> Text {
   proved require is_message(message) and pause >= 21 * dot
   claim succeeds and result.bytes == utf8(text_of(letters, message))
 
-  var decoder = Decoder(letters, dot), text = ""
+  var decoder = Decoder(letters, dot, letters_to_record), text = ""
   for at, kind in message {
     invariant identical(decoder.pipeline.letters, letters) and decoder.dot == dot
     invariant text.bytes == decoder.printed() and decoder.is_in_time()

@@ -1,7 +1,8 @@
-// Carries measured signals through the beam, and into the text and the report.
+// Carries measured signals through the beam, and into the text, the report and the recording.
 import ./alphabet { Alphabet, utf8 }
 import ./beam { Beam, Signal, estimates_after, kinds_of, perfect_kind }
 import ./level { Level }
+import ./recording { Recording }
 import ./report { Report }
 import ./rhythm { Kind, Rhythm }
 import ./speller { Speller }
@@ -12,6 +13,7 @@ pub type Pipeline {
   pub readonly beam: Beam,
   speller: Speller,
   pub readonly timing: Report,
+  pub readonly recording: Recording,
   pub readonly is_line_ended: ProofOnly<Bool> = proof_only(true),
 }
   // The text spells the settled signals, and the report has the estimates that they teach.
@@ -56,11 +58,12 @@ spec fn Pipeline.is_line_blank(self) -> Bool {
       and next.is_mark)
 }
 
-pub fn Pipeline.new(take letters: Alphabet) -> Pipeline {
+pub fn Pipeline.new(take letters: Alphabet, letters_to_record: Size) -> Pipeline {
   claim result.is_line_ended and result.beam.signals.is_empty() and result.printed().is_empty()
 
   timing = Report(letters)
-  Pipeline { letters, beam: Beam.new(), speller: Speller.new(), timing }
+  recording = Recording(letters_to_record)
+  Pipeline { letters, beam: Beam.new(), speller: Speller.new(), timing, recording }
 }
 
 pub fn Pipeline.rhythm(self) -> Rhythm { @beam.rhythm(@letters) }
@@ -101,12 +104,14 @@ pub fn Pipeline.end_line(edit self, edit text: Text) {
     @settle(edit text)
   }
 
-  @timing.end_letter(@speller.letter(@letters))
+  position = @speller.letter(@letters)
+  @timing.end_letter(position)
+  @recording.end_letter(position)
   @speller.end_line(@letters, edit text)
   @is_line_ended = proof_only(true)
 }
 
-// Moves the oldest signal out of the beam, and into the text and the report.
+// Moves the oldest signal out of the beam, and into the text, the report and the recording.
 fn Pipeline.settle(edit self, edit text: Text) {
   claim text.starts_with(old text)
   claim @printed() == (old self).printed() + text.bytes[old text.size..]
@@ -115,6 +120,12 @@ fn Pipeline.settle(edit self, edit text: Text) {
 
   signal = @beam.settle()
   @timing.add(signal)
-  if signal.move.kind is :letter_gap | :word_gap { @timing.end_letter(@speller.letter(@letters)) }
+  @recording.add(signal)
+  if signal.move.kind is :letter_gap | :word_gap {
+    position = @speller.letter(@letters)
+    @timing.end_letter(position)
+    @recording.end_letter(position)
+  }
+
   @speller.add(@letters, signal.move.kind, edit text)
 }
