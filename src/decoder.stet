@@ -4,7 +4,9 @@ part guarantees
 import ./alphabet { Alphabet, utf8 }
 import ./beam { Settled, Signal, kinds_of }
 import ./level { Milliseconds, StartingDot, length }
+import ./marks { Marks }
 import ./pipeline { Pipeline }
+import ./practice { Meant }
 import ./rhythm { Kind, Rhythm }
 import ./transcript { read_back, text_of }
 
@@ -54,6 +56,13 @@ pub fn Decoder.rhythm(self) -> Rhythm { @pipeline.rhythm() }
 
 // Covers the letters that have been printed.
 pub fn Decoder.report(self) -> Text { @pipeline.timing.write(@pipeline.letters, @dot) }
+
+// Marks the letters that were recorded. The decoder only meets the practice text here, when it has
+// done its reading.
+pub fn Decoder.marked_report(self, text: [Meant]) -> Text {
+  if @pipeline.timing.is_empty() { return "" }
+  @report() + Marks(@pipeline.letters, text, @pipeline.recording).write()
+}
 
 pub fn Decoder.key_down(edit self, duration: Milliseconds, edit text: Text) {
   claim text.starts_with(old text)

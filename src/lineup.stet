@@ -4,6 +4,8 @@
 
 pub data Span { start: Size, end: Size }
 
+pub fn Span.size(self) -> Int { @end - @start }
+
 // An unbroken stretch of right letters, or of the others, which is a slip.
 pub data Stretch { is_right: Bool, meant: Span, read: Span }
 

@@ -7,6 +7,11 @@ const max_letters = 2000
 // One letter of the text, by its position in the alphabet.
 pub data Meant { position: Size, ends_word: Bool }
 
+// Returns its dots and dashes.
+pub fn Meant.pattern(self, letters: Alphabet) -> Text {
+  alphabet.pattern(letters.letters[@position].node)
+}
+
 pub type Invalid = unknown(Char) | no_letters | too_long
 
 pub Invalid is Shown {

@@ -103,9 +103,13 @@ fn Errors.revise(edit self, from: Int, to: Int) {
   @absolute += to.abs() - from.abs()
 }
 
+pub fn Report.is_empty(self) -> Bool {
+  @unknown_patterns == 0 and @by_letter.all(tally => tally.times_sent == 0)
+}
+
 // Returns nothing if nothing was sent.
 pub fn Report.write(self, letters: Alphabet, starting_dot: StartingDot) -> Text {
-  if @unknown_patterns == 0 and @by_letter.all(tally => tally.times_sent == 0) { return "" }
+  if @is_empty() { return "" }
 
   dot = F64(starting_dot) * level.to_ratio(F64(@rhythm.dot))
   var text = "\nSpeed: {dot.to_fixed(0)} ms a dot, from {starting_dot} at the start\n"

@@ -1,0 +1,125 @@
+// Marks the letters that were read against the practice text.
+import ./alphabet { Alphabet }
+import ./lineup { Stretch }
+import ./practice { Meant }
+import ./recording { Recording, Sent }
+
+// Only this many of the letters that are read are marked.
+pub const max_letters = 4000
+
+const max_slip_lines = 10
+
+pub type Marks {
+  letters: read Alphabet,
+  text: [Meant],
+  recording: read Recording,
+  stretches: List<Stretch>,
+}
+
+// The two sides of a stretch.
+type Sides { meant: [Meant], sent: [Sent] }
+
+type Fault = left_out | extra | wrong_gaps | wrong_lengths | wrong_taps
+
+// A slip as it's shown.
+type Slip { meant: Text, read: Text, fault: Fault }
+
+pub fn Marks.new(letters: Alphabet, text: [Meant], recording: Recording) -> Marks {
+  stretches = lineup.line_up(
+    text.map(letter => letter.position),
+    recording.sent.map(letter => letter.position),
+  )
+
+  Marks { letters, text, recording, stretches }
+}
+
+fn Marks.sides(self, stretch: Stretch) -> Sides {
+  Sides {
+    meant: @text[stretch.meant.start..stretch.meant.end],
+    sent: @recording.sent[stretch.read.start..stretch.read.end],
+  }
+}
+
+pub fn Marks.write(self) -> Text {
+  var text = "\n" + @score() + @spaces() + @commonest_slips()
+  if @recording.next_key_down is not none {
+    text.add("Only the first {@recording.limit} were marked.\n")
+  }
+
+  text
+}
+
+fn Marks.score(self) -> Text {
+  reached = @stretches.sum(stretch => stretch.meant.size())
+  right = @stretches.filter(stretch => stretch.is_right).sum(stretch => stretch.meant.size())
+  rest = if reached < @text.size { ", {@text.size - reached} not reached" } else { "" }
+  "Practice: {right} of {reached} letters right{rest}\n"
+}
+
+// Only the spaces inside a stretch of right letters are judged.
+fn Marks.spaces(self) -> Text {
+  var lost = 0, added = 0
+  for stretch in @stretches {
+    if not stretch.is_right { continue }
+    Sides { meant, sent } = @sides(stretch)
+    for at in 0..meant.size - 1 {
+      if meant[at].ends_word and not sent[at].ends_word() { lost += 1 }
+      if sent[at].ends_word() and not meant[at].ends_word { added += 1 }
+    }
+  }
+
+  if lost == 0 and added == 0 { "" } else { "Spaces: {lost} lost, {added} added\n" }
+}
+
+fn Marks.commonest_slips(self) -> Text {
+  var counts = Map<Slip, Int>()
+  for stretch in @stretches {
+    if not stretch.is_right { counts.increment(@sides(stretch).slip(@letters)) }
+  }
+
+  // The map is in order of first appearance, and the sort is stable.
+  commonest = counts.entry_list().sorted_by(entry => -entry.value)
+  commonest.first_items(max_slip_lines)
+    .map(entry => "{entry.value}x {entry.key.words()}\n")
+    .join("")
+}
+
+fn Sides.slip(self, letters: Alphabet) -> Slip {
+  var meant = "", read = ""
+  for letter in @meant {
+    meant.push_char(letters.letters[letter.position].symbol)
+    if letter.ends_word { meant.push(' ') }
+  }
+
+  for letter in @sent {
+    if letter.position is some(at) {
+      read.push_char(letters.letters[at].symbol)
+    } else {
+      read.add("[{letter.pattern()}]")
+    }
+
+    if letter.ends_word() { read.push(' ') }
+  }
+
+  Slip { meant: meant.trim_end(), read: read.trim_end(), fault: @fault(letters) }
+}
+
+fn Sides.fault(self, letters: Alphabet) -> Fault {
+  if @sent.is_empty() { return :left_out }
+  if @meant.is_empty() { return :extra }
+
+  wanted = @meant.map(letter => letter.pattern(letters)).join("")
+  tapped = @sent.map(letter => letter.pattern()).join("")
+  if wanted == tapped { return :wrong_gaps }
+  if wanted.size == tapped.size { :wrong_lengths } else { :wrong_taps }
+}
+
+fn Slip.words(self) -> Text {
+  match @fault {
+    :left_out => "{@meant} left out"
+    :extra => "{@read} extra"
+    :wrong_gaps => "{@meant} read as {@read} (wrong gaps)"
+    :wrong_lengths => "{@meant} read as {@read} (wrong lengths)"
+    :wrong_taps => "{@meant} read as {@read} (wrong taps)"
+  }
+}

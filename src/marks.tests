@@ -1,0 +1,74 @@
+import ./decoder { Decoder }
+import ./sender { Hand }
+
+// Key-ups are negative.
+fn report_on(text: Str, durations: [Int], limit: Size = max_letters) -> Text {
+  letters = alphabet.built_in()
+  var decoder = Decoder(letters, 100, limit), printed = ""
+  for duration in durations {
+    if duration > 0 {
+      decoder.key_down(duration, edit printed)
+    } else {
+      decoder.key_up(-duration, edit printed)
+    }
+  }
+
+  decoder.end_line(edit printed)
+  decoder.marked_report(practice.parse(text, letters))
+}
+
+// Sends some lines in perfect time, and returns the lines of the marks with bars between them.
+fn marks_for(text: Str, sent: Str, limit: Size = max_letters) -> Text {
+  durations = sent.lines().flat_map(line => Hand {}.send(line) + [-3000])
+  (_, marks) = report_on(text, durations, limit).cut_text("\n\nPractice: ")
+  (marks else panic("there are no marks")).lines().join(" | ")
+}
+
+test "the score counts the letters that were reached" {
+  expect marks_for("HI SAM", "HI SAM") == "5 of 5 letters right"
+  expect marks_for("HI SAM", "H") == "1 of 1 letters right, 4 not reached"
+  expect marks_for("HI SAM", "Q")
+    == "0 of 1 letters right, 4 not reached | 1x H read as Q (wrong taps)"
+  expect marks_for("HI", "HI SAM I") == "2 of 2 letters right | 1x SAM I extra"
+}
+
+test "spaces are judged between right letters, and a line's end is one" {
+  expect marks_for("HI\nSAM I", "HI SAM\nI") == "6 of 6 letters right"
+  expect marks_for("HI SAM", "H\nI S AM") == "5 of 5 letters right | Spaces: 0 lost, 2 added"
+  expect marks_for("HI SAM", "HISAM") == "5 of 5 letters right | Spaces: 1 lost, 0 added"
+}
+
+test "spaces aren't judged next to a slip, or across one" {
+  expect marks_for("HI SAM", each("HIQSAM", "HI Q SAM")) == "5 of 5 letters right | 1x Q extra"
+  expect marks_for("HI Q SAM", each("HISAM", "HI SAM")) == "5 of 6 letters right | 1x Q left out"
+}
+
+test "a slip says what was wrong, and each side keeps its spaces" {
+  (sent, slip) = each(
+    ("T[---...]ND", "H E read as [---...] (wrong gaps)"),
+    ("T[--]\n[-...-.]ND", "H E read as [--] [-...-.] (wrong taps)"),
+    ("TS IND", "H E read as S I (wrong lengths)"),
+  )
+
+  expect marks_for("TH END", sent) == "3 of 5 letters right | 1x {slip}"
+}
+
+test "slips that differ in their spaces aren't identical" {
+  expect marks_for("ABCD EFGH", "AQQBCD EQ QFGH")
+    == "8 of 8 letters right | 1x QQ extra | 1x Q Q extra"
+}
+
+test "the ten commonest slips are listed, and on a tie the earliest first" {
+  text = "THE " + "SAM ".repeat(15)
+  sent = "THE " + "987654321Z0Y0Y0".char_list().map(extra => "{extra}SAM").join(" ")
+  once = "98765432".char_list().map(extra => "1x {extra} extra").join(" | ")
+  expect marks_for(text, sent) == "48 of 48 letters right | 3x 0 extra | 2x Y extra | {once}"
+}
+
+test "letters past the limit aren't marked" {
+  expect marks_for("HI SAM", "HI SAM", 5) == "5 of 5 letters right"
+  expect marks_for("HI SAM", each("HI SAM", "HI SA\n[.]"), 4)
+    == "4 of 4 letters right, 1 not reached | Only the first 4 were marked."
+}
+
+test "there are no marks on silence" { expect report_on("HI", [-5000]) == "" }
