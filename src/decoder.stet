@@ -61,7 +61,7 @@ pub fn Decoder.report(self) -> Text { @pipeline.timing.write(@pipeline.letters, 
 // done its reading.
 pub fn Decoder.marked_report(self, text: [Meant]) -> Text {
   if @pipeline.timing.is_empty() { return "" }
-  @report() + Marks(@pipeline.letters, text, @pipeline.recording).write()
+  @pipeline.timing.summary(@dot) + Marks(@pipeline.letters, text, @pipeline.recording).write()
 }
 
 pub fn Decoder.key_down(edit self, duration: Milliseconds, edit text: Text) {

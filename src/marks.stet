@@ -3,6 +3,8 @@ import ./alphabet { Alphabet }
 import ./lineup { Stretch }
 import ./practice { Meant }
 import ./recording { Recording, Sent }
+import ./report { Report }
+import ./rhythm { Kind }
 
 // Only this many of the letters that are read are marked.
 pub const max_letters = 4000
@@ -40,13 +42,53 @@ fn Marks.sides(self, stretch: Stretch) -> Sides {
   }
 }
 
+// Writes the report's table, and then the marks.
 pub fn Marks.write(self) -> Text {
-  var text = "\n" + @score() + @spaces() + @commonest_slips()
+  var text = @timing().worst_letters(@letters)
+  text.add("\n" + @score() + @spaces() + @commonest_slips())
   if @recording.next_key_down is not none {
     text.add("Only the first {@recording.limit} were marked.\n")
   }
 
   text
+}
+
+// Plays the recording into a new report, which blames the letters that were meant. It hears every
+// signal, so its estimates are those that the sender had at the time.
+fn Marks.timing(self) -> Report {
+  var timing = Report(@letters)
+  for stretch in @stretches {
+    sides = @sides(stretch)
+    if not stretch.is_right and sides.fault(@letters) is :wrong_gaps | :wrong_lengths {
+      sides.measure_as_meant(@letters, edit timing)
+    }
+
+    for letter in sides.sent {
+      for signal in letter.signals { timing.add(signal) }
+      timing.end_letter(if stretch.is_right { letter.position } else { none })
+    }
+  }
+
+  if @recording.next_key_down is some(signal) { timing.add(signal) }
+  timing
+}
+
+// Call this before the report hears the slip, whose sides have to have equally many marks.
+fn Sides.measure_as_meant(self, letters: Alphabet, edit timing: Report) {
+  signals = @sent.flat_map(letter => letter.signals)
+  var at = 0
+  for letter in @meant {
+    var errors = List<(Kind, Int)>()
+    for kind in letter.kinds(letters) {
+      // A long pause, or the end of the input, leaves no signal where the text has a gap.
+      signal = signals.get(at) else continue
+      if signal.move.kind.is_mark != kind.is_mark { continue }
+      if kind is not :word_gap { errors.push((kind, timing.rhythm.error(kind, signal.heard))) }
+      at += 1
+    }
+
+    timing.add_misread(letter.position, errors)
+  }
 }
 
 fn Marks.score(self) -> Text {

@@ -29,6 +29,8 @@ test "the score counts the letters that were reached" {
   expect marks_for("HI SAM", "H") == "1 of 1 letters right, 4 not reached"
   expect marks_for("HI SAM", "Q")
     == "0 of 1 letters right, 4 not reached | 1x H read as Q (wrong taps)"
+  expect marks_for("THE", "T[---...]")
+    == "1 of 2 letters right, 1 not reached | 1x H read as [---...] (wrong taps)"
   expect marks_for("HI", "HI SAM I") == "2 of 2 letters right | 1x SAM I extra"
 }
 
@@ -72,3 +74,53 @@ test "letters past the limit aren't marked" {
 }
 
 test "there are no marks on silence" { expect report_on("HI", [-5000]) == "" }
+
+// Returns the words of the table's rows.
+fn rows(text: Str, durations: [Int], limit: Size = max_letters) -> List<Text> {
+  (report, _) = report_on(text, durations, limit).cut_text("\nPractice: ")
+  (_, table_text) = report.cut_text("Main fault\n")
+  (table_text else "").lines().map(line => line.words().list().join(" "))
+}
+
+test "a slip's marks count for the letter that was meant" {
+  // O is .--, so two of its five signals are a third as long as they should be. 3^(2/5) is 1.55.
+  expect rows("TO", Hand {}.send("TE")) == ["O .-- 1 55% dashes 67% short"]
+}
+
+test "a slip's letter answers for the gap after it, unless the text ends a word there" {
+  expect rows("THEN", Hand {}.send("T[---...]N")) == ["H --- 1 20% gap after it 67% short"]
+  expect rows("TH EN", Hand {}.send("T[---...]N")) == []
+
+  // That goes for its last letter too, however the gap was read.
+  expect rows("THE", Hand {}.send("T[-][--] E")) == ["H --- 1 38% inner gaps 73% long"]
+  expect rows("TH E", Hand {}.send("T[-][--]E")) == ["H --- 1 25% inner gaps 73% long"]
+}
+
+test "a long pause in a slip isn't measured" {
+  (start, pause) = (Hand {}.send("T[-]"), [-3000])
+  expect rows("THE", start + pause + Hand {}.send("[--]E")) == []
+
+  // The signals after it are still taken for the right ones. One of these four is 3 times too long.
+  expect rows("THE", start + pause + Hand {}.send("[-][-]") + pause + Hand {}.send("E"))
+    == ["H --- 1 32% inner gaps 200% long"]
+}
+
+test "a slip is measured by the estimates from before it, even if a new speed begins in it" {
+  durations = Hand {}.send("THE ") + Hand { dot: 200.0 }.send("[---...] SAM")
+  expect rows("THE H E SAM", durations)
+    == ["E ... 2 41% dots 41% long", "H --- 2 37% dashes 41% long"]
+}
+
+test "other slips count for no letter, nor in Sent" {
+  (e, long_e) = (Hand {}.send("E "), [100, -100, 100, -100, 120])
+  expect rows("Q", long_e) == []
+  expect rows("SAM E", e + Hand {}.send("SAM ") + long_e) == ["E ... 1 4% dots 6% long"]
+  expect rows("S EAM E", Hand {}.send("S AM ") + long_e) == ["E ... 1 4% dots 6% long"]
+}
+
+test "a right letter is blamed for a speed that a slip undoes, or a letter past the limit" {
+  durations = Hand {}.send("THE ") + Hand { dot: 50.0 }.tap("..... ") + Hand {}.send("UICK")
+  (text, limit) = each(("THE QUICK", 8), ("THE Q0ICK", 8), ("THE QUICK", 4))
+  expect rows(text, durations, limit) == ["Q ..... 1 100% dots 50% short"]
+  expect rows(text, durations, 3) == []
+}

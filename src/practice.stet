@@ -1,6 +1,7 @@
 // The text that the sender means to send.
 import unicode
 import ./alphabet { Alphabet }
+import ./rhythm { Kind }
 
 const max_letters = 2000
 
@@ -10,6 +11,18 @@ pub data Meant { position: Size, ends_word: Bool }
 // Returns its dots and dashes.
 pub fn Meant.pattern(self, letters: Alphabet) -> Text {
   alphabet.pattern(letters.letters[@position].node)
+}
+
+// Returns the signals that send it, with the gap after it.
+pub fn Meant.kinds(self, letters: Alphabet) -> List<Kind> {
+  var kinds = List<Kind>()
+  for mark in @pattern(letters).bytes {
+    if not kinds.is_empty() { kinds.push(:inner_gap) }
+    kinds.push(if mark == '-' { :dash } else { :dot })
+  }
+
+  kinds.push(if @ends_word { :word_gap } else { :letter_gap })
+  kinds
 }
 
 pub type Invalid = unknown(Char) | no_letters | too_long

@@ -48,7 +48,7 @@ pub fn Report.add(edit self, signal: Settled) {
   kind = signal.move.kind
   if kind is not :word_gap {
     error = if signal.move.is_jump { 0 } else { @rhythm.error(kind, signal.heard) }
-    @current.by_kind[Int(kind)].add(Errors { count: 1, signed: error, absolute: error.abs() })
+    @current.by_kind[Int(kind)].add(Errors.of(error))
     if edit @new_speed is some(speed) {
       speed.if_undone.by_kind[Int(kind)].revise(error, speed.before.error(kind, signal.heard))
     }
@@ -85,11 +85,21 @@ pub fn Report.end_letter(edit self, position: Size?) {
   }
 }
 
+// Credits a letter that was read as something else, with the kinds that its signals should have
+// been and their errors as those kinds.
+pub fn Report.add_misread(edit self, position: Size, errors: [(Kind, Int)]) {
+  edit tally = @by_letter[position]
+  tally.times_sent += 1
+  for (kind, error) in errors { tally.by_kind[Int(kind)].add(Errors.of(error)) }
+}
+
 fn Tally.is_empty(self) -> Bool { @by_kind.all(errors => errors.count == 0) }
 
 fn Tally.add_errors(edit self, other: Tally) {
   for kind, errors in other.by_kind { @by_kind[kind].add(errors) }
 }
+
+fn Errors.of(error: Int) -> Errors { Errors { count: 1, signed: error, absolute: error.abs() } }
 
 fn Errors.add(edit self, other: Errors) {
   @count += other.count
@@ -109,8 +119,11 @@ pub fn Report.is_empty(self) -> Bool {
 
 // Returns nothing if nothing was sent.
 pub fn Report.write(self, letters: Alphabet, starting_dot: StartingDot) -> Text {
-  if @is_empty() { return "" }
+  if @is_empty() { "" } else { @summary(starting_dot) + @worst_letters(letters) }
+}
 
+// The lines above the table.
+pub fn Report.summary(self, starting_dot: StartingDot) -> Text {
   dot = F64(starting_dot) * level.to_ratio(F64(@rhythm.dot))
   var text = "\nSpeed: {dot.to_fixed(0)} ms a dot, from {starting_dot} at the start\n"
   text.add("Rhythm in dots: dash {@in_dots(:dash)}, inner gap {@in_dots(:inner_gap)}, ")
@@ -119,14 +132,14 @@ pub fn Report.write(self, letters: Alphabet, starting_dot: StartingDot) -> Text 
     text.add("Patterns outside the alphabet: {@unknown_patterns}\n")
   }
 
-  text + @worst_letters(letters)
+  text
 }
 
 fn Report.in_dots(self, kind: Kind) -> Text {
   level.to_ratio(F64(@rhythm.estimate(kind) - @rhythm.dot)).to_fixed(1)
 }
 
-fn Report.worst_letters(self, letters: Alphabet) -> Text {
+pub fn Report.worst_letters(self, letters: Alphabet) -> Text {
   var mistimed = List<Int>()
   for at, tally in @by_letter {
     if tally.times_sent > 0 and percent(tally.mean_error()) > 0 { mistimed.push(at) }
