@@ -1,4 +1,4 @@
-// handkey [--dot MS] [--alphabet FILE] [FILE]
+// handkey [--dot MS] [--alphabet FILE] [--practice FILE] [FILE]
 import cli
 import io
 import sockets
@@ -7,6 +7,8 @@ import ./alphabet { Alphabet }
 import ./decoder { Decoder, MissingKeyUp }
 import ./input { Key, Scanner }
 import ./level { Milliseconds, StartingDot }
+import ./marks
+import ./practice { Meant }
 
 // Decodes hand-tapped dots and dashes. Reads durations in milliseconds from FILE or standard input,
 // such as +100 for a key-down and -100 for a key-up. Prints the text, and then a report on its
@@ -15,15 +17,20 @@ data Options {
   file: cli.FileOrDash?,
   dot: StartingDot = 100,  // the starting speed, as a dot's length in milliseconds
   alphabet: cli.File?,     // your own alphabet, with a line such as ".-. A" for each letter
+  practice: cli.File?,     // the text that you mean to send, to mark your sending against
 }
 
 Options is cli.Cli {
-  file as "FILE", dot as "-d --dot MS", alphabet as "-a --alphabet FILE"
+  file as "FILE",
+  dot as "-d --dot MS",
+  alphabet as "-a --alphabet FILE",
+  practice as "-p --practice FILE"
 }
 
 type Failure =
   | bad_input(line: Int, message: LogLine)
   | bad_alphabet(alphabet.Invalid)
+  | bad_practice(practice.Invalid)
   | unreadable(io.Error)
   | output_lost(io.Error)
 
@@ -33,6 +40,7 @@ fn main() -> u8 {
     return match failure {
       :bad_input(line, message) => io.report(1, "handkey: line {line}: {message}")
       :bad_alphabet(e) => io.report(2, "handkey: can't use the alphabet: {e}")
+      :bad_practice(e) => io.report(2, "handkey: can't use the practice text: {e}")
       :unreadable(e) => io.report(2, "handkey: {e}")
       :output_lost(e) if e.reason is :closed => 141
       :output_lost(e) => io.report(3, "handkey: output was lost: {e}")
@@ -43,13 +51,16 @@ fn main() -> u8 {
 }
 
 fn run(options: Options) {
-  var decoder = Decoder(load_alphabet(options.alphabet), options.dot)
-  (_, received) = sockets.until_signal([:int], forever, () => decode(options.file, edit decoder))
+  letters = load_alphabet(options.alphabet)
+  meant = load_practice(options.practice, letters)
+  var decoder = Decoder(letters, options.dot, if meant is none { 0 } else { marks.max_letters })
+  (_, received) =
+    sockets.until_signal([:int], forever, () => decode(options.file, meant, edit decoder))
   if received is some(signal) { Signals.exit_with_signal(signal) }
 }
 
 // Prints the text up to the end of the input or Ctrl-C, and then the report.
-fn decode(file: cli.FileOrDash?, edit decoder: Decoder) {
+fn decode(file: cli.FileOrDash?, meant: List<Meant>?, edit decoder: Decoder) {
   var text = ""
   decode_input(file, edit decoder, edit text) catch failure {
     // What was tapped before the trouble is still shown.
@@ -58,13 +69,24 @@ fn decode(file: cli.FileOrDash?, edit decoder: Decoder) {
   }
 
   finish(edit decoder, edit text)
-  print(decoder.report())
+  print(if meant is some(letters) { decoder.marked_report(letters) } else { decoder.report() })
 }
 
 fn load_alphabet(file: cli.File?) -> Alphabet {
   named = file else return alphabet.built_in()
-  text = io.read_text(named.path()) catch e { fail Failure.unreadable(e) }
-  alphabet.parse(text.trim_prefix("\u{feff}")) catch e { fail Failure.bad_alphabet(e) }
+  text = read_text(named)
+  alphabet.parse(text) catch e { fail Failure.bad_alphabet(e) }
+}
+
+fn load_practice(file: cli.File?, letters: Alphabet) -> List<Meant>? {
+  text = read_text(try file)
+  practice.parse(text, letters) catch e { fail Failure.bad_practice(e) }
+}
+
+// Drops a byte-order mark.
+fn read_text(file: cli.File) -> Text {
+  text = io.read_text(file.path()) catch e { fail Failure.unreadable(e) }
+  text.trim_prefix("\u{feff}")
 }
 
 // Prints what each piece of input settles before it waits for the next, so a live key is followed.
