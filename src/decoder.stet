@@ -61,7 +61,8 @@ pub fn Decoder.report(self) -> Text { @pipeline.timing.write(@pipeline.letters, 
 // done its reading.
 pub fn Decoder.marked_report(self, text: [Meant]) -> Text {
   if @pipeline.timing.is_empty() { return "" }
-  @pipeline.timing.summary(@dot) + Marks(@pipeline.letters, text, @pipeline.recording).write()
+  marked = Marks(@pipeline.letters, text, @pipeline.recording)
+  @pipeline.timing.summary(@dot) + marked.timing().worst_letters(@pipeline.letters) + marked.write()
 }
 
 pub fn Decoder.key_down(edit self, duration: Milliseconds, edit text: Text) {

@@ -467,3 +467,42 @@ test "the first letters are recorded as they're printed, and that changes nothin
     expect recorded == text.replace("\n", " ") and recording.sent.size <= limit
   }
 }
+
+test "sending a practice text perfectly gets every letter right, in any alphabet" (
+  first_code: Code,
+  codes: List<Code>,
+  message: List<(u8, Break)>,
+  dot: StartingDot,
+) {
+  names = "Aaé.ᚠ-🔑#HIJKLMNOPQRSTUVWXYZ".char_list()
+  known = Set.of((codes + [first_code]).map(code => code.marks())).keys().first_items(names.size)
+  var file = ""
+  for at, code in known { file.add("{code} {names[at]}\n") }
+
+  letters = alphabet.parse(file)
+  var decoder = Decoder(letters, dot, marks.max_letters), printed = "", text = ""
+  for (number, after) in message + [(0, :pause)] {
+    at = Int(number) % known.size
+    (dots, separator) = match after {
+      :letter => (3, "")
+      :word => (7, " ")
+      :pause => (21, " ")
+    }
+
+    decoder.feed(Hand { dot: F64(dot) }.tap(known[at]) + [-dots * dot], edit printed)
+    text.add("{names[at]}{separator}")
+  }
+
+  count = message.size + 1
+  expect decoder.marked_report(practice.parse(text, letters))
+    == decoder.report() + "\nPractice: {count} of {count} letters right\n"
+}
+
+test "any sending is marked against any text, and the lines above the table stay" (seed: u32) {
+  letters = alphabet.parse(morse.utf8_lossy())
+  var decoder = Decoder(letters, 100, marks.max_letters), text = ""
+  decoder.feed(flailing(seed, 100), edit text)
+  decoder.end_line(edit text)
+  (above_table, _) = decoder.report().cut_text("Worst timed")
+  expect decoder.marked_report(practice.parse(passage, letters)).starts_with(above_table)
+}

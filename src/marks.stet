@@ -42,10 +42,8 @@ fn Marks.sides(self, stretch: Stretch) -> Sides {
   }
 }
 
-// Writes the report's table, and then the marks.
 pub fn Marks.write(self) -> Text {
-  var text = @timing().worst_letters(@letters)
-  text.add("\n" + @score() + @spaces() + @commonest_slips())
+  var text = "\n" + @score() + @spaces() + @commonest_slips()
   if @recording.next_key_down is not none {
     text.add("Only the first {@recording.limit} were marked.\n")
   }
@@ -55,7 +53,7 @@ pub fn Marks.write(self) -> Text {
 
 // Plays the recording into a new report, which blames the letters that were meant. It hears every
 // signal, so its estimates are those that the sender had at the time.
-fn Marks.timing(self) -> Report {
+pub fn Marks.timing(self) -> Report {
   var timing = Report(@letters)
   for stretch in @stretches {
     sides = @sides(stretch)

@@ -1,5 +1,9 @@
 import random
 import ./decoder { Decoder }
+import ./lineup
+import ./marks { Marks }
+import ./practice { Meant }
+import ./recording { Recording }
 import ./rhythm { Move }
 import ./sender { Hand }
 
@@ -169,4 +173,77 @@ test "the tallies agree with plain ones, wherever the speed changes" (seed: u32)
       expect report.by_letter[position] == plain_tally(sending, position)
     }
   }
+}
+
+const practice_codes: List<Text> = [".", "-.", "..", "-.-"]
+
+// A key-down and the gap after it, unless that was a long pause.
+data Tap { mark: Int, gap: Int? }
+
+fn Sent.taps(self) -> List<Tap> {
+  @signals.chunks(2).map(pair => Tap { mark: pair[0].heard, gap: pair.get(1)?.heard })
+}
+
+// README.md's rule for a slip, a key-down at a time.
+fn tally_slip(meant: [Meant], sending: [Sent], edit tallies: List<Tally>) {
+  var taps = sending.flat_map(sent => sent.taps())
+  if taps.size != meant.sum(letter => practice_codes[letter.position].size) { return }
+  for letter in meant {
+    code = practice_codes[letter.position]
+    edit tally = tallies[letter.position]
+    tally.times_sent += 1
+    for at, mark in code.bytes {
+      tap = taps.remove(0)
+      var signals: List<(Kind, Int)> = [(if mark == '.' { :dot } else { :dash }, tap.mark)]
+      if tap.gap is some(gap) {
+        if at < code.size - 1 { signals.push((:inner_gap, gap)) }
+        if at == code.size - 1 and not letter.ends_word { signals.push((:letter_gap, gap)) }
+      }
+
+      for (kind, heard) in signals {
+        error = heard - sending[0].estimates[0].estimate(kind)
+        edit errors = tally.by_kind[Int(kind)]
+        errors.count += 1
+        errors.signed += error
+        errors.absolute += error.abs()
+      }
+    }
+  }
+}
+
+test "the tallies in practice agree with plain ones, whatever the slips" (seed: u32) {
+  letters = alphabet.parse(". A\n-. B\n.. C\n-.- D")
+  var rng = random.new(seed), estimates = rhythm.perfect
+  var recorded = Recording(20 + rng.below(20)), sending = List<Sent>(), text = List<Meant>()
+  for _ in 0..30 {
+    sent = draw_sent(edit estimates, edit rng)
+    for signal in sent.signals { recorded.add(signal) }
+    recorded.end_letter(sent.position)
+    sending.push(sent)
+    for _ in 0..[0, 1, 1, 1, 1, 1, 1, 2][rng.below(8)] {
+      position = if rng.chance(0.7) and sent.position is some(at) { at } else { rng.below(4) }
+      text.push(Meant { position, ends_word: rng.chance(0.3) })
+    }
+  }
+
+  stretches = lineup.line_up(
+    text.map(letter => letter.position),
+    sending.first_items(recorded.limit).map(sent => sent.position),
+  )
+
+  // The right letters are tallied as ever, as if all the others were patterns.
+  for at, edit sent in sending {
+    if not stretches.any(run => run.is_right and run.read.start <= at < run.read.end) {
+      sent.position = none
+    }
+  }
+
+  var tallies = List.filled_by(4, position => plain_tally(sending, position))
+  for stretch in stretches {
+    if stretch.is_right { continue }
+    meant = text[stretch.meant.start..stretch.meant.end]
+    tally_slip(meant, sending[stretch.read.start..stretch.read.end], edit tallies)
+  }
+
+  expect Marks(letters, text, recorded).timing().by_letter == tallies
 }
