@@ -90,7 +90,7 @@ fn Sides.measure_as_meant(self, letters: Alphabet, edit timing: Report) {
 }
 
 fn Marks.score(self) -> Text {
-  reached = @stretches.sum(stretch => stretch.meant.size())
+  reached = lineup.reached(@stretches)
   right = @stretches.filter(stretch => stretch.is_right).sum(stretch => stretch.meant.size())
   rest = if reached < @text.size { ", {@text.size - reached} not reached" } else { "" }
   "Practice: {right} of {reached} letters right{rest}\n"
