@@ -62,6 +62,8 @@ pub fn line_up(meant: [Size], read: [Size?]) -> List<Stretch> {
   while read_at < read.size {
     invariant meant_at <= meant.size and read_at <= read.size and meant_at == reached(stretches)
     invariant read_at == (stretches.last()?.read.end else 0)
+
+    // The stretches so far cover just the letters that have been passed.
     invariant covers_meant(stretches, meant_at) and covers_read(stretches, read_at)
     invariant every stretch in stretches {
       stretch.meant.start <= stretch.meant.end
@@ -123,6 +125,8 @@ fn best_steps(meant: [Size], read: [Size?]) -> List<List<Step>> {
     for at in reverse 0..meant.size {
       invariant costs.size == later.size and every cost in costs { cost >= 0 }
       invariant every i in 0..at { costs[i] >= mistake }
+
+      // With no mistake, pairing costs only the letters that aren't reached, and so it wins.
       invariant if is_beginning(read, meant) {
         (at > read_at
             or (costs[read_at] == meant.size - read.size and steps[read_at][read_at] is :pair))
