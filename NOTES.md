@@ -1,7 +1,7 @@
 # Notes
 
 ## Open questions about the spec
-- **Should a letter that falls apart just before an early stop be blamed alone?** Ties go to the longest beginning, so its pieces are paired with letters that weren't tried. For THE QUICK, stopping after a Q that's read as five dashes gives `QUICK read as [-][-][-][-][-] (wrong taps)`, and Q isn't tabled.
+- **Should a mistimed ending of a practice be tabled?** The rule on lining up counts letters and not taps, so a slip at the very end can get the wrong share of the text. It's then `wrong taps`, and counts for no letter. Running the last two letters of THE together gives `H read as [---...]`, with E not reached. For THE QUICK, stopping after a Q that falls apart gives `QUICK read as [-][-][-][-][-]`. Both follow the rule as it's written.
 
 ## Rules that must always hold
 1. A letter that's been printed is never changed.

@@ -21,7 +21,7 @@ N            -.-      1     11%  inner gaps 16% short
 ```
 
 ## Using it
-`handkey [--dot MS] [--alphabet FILE] [FILE]` reads the file, or standard input as it arrives.
+`handkey [--dot MS] [--alphabet FILE] [--practice FILE] [FILE]` reads the file, or standard input as it arrives.
 
 - **Input** is whole milliseconds: `+100` for a key-down and `-100` for a key-up. Durations with no sign take turns, starting with a key-down. `#` starts a comment.
 - **`--dot`** is the starting speed, 100 ms a dot by default. In perfect timing a dash is 3 dots, and the gaps are 1 inside a letter, 3 between letters and 7 between words.
@@ -32,11 +32,51 @@ N            -.-      1     11%  inner gaps 16% short
 - **A letter that's rushed or dragged** is reported. When a new speed begins at a letter's first key-down, and another begins in the opposite direction at the first key-down of the next letter or pattern, after any gap, all of that letter is compared with the rhythm from just before it. No other new speed counts against a letter. That has two limits:
   - A good letter between two rushed ones is reported as dragged, since it starts a slower speed that the next letter undoes.
   - A gentle change of speed, up to about 1.5 times, can count against the next few letters. It's mostly learned a little at a time, and not read as a new speed.
-- **The exit code** is 1 for a mistake in the durations, 2 for a wrong option, a wrong alphabet or a file that can't be read, and 3 if output was lost.
+- **The exit code** is 1 for a mistake in the durations, 2 for a wrong option, a wrong alphabet or practice text, or a file that can't be read, and 3 if output was lost.
 
 This prints `HI`, and a report:
 
     echo 80 80 80 80 80 80 80 240 80 80 80 | ./handkey --dot 80 --alphabet alphabets/morse.txt
+
+## Marking against a practice text
+`--practice FILE`, or `-p`, names the text that you mean to send. Here that's "Hello from the old shed, Sam":
+
+    ./handkey --practice examples/drill.txt examples/attempt.txt
+
+```
+HELO FREMTHE ELD S[---...]D
+
+Speed: 101 ms a dot, from 100 at the start
+Rhythm in dots: dash 3.0, inner gap 1.0, letter gap 3.0, word gap 7.0
+Patterns outside the alphabet: 1
+Worst timed  Code  Sent  Off by  Main fault
+O            .--      3     22%  dashes 43% short
+H            ---      3      5%  gap after it 26% short
+M            .-.-     1      3%  dots 8% short
+T            ..-      1      2%  dots 5% short
+L            ..-.     2      2%  dots 4% short
+
+Practice: 14 of 19 letters right, 4 not reached
+Spaces: 1 lost, 0 added
+2x O read as E (wrong lengths)
+1x L left out
+1x HE read as [---...] (wrong gaps)
+```
+
+The practice text never changes what's read, when it's printed, or the report's lines above the table. The marks come whenever the report does, even after Ctrl-C.
+
+- **The file** is UTF-8, with an optional byte-order mark, and has 1 to 2,000 letters. White space separates words. A character outside the alphabet stands for its capital. If that's outside it too, the file is refused before any duration is read.
+- **Lining up** ignores spaces, and counts a bracketed pattern as one letter. What was read is compared with the beginning of the text that needs the fewest letters replaced, left out or extra, and on a tie with the longest. The rest is *not reached*. Among equally good line-ups, it works from the start, and prefers pairing two letters, then one left out, then one extra.
+- **A letter is right** if it's paired with its equal. Each unbroken stretch of the others is one *slip*. Identical slips share a line, and the ten most frequent are listed, with the earliest first on a tie.
+- **A slip has** `wrong gaps` if both sides have the same dots and dashes in order, or else `wrong lengths` if they have equally many, or else `wrong taps`.
+- **Spaces** are judged only between two right letters with no slip between. A line's end counts as a space.
+- **The table blames the letters that you meant.** A right letter is measured as usual. In a slip with wrong gaps or lengths, each signal is measured as the kind that the text has there, by the estimates from just before the slip, even if a new speed begins in it. A letter answers for the gap after it, unless the text ends a word there, and a long pause is never measured. Other slips count for no letter, nor in "Sent".
+- **Only the first 4,000 letters that are read** are lined up and tabled. If there are more, the last line says so.
+
+There are two limits:
+
+- **A wrong letter with the right number of taps counts as mistimed.** Tapping E for O by mistake looks just like an O with short dashes.
+- **Skipping ahead near the end can look like stopping early.** For HELLO FROM BEN, sending HELLO BEN gives `FRO read as BEN`, with four letters not reached.
 
 ## Wrong patterns, and letters that are run together
 Timing can't always tell these apart, so there's one rule. A duration is *near* a kind of signal when it's within a factor of 1.3 of the sender's current estimate for that kind, and *far* when it's off by more than a factor of 1.7. However shaky the sender has been, these signals are *clear*:
@@ -69,6 +109,8 @@ Durations become fixed-point logarithms (src/level.stet). Up to eight readings c
 
 It decodes about 1.5 million durations a second, in memory that doesn't grow with the input.
 
+For practice, the decoder records the signals of its first 4,000 letters (src/recording.stet), and only meets the text once it has finished. The letters are lined up (src/lineup.stet), and the recording is played into a new table (src/marks.stet). That takes about 10 MB at most, except that a pattern outside the alphabet is kept whole, at about 20 bytes a mark.
+
 ## How it's checked
 The proofs run from the durations that the decoder is given to the text that it returns, for any alphabet and starting speed. The main claims are in [src/guarantees.stet](src/guarantees.stet), and [src/transcript.stet](src/transcript.stet) says what text some signals should give.
 
@@ -82,6 +124,8 @@ The proofs run from the durations that the decoder is given to the text that it 
 - However shaky the sender, a silence that's at least the letter gap's estimate, and far from the inner gap's, is never inside a letter or a pattern. That's by the same estimates and measured durations.
 - A duration is measured to within 0.12% and a millionth of the starting dot.
 - After each duration, fewer than 32 signals are open to revision, and the likeliest reading holds back at most 3 finished letters. Every letter that ended before those signals is in the text.
+- In a practice line-up, each letter of the text is exactly one of these: right, in one slip, or not reached. Each letter that's given to it as read is right or in one slip, and a right letter equals the one that it's paired with.
+- If those letters are the practice text, or a beginning of it, all of them are right and there's no slip. That they're the letters that were printed is only tested.
 
 **Only tested**
 - All that's around the decoder: reading the durations and the alphabet's file, printing the text as it comes, Ctrl-C, and the exit codes. A million letters go through the built program, and it's interrupted while its input is idle and while its output is blocked.
@@ -91,6 +135,7 @@ The proofs run from the durations that the decoder is given to the text that it 
 - The promise on slowing down, for every first letter that it covers at 401 speeds, and for drawn words and starting speeds.
 - A steady sender's letters are right again by the end of a 32-word passage, whatever was tapped before it.
 - The report's figures and wording, and the limits on the estimates. Its tallies are compared with plain ones, on drawn changes of speed.
+- Practice: reading its file, the marks' counts and wording, and that perfect sending gets full marks from its durations on, in drawn alphabets. The choice of line-up is compared with a search of all of them, on short texts, and the table's tallies with plain ones. Recording changes neither the text, after any duration, nor the report, on drawn sendings.
 
 Tests also try the proved rules on generated sending, in alphabets with up to 12 marks a letter.
 

@@ -732,11 +732,20 @@ test "practice follows a live key, and Ctrl-C prints the marks" with scenarios {
 }
 
 const beginner: [u8] = embed "../examples/beginner.txt"
+const drill: [u8] = embed "../examples/drill.txt"
+const attempt: [u8] = embed "../examples/attempt.txt"
 const readme: [u8] = embed "../README.md"
 
 test "README.md shows what the sample prints" with scenarios {
   with_tool(() => {
     result = run_command("", input: beginner)
+    expect result.exit_code == 0 and readme.contains("```\n{result.stdout}```")
+  })
+}
+
+test "README.md shows what the practice sample prints" with scenarios {
+  with_tool(() => {
+    result = run_practice(drill, attempt.utf8_lossy())
     expect result.exit_code == 0 and readme.contains("```\n{result.stdout}```")
   })
 }

@@ -124,3 +124,8 @@ test "a right letter is blamed for a speed that a slip undoes, or a letter past 
   expect rows(text, durations, limit) == ["Q ..... 1 100% dots 50% short"]
   expect rows(text, durations, 3) == []
 }
+
+test "skipping ahead near the end looks like stopping early" {
+  expect marks_for("HELLO FROM BEN", "HELLO BEN")
+    == "5 of 8 letters right, 4 not reached | 1x FRO read as BEN (wrong taps)"
+}
