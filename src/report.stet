@@ -43,7 +43,8 @@ pub fn Report.new(letters: Alphabet) -> Report {
   }
 }
 
-pub fn Report.add(edit self, signal: Settled) {
+// It runs for every signal, and with its other caller in marks.stet it would stay a call.
+pub inline fn Report.add(edit self, signal: Settled) {
   if @current.is_empty() { @start_letter(signal) }
   kind = signal.move.kind
   if kind is not :word_gap {
