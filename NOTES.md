@@ -1,27 +1,32 @@
 # Notes
 
 ## Open questions about the spec
-- **Should a mistimed ending of a practice be tabled?** The rule on lining up counts letters and not taps, so a slip at the very end can get the wrong share of the text. It's then `wrong taps`, and counts for no letter. Running the last two letters of THE together gives `H read as [---...]`, with E not reached. For THE QUICK, stopping after a Q that falls apart gives `QUICK read as [-][-][-][-][-]`. Both follow the rule as it's written.
+- **What's bounce when `--dot` is 10 or less?** A perfect dot or inner gap is then as short as bounce, so ignoring it would break rule 2. Rule 2 is kept, by one exception: a key-down of exactly 1 or 3 starting dots is never a click, and a key-up of exactly 1, 3 or 7 never joins. That goes by each duration, since a live key can't show whether the rest will be perfect. All else of 10 ms or less is bounce, so uneven sending at such a speed is no longer read well. Should the 10 ms shrink with the starting dot, or such a `--dot` be refused?
 
 ## Rules that must always hold
+Rules 3 to 7 are about the durations that remain once bounce is cleaned away, as README.md describes.
+
 1. A letter that's been printed is never changed.
 2. Perfectly timed sending at the starting speed always decodes exactly.
 3. A long pause never alters the speed estimate.
 4. A pattern outside the alphabet is shown as its dots and dashes, however long it is. If it's tapped clearly, that holds whatever was tapped before it, except where a change of speed or spacing is believed, in the pattern or next to it. The alphabet is never a reason to read a clear pattern as a change of speed, except for lone marks. README.md says which signals are clear, and each reading is held to its own estimates.
 5. The text is never far behind the key: the likeliest reading holds back at most 3 finished letters, and only the last 16 key-downs can still be revised.
-6. No dot or dash is lost or made up: each key-down is in the text exactly once.
+6. No dot or dash is lost or made up: each key-down that remains is in the text exactly once.
 7. However shaky the sender has been, a silence that's as long as their letter gap, and far from their inner gap, is never inside a letter.
 8. Stopping by Ctrl-C loses nothing that had been read in full.
 9. A change of speed that lasts counts against no letter, and one that's undone at the next letter counts against the letter that had it. That's for a change that's read as a new speed. The letters of a slip in practice are the exception: they're measured by the estimates from before the slip, or not at all.
 10. The practice text never changes what's read, when it's printed, or the report's lines above the table.
 11. Each letter of the practice text is exactly one of these: right, in one slip, or not reached.
 12. Sending the practice text perfectly at the starting speed gets every letter right, with no slip.
+13. Bounce inside a key-down, or a stray click inside a silence, never changes the text, the report or the practice marks: they're those of the cleaned durations.
+14. A sending with no key-down or key-up of 10 ms or less is read just as if bounce weren't looked for.
 
 ## Other rules that a user would notice
-- A duration is from 1 ms to 10^12 ms, and the starting dot from 1 ms to a minute.
-- Two key-downs in a row are a mistake. At a mistake, the text before it is printed, and there's no report.
+- A duration is from 1 ms to 10^12 ms, and the starting dot from 1 ms to a minute. Joining a key-down past 10^12 ms is a mistake too, at the piece that takes it there.
+- Two key-downs in a row are a mistake, however short they are. At a mistake, the text before it is printed, and there's no report.
 - A comment ends only at a line feed. The alphabet may start with a byte-order mark, but the durations may not.
-- Silence before the first key-down or after the last is ignored. With no key-down, nothing is printed.
+- Silence before the first key-down or after the last is ignored. With no key-down that remains, nothing is printed.
+- A key-down is only read once it can't be joined to another: after over 10 ms of key-up, or at the end of the input, a mistake or Ctrl-C. The gap before it is read as soon as the key-down is over 10 ms.
 - A letter is one visible character other than a square bracket, and has one code. A code has at most 12 marks, so that a letter fits inside what can be revised. An unknown pattern has no limit.
 - An unknown pattern is printed as it's settled, so its opening bracket can appear before it ends.
 - The estimates stay apart: a dash is 1.9 to 5.3 dots, an inner gap 0.5 to 2 dots, a letter gap 1.4 to 11 inner gaps, and a word gap 1.7 to 4 letter gaps.

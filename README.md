@@ -73,10 +73,11 @@ The practice text never changes what's read, when it's printed, or the report's 
 - **The table blames the letters that you meant.** A right letter is measured as usual. In a slip with wrong gaps or lengths, each signal is measured as the kind that the text has there, by the estimates from just before the slip, even if a new speed begins in it. A letter answers for the gap after it, unless the text ends a word there, and a long pause is never measured. Other slips count for no letter, nor in "Sent".
 - **Only the first 4,000 letters that are read** are lined up and tabled. If there are more, the last line says so.
 
-There are two limits:
+There are three limits:
 
 - **A wrong letter with the right number of taps counts as mistimed.** Tapping E for O by mistake looks just like an O with short dashes.
 - **Skipping ahead near the end can look like stopping early.** For HELLO FROM BEN, sending HELLO BEN gives `FRO read as BEN`, with four letters not reached.
+- **A slip at the very end can get the wrong share of the text,** and then counts for no letter. Lining up counts letters and not taps, so running the last two letters of THE together gives `H read as [---...] (wrong taps)`, with E not reached. For THE QUICK, stopping after a Q that falls apart gives `QUICK read as [-][-][-][-][-]`.
 
 ## Wrong patterns, and letters that are run together
 Timing can't always tell these apart, so there's one rule. A duration is *near* a kind of signal when it's within a factor of 1.3 of the sender's current estimate for that kind, and *far* when it's off by more than a factor of 1.7. However shaky the sender has been, these signals are *clear*:
