@@ -15,12 +15,13 @@ type Latest =
   | nothing  // since the start, or since a long pause
   | mark
   | silence(Milliseconds)
+  | gap  // a silence that's been ended, by a key-down whose length is still to come
 
 pub type Decoder { dot: StartingDot, pipeline: Pipeline, latest: Latest = :nothing }
   // Fewer than 32 signals can still be revised, and they finish at most 3 letters.
   claim @pipeline.beam.held().size < 32 and beam.finished_letters(@pipeline.beam.held()) <= 3
   claim @pipeline.is_line_ended == (@latest is :nothing)
-  claim @latest is :nothing or @pipeline.is_after_mark()
+  claim @latest is :nothing or @pipeline.is_after_mark() == (@latest is not :gap)
 
 spec fn Decoder.printed(self) -> [u8] { @pipeline.printed() }
 spec fn Decoder.signals(self) -> [Signal] { @pipeline.beam.signals }
@@ -65,6 +66,17 @@ pub fn Decoder.marked_report(self, text: [Meant]) -> Text {
   @pipeline.timing.summary(@dot) + marked.timing().worst_letters(@pipeline.letters) + marked.write()
 }
 
+// Ends the silence before a key-down, so that the text needn't wait for that key-down's length.
+// This is optional, and only `key_down` may follow it.
+pub fn Decoder.begin_key_down(edit self, edit text: Text) {
+  claim text.starts_with(old text)
+  claim @printed() == (old self).printed() + text.bytes[old text.size..]
+
+  :silence(gap) = @latest else return
+  @pipeline.hear(false, level.measure(gap, @dot), edit text)
+  @latest = :gap
+}
+
 pub fn Decoder.key_down(edit self, duration: Milliseconds, edit text: Text) {
   claim text.starts_with(old text)
   claim @printed() == (old self).printed() + text.bytes[old text.size..]
@@ -82,17 +94,14 @@ pub fn Decoder.key_down(edit self, duration: Milliseconds, edit text: Text) {
     }
   }
 
-  match @latest {
-    :nothing => {}
-    :mark => fail MissingKeyUp {}
-    :silence(gap) => @pipeline.hear(false, level.measure(gap, @dot), edit text)
-  }
-
+  if @latest is :mark { fail MissingKeyUp {} }
+  @begin_key_down(edit text)
   @pipeline.hear(true, level.measure(duration, @dot), edit text)
   @latest = :mark
 }
 
 pub fn Decoder.key_up(edit self, duration: Milliseconds, edit text: Text) {
+  proved require @latest is not :gap
   claim text.starts_with(old text)
   claim @printed() == (old self).printed() + text.bytes[old text.size..]
 
@@ -116,12 +125,8 @@ pub fn Decoder.key_up(edit self, duration: Milliseconds, edit text: Text) {
     1000 * silent_ms * length(0) > 2995 * word_gap or silent_ms > level.max_milliseconds
   }
 
-  total = match @latest {
-    :nothing => return
-    :mark => duration
-    :silence(so_far) => so_far + duration
-  }
-
+  if @latest is :nothing { return }
+  total = duration + if @latest is :silence(so_far) { so_far } else { 0 }
   if Milliseconds.of(total) is some(silence) and not @is_pause(silence) {
     @latest = :silence(silence)
   } else {
@@ -144,6 +149,7 @@ fn Decoder.is_pause(self, silence: Milliseconds) -> Bool {
 
 // Settles all that's held back, for a long pause or the end of the input.
 pub fn Decoder.end_line(edit self, edit text: Text) {
+  proved require @latest is not :gap
   claim text.starts_with(old text)
   claim @printed() == (old self).printed() + text.bytes[old text.size..]
   claim @rhythm() == (old self).rhythm() and @latest is :nothing

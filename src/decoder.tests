@@ -56,6 +56,16 @@ test "a letter is printed once three more are finished" {
   expect text == "TEASE\n"
 }
 
+test "a letter is printed as soon as the key-down that finishes three more begins" {
+  var decoder = Decoder(alphabet.built_in(), 100), text = ""
+  decoder.feed(Hand {}.send("TEAS") + [-300], edit text)
+  expect text == ""
+  decoder.begin_key_down(edit text)
+  expect text == "T"
+  decoder.feed(Hand {}.send("E") + [-2100], edit text)
+  expect text == "TEASE\n"
+}
+
 test "an uneven hand is read" {
   expect mistakes_of(Hand { jitter: 0.1 }) == 0
   expect mistakes_of(Hand { jitter: 0.2 }) <= 24
