@@ -17,7 +17,7 @@ type Latest =
   | silence(Milliseconds)
   | gap  // a silence that's been ended, by a key-down whose length is still to come
 
-pub type Decoder { dot: StartingDot, pipeline: Pipeline, latest: Latest = :nothing }
+pub type Decoder { pub readonly dot: StartingDot, pipeline: Pipeline, latest: Latest = :nothing }
   // Fewer than 32 signals can still be revised, and they finish at most 3 letters.
   claim @pipeline.beam.held().size < 32 and beam.finished_letters(@pipeline.beam.held()) <= 3
   claim @pipeline.is_line_ended == (@latest is :nothing)
