@@ -38,6 +38,18 @@ This prints `HI`, and a report:
 
     echo 80 80 80 80 80 80 80 240 80 80 80 | ./handkey --dot 80 --alphabet alphabets/morse.txt
 
+## A key that bounces
+A key's contacts can chatter as they close and open. That's ignored, with no option needed:
+
+- **A key-up of 10 ms or less between two key-downs joins them** into one, as long as all three together. This can happen any number of times in a row, so `+3 -2 +290 -4 +1` is one key-down of 300 ms. Key-ups in a row add up first.
+- **A key-down that's still 10 ms or less after joining is a stray click.** It counts as silence, and adds up with the key-ups on both sides, so `-150 +2 -3 +2 -143` is one key-up of 300 ms. A click can be part of a long pause, and clicks alone print nothing.
+
+Only a key-down that remains is a dot or a dash. The text, the report and the practice marks are those of the cleaned durations, and don't mention bounce. Two key-downs with no key-up between are still a mistake, however short they are. This prints a perfectly timed `HI`:
+
+    echo +3 -2 +295 -100 +300 -100 +300 -150 +2 -3 +2 -143 +300 -100 +100 -100 +100 | ./handkey
+
+There's one exception, so that perfect sending decodes exactly even with a `--dot` of 10 or less. A key-down of exactly 1 or 3 starting dots is never a click, and a key-up of exactly 1, 3 or 7 never joins. Any other signal of 10 ms or less is lost as bounce, so an uneven hand needs a dot that's well over 10 ms.
+
 ## Marking against a practice text
 `--practice FILE`, or `-p`, names the text that you mean to send. Here that's "Hello from the old shed, Sam":
 
@@ -106,7 +118,7 @@ With otherwise perfect timing in the built-in alphabet, a sender who slows by up
 The promise doesn't cover **a word gap that's already slow.** One that's 2.3 to 3 times as slow often turns a dash just before it into a slow dot: SAM, and then a gap and HERE at 2.5 times, gives `SAU HERE`. Early in a sending, it can also lose a space or a dot's place in its letter. And the estimates lag after a gentle change of speed, which can spoil a slowing of nearly five times soon after.
 
 ## How it works
-Durations become fixed-point logarithms (src/level.stet). Up to eight readings compete (src/beam.stet), each with its own five estimates (src/rhythm.stet), its place in the packed code tree (src/alphabet.stet), and its last 32 choices in one 64-bit word. A reading has to take a signal that's clear to its estimates for what it is. It pays for mistimed signals, for sudden changes of speed, and for patterns that aren't letters (src/costs.stet). That last price grows with the sender's shakiness, so a beginner's run-together letters are split while a perfect sender is taken at their word. A clear pattern doesn't pay it from its first dot or inner gap on. Even a perfect sender pays for a lone dash that isn't a letter, if a much slower mark comes next. It knows no language, so two letters with no gap between them that spell a third, as many do in Morse, are read as the third.
+Bounce is cleaned out first (src/debouncer.stet), which holds each key-down until over 10 ms of key-up has followed it. The durations that remain become fixed-point logarithms (src/level.stet). Up to eight readings compete (src/beam.stet), each with its own five estimates (src/rhythm.stet), its place in the packed code tree (src/alphabet.stet), and its last 32 choices in one 64-bit word. A reading has to take a signal that's clear to its estimates for what it is. It pays for mistimed signals, for sudden changes of speed, and for patterns that aren't letters (src/costs.stet). That last price grows with the sender's shakiness, so a beginner's run-together letters are split while a perfect sender is taken at their word. A clear pattern doesn't pay it from its first dot or inner gap on. Even a perfect sender pays for a lone dash that isn't a letter, if a much slower mark comes next. It knows no language, so two letters with no gap between them that spell a third, as many do in Morse, are read as the third.
 
 It decodes about 1.5 million durations a second, in memory that doesn't grow with the input.
 

@@ -1,6 +1,6 @@
 // Cleans a key's bounce out of its durations as they arrive, and gives the rest to the decoder.
 import ./alphabet { Alphabet }
-import ./decoder { Decoder, MissingKeyUp }
+import ./decoder { Decoder }
 import ./level { Milliseconds, StartingDot }
 
 const max_bounce = 10  // in milliseconds
@@ -10,6 +10,8 @@ type BriefKeyUp = Int where 0 <= it <= max_bounce
 data Press { down: Milliseconds, up: BriefKeyUp = 0 }
 
 pub type Debouncer { pub readonly decoder: Decoder, press: Press? = none }
+
+pub data MissingKeyUp {}
 
 // Joining would make a key-down longer than any duration may be.
 pub data KeyDownTooLong {}
@@ -30,6 +32,8 @@ pub fn Debouncer.new(
 }
 
 pub fn Debouncer.key_down(edit self, duration: Milliseconds, edit text: Text) {
+  claim (fails MissingKeyUp) == (old @press is some(press) and press.up == 0)
+
   var down = duration
   if @press is some(press) {
     if press.up == 0 { fail MissingKeyUp {} }

@@ -95,7 +95,7 @@ test "a short key-up at either end joins nothing" {
 }
 
 test "two key-downs need a key-up between them, however short they are" {
-  expect answer([each(1, 10, 300), each(1, 10, 300)]) fails MissingKeyUp {}
+  expect answer([each(1, 10, 100), each(1, 10, 100)]) fails MissingKeyUp {}
   expect answer([3, -2, 3, 3]) fails MissingKeyUp {}
 }
 

@@ -43,8 +43,6 @@ spec fn Decoder.new_signals(self, duration: Milliseconds) -> [Signal] {
   }
 }
 
-pub data MissingKeyUp {}
-
 pub fn Decoder.new(
   take letters: Alphabet,
   dot: StartingDot,
@@ -78,12 +76,10 @@ pub fn Decoder.begin_key_down(edit self, edit text: Text) {
 }
 
 pub fn Decoder.key_down(edit self, duration: Milliseconds, edit text: Text) {
+  proved require @latest is not :mark
   claim text.starts_with(old text)
   claim @printed() == (old self).printed() + text.bytes[old text.size..]
-  claim fails == (old @latest is :mark)
-  claim if succeeds {
-    @signals() == (old self).signals() + (old self).new_signals(duration) and @latest is :mark
-  }
+  claim @signals() == (old self).signals() + (old self).new_signals(duration) and @latest is :mark
 
   // Perfectly timed signals are taken for what they are.
   claim if (old self).is_in_time() and @perfect_kind(true, duration) is some(mark) {
@@ -94,7 +90,6 @@ pub fn Decoder.key_down(edit self, duration: Milliseconds, edit text: Text) {
     }
   }
 
-  if @latest is :mark { fail MissingKeyUp {} }
   @begin_key_down(edit text)
   @pipeline.hear(true, level.measure(duration, @dot), edit text)
   @latest = :mark

@@ -39,8 +39,6 @@ test "perfect sending decodes exactly, at any starting speed" {
 
 test "silence alone has no text" { expect decode([]) == "" and decode([-100, -9000]) == "" }
 
-test "two key-downs need a key-up between them" { expect decode([100, 100]) fails MissingKeyUp {} }
-
 test "a key-up may come in pieces" {
   e = Hand {}.send("E")
   expect decode(e + [-100, -100, -100] + e + [-350, -350] + e + [-2000, -100] + e) == "EE E\nE"

@@ -4,7 +4,7 @@ import io
 import sockets
 import tasks
 import ./alphabet { Alphabet }
-import ./decoder { Decoder, MissingKeyUp }
+import ./debouncer { Debouncer, KeyDownTooLong, MissingKeyUp }
 import ./input { Key, Scanner }
 import ./level { Milliseconds, StartingDot }
 import ./marks
@@ -53,22 +53,23 @@ fn main() -> u8 {
 fn run(options: Options) {
   letters = load_alphabet(options.alphabet)
   meant = load_practice(options.practice, letters)
-  var decoder = Decoder(letters, options.dot, if meant is none { 0 } else { marks.max_letters })
+  var debouncer = Debouncer(letters, options.dot, if meant is none { 0 } else { marks.max_letters })
   (_, received) =
-    sockets.until_signal([:int], forever, () => decode(options.file, meant, edit decoder))
+    sockets.until_signal([:int], forever, () => decode(options.file, meant, edit debouncer))
   if received is some(signal) { Signals.exit_with_signal(signal) }
 }
 
 // Prints the text up to the end of the input or Ctrl-C, and then the report.
-fn decode(file: cli.FileOrDash?, meant: List<Meant>?, edit decoder: Decoder) {
+fn decode(file: cli.FileOrDash?, meant: List<Meant>?, edit debouncer: Debouncer) {
   var text = ""
-  decode_input(file, edit decoder, edit text) catch failure {
+  decode_input(file, edit debouncer, edit text) catch failure {
     // What was tapped before the trouble is still shown.
-    if failure is not :output_lost(_) { finish(edit decoder, edit text) }
+    if failure is not :output_lost(_) { finish(edit debouncer, edit text) }
     fail failure
   }
 
-  finish(edit decoder, edit text)
+  finish(edit debouncer, edit text)
+  decoder = debouncer.decoder
   print(if meant is some(letters) { decoder.marked_report(letters) } else { decoder.report() })
 }
 
@@ -90,23 +91,24 @@ fn read_text(file: cli.File) -> Text {
 }
 
 // Prints what each piece of input settles before it waits for the next, so a live key is followed.
-fn decode_input(file: cli.FileOrDash?, edit decoder: Decoder, edit text: Text) {
+fn decode_input(file: cli.FileOrDash?, edit debouncer: Debouncer, edit text: Text) {
   var scanner = Scanner.new()
   {
     var reader = io.reader_or_stdin(file?.path())
     while next_piece(edit reader) is some(bytes) {
-      scanner.scan(bytes, (key, duration) => feed(edit decoder, key, duration, edit text))
+      scanner.scan(bytes, (key, duration) => feed(edit debouncer, key, duration, edit text))
       flush(edit text)
     }
 
     // Ctrl-C may have cut the last number short.
     if not is_interrupted() {
-      scanner.end_duration((key, duration) => feed(edit decoder, key, duration, edit text))
+      scanner.end_duration((key, duration) => feed(edit debouncer, key, duration, edit text))
     }
   } catch e {
     fail match e {
       input.Problem(problem) => Failure.bad_input(scanner.line, problem.message)
       MissingKeyUp(_) => Failure.bad_input(scanner.line, "two key-downs with no key-up between")
+      KeyDownTooLong(_) => Failure.bad_input(scanner.line, input.Problem.out_of_range.message)
       io.Error(reason) => Failure.unreadable(reason)
       Failure(failure) => failure
     }
@@ -122,15 +124,15 @@ fn next_piece(edit reader: io.Reader) -> List<u8>? {
 // Ctrl-C cancels this task, which only finds out when it waits or yields.
 fn is_interrupted() -> Bool { not tasks.yield_now() }
 
-fn feed(edit decoder: Decoder, key: Key, duration: Milliseconds, edit text: Text) {
+fn feed(edit debouncer: Debouncer, key: Key, duration: Milliseconds, edit text: Text) {
   match key {
-    :down => decoder.key_down(duration, edit text)
-    :up => decoder.key_up(duration, edit text)
+    :down => debouncer.key_down(duration, edit text)
+    :up => debouncer.key_up(duration, edit text)
   }
 }
 
-fn finish(edit decoder: Decoder, edit text: Text) {
-  decoder.end_line(edit text)
+fn finish(edit debouncer: Debouncer, edit text: Text) {
+  debouncer.finish(edit text)
   flush(edit text)
 }
 

@@ -731,6 +731,133 @@ test "practice follows a live key, and Ctrl-C prints the marks" with scenarios {
   })
 }
 
+test "a short key-up joins two key-downs" with scenarios {
+  with_tool(() => {
+    input = """
+      +3 -2 +295 -100 +290 -4 +6 -100 +3 -2 +290 -4 +1 -300 +2 -1 +2 -1 +294 -100 +100 -100 +45 -10
+      +45
+      """
+    expect run_command("", input: input) == CommandResult { stdout: "HI\n" + perfect_report() }
+  })
+}
+
+test "a stray click is part of its silence" with scenarios {
+  with_tool(() => {
+    input = """
+      +300 -45 +10 -45 +300 -100 +300 -150 +2 -3 +2 -143 +300 -100 +100 -100 +100 -200 +4 -200 +6
+      -290 +100 -100 +300 -100 +100
+      """
+    expect run_command("", input: input) == CommandResult { stdout: "HI A\n" + perfect_report() }
+  })
+}
+
+test "a click can be part of a long pause" with scenarios {
+  with_tool(() => {
+    input = """
+      +5 -400 +100 -100 +300 -100 +100 -1500 +4 -1500 +300 -100 +100 -100 +300 -3000 +7 -3000 +2
+      """
+    expect run_command("", input: input) == CommandResult { stdout: "A\nN\n" + perfect_report() }
+  })
+}
+
+test "clicks alone print nothing" with scenarios {
+  with_tool(() => {
+    input = "+4 -500 +3 -4 +3 -3000 +10\n"
+    expect run_command("", input: input) == CommandResult {}
+  })
+}
+
+test "short key-ups add up before they join" with scenarios {
+  with_tool(() => {
+    input = "+60 -60 +85 -5 -5 +85 -420 +180 -25 +5 -30 +180 -60 +180\n"
+    stdout = """
+      [.-] H
+
+      Speed: 60 ms a dot, from 60 at the start
+      Rhythm in dots: dash 3.0, inner gap 1.0, letter gap 3.0, word gap 7.0
+      Patterns outside the alphabet: 1
+      No letter was mistimed.
+
+      """
+    expect run_command("--dot 60", input: input) == CommandResult { stdout }
+  })
+}
+
+test "key-ups that add up to 11 ms don't join" with scenarios {
+  with_tool(() => {
+    input = "+100 -6 -5 +100 -100 +100\n"
+    stdout = """
+      E
+
+      Speed: 98 ms a dot, from 100 at the start
+      Rhythm in dots: dash 3.0, inner gap 0.9, letter gap 3.0, word gap 7.0
+      Worst timed  Code  Sent  Off by  Main fault
+      E            ...      1     60%  inner gaps 65% short
+
+      """
+    expect run_command("", input: input) == CommandResult { stdout }
+  })
+}
+
+test "bounce doesn't show in the practice marks" with scenarios {
+  with_tool(() => {
+    input = "+3 -2 +295 -100 +300 -100 +300 -140 +6 -154 +300 -100 +96 -3 +1 -100 +100\n"
+    stdout = """
+      HI
+
+      Speed: 100 ms a dot, from 100 at the start
+      Rhythm in dots: dash 3.0, inner gap 1.0, letter gap 3.0, word gap 7.0
+      No letter was mistimed.
+
+      Practice: 2 of 2 letters right, 3 not reached
+
+      """
+    expect run_practice("Hi Sam\n", input) == CommandResult { stdout }
+  })
+}
+
+test "two key-downs in a row are a mistake, even if one is short" with scenarios {
+  with_tool(() => {
+    input = "+100 -100 +300 -100 +100 -3000 +3 +297\n"
+    expect run_command("", input: input) == CommandResult {
+      exit_code: 1,
+      stdout: "A\n",
+      stderr: "handkey: line 1: two key-downs with no key-up between\n",
+    }
+  })
+}
+
+test "a key-down that's joined past the longest duration is a mistake" with scenarios {
+  with_tool(() => {
+    expect run_command("", input: tapped("HI ") + "+999999999999 -1\n+1\n") == CommandResult {
+      exit_code: 1,
+      stdout: "HI [-]\n",
+      stderr: "handkey: line 3: a duration has to be from 1 to 1,000,000,000,000 milliseconds\n",
+    }
+  })
+}
+
+test "perfect sending isn't taken for bounce at the fastest starting speeds" with scenarios {
+  with_tool(() => {
+    dot = each(1, 3, 10)
+    expect run_command("--dot {dot}", input: tapped("HELLO SAM", Hand { dot: F64(dot) }))
+      == CommandResult { stdout: "HELLO SAM\n" + perfect_report(dot) }
+  })
+}
+
+test "Ctrl-C in the middle of bounce keeps the key-down, and drops a click" with scenarios {
+  with_tool(() => {
+    process = start_command("")
+    process.type_text(
+      tapped("HELLO ") + "+100 -100 +100 -100 +3 -2 +95 " + each("", "-4 ", "-50 +4 ")
+    )
+    expect becomes_true(1s, () => process.stdout() == "HE")
+    process.signal(:int)
+    expect process.wait_for_exit(1s) == 130
+    expect process.stdout() == "HELLO E\n" + perfect_report() and process.stderr() == ""
+  })
+}
+
 const beginner: [u8] = embed "../examples/beginner.txt"
 const drill: [u8] = embed "../examples/drill.txt"
 const attempt: [u8] = embed "../examples/attempt.txt"
