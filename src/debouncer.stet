@@ -1,7 +1,12 @@
 // Cleans a key's bounce out of its durations as they arrive, and gives the rest to the decoder.
-import ./alphabet { Alphabet }
-import ./decoder { Decoder }
-import ./level { Milliseconds, StartingDot }
+part guarantees, proofs/debouncer
+
+import ./alphabet { Alphabet, utf8 }
+import ./beam { Settled, Signal, kinds_of }
+import ./decoder { Decoder, exact_length_is_perfect }
+import ./level { Milliseconds, StartingDot, length }
+import ./rhythm { Kind, Rhythm }
+import ./transcript { read_back, text_of }
 
 const max_bounce = 10  // in milliseconds
 type BriefKeyUp = Int where 0 <= it <= max_bounce
@@ -10,6 +15,9 @@ type BriefKeyUp = Int where 0 <= it <= max_bounce
 data Press { down: Milliseconds, up: BriefKeyUp = 0 }
 
 pub type Debouncer { pub readonly decoder: Decoder, press: Press? = none }
+  // The decoder gets a key-up after each key-down, and never ends a silence for a click.
+  claim @decoder.latest is not :mark
+  claim if @decoder.latest is :gap { @press is some(press) and press.down > max_bounce }
 
 pub data MissingKeyUp {}
 
@@ -32,7 +40,24 @@ pub fn Debouncer.new(
 }
 
 pub fn Debouncer.key_down(edit self, duration: Milliseconds, edit text: Text) {
-  claim (fails MissingKeyUp) == (old @press is some(press) and press.up == 0)
+  claim text.starts_with(old text)
+  claim @decoder.printed() == (old @decoder).printed() + text.bytes[old text.size..]
+  claim (fails MissingKeyUp) == (old self).is_down()
+  claim if old @press is some(before) and joins(before.up, @decoder.dot) {
+    total = before.down + before.up + duration
+    succeeds == (before.up > 0 and total <= level.max_milliseconds)
+      and @decoder.marks() == (old @decoder).marks()
+      and (fails or (@press is some(press) and press.down == total and press.up == 0))
+  } else {
+    succeeds and @press == Press { down: duration } and @decoder.marks() == (old self).marks()
+  }
+
+  // Nothing in perfect sending is taken for bounce.
+  claim if (old self).is_exact()
+      and not (old self).is_down()
+      and exactly(true, duration, @decoder.dot) is [mark] {
+    succeeds and @is_exact() and @sent() == (old self).sent() + [mark]
+  }
 
   var down = duration
   if @press is some(press) {
@@ -47,10 +72,40 @@ pub fn Debouncer.key_down(edit self, duration: Milliseconds, edit text: Text) {
   @press = Press { down }
 
   // Joining only makes it longer, so it can no longer be a click.
+  proof exact_lengths_are_perfect(@decoder)
   if down > max_bounce { @decoder.begin_key_down(edit text) }
 }
 
 pub fn Debouncer.key_up(edit self, duration: Milliseconds, edit text: Text) {
+  claim text.starts_with(old text)
+  claim @decoder.printed() == (old @decoder).printed() + text.bytes[old text.size..]
+  claim if old @press is some(before) and before.up + duration <= max_bounce {
+    @press is some(press)
+      and press.down == before.down
+      and press.up == before.up + duration
+      and identical(@decoder, old @decoder)
+  } else {
+    @press is none and @decoder.marks() == (old self).marks()
+  }
+
+  // Key-ups and clicks add up, and the line ends at three word gaps, as in `Decoder.key_up`.
+  spec silent_ms = (old self).silent_ms() + duration
+  claim if @press is none and @decoder.latest is :silence(total) {
+    total == silent_ms and 1000 * (silent_ms - 1) * length(0) < 3005 * word_gap(@decoder)
+  }
+
+  claim if @press is none and @decoder.latest is :nothing and (old self).is_in_line() {
+    is_long_pause(silent_ms, @decoder)
+  }
+
+  claim if (old self).is_exact() and (old self).is_down() {
+    if exactly(false, duration, @decoder.dot) is [gap] {
+      @is_exact() and @sent() == (old self).sent() + [gap]
+    } else if duration >= 21 * @decoder.dot {
+      @is_exact() and @sent() == (old self).sent()
+    }
+  }
+
   if @press is some(press) {
     if BriefKeyUp.of(press.up + duration) is some(up) {
       @press = Press { ..press, up }
@@ -66,12 +121,42 @@ pub fn Debouncer.key_up(edit self, duration: Milliseconds, edit text: Text) {
 
 // Settles all that's held back, at the end of the input.
 pub fn Debouncer.finish(edit self, edit text: Text) {
+  claim text.starts_with(old text)
+  claim @decoder.printed() == (old @decoder).printed() + text.bytes[old text.size..]
+  claim @decoder.marks() == (old self).marks() and @decoder.latest is :nothing
+
+  // Nothing in perfect sending is taken for bounce.
+  claim if (old self).is_exact()
+      and ((old self).is_down() or (old @press is none and old @decoder.latest is :nothing)) {
+    @decoder.likeliest() == (old self).sent()
+  }
+
   if @press.take() is some(press) { pass_on(press, edit @decoder, edit text) }
   @decoder.end_line(edit text)
 }
 
 // The decoder adds up key-ups, so a click becomes part of the silence on both sides of it.
 fn pass_on(press: Press, edit decoder: Decoder, edit text: Text) {
+  proved require decoder.latest is not :mark
+  proved require if decoder.latest is :gap { press.down > max_bounce }
+  claim text.starts_with(old text)
+  claim decoder.printed() == (old decoder).printed() + text.bytes[old text.size..]
+  claim decoder.marks()
+    == (old decoder).marks() + if is_click(press.down, decoder.dot) { 0 } else { 1 }
+  claim decoder.latest is not :gap
+  spec silent_ms = press.silent_ms(old decoder)
+  claim if decoder.latest is :silence(total) { total == silent_ms }
+  claim if decoder.latest is :nothing
+      and (old decoder.latest is not :nothing or not is_click(press.down, decoder.dot)) {
+    is_long_pause(silent_ms, decoder)
+  }
+
+  claim (decoder.latest is :mark) == (press.up == 0 and not is_click(press.down, decoder.dot))
+  claim if is_exact(old decoder) and press.is_exact(decoder.dot) {
+    is_exact(decoder) and sent_to(decoder) == sent_to(old decoder) + press.sent(decoder.dot)
+  }
+
+  proof exact_lengths_are_perfect(decoder)
   if is_click(press.down, decoder.dot) {
     decoder.key_up(press.down, edit text)
   } else {

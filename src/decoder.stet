@@ -1,39 +1,45 @@
 // Takes key-downs and key-ups one at a time, and adds to the text as letters are settled.
-part guarantees
-
-import ./alphabet { Alphabet, utf8 }
-import ./beam { Settled, Signal, kinds_of }
+import ./alphabet { Alphabet }
+import ./beam { Signal, kinds_of }
 import ./level { Milliseconds, StartingDot, length }
 import ./marks { Marks }
 import ./pipeline { Pipeline }
 import ./practice { Meant }
 import ./rhythm { Kind, Rhythm }
-import ./transcript { read_back, text_of }
 
 // What was heard last. A key-up may come in pieces, so it's only a gap once a key-down ends it.
-type Latest =
+pub type Latest =
   | nothing  // since the start, or since a long pause
   | mark
   | silence(Milliseconds)
   | gap  // a silence that's been ended, by a key-down whose length is still to come
 
-pub type Decoder { pub readonly dot: StartingDot, pipeline: Pipeline, latest: Latest = :nothing }
+pub type Decoder {
+  pub readonly dot: StartingDot,
+  pub readonly pipeline: Pipeline,
+  pub readonly latest: Latest = :nothing,
+}
   // Fewer than 32 signals can still be revised, and they finish at most 3 letters.
   claim @pipeline.beam.held().size < 32 and beam.finished_letters(@pipeline.beam.held()) <= 3
   claim @pipeline.is_line_ended == (@latest is :nothing)
   claim @latest is :nothing or @pipeline.is_after_mark() == (@latest is not :gap)
 
-spec fn Decoder.printed(self) -> [u8] { @pipeline.printed() }
-spec fn Decoder.signals(self) -> [Signal] { @pipeline.beam.signals }
-spec fn Decoder.likeliest(self) -> [Kind] { kinds_of(@pipeline.beam.likeliest()) }
-spec fn Decoder.is_in_time(self) -> Bool { @pipeline.beam.is_in_time() }
+pub spec fn Decoder.printed(self) -> [u8] { @pipeline.printed() }
+pub spec fn Decoder.signals(self) -> [Signal] { @pipeline.beam.signals }
+pub spec fn Decoder.marks(self) -> Int { @signals().count(signal => signal.is_mark) }
+pub spec fn Decoder.likeliest(self) -> [Kind] { kinds_of(@pipeline.beam.likeliest()) }
+pub spec fn Decoder.is_in_time(self) -> Bool { @pipeline.beam.is_in_time() }
 
-spec fn Decoder.perfect_kind(self, is_mark: Bool, duration: Milliseconds) -> Kind? {
+pub spec fn Decoder.perfect_kind(self, is_mark: Bool, duration: Milliseconds) -> Kind? {
   opaque
   beam.perfect_kind(is_mark, level.measure(duration, @dot))
 }
 
-// The signals that a key-down adds: the key-up before it, unless that was a long pause, and itself.
+pub proof fn exact_length_is_perfect(decoder: Decoder, kind: Kind) {
+  claim decoder.perfect_kind(kind.is_mark, kind.dots * decoder.dot) == kind
+}
+
+// The signals that a key-down adds: the key-up before it, if that's still open, and itself.
 spec fn Decoder.new_signals(self, duration: Milliseconds) -> [Signal] {
   mark = Signal { is_mark: true, heard: level.measure(duration, @dot) }
   if @latest is :silence(gap) {
@@ -69,6 +75,19 @@ pub fn Decoder.marked_report(self, text: [Meant]) -> Text {
 pub fn Decoder.begin_key_down(edit self, edit text: Text) {
   claim text.starts_with(old text)
   claim @printed() == (old self).printed() + text.bytes[old text.size..]
+  claim if old @latest is :silence(silence) {
+    @latest is :gap
+      and @signals()
+        == (old self).signals() + [Signal { is_mark: false, heard: level.measure(silence, @dot) }]
+  } else {
+    identical(self, old self)
+  }
+
+  claim if (old self).is_in_time()
+      and old @latest is :silence(silence)
+      and @perfect_kind(false, silence) is some(kind) {
+    @is_in_time() and @likeliest() == (old self).likeliest() + [kind]
+  }
 
   :silence(gap) = @latest else return
   @pipeline.hear(false, level.measure(gap, @dot), edit text)
@@ -83,7 +102,7 @@ pub fn Decoder.key_down(edit self, duration: Milliseconds, edit text: Text) {
 
   // Perfectly timed signals are taken for what they are.
   claim if (old self).is_in_time() and @perfect_kind(true, duration) is some(mark) {
-    if old @latest is :nothing {
+    if old @latest is :nothing | :gap {
       @is_in_time() and @likeliest() == (old self).likeliest() + [mark]
     } else if old @latest is :silence(silence) and @perfect_kind(false, silence) is some(gap) {
       @is_in_time() and @likeliest() == (old self).likeliest() + [gap, mark]

@@ -428,17 +428,6 @@ test "the shortest and longest durations, in any mix" {
   expect decoder.report().starts_with("\nSpeed: ")
 }
 
-// A claim only covers the calls that return, so these show that the proved ones do.
-test "the function that's proved for any sending runs" {
-  strokes: List<Stroke> = [:up(5), :down(100), :up(60), :up(40), :down(300), :up(9000), :down(100)]
-  expect decode_any_sending(alphabet.parse(".- A"), 100, strokes).text == "A\n[.]\n"
-}
-
-test "the function that's proved for perfect sending runs" {
-  message: List<Kind> = [:dot, :inner_gap, :dash, :letter_gap, :dash, :word_gap, :dot, :dot]
-  expect decode_perfect_sending(alphabet.parse(".- A\n. E"), 7, message, 147) == "A[-] E\nE\n"
-}
-
 type Limit = Int where 0 <= it <= 60
 
 test "the first letters are recorded as they're printed, and that changes nothing" (

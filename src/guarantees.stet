@@ -1,6 +1,6 @@
 // The rules that are about a whole sending, from its durations to its text. Only tests run these
-// functions. They call the decoder as main does, so that one claim can cover all the calls.
-part of decoder
+// functions. They call the debouncer as main does, so that one claim can cover all the calls.
+part of debouncer
 
 pub type Stroke = down(Milliseconds) | up(Milliseconds)
 
@@ -30,34 +30,42 @@ pub fn decode_any_sending(
     }
   }
 
-  // Reading the text back gives one dot or dash for each key-down.
+  // Reading the text back gives one dot or dash for each key-down that remains.
   claim if succeeds {
     read_back(letters, text_of(letters, kinds_of(result.read))).size
-      == strokes.count(stroke => stroke is :down(_))
+      == joined(strokes, dot).count(down => remains(down, dot))
   }
 
   // The report's speed and rhythm come from those signals alone.
   claim if succeeds { result.reported == beam.estimates_after(result.read) }
 
-  // Only two key-downs in a row are refused.
+  // Two key-downs in a row are refused, and so is one that's joined past the limit, but nothing
+  // else.
+  claim if succeeds { not has_two_key_downs_in_a_row(strokes) }
   claim if fails {
-    any at in 1..strokes.size { strokes[at - 1] is :down(_) and strokes[at] is :down(_) }
-  }
-
-  var decoder = Decoder(letters, dot, letters_to_record), text = ""
-  for at, stroke in strokes {
-    invariant identical(decoder.pipeline.letters, letters) and text.bytes == decoder.printed()
-    invariant decoder.signals().count(signal => signal.is_mark)
-      == strokes[..at].count(done => done is :down(_))
-    invariant if decoder.latest is :mark { at > 0 and strokes[at - 1] is :down(_) }
-
-    match stroke {
-      :down(duration) => decoder.key_down(duration, edit text)
-      :up(duration) => decoder.key_up(duration, edit text)
+    has_two_key_downs_in_a_row(strokes) or any at in 0..strokes.size {
+      joined(strokes[..at + 1], dot).last() is some(down) and down > level.max_milliseconds
     }
   }
 
-  decoder.end_line(edit text)
+  var debouncer = Debouncer(letters, dot, letters_to_record), text = ""
+  for at, stroke in strokes {
+    invariant identical(debouncer.decoder.pipeline.letters, letters)
+      and debouncer.decoder.dot == dot
+    invariant text.bytes == debouncer.decoder.printed()
+    invariant debouncer.is_after(joined(strokes[..at], dot), key_up_at_end(strokes[..at]))
+    invariant debouncer.is_down() == (at > 0 and strokes[at - 1] is :down(_))
+    invariant not has_two_key_downs_in_a_row(strokes[..at])
+
+    prove strokes[..at + 1][..at] == strokes[..at]
+    match stroke {
+      :down(duration) => debouncer.key_down(duration, edit text)
+      :up(duration) => debouncer.key_up(duration, edit text)
+    }
+  }
+
+  debouncer.finish(edit text)
+  decoder = debouncer.decoder
   spec read = decoder.pipeline.beam.settled
   proof {
     prove read == decoder.pipeline.beam.likeliest()
@@ -67,6 +75,32 @@ pub fn decode_any_sending(
 
   Decoded { text, reported: decoder.pipeline.timing.rhythm, read: proof_only(read) }
 }
+
+spec fn has_two_key_downs_in_a_row(strokes: [Stroke]) -> Bool {
+  any at in 1..strokes.size { strokes[at - 1] is :down(_) and strokes[at] is :down(_) }
+}
+
+// The lengths of the key-downs, once each key-up of 10 ms or less has joined the two around it.
+spec fn joined(strokes: [Stroke], dot: Int) -> [Int] {
+  stroke = strokes.last() else return []
+  earlier = strokes[..strokes.size - 1]
+  (so_far, up) = (joined(earlier, dot), key_up_at_end(earlier))
+  :down(down) = stroke else return so_far
+  if so_far.last() is some(before) and up <= 10 and not [dot, 3 * dot, 7 * dot].has(up) {
+    so_far[..so_far.size - 1] + [before + up + down]
+  } else {
+    so_far + [down]
+  }
+}
+
+spec fn key_up_at_end(strokes: [Stroke]) -> Int {
+  claim result >= 0
+
+  some(:up(up)) = strokes.last() else return 0
+  key_up_at_end(strokes[..strokes.size - 1]) + up
+}
+
+spec fn remains(down: Int, dot: Int) -> Bool { down > 10 or [dot, 3 * dot].has(down) }
 
 spec fn is_long_silence(estimates: Rhythm, heard: Int) -> Bool {
   length(heard) >= length(estimates.letter_gap)
@@ -100,37 +134,28 @@ pub fn decode_perfect_sending(
   proved require is_message(message) and pause >= 21 * dot
   claim succeeds and result.bytes == utf8(text_of(letters, message))
 
-  var decoder = Decoder(letters, dot, letters_to_record), text = ""
+  var debouncer = Debouncer(letters, dot, letters_to_record), text = ""
   for at, kind in message {
-    invariant identical(decoder.pipeline.letters, letters) and decoder.dot == dot
-    invariant text.bytes == decoder.printed() and decoder.is_in_time()
+    invariant identical(debouncer.decoder.pipeline.letters, letters)
+      and debouncer.decoder.dot == dot
+    invariant text.bytes == debouncer.decoder.printed()
+    invariant debouncer.is_exact() and debouncer.sent() == message[..at]
+    invariant debouncer.is_down() == (at > 0 and message[at - 1].is_mark)
     invariant if at == 0 {
-      decoder.latest is :nothing and decoder.likeliest().is_empty()
-    } else if message[at - 1].is_mark {
-      decoder.latest is :mark and decoder.likeliest() == message[..at]
-    } else {
-      decoder.latest is :silence(gap)
-        and gap == message[at - 1].dots * dot
-        and decoder.likeliest() == message[..at - 1]
+      debouncer.press is none and debouncer.decoder.latest is :nothing
     }
 
-    proof exact_length_is_perfect(decoder, kind)
-    proof if at > 0 { exact_length_is_perfect(decoder, message[at - 1]) }
-    if kind.is_mark and at > 0 and message[at - 1].is_mark { decoder.key_up(pause, edit text) }
+    if kind.is_mark and at > 0 and message[at - 1].is_mark { debouncer.key_up(pause, edit text) }
     match kind {
-      :dot => decoder.key_down(dot, edit text)
-      :dash => decoder.key_down(3 * dot, edit text)
-      :inner_gap => decoder.key_up(dot, edit text)
-      :letter_gap => decoder.key_up(3 * dot, edit text)
-      :word_gap => decoder.key_up(7 * dot, edit text)
+      :dot => debouncer.key_down(dot, edit text)
+      :dash => debouncer.key_down(3 * dot, edit text)
+      :inner_gap => debouncer.key_up(dot, edit text)
+      :letter_gap => debouncer.key_up(3 * dot, edit text)
+      :word_gap => debouncer.key_up(7 * dot, edit text)
     }
   }
 
-  decoder.end_line(edit text)
-  prove decoder.pipeline.beam.settled == decoder.pipeline.beam.likeliest()
+  debouncer.finish(edit text)
+  prove debouncer.decoder.pipeline.beam.settled == debouncer.decoder.pipeline.beam.likeliest()
   text
-}
-
-proof fn exact_length_is_perfect(decoder: Decoder, kind: Kind) {
-  claim decoder.perfect_kind(kind.is_mark, kind.dots * decoder.dot) == kind
 }
