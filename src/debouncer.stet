@@ -70,9 +70,9 @@ pub fn Debouncer.key_down(edit self, duration: Milliseconds, edit text: Text) {
   }
 
   @press = Press { down }
+  proof exact_lengths_are_perfect(@decoder)
 
   // Joining only makes it longer, so it can no longer be a click.
-  proof exact_lengths_are_perfect(@decoder)
   if down > max_bounce { @decoder.begin_key_down(edit text) }
 }
 

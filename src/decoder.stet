@@ -155,8 +155,10 @@ fn Decoder.is_pause(self, silence: Milliseconds) -> Bool {
   claim if @is_in_time() and silence >= 21 * @dot { result }
   claim if @is_in_time() and silence <= 7 * @dot { not result }
 
-  // 7 and 21 dots have exact levels, on either side of the limit.
+  // 21 dots have an exact level, which is at the limit.
   proof if silence >= 21 * @dot { level.longer_is_never_lower(21 * @dot, silence, @dot) }
+
+  // So do 7 dots, well below it.
   proof if silence <= 7 * @dot { level.longer_is_never_lower(silence, 7 * @dot, @dot) }
   @rhythm().is_pause(level.measure(silence, @dot))
 }
