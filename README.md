@@ -142,7 +142,7 @@ The proofs run from the durations, before bounce is cleaned out of them, to the 
 - If those letters are the practice text, or a beginning of it, all of them are right and there's no slip. That they're the letters that were printed is only tested.
 
 **Only tested**
-- All that's around the decoder: reading the durations and the alphabet's file, printing the text as it comes, Ctrl-C, and the exit codes. A million letters go through the built program, and it's interrupted while its input is idle and while its output is blocked.
+- All that's around the decoder: reading the durations and the alphabet's file, printing the text as it comes, Ctrl-C, and the exit codes. A million letters go through the built program, as do 200,000 with bounce throughout, and it's interrupted while its input is idle and while its output is blocked.
 - The text, the report and the practice marks are exactly those of the cleaned durations. They're compared with a plain version of the rule on drawn chatter, and with a drawn hand's before bounce and clicks were added. So it's also only tested that a sending with no bounce is read as the decoder alone would read it.
 - A clear pattern is shown as it was tapped, after shaky sending. Of 20,000 simulated tries, at least 18,000 have to be clear by the test's own ratios, and all of those have to be right in the text. They include some whose estimates were revised. Another 9,000 tries have shaky letters after the pattern too. The seeds are fixed, and more tries do find the exception to NOTES.md's rule 4.
 - Which reading wins when the timing is doubtful. The packed beam is compared with a plain one, which shares the costs, the estimates and the judging of signals.
