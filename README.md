@@ -48,7 +48,7 @@ Only a key-down that remains is a dot or a dash. The text, the report and the pr
 
     echo +3 -2 +295 -100 +300 -100 +300 -150 +2 -3 +2 -143 +300 -100 +100 -100 +100 | ./handkey
 
-There's one exception, so that perfect sending decodes exactly even with a `--dot` of 10 or less. A key-down of exactly 1 or 3 starting dots is never a click, and a key-up of exactly 1, 3 or 7 never joins. Any other signal of 10 ms or less is lost as bounce, so an uneven hand needs a dot that's well over 10 ms.
+There's one exception, so that perfect sending decodes exactly even with a `--dot` of 10 or less. A key-down of exactly 1 or 3 starting dots is never a click, and a key-up of exactly 1, 3 or 7 never joins. Any other signal of 10 ms or less is lost as bounce, so an uneven hand needs a dot that's well over 10 ms. The promises below, on clear signals and on slowing down, are about the durations that remain.
 
 ## Marking against a practice text
 `--practice FILE`, or `-p`, names the text that you mean to send. Here that's "Hello from the old shed, Sam":
