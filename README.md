@@ -125,21 +125,33 @@ It decodes about 1.5 million durations a second, in memory that doesn't grow wit
 For practice, the decoder records the signals of its first 4,000 letters (src/recording.stet), and only meets the text once it has finished. The letters are lined up (src/lineup.stet), and the recording is played into a new table (src/marks.stet). That takes about 10 MB at most, except that a pattern outside the alphabet is kept whole, at about 20 bytes a mark.
 
 ## How it's checked
-The proofs run from the durations, before bounce is cleaned out of them, to the text that the decoder returns, for any alphabet and starting speed. The main claims are in [src/guarantees.stet](src/guarantees.stet), and [src/transcript.stet](src/transcript.stet) says what text some signals should give.
+The proofs are about the text that the decoder returns, for any alphabet and starting speed. The main claims are in [src/guarantees.stet](src/guarantees.stet), and [src/transcript.stet](src/transcript.stet) says what text some signals should give.
 
-**Proved**
-- Perfectly timed sending at the starting speed decodes exactly, with its unknown patterns, its spaces, and a new line for any pause of 21 dots or more. That's for key-ups that each come in one piece, and holds even where they're as short as bounce.
+**Proved, from the durations as you send them**
+- Perfectly timed sending at the starting speed decodes exactly, even where it's as short as bounce. That includes its unknown patterns, its spaces, and a new line for a pause of 21 dots or more. Key-ups that come in pieces, and silence at either end, are only tested.
 - The decoder only ever adds to the end of its text, so it never changes a letter.
 - A pattern, as it was read, is written as its letter if it has one, and otherwise as its dots and dashes in square brackets, however long it is.
-- Whatever the timing, the final text stands for exactly one dot or dash for each key-down that remains by the rule on bounce, and none for a click.
-- Two key-downs in a row are refused, however short they are. Nothing else is, except a key-down that's joined past 10^12 ms.
-- Key-ups in a row add up, with any clicks among them, once they're known not to join two key-downs. They're a long pause from three word gaps on, to within 0.2% and a millisecond, or once they pass 10^12 ms. A long pause ends the line and holds nothing back. It changes no estimate, then or later, since the estimates come from the other signals alone. Gaps between letters and words never change the speed either.
-- The text never takes a clear signal for something else, except a key-down that's read as a new speed, and the rule on clear signals forbids nothing more. Its factors of 1.3 and 1.7 hold to 0.001, on measured durations. The estimates are those that the earlier signals teach, as they were finally read. When a change of speed or spacing is believed is only tested, and so is the promise about a whole clear pattern.
-- However shaky the sender, a silence that's at least the letter gap's estimate, and far from the inner gap's, is never inside a letter or a pattern. That's by the same estimates and measured durations.
+- Whatever the timing, the final text stands for as many dots and dashes as there are key-downs left by the rule on bounce.
+- Two key-downs in a row are refused, however short they are. The decoder refuses nothing else, except a key-down that's joined past 10^12 ms.
+- The text keeps up. The likeliest reading holds back at most 3 finished letters. Fewer than 32 key-downs and gaps can still be revised, besides one key-down that's waiting for bounce, and every letter that ended before them is in the text.
+
+**Proved, once bounce has been cleaned out**
+
+These rules go by the lengths that the decoder is handed. That cleaning hands it the right length for each key-down and silence, with any clicks added in, is only tested.
+
 - A duration is measured to within 0.12% and a millionth of the starting dot.
-- After each duration, fewer than 32 signals are open to revision, besides one key-down that's waiting for bounce, and the likeliest reading holds back at most 3 finished letters. Every letter that ended before those signals is in the text.
-- In a practice line-up, each letter of the text is exactly one of these: right, in one slip, or not reached. Each letter that's given to it as read is right or in one slip, and a right letter equals the one that it's paired with.
-- If those letters are the practice text, or a beginning of it, all of them are right and there's no slip. That they're the letters that were printed is only tested.
+- Key-ups in a row add up. They're a long pause from three word gaps on, to within 0.2% and a millisecond, or once they pass 10^12 ms.
+- A long pause ends the line and holds nothing back.
+- A long pause changes no estimate. The estimates come only from the other signals, as they were finally read. Gaps between letters and words never change the speed either.
+- A clear signal is never taken for something else, unless it's a key-down that's read as a new speed. The factors of 1.3 and 1.7 that make it clear are right to 0.001, as it was measured. It's only tested that a change of speed or spacing is believed at the right times, and that a whole clear pattern is shown as it was tapped.
+- However shaky the sender, a silence that's at least the letter gap's estimate, and far from the inner gap's, is never inside a letter or a pattern.
+
+**Proved, of the line-up in practice**
+
+That the line-up is handed the letters that were printed is only tested.
+
+- Each letter of the practice text is exactly one of these: right, in one slip, or not reached. Each letter that was read is right or in one slip, and a right letter equals the one that it's paired with.
+- If what was read is the practice text, or a beginning of it, all of it is right and there's no slip.
 
 **Only tested**
 - All that's around the decoder: reading the durations and the alphabet's file, printing the text as it comes, Ctrl-C, and the exit codes. A million letters go through the built program, as do 200,000 with bounce throughout, and it's interrupted while its input is idle and while its output is blocked.
@@ -147,8 +159,8 @@ The proofs run from the durations, before bounce is cleaned out of them, to the 
 - A clear pattern is shown as it was tapped, after shaky sending. Of 20,000 simulated tries, at least 18,000 have to be clear by the test's own ratios, and all of those have to be right in the text. They include some whose estimates were revised. Another 9,000 tries have shaky letters after the pattern too. The seeds are fixed, and more tries do find the exception to NOTES.md's rule 4.
 - Which reading wins when the timing is doubtful. The packed beam is compared with a plain one, which shares the costs, the estimates and the judging of signals.
 - Accuracy on simulated hands that are shaky, drift, change speed at once, or run letters together. No recording of a real hand has been tried.
-- The promise on slowing down, for every first letter that it covers at 401 speeds, and for drawn words and starting speeds.
-- A steady sender's letters are right again by the end of a 32-word passage, whatever was tapped before it.
+- The promise on slowing down, for every first letter that it covers at 401 speeds, and for drawn words and starting speeds. It can fail at a pattern outside the alphabet (see [REVIEWS.md](REVIEWS.md)).
+- A steady sender's letters are right again by the end of a 32-word passage, whatever was tapped before it. That's tried with dots of 50 to 200 ms and dashes of 2.2 to 4.5 dots. Some other steady hands are never read (see [REVIEWS.md](REVIEWS.md)).
 - The report's figures and wording, and the limits on the estimates. Its tallies are compared with plain ones, on drawn changes of speed.
 - Practice: reading its file, the marks' counts and wording, and that perfect sending gets full marks from its durations on, in drawn alphabets. The choice of line-up is compared with a search of all of them, on short texts, and the table's tallies with plain ones. Recording changes neither the text, after any duration, nor the report, on drawn sendings.
 
