@@ -41,3 +41,50 @@ README.md or NOTES.md names each of these, so they aren't counted as bugs.
 - About 30,000 slowings at real letters, some after an earlier change of speed, and 20,000 recoveries of a standard rhythm after shaky sending at other speeds.
 - Ctrl-C inside a number, a comment and a bouncing key-down, on a terminal, and on a pipe with no writer. Input that comes a byte at a time, or after 70 idle seconds.
 - Odd letters, bad UTF-8, links, folders, closed streams, a practice text sent twice, and the program piped into itself.
+
+## 2027-01-08, at f1fbc34
+A second review of the same code. It looked at the spaces, at a sender whose habits change, and at single faults in good sending. Three bugs, all of them a misreading that never ends. Each lasts longest for a very even hand. "The sentence" is THE QUICK BROWN FOX JUMPS OVER THE LAZY DOG.
+
+### 1. After one crowded word and a pause, perfect sending has every letter as a word
+This is SAM with letter gaps of 1.5 dots, a long pause, and then a perfect CAT at the starting speed:
+
+    echo +300 -100 +300 -100 +100 -150 +100 -100 +300 -100 +100 -150 \
+      +100 -100 +300 -100 +100 -100 +300 -5000 +100 -100 +100 -100 +300 -100 +300 -300 \
+      +100 -100 +300 -100 +100 -300 +100 -100 +100 -100 +300 | tmp/main
+
+- **Right:** `SAM` and `CAT`, or at least whole words soon after. SPEC.md says that the sender's rhythm is followed, and names beginners who run their letters together. This is one who stops and mends that. README.md's limit on widely spaced letters doesn't fit, since these gaps are the standard 3 and 7. With a word gap in place of the pause, the words that follow are right.
+- **It printed:** `SAM` and `C A T`. With the perfect sentence 1,000 times in place of CAT, it still ends `L A Z Y D O G`, and reports "letter gap 1.5, word gap 3.5" and "No letter was mistimed." More pauses don't help. Practice blames the sender for 78 added spaces in three perfect sentences.
+- **Also seen:** after 45 words with the milder gaps of 2 and 4 dots, and in Morse. Of 200 drawn first words with gaps of 1.5, it followed 120. With timing that varies by 3%, 51 of 200 were still wrong after 108 words. At 5%, 115 had three words in a row split, but all had recovered by then.
+
+### 2. A steady hand that sends short words never gets a space
+Send CQ CQ DE SAM 1,000 times, with no option, letter gaps of 200 ms, word gaps of 360, and all else perfect. It begins:
+
+    echo +100 -100 +100 -100 +300 -100 +300 -200 +100 -100 +100 -100 +100 -100 +100 -100 +100 -360 \
+      +100 -100 +100 -100 +300 -100 +300 -200 +100 -100 +100 -100 +100 -100 +100 -100 +100 | tmp/main
+
+- **Right:** the words, at least after a few. The word gap is 1.8 letter gaps, inside NOTES.md's limits, and NOTES.md says that "lost spaces come back in a few words". The same hand sending the sentence gets all its spaces.
+- **It printed:** `CQCQDESAMCQCQDESAM…`, with no space in 4,000 words. It reports "letter gap 2.5, word gap 7.0", neither of which was ever sent, and blames E for "gap after it 40% long" and S for "gap after it 25% short".
+- **Also seen:** in Morse, and with gaps of 2.3 and 3.9 dots, or 2.6 and 4.4. With timing that varies by 3%, 4 of 8 tries had no space in 100 words, and at 5%, 1 of 8.
+
+### 3. After a row of long dashes, a hand that was readable is never read
+With `-a alphabets/morse.txt`, send `+1000 -100` 20 times and then `-5000`. Then send the sentence 1,000 times, with dashes of 220 ms and all else perfect.
+
+- **Right:** the sentence, within 32 words. README.md promises that "whatever was tapped before it", and this hand is in the range that it names. Without the long dashes, it's read exactly from the first letter.
+- **It printed:** `EHE HSIHS HSSSI HSH HSIHS SHES EHE HIHH SSS` to the end, with every dash as a dot. That looks like the first review's bug 2, but here the gaps are standard, and only what came before is to blame.
+- **Also seen:** with dots of 133 and 150 ms. It's narrow: dashes of 2.3 dots recovered. With timing that varies by 5%, the first right word came after 5 words, or after 38 when the row was 30 dashes of 3,000 ms.
+
+### More known gaps that could hurt, for the owner to decide
+README.md or NOTES.md allows each of these, so they aren't counted as bugs.
+
+- **Practice gives the opposite advice for a lost space.** For HI SAM with a word gap of 400 ms, it says "Spaces: 1 lost", and that I has its "gap after it 33% long". The gap was too short, and shortening it makes things worse. The other way round, HELLO FROM SAM with all its gaps at 7 dots gets "No letter was mistimed."
+- **A letter left out of a repeated drill is marked as bad spacing.** For AAAA AAAA AAAA, a perfect AAA AAAA AAAA gets "11 of 11 letters right, 1 not reached" and "Spaces: 2 lost, 2 added".
+- **One clipped dot in the first word can be taken for a new speed.** THE SAM with the E's middle dot at 33 ms gives `TH[-][.][-]`, a new line, and "No letter was mistimed." In Morse, HI SAM with the I's first dot at 33 ms gives `HET` and `TTEAM`, which spoils a perfect S too. It's rare: 19 of about 20,000 clipped dots.
+- **The rule on lone marks also catches a well-spaced drill,** if the sender crowded their letters earlier. In Morse with letter gaps of 1.8 dots, HELLO FROM SAM, 30 Es that are 7 dots apart, and HELLO ends `E E EEEEEEEEEEE[......-..]LO`. NOTES.md's rule covers that, but README.md only warns of drills "at most 2 dots apart".
+
+### Tried, with no fault found
+- 32,000 sudden changes of speed in the built-in alphabet: after a long pause or an unknown pattern, before a pause or the end, twice in a row, at the first word, and up to five times faster. In 6,000 more, in both alphabets, a change that lasted and was read correctly counted against no letter.
+- Starting with dots of 11 to 5,000 ms and no `--dot`. All were read in the end.
+- Hesitating between words, a stuck key, an overlong dash, and a blip or a long key-down before the sending, 2,000 times each in both alphabets.
+- Spaces coming back after wide spacing, which took at most five words, and crowding that's mended gradually.
+- 5,400 Ctrl-Cs, sent to a whole pipeline or racing with new input, on four cores and on one. Nothing that had been read was lost, and no cut number was used.
+- Practice with a false start, a long silence inside a letter, and repeated words. Wide and combining letters, an alphabet with CRLF, odd options, and a full disk.
