@@ -1,7 +1,7 @@
 # Notes
 
 ## Open questions about the spec
-- **What's bounce when `--dot` is 10 or less?** A perfect dot or inner gap is then as short as bounce, so ignoring it would break rule 2. Rule 2 is kept, by one exception: a key-down of exactly 1 or 3 starting dots is never a click, and a key-up of exactly 1, 3 or 7 never joins. That goes by each duration, since a live key can't show whether the rest will be perfect. All else of 10 ms or less is bounce, so uneven sending at such a speed is no longer read well. Should the 10 ms shrink with the starting dot, or such a `--dot` be refused?
+None.
 
 ## Rules that must always hold
 Rules 3 to 7 are about the durations that remain once bounce is cleaned away, as README.md describes.
@@ -23,6 +23,7 @@ Rules 3 to 7 are about the durations that remain once bounce is cleaned away, as
 
 ## Other rules that a user would notice
 - A duration is from 1 ms to 10^12 ms, and the starting dot from 1 ms to a minute. Joining a key-down past 10^12 ms is a mistake too, at the piece that takes it there.
+- Bounce is 10 ms at every speed, and a `--dot` of 10 or less is accepted. README.md's exception for exactly perfect durations goes by each duration, since a live key can't show whether the rest will be perfect.
 - Two key-downs in a row are a mistake, however short they are. At a mistake, the text before it is printed, and there's no report.
 - A comment ends only at a line feed. The alphabet may start with a byte-order mark, but the durations may not.
 - Silence before the first key-down or after the last is ignored. With no key-down that remains, nothing is printed.
