@@ -858,6 +858,98 @@ test "Ctrl-C in the middle of bounce keeps the key-down, and drops a click" with
   })
 }
 
+test "practice doesn't call a short word gap long" with scenarios {
+  with_tool(() => {
+    input = """
+      +300 -100 +300 -100 +300 -300 +300 -100 +100 -100 +100 -400 +300 -100 +300 -100 +100 -300 +100
+      -100 +300 -100 +100 -300 +100 -100 +300 -100 +100 -100 +300
+      """
+    stdout = """
+      HISAM
+
+      Speed: 100 ms a dot, from 100 at the start
+      Rhythm in dots: dash 3.0, inner gap 1.0, letter gap 3.1, word gap 7.0
+      Worst timed  Code  Sent  Off by  Main fault
+      S            --.      1      1%  gap after it 4% short
+      A            .-.      1      1%  gap after it 3% short
+
+      Practice: 5 of 5 letters right
+      Spaces: 1 lost, 0 added
+
+      """
+    expect run_practice("HI SAM\n", input) == CommandResult { stdout }
+  })
+}
+
+test "without practice, a lost space is a long letter gap" with scenarios {
+  with_tool(() => {
+    input = """
+      +300 -100 +300 -100 +300 -300 +300 -100 +100 -100 +100 -400 +300 -100 +300 -100 +100 -300 +100
+      -100 +300 -100 +100 -300 +100 -100 +300 -100 +100 -100 +300
+      """
+    stdout = """
+      HISAM
+
+      Speed: 100 ms a dot, from 100 at the start
+      Rhythm in dots: dash 3.0, inner gap 1.0, letter gap 3.1, word gap 7.0
+      Worst timed  Code  Sent  Off by  Main fault
+      I            -..      1      5%  gap after it 33% long
+      S            --.      1      1%  gap after it 4% short
+      A            .-.      1      1%  gap after it 3% short
+
+      """
+    expect run_command("", input: input) == CommandResult { stdout }
+  })
+}
+
+test "a lost space is left out of its letter's average" with scenarios {
+  with_tool(() => {
+    input = """
+      +300 -100 +300 -100 +300 -360 +366 -100 +100 -100 +100 -400 +300 -100 +300 -100 +100 -300 +100
+      -100 +300 -100 +100 -300 +100 -100 +300 -100 +100 -100 +300
+      """
+    stdout = """
+      HISAM
+
+      Speed: 100 ms a dot, from 100 at the start
+      Rhythm in dots: dash 3.0, inner gap 1.0, letter gap 3.1, word gap 7.0
+      Worst timed  Code  Sent  Off by  Main fault
+      I            -..      1      5%  dashes 22% long
+      H            ---      1      3%  gap after it 20% long
+      S            --.      1      2%  dashes 3% short
+      A            .-.      1      1%  gap after it 5% short
+      M            .-.-     1      1%  dashes 2% short
+
+      Practice: 5 of 5 letters right
+      Spaces: 1 lost, 0 added
+
+      """
+    expect run_practice("HI SAM\n", input) == CommandResult { stdout }
+  })
+}
+
+test "a lost space isn't blamed on the right letter before a slip" with scenarios {
+  with_tool(() => {
+    input = """
+      +300 -100 +300 -100 +300 -300 +300 -100 +100 -100 +100 -400 +300 -100 +300 -100 +300 -100 +300
+      -300 +100 -100 +300 -100 +100 -300 +100 -100 +300 -100 +100 -100 +300
+      """
+    stdout = """
+      HIXAM
+
+      Speed: 100 ms a dot, from 100 at the start
+      Rhythm in dots: dash 3.0, inner gap 1.0, letter gap 3.1, word gap 7.0
+      Worst timed  Code  Sent  Off by  Main fault
+      A            .-.      1      1%  gap after it 3% short
+
+      Practice: 4 of 5 letters right
+      1x S read as X (wrong taps)
+
+      """
+    expect run_practice("HI SAM\n", input) == CommandResult { stdout }
+  })
+}
+
 const beginner: [u8] = embed "../examples/beginner.txt"
 const drill: [u8] = embed "../examples/drill.txt"
 const attempt: [u8] = embed "../examples/attempt.txt"
