@@ -1,3 +1,4 @@
+import random
 import ./decoder { Decoder }
 import ./sender { Hand }
 
@@ -94,6 +95,26 @@ test "a slip's letter answers for the gap after it, unless the text ends a word 
   // That goes for its last letter too, however the gap was read.
   expect rows("THE", Hand {}.send("T[-][--] E")) == ["H --- 1 38% inner gaps 73% long"]
   expect rows("TH E", Hand {}.send("T[-][--]E")) == ["H --- 1 25% inner gaps 73% long"]
+}
+
+// Only S and D end its words, and neither is anywhere else.
+test "no letter is blamed for a gap where the text ends a word, whatever is sent" (seed: u32) {
+  var rng = random.new(seed)
+  text = "AS TED EATS D TEAS"
+  var durations = List<Int>()
+  for symbol in "{text}EAT".replace(" ", "").chars {
+    if rng.chance(0.1) { continue }
+    hand = Hand {
+      dot: if rng.chance(0.2) { 50.0 } else { 100.0 },
+      letter_gap: 1.0 + 7.0 * rng.float(),
+      jitter: 0.2 * rng.float(),
+    }
+
+    code = sender.encode(if rng.chance(0.1) { "O" } else { "{symbol}" })
+    durations += hand.tap("{code} ", rng.below(1 << 30))
+  }
+
+  expect not rows(text, durations).any(row => row[0] is 'S' | 'D' and row.contains("gap after it"))
 }
 
 test "a long pause in a slip isn't measured" {

@@ -231,9 +231,14 @@ test "the tallies in practice agree with plain ones, whatever the slips" (seed: 
     sending.first_items(recorded.limit).map(sent => sent.position),
   )
 
-  // The right letters are tallied as ever, as if all the others were patterns.
+  // The right letters are tallied as if all the others were patterns, and without a gap where the
+  // text ends a word.
   for at, edit sent in sending {
-    if not stretches.any(run => run.is_right and run.read.start <= at < run.read.end) {
+    right = stretches.first_where(run => run.is_right and run.read.start <= at < run.read.end)
+    if right is some(run) {
+      ends_word = text[run.meant.start + at - run.read.start].ends_word
+      if ends_word and sent.signals.size % 2 == 0 { _ = sent.signals.pop() }
+    } else {
       sent.position = none
     }
   }
