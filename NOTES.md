@@ -40,4 +40,4 @@ Rules 3 to 7 are about the durations that remain once bounce is cleaned away, as
 - After Ctrl-C, the program waits as long as it takes for its output to be read. A second Ctrl-C, 200 ms or more later, ends it at once, as other signals do.
 - In a practice text, white space is any of Unicode's. A capital is a single character, so ß doesn't stand for SS, and an accent that's written as a separate character is a character of its own.
 - A line's end inside a slip is shown as a space. Slips that differ only in their spaces get a line each.
-- The last letter that's marked still answers for the gap after it, and for a new speed that the next letter undoes.
+- The last letter that's marked still answers for the gap after it, unless the text ends a word there, and for a new speed that the next letter undoes.

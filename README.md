@@ -82,7 +82,7 @@ The practice text never changes what's read, when it's printed, or the report's 
 - **A letter is right** if it's paired with its equal. Each unbroken stretch of the others is one *slip*. Identical slips share a line, and the ten most frequent are listed, with the earliest first on a tie.
 - **A slip has** `wrong gaps` if both sides have the same dots and dashes in order, or else `wrong lengths` if they have equally many, or else `wrong taps`.
 - **Spaces** are judged only between two right letters with no slip between. A line's end counts as a space.
-- **The table blames the letters that you meant.** A right letter is measured as usual. In a slip with wrong gaps or lengths, each signal is measured as the kind that the text has there, by the estimates from just before the slip, even if a new speed begins in it. A letter answers for the gap after it, unless the text ends a word there, and a long pause is never measured. Other slips count for no letter, nor in "Sent".
+- **The table blames the letters that you meant.** A right letter is measured as usual. In a slip with wrong gaps or lengths, each signal is measured as the kind that the text has there, by the estimates from just before the slip, even if a new speed begins in it. There, a letter answers for the gap after it however that was read, but a long pause is never measured. No letter, right or not, answers for a gap where the text ends a word, or ends. Other slips count for no letter, nor in "Sent".
 - **Only the first 4,000 letters that are read** are lined up and tabled. If there are more, the last line says so.
 
 There are three limits:

@@ -61,8 +61,13 @@ pub fn Marks.timing(self) -> Report {
       sides.measure_as_meant(@letters, edit timing)
     }
 
-    for letter in sides.sent {
-      for signal in letter.signals { timing.add(signal) }
+    for at, letter in sides.sent {
+      ends_word = stretch.is_right and sides.meant[at].ends_word
+      for signal in letter.signals {
+        is_lost_space = ends_word and signal.move.kind is :letter_gap
+        if is_lost_space { timing.follow(signal) } else { timing.add(signal) }
+      }
+
       timing.end_letter(if stretch.is_right { letter.position } else { none })
     }
   }

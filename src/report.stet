@@ -55,6 +55,11 @@ pub inline fn Report.add(edit self, signal: Settled) {
     }
   }
 
+  @follow(signal)
+}
+
+// Learns from a signal without counting it for any letter.
+pub inline fn Report.follow(edit self, signal: Settled) {
   @rhythm = @rhythm.after(signal.move, signal.heard)
 }
 
