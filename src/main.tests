@@ -950,6 +950,23 @@ test "a lost space isn't blamed on the right letter before a slip" with scenario
   })
 }
 
+test "the blank Braille cell isn't a letter" with scenarios {
+  with_tool(() => {
+    write_file("mine", "- T\n. \u{2800}\n")
+    problem = "line 2: a letter has to be visible, and can't be a square bracket"
+    expect run_command("-a mine", input: "+300 -300 +100\n")
+      == CommandResult { exit_code: 2, stderr: "handkey: can't use the alphabet: {problem}\n" }
+  })
+}
+
+test "another Braille cell and a combining accent are letters" with scenarios {
+  with_tool(() => {
+    write_file("mine", "- \u{2801}\n.- E\n. \u{301}\n")
+    expect run_command("-a mine", input: "+300 -700 +100 -100 +300 -300 +100\n")
+      == CommandResult { stdout: "\u{2801} E\u{301}\n" + perfect_report() }
+  })
+}
+
 const beginner: [u8] = embed "../examples/beginner.txt"
 const drill: [u8] = embed "../examples/drill.txt"
 const attempt: [u8] = embed "../examples/attempt.txt"
