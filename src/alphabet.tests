@@ -60,6 +60,30 @@ test "a letter that can't be seen is refused" {
   expect parse(". {symbol}") fails :line(1, :bad_symbol)
 }
 
+// Unicode has no property for the letters, symbols and marks that it draws as nothing, so these
+// were found by their names: BLANK, FILLER and NULL.
+const drawn_blank = "\u{2800}\u{13441}\u{13442}\u{16fe4}\u{1d159}"
+
+test "of all characters, just those that print as something are visible" {
+  // These few format characters are drawn, as the Arabic number sign is.
+  signs = unicode.property_ranges("Prepended_Concatenation_Mark") else panic("it's a property")
+  blanks = drawn_blank.char_list()
+  var wrong = List<Text>()
+  for number in 0..=0x10ffff {
+    symbol = Char.of(u32(number)) else continue
+    prints = match unicode.category(symbol) {
+      :control | :space_separator | :line_separator | :paragraph_separator => false
+      :format => signs.chunks(2).any(range => range[0] <= number <= range[1])
+      :unassigned | :private_use => continue  // That's up to the font.
+      else => not unicode.is_default_ignorable(symbol) and not blanks.has(symbol)
+    }
+
+    if is_visible(symbol) != prints { wrong.push(number.hex(4)) }
+  }
+
+  expect wrong.join(" ") == ""
+}
+
 test "no two built-in letters run together into a third" {
   alphabet = built_in()
   expect alphabet.letters.size == 44
