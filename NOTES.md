@@ -29,7 +29,7 @@ Rules 3 to 7 are about the durations that remain once bounce is cleaned away, as
 - A comment ends only at a line feed. The alphabet may start with a byte-order mark, but the durations may not.
 - Silence before the first key-down or after the last is ignored. With no key-down that remains, nothing is printed.
 - A key-down is only read once it can't be joined to another: after over 10 ms of key-up, or at the end of the input, a mistake or Ctrl-C. The gap before it is read as soon as the key-down is over 10 ms.
-- A letter is one visible character other than a square bracket, and has one code. A code has at most 12 marks, so that a letter fits inside what can be revised. An unknown pattern has no limit.
+- A letter is one visible character other than a square bracket, and has one code. A combining accent counts as visible, and the blank Braille cell doesn't. A code has at most 12 marks, so that a letter fits inside what can be revised. An unknown pattern has no limit.
 - An unknown pattern is printed as it's settled, so its opening bracket can appear before it ends.
 - The estimates stay apart: a dash is 1.9 to 5.3 dots, an inner gap 0.5 to 2 dots, a letter gap 1.4 to 11 inner gaps, and a word gap 1.7 to 4 letter gaps.
 - After 20 letters in a row of one mark each, with a letter gap of at most 2 dots, the letter gap is taken to be the inner gap, and the word gap to be the letter gap.

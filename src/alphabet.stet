@@ -124,6 +124,18 @@ fn parse_letter(line: Str) -> Letter {
 
 fn is_visible(symbol: Char) -> Bool {
   not (symbol.is_space() or symbol.is_unsafe_to_print() or unicode.is_default_ignorable(symbol))
+    and not is_drawn_blank(symbol)
+}
+
+// These print as nothing, though Unicode calls them neither spaces nor ignorable.
+table is_drawn_blank(symbol: Char) -> Bool {
+  '\u{2800}'                => true  // the blank Braille cell
+  '\u{fff9}'..='\u{fffb}'   => true  // controls for annotations
+  '\u{13430}'..='\u{1343f}' => true  // controls for hieroglyphs
+  '\u{13441}'..='\u{13442}' => true  // blank hieroglyphs
+  '\u{16fe4}'               => true  // the Khitan filler
+  '\u{1d159}'               => true  // the null notehead
+  else                      => false
 }
 
 fn Alphabet.add(edit self, letter: Letter) {
