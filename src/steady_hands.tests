@@ -69,3 +69,9 @@ test "an uneven sender who stops crowding seldom gains over ten spaces" {
 
   expect over_ten <= 20
 }
+
+test "short words with short gaps get their spaces" {
+  hand = each(Hand { letter_gap: 2.0, word_gap: 3.6 }, Hand { letter_gap: 2.3, word_gap: 3.9 })
+  words = repeated("CQ CQ DE SAM", each(32, 400))
+  expect expect_followed(each(built_in, morse), [], hand, words).starts_with(summary(hand))
+}
