@@ -75,3 +75,15 @@ test "short words with short gaps get their spaces" {
   words = repeated("CQ CQ DE SAM", each(32, 400))
   expect expect_followed(each(built_in, morse), [], hand, words).starts_with(summary(hand))
 }
+
+test "short dashes with long inner gaps don't stay dots" {
+  hand = Hand { dash: 2.0, inner_gap: 1.8, letter_gap: 5.4, word_gap: 12.6 }
+  report = expect_followed(each(built_in, morse), [], hand, repeated(sentence, each(32, 900)))
+  expect report.starts_with(summary(hand))
+}
+
+test "short dashes don't stay dots after a row of long ones" {
+  (before, hand) = (Hand { dash: 10.0 }.tap("-".repeat(20)) + [-100, -5000], Hand { dash: 2.2 })
+  report = expect_followed(morse, before, hand, repeated(sentence, each(32, 900)))
+  expect report.starts_with(summary(hand))
+}
