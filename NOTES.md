@@ -21,6 +21,7 @@ Rules 3 to 7 are about the durations that remain once bounce is cleaned away, as
 13. Bounce inside a key-down, or a stray click inside a silence, never changes the text, the report or the practice marks: they're those of the cleaned durations.
 14. A sending with no key-down or key-up of 10 ms or less is read just as if bounce weren't looked for.
 15. In practice, no letter is blamed for a gap where the text ends a word.
+16. A steady hand in README.md's range has its letters and its spaces right after 32 words of ordinary text, whatever was tapped before.
 
 ## Other rules that a user would notice
 - A duration is from 1 ms to 10^12 ms, and the starting dot from 1 ms to a minute. Joining a key-down past 10^12 ms is a mistake too, at the piece that takes it there.

@@ -1,5 +1,5 @@
 import random
-import ./sender { Hand, passage }
+import ./sender { Hand, between, flailing, passage }
 
 const morse: [u8] = embed "../alphabets/morse.txt"
 
@@ -280,18 +280,6 @@ test "perfect sending decodes exactly, where every code of up to 12 marks is a l
   decoder.end_line(edit text)
   expect text == "{expected} [-------------]\n"
 }
-
-// Returns key-downs and key-ups in turn, with no rhythm at all. It starts and ends on a key-down.
-fn flailing(seed: Int, key_downs: Int) -> List<Int> {
-  var rng = random.new(seed)
-  spread = 0.3 + 2.0 * rng.float()
-  List.filled_by(2 * key_downs - 1, at => {
-    length = (170.0 * (spread * rng.normal()).exp()).to_int_clamped(1, level.max_milliseconds)
-    if at % 2 == 0 { length } else { -length }
-  })
-}
-
-fn between(low: F64, high: F64, edit rng: random.Rng) -> F64 { low * (high / low).pow(rng.float()) }
 
 // Returns a steady hand whose rhythm is inside NOTES.md's limits on the estimates.
 fn draw_hand(edit rng: random.Rng) -> Hand {

@@ -74,6 +74,18 @@ fn Hand.wobble(self, length: F64, edit rng: random.Rng) -> Int {
   (length * (@jitter * rng.normal()).exp()).round().to_int_clamped(1, 1 << 40)
 }
 
+// Returns key-downs and key-ups in turn, with no rhythm at all. It starts and ends on a key-down.
+pub fn flailing(seed: Int, key_downs: Int) -> List<Int> {
+  var rng = random.new(seed)
+  spread = 0.3 + 2.0 * rng.float()
+  List.filled_by(2 * key_downs - 1, at => {
+    length = (170.0 * (spread * rng.normal()).exp()).to_int_clamped(1, 1_000_000_000_000)
+    if at % 2 == 0 { length } else { -length }
+  })
+}
+
+pub fn between(low: F64, high: F64, edit rng: random.Rng) -> F64 { low * (high / low).pow(rng.float()) }
+
 // Returns how many characters have to be added, removed or changed to turn one text into the other.
 pub fn mistakes(sent: Str, read: Str) -> Int {
   var row = List.filled_by(read.size + 1, at => at)

@@ -1,8 +1,9 @@
 // Tries README.md's promise that a steady hand is read correctly after 32 words of ordinary text,
 // whatever was tapped before.
+import random
 import ./alphabet
 import ./decoder { Decoder }
-import ./sender { Hand }
+import ./sender { Hand, between, flailing, passage }
 
 const built_in: [u8] = embed "../alphabets/built-in.txt"
 const morse: [u8] = embed "../alphabets/morse.txt"
@@ -86,4 +87,92 @@ test "short dashes don't stay dots after a row of long ones" {
   (before, hand) = (Hand { dash: 10.0 }.tap("-".repeat(20)) + [-100, -5000], Hand { dash: 2.2 })
   report = expect_followed(morse, before, hand, repeated(sentence, each(32, 900)))
   expect report.starts_with(summary(hand))
+}
+
+// Misreadings last longest at the ends of a range, so those are drawn often.
+fn draw_length(low: F64, high: F64, edit rng: random.Rng) -> F64 {
+  match rng.below(6) {
+    0 => low
+    1 => high
+    else => between(low, high, edit rng)
+  }
+}
+
+// This is README.md's range.
+fn draw_hand(edit rng: random.Rng) -> Hand {
+  (inner_gap, spacing) = (draw_length(0.55, 1.9, edit rng), draw_length(1.5, 6.0, edit rng))
+  letter_gap = inner_gap * spacing
+  Hand {
+    dot: draw_length(40.0, 300.0, edit rng),
+    dash: draw_length(2.0, 5.0, edit rng),
+    inner_gap,
+    letter_gap,
+    word_gap: letter_gap * draw_length(1.69, if spacing <= 4.0 { 4.0 } else { 2.7 }, edit rng),
+    jitter: if rng.chance(0.5) { 0.0 } else { 0.03 },
+  }
+}
+
+// Returns up to three stretches of other tapping, each with a gap or a pause after it.
+fn draw_before(file: [u8], edit rng: random.Rng) -> List<Int> {
+  var durations = List<Int>()
+  for _ in 0..rng.below(4) {
+    (seed, text) = (rng.below(1 << 30), passage[..1 + rng.below(100)].trim())
+    hand = draw_hand(edit rng)
+    durations += match rng.below(5) {
+      0 => flailing(seed, 1 + rng.below(60))
+      1 => tap(file, Hand { jitter: 0.7 * rng.float() }, text, seed)
+      2 => tap(file, Hand { letter_gap: draw_length(1.2, 11.0, edit rng) }, text)
+      3 => tap(file, hand, text, seed)
+      else => Hand { ..hand, dot: draw_length(20.0, 2000.0, edit rng) }.tap("-".repeat(text.size))
+    }
+
+    durations.push([-700, -5000, -10_000_000][rng.below(3)])
+  }
+
+  durations
+}
+
+const texts: List<Text> = [
+  sentence,
+  passage,
+  "CQ CQ DE SAM",
+  "IT IS TO BE",
+  "I AM AT A DESK",
+  "INTERNATIONAL RADIO COMMUNICATION REQUIRES CONSIDERABLE ATTENTION",
+]
+
+fn draw_words(edit rng: random.Rng) -> List<Text> {
+  count = 32 + rng.below(32)
+  if rng.chance(0.75) { return repeated(texts[rng.below(texts.size)], count) }
+  var words = repeated(passage, count)
+  rng.shuffle(edit words)
+  words
+}
+
+// Returns the number that follows a label in the report.
+fn figure(report: Str, label: Str) -> F64 {
+  (_, some(rest)) = report.cut_text("{label} ") else panic("the report has each label")
+  rest.words().first()?.trim_suffix(",").to_float() else panic("a number follows each label")
+}
+
+test "a steady hand's letters, spaces and rhythm are right after 32 words" (seed: u32) {
+  set_time_limit(120s)
+  var rng = random.new(seed)
+  for _ in 0..20 {
+    file = if rng.chance(0.5) { morse } else { built_in }
+    (before, hand, words) = (draw_before(file, edit rng), draw_hand(edit rng), draw_words(edit rng))
+    report = expect_followed(file, before, hand, words, rng.below(1 << 30))
+    sent = [
+      ("Speed:", hand.dot),
+      ("dash", hand.dash),
+      ("inner gap", hand.inner_gap),
+      ("letter gap", hand.letter_gap),
+      ("word gap", hand.word_gap),
+    ]
+
+    // These are running estimates, and are rounded to a tenth.
+    for (label, length) in sent {
+      expect (figure(report, label) - length).abs() <= 0.05 * length + 0.05
+    }
+  }
 }
