@@ -80,6 +80,11 @@ pub const perfect = Rhythm {
   word_gap: level.of_dots(Kind.word_gap.dots),
 }
 
+// Returns the estimates for these lengths, which are in the order of the kinds, within the limits.
+pub fn Rhythm.nearest_to(lengths: [Int; 5]) -> Rhythm {
+  perfect.shifted(kind => lengths[Int(kind)] - perfect.estimate(kind))
+}
+
 pub fn Rhythm.estimate(self, kind: Kind) -> Int {
   match kind {
     :dot => @dot
