@@ -10,6 +10,7 @@ import ./alphabet { Alphabet, Node, lone_dash, off_tree, root }
 import ./costs { Shakiness }
 import ./level { Level, octave }
 import ./rhythm { Kind, Move, Rhythm, Verdict }
+import ./survey { Survey }
 
 const width = 8
 
@@ -56,7 +57,8 @@ pub type Beam {
   readings: [Reading; width],  // The first `count` are alive, with the cheapest first.
   count: Int = 1,
   shakiness: Shakiness,
-  levels: [Level; window] = [0; window],  // a ring of the latest signals
+  levels: [Level; window] = [0; window],       // a ring of the latest signals
+  restarts: [Bool; window] = [false; window],  // in the same slots
   next_slot: Int = 0,
   pub readonly pending: Int = 0,  // how many signals aren't settled yet
   pending_gaps: u64 = 0,  // has the lower of a signal's two bits set if it's such a gap
@@ -75,8 +77,13 @@ pub type Beam {
     @trail().explains(@readings[at].history, @readings[at].rhythm)
   }
 
-pub data Settled { move: Move, heard: Level }
-pub spec data Signal { is_mark: Bool, heard: Int }
+pub data Settled {
+  move: Move,
+  heard: Level,
+  is_restart: Bool = false,  // After it, the estimates start again from a survey's finding.
+}
+
+pub spec data Signal { is_mark: Bool, heard: Level }
 
 pub spec fn is_reading_of(read: [Settled], signals: [Signal]) -> Bool {
   read.size == signals.size and every at, signal in signals {
@@ -86,8 +93,23 @@ pub spec fn is_reading_of(read: [Settled], signals: [Signal]) -> Bool {
 
 pub spec fn kinds_of(read: [Settled]) -> [Kind] { read.map(signal => signal.move.kind) }
 
+pub spec fn signals_of(read: [Settled]) -> [Signal] {
+  read.map(signal => Signal { is_mark: signal.move.kind.is_mark, heard: signal.heard })
+}
+
+pub spec fn survey_of(signals: [Signal]) -> Survey {
+  latest = signals.last() else return Survey.new()
+  var so_far = survey_of(signals[..signals.size - 1])
+  so_far.add(latest.is_mark, latest.heard)
+  so_far
+}
+
 pub spec fn estimates_after(read: [Settled]) -> Rhythm {
   latest = read.last() else return rhythm.perfect
+  if latest.is_restart and survey_of(signals_of(read)).finding() is some(found) {
+    return found.hand
+  }
+
   estimates_after(read[..read.size - 1]).after(latest.move, latest.heard)
 }
 
@@ -108,6 +130,7 @@ spec fn lower_bits(signals: Int) -> u64 {
 spec data Trail {
   settled: List<Settled>,
   levels: [Level; window],
+  restarts: [Bool; window],
   next_slot: Int,
   pending: Int,
   pending_gaps: u64,
@@ -117,6 +140,7 @@ spec fn Beam.trail(self) -> Trail {
   Trail {
     settled: @settled,
     levels: @levels,
+    restarts: @restarts,
     next_slot: @next_slot,
     pending: @pending,
     pending_gaps: @pending_gaps,
@@ -135,6 +159,7 @@ spec fn Trail.signal(self, history: u64, age: Int) -> Settled {
   Settled {
     move: moves(bits_at(@pending_gaps, age) % 2 == 0)[bits_at(history, age)],
     heard: @levels[(@next_slot - 1 - age).floor_mod(window)],
+    is_restart: @restarts[(@next_slot - 1 - age).floor_mod(window)],
   }
 }
 
@@ -274,6 +299,7 @@ pub fn Beam.hear(edit self, letters: Alphabet, is_mark: Bool, heard: Level) {
   error = parents[parent_of(best)].rhythm.error(move.kind, heard)
   @shakiness.add(if move.is_jump { 0 } else { error })
   @levels[@next_slot] = heard
+  @restarts[@next_slot] = false
   @next_slot = (@next_slot + 1) % window
   @pending += 1
   @pending_gaps = (@pending_gaps <<% 2) | u64(not is_mark)
@@ -465,7 +491,7 @@ pub fn Beam.settle(edit self) -> Settled {
   claim @likeliest() == (old self).likeliest() and @signals == old @signals
 
   spec trail = @trail()
-  heard = @levels[(@next_slot + window - @pending) % window]
+  slot = (@next_slot + window - @pending) % window
   @pending -= 1
   shift = 2 * @pending
   choice = (@readings[0].history >> shift) & 3
@@ -489,7 +515,8 @@ pub fn Beam.settle(edit self) -> Settled {
   }
 
   @count = kept
-  signal = Settled { move: if is_gap { gaps[choice] } else { marks[choice] }, heard }
+  move = if is_gap { gaps[choice] } else { marks[choice] }
+  signal = Settled { move, heard: @levels[slot], is_restart: @restarts[slot] }
   @settled = proof_only(@settled + [signal])
   proof {
     prove signal == trail.signal(@readings[0].history, @pending)
@@ -520,6 +547,19 @@ pub fn Beam.rhythm(self, letters: Alphabet) -> Rhythm {
   claim if @is_in_time() { result == rhythm.perfect }
 
   @readings[@winner(letters)].rhythm
+}
+
+// Keeps only the cheapest reading, and gives it the estimates that a survey has just found.
+pub fn Beam.restart(edit self, hand: Rhythm) {
+  proved require @pending > 0 and survey_of(@signals).finding()?.hand == hand
+  claim @signals == old @signals and @settled == old @settled
+
+  proof restart_is_explained(@trail(), @readings[0], @signals, hand)
+  spec next = @trail().restarting()
+  @restarts[(@next_slot - 1).floor_mod(window)] = true
+  @readings[0].rhythm = hand
+  @count = 1
+  prove @trail() == next
 }
 
 // Ends the letter and keeps only the winner, whose signals are then all ready to settle.

@@ -967,6 +967,14 @@ test "another Braille cell and a combining accent are letters" with scenarios {
   })
 }
 
+test "perfect one-letter words, a very long word and letters of dots are exact" with scenarios {
+  with_tool(() => {
+    text = "A B C D E F G H I J ".repeat(4) + "HELLOFROMTHESHED".repeat(4) + " ERE EQR".repeat(20)
+    expect run_command("", input: tapped(text))
+      == CommandResult { stdout: "{text}\n" + perfect_report() }
+  })
+}
+
 const beginner: [u8] = embed "../examples/beginner.txt"
 const drill: [u8] = embed "../examples/drill.txt"
 const attempt: [u8] = embed "../examples/attempt.txt"

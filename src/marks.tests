@@ -146,6 +146,12 @@ test "a right letter is blamed for a speed that a slip undoes, or a letter past 
   expect rows(text, durations, 3) == []
 }
 
+test "letters are measured by the estimates that a survey found" {
+  sent = "CQ DE ".repeat(16) + "SAM ".repeat(8)
+  worst = rows(sent, Hand { letter_gap: 2.0, word_gap: 3.6 }.send(sent))
+  expect not worst.is_empty() and worst.all(row => row[0] is 'C' | 'D')
+}
+
 test "skipping ahead near the end looks like stopping early" {
   expect marks_for("HELLO FROM BEN", "HELLO BEN")
     == "5 of 8 letters right, 4 not reached | 1x FRO read as BEN (wrong taps)"

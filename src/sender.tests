@@ -84,7 +84,9 @@ pub fn flailing(seed: Int, key_downs: Int) -> List<Int> {
   })
 }
 
-pub fn between(low: F64, high: F64, edit rng: random.Rng) -> F64 { low * (high / low).pow(rng.float()) }
+pub fn between(low: F64, high: F64, edit rng: random.Rng) -> F64 {
+  low * (high / low).pow(rng.float())
+}
 
 // Returns how many characters have to be added, removed or changed to turn one text into the other.
 pub fn mistakes(sent: Str, read: Str) -> Int {

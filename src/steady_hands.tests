@@ -176,3 +176,31 @@ test "a steady hand's letters, spaces and rhythm are right after 32 words" (seed
     }
   }
 }
+
+test "words come back for a sender who pauses after each" {
+  words = repeated(sentence, 18)
+  before = Hand { letter_gap: 1.5 }.send("SAM") + [-5000]
+  decoded = decode(built_in, before + words.flat_map(word => Hand {}.send(word) + [-5000]))
+  expect decoded.text.ends_with("\n{words[9..].join("\n")}\n")
+}
+
+test "dashes come back even in one very long word" {
+  hand = Hand { dash: 2.0, inner_gap: 1.8, letter_gap: 5.4 }
+  word = sentence.replace(" ", "")
+  expect decode(built_in, hand.send(word.repeat(2))).text.ends_with("{word}\n")
+}
+
+test "an uneven hand's odd text isn't taken for another rhythm" (seed: u32) {
+  text = each("S A M ", "SAM", "ERE EQR ").repeat(40) + "E"
+  file = each(built_in, morse)
+  expect decode(file, tap(file, Hand { jitter: 0.05 }, text, seed)).text == "{text}\n"
+}
+
+// To a survey, the slow dots are more of the old dashes.
+test "a survey doesn't undo a change of speed, wherever in the text that comes" {
+  slow = Hand { dot: each(230.0, 300.0) }.send("TO SAM")
+  for size in 3..passage.size {
+    text = passage[..size].trim()
+    expect decode(built_in, Hand {}.send("{text} ") + slow).text == "{text} TO SAM\n"
+  }
+}

@@ -35,11 +35,13 @@ proof fn histories_read_the_same_signals(trail: Trail, one: u64, other: u64, sig
 spec fn Trail.hearing(self, is_mark: Bool, heard: Level) -> Trail {
   require 0 <= @next_slot < window
 
-  var levels = @levels
+  var levels = @levels, restarts = @restarts
   levels[@next_slot] = heard
+  restarts[@next_slot] = false
   Trail {
     settled: @settled,
     levels,
+    restarts,
     next_slot: (@next_slot + 1) % window,
     pending: @pending + 1,
     pending_gaps: (@pending_gaps <<% 2) | u64(not is_mark),
@@ -70,7 +72,7 @@ proof fn hearing_appends(trail: Trail, history: u64, is_mark: Bool, heard: Level
 proof fn one_more_signal(read: [Settled], signal: Settled) {
   spec estimates = estimates_after(read)
 
-  require respects_clear_signals(read)
+  require respects_clear_signals(read) and not signal.is_restart
   require rhythm.allows(estimates.judge(signal.move.kind.is_mark, signal.heard), signal.move)
 
   claim respects_clear_signals(read + [signal])
@@ -133,4 +135,34 @@ proof fn settling_changes_nothing(trail: Trail, cheapest: u64, reading: Reading)
 
   clearing_keeps_newer_bits(trail.pending_gaps, next.pending)
   prove every age in 0..next.pending { next.signal(history, age) == trail.signal(history, age) }
+}
+
+spec fn Trail.restarting(self) -> Trail {
+  var restarts = @restarts
+  restarts[(@next_slot - 1).floor_mod(window)] = true
+  Trail { ..self, restarts }
+}
+
+// A restart comes after the newest signal, so each signal is still judged by the same estimates.
+proof fn restart_is_explained(trail: Trail, reading: Reading, signals: [Signal], hand: Rhythm) {
+  spec before = trail.read(reading.history)
+  spec after = trail.restarting().read(reading.history)
+
+  require 0 < trail.pending <= window and trail.explains(reading.history, reading.rhythm)
+  require is_reading_of(before, signals) and survey_of(signals).finding()?.hand == hand
+
+  claim is_reading_of(after, signals) and trail.restarting().explains(reading.history, hand)
+
+  spec newest = before.size - 1
+  prove every age in 1..window {
+    trail.restarting().signal(reading.history, age) == trail.signal(reading.history, age)
+  }
+
+  prove after == before[..newest] + [Settled { ..before[newest], is_restart: true }]
+  prove every at in 0..after.size { after[..at] == before[..at] }
+  prove signals_of(after) == signals
+}
+
+pub proof fn survey_grows(read: [Settled], signal: Settled) {
+  claim signals_of(read + [signal])[..read.size] == signals_of(read)
 }
