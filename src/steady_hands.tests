@@ -204,3 +204,18 @@ test "a survey doesn't undo a change of speed, wherever in the text that comes" 
     expect decode(built_in, Hand {}.send("{text} ") + slow).text == "{text} TO SAM\n"
   }
 }
+
+// Morse has a letter for each lone mark, and the spacing is too wide for the rule on crowded ones.
+test "inner gaps don't stay letter gaps where the word gaps are taken for pauses" {
+  earlier = Hand { dash: 2.0, inner_gap: 0.5, letter_gap: 2.2, word_gap: 3.7 }
+  before = tap(morse, earlier, sentence) + [-10_000]
+  hand = Hand { dot: 150.0, dash: 4.2, inner_gap: 1.7, letter_gap: 9.4, word_gap: 22.7 }
+  _ = expect_followed(morse, before, hand, repeated("IT IS TIME TO EAT", 60))
+}
+
+test "a hand is found though every gap of it is taken for a long pause" {
+  earlier = Hand { dot: 60.0, dash: 2.0, inner_gap: 0.6, letter_gap: 0.9, word_gap: 1.5 }
+  before = tap(morse, earlier, sentence) + [-10_000]
+  hand = Hand { dot: 300.0, dash: 4.0, inner_gap: 1.9, letter_gap: 2.9, word_gap: 4.9 }
+  _ = expect_followed(morse, before, hand, repeated("IT IS TO BE", 60))
+}
