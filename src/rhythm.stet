@@ -45,7 +45,7 @@ const min_dash = octave * 9 / 10
 const max_dash = octave * 12 / 5
 
 // An inner gap is 0.5 to 2 dots.
-const max_inner_gap = octave
+pub const max_inner_gap = octave
 
 // A letter gap is 1.4 to 11 inner gaps.
 const min_letter_gap = octave / 2

@@ -87,11 +87,12 @@ pub fn Survey.finding(self) -> Finding? {
 }
 
 fn Survey.steady_hand(self, span: Int) -> Finding? {
-  [dots, dashes] = @groups(@marks, span) else return none
-  gaps = @groups(@gaps, span)
-  if not (1 <= gaps.size <= 3) { return none }
+  [dots, dashes] = try @groups(@marks, span) else return none
+  gaps = try @groups(@gaps, span)
+  if gaps.size > 3 { return none }
 
-  inner_gap = gaps[0].mean()
+  // Estimates that are much too fast take every gap for a long pause.
+  inner_gap = (gaps.first() else dots).mean()
   has_words = shows_words(gaps, span)
   letter_gap = if has_words { gaps[1].mean() } else { inner_gap + perfect.letter_gap }
   word_gap = if has_words and gaps.get(2) is some(word) {
@@ -127,14 +128,21 @@ fn shows_words(gaps: [Group], span: Int) -> Bool {
 
 // Whether these estimates would take one of the hand's kinds for another, or nearly.
 pub fn Finding.is_misread_by(self, estimates: Rhythm) -> Bool {
-  @is_confused(estimates, :dot, :dash)
-    or (@has_words and @is_confused(estimates, :inner_gap, :letter_gap))
-    or (@has_words and @is_confused(estimates, :letter_gap, :word_gap))
+  // With no words, the shortest gaps may be a drill's letter gaps, if they're over two dots.
+  has_inner_gaps = @has_words or @hand.inner_gap - @hand.dot < rhythm.max_inner_gap
+  @is_taken_for(estimates, :dot, :dash)
+    or @is_taken_for(estimates, :dash, :dot)
+    or (has_inner_gaps and @is_taken_for(estimates, :inner_gap, :letter_gap))
+    or (@has_words and @is_taken_for(estimates, :letter_gap, :inner_gap))
+    or (@has_words and @is_taken_for(estimates, :letter_gap, :word_gap))
+    or (@has_words and @is_taken_for(estimates, :word_gap, :letter_gap))
 }
 
-fn Finding.is_confused(self, estimates: Rhythm, shorter: Kind, longer: Kind) -> Bool {
-  halfway = (estimates.estimate(shorter) + estimates.estimate(longer)) / 2
-  not (@hand.estimate(shorter) + leeway < halfway < @hand.estimate(longer) - leeway)
+// Whether the hand's length for a kind isn't clearly nearer to its own estimate than to another.
+fn Finding.is_taken_for(self, estimates: Rhythm, sent: Kind, other: Kind) -> Bool {
+  length = @hand.estimate(sent)
+  (length - estimates.estimate(sent)).abs() + leeway
+    >= (length - estimates.estimate(other)).abs() - leeway
 }
 
 // Signals of much the same length.
@@ -164,8 +172,8 @@ fn Group.is_apart_from(self, longer: Group) -> Bool {
   longer.shortest - @longest >= if @count < 8 { 2 * group_step } else { group_step }
 }
 
-// Returns the groups in order, or no groups if the lengths are too scattered for a steady hand.
-fn Survey.groups(self, ring: Ring, span: Int) -> List<Group> {
+// Returns the groups in order, or none if the lengths are too scattered for a steady hand.
+fn Survey.groups(self, ring: Ring, span: Int) -> List<Group>? {
   var shortest: Level = level.highest
   for age in 0..span { shortest = min(shortest, ring[@slot(age)] else continue) }
 
@@ -174,7 +182,7 @@ fn Survey.groups(self, ring: Ring, span: Int) -> List<Group> {
   var bins = [Group {}; 6 * octave / group_step]
   for age in 0..span {
     heard = ring[@slot(age)] else continue
-    edit bin = bins.get((heard - shortest) / group_step) else return []
+    edit bin = bins.get((heard - shortest) / group_step) else return none
     bin.add(Group.of(heard))
   }
 
@@ -188,5 +196,5 @@ fn Survey.groups(self, ring: Ring, span: Int) -> List<Group> {
     }
   }
 
-  if groups.all(group => group.width() <= rhythm.slip) { groups } else { [] }
+  if groups.all(group => group.width() <= rhythm.slip) { groups } else { none }
 }
