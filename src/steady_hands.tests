@@ -219,3 +219,27 @@ test "a hand is found though every gap of it is taken for a long pause" {
   hand = Hand { dot: 300.0, dash: 4.0, inner_gap: 1.9, letter_gap: 2.9, word_gap: 4.9 }
   _ = expect_followed(morse, before, hand, repeated("IT IS TO BE", 60))
 }
+
+// To a survey, this hand's inner gaps and letter gaps are one group, and its lines are words.
+test "a very crowded hand that's been learned isn't restarted" {
+  before = Hand { letter_gap: 1.5, word_gap: 6.0 }.send("{sentence} ")
+  hand = Hand { letter_gap: 1.3, word_gap: 4.0, jitter: 0.03 }
+  for seed in 0..20 {
+    var durations = copy before
+    for line in 0..8 {
+      durations += hand.send("HELLO SAM", 8 * seed + line) + [-5000]
+    }
+
+    expect decode(built_in, durations).text.ends_with("HELLO SAM\n".repeat(8))
+  }
+}
+
+test "a text with as many word gaps as letter gaps is followed, wherever it starts" {
+  hand = Hand { dash: 5.0, inner_gap: 1.9, letter_gap: 11.4, word_gap: 23.6 }
+  for dots in 1..=64 {
+    before = Hand {}.tap(".".repeat(dots)) + [-5000]
+    words = repeated("I AM AT A DESK", 40)
+    expect decode(built_in, before + hand.send(words.join(" "))).text
+      .ends_with(" {words[24..].join(" ")}\n")
+  }
+}

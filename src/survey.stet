@@ -35,7 +35,7 @@ pub type Survey {
 } where 0 <= next_slot < longest_span, 0 <= size <= longest_span
 
 // If the hand showed no words, its letter gap and word gap are only the standard ones.
-pub data Finding { hand: Rhythm, has_words: Bool }
+pub type Finding { pub readonly hand: Rhythm, has_words: Bool, inner: Group }
 
 pub fn Survey.new() -> Survey { Survey {} }
 
@@ -92,7 +92,8 @@ fn Survey.steady_hand(self, span: Int) -> Finding? {
   if gaps.size > 3 { return none }
 
   // Estimates that are much too fast take every gap for a long pause.
-  inner_gap = (gaps.first() else dots).mean()
+  inner = gaps.first() else dots
+  inner_gap = inner.mean()
   has_words = shows_words(gaps, span)
   letter_gap = if has_words { gaps[1].mean() } else { inner_gap + perfect.letter_gap }
   word_gap = if has_words and gaps.get(2) is some(word) {
@@ -105,7 +106,7 @@ fn Survey.steady_hand(self, span: Int) -> Finding? {
   lengths = [dots.mean(), dashes.mean(), inner_gap, letter_gap, word_gap]
   hand = Rhythm.nearest_to(lengths)
   is_possible = Kind.all.all(kind => (lengths[Int(kind)] - hand.estimate(kind)).abs() <= leeway)
-  if is_possible { Finding { hand, has_words } } else { none }
+  if is_possible { Finding { hand, has_words, inner } } else { none }
 }
 
 // Whether the second group of gaps is between letters. A few odd gaps in a long word, or in a row
@@ -122,17 +123,24 @@ fn shows_words(gaps: [Group], span: Int) -> Bool {
     (span - inner.count - letter.count, spacing <= max_usual)
   }
 
-  words <= letter.count
+  // Words have two letters or more on average, though a span can cut the text anywhere.
+  words <= letter.count + span / 64
     and if min_usual <= spacing <= max_usual { words >= 2 } else { words >= 6 and are_believable }
 }
 
 // Whether these estimates would take one of the hand's kinds for another, or nearly.
 pub fn Finding.is_misread_by(self, estimates: Rhythm) -> Bool {
+  if @is_taken_for(estimates, :dot, :dash) or @is_taken_for(estimates, :dash, :dot) { return true }
+
+  // A very crowded hand has its letter gaps in the first group too, and the estimates know better.
+  if @inner.shortest - leeway <= estimates.inner_gap
+      and estimates.letter_gap <= @inner.longest + leeway {
+    return false
+  }
+
   // With no words, the shortest gaps may be a drill's letter gaps, if they're over two dots.
   has_inner_gaps = @has_words or @hand.inner_gap - @hand.dot < rhythm.max_inner_gap
-  @is_taken_for(estimates, :dot, :dash)
-    or @is_taken_for(estimates, :dash, :dot)
-    or (has_inner_gaps and @is_taken_for(estimates, :inner_gap, :letter_gap))
+  (has_inner_gaps and @is_taken_for(estimates, :inner_gap, :letter_gap))
     or (@has_words and @is_taken_for(estimates, :letter_gap, :inner_gap))
     or (@has_words and @is_taken_for(estimates, :letter_gap, :word_gap))
     or (@has_words and @is_taken_for(estimates, :word_gap, :letter_gap))
