@@ -9,6 +9,13 @@ awk 'BEGIN { for (i = 1; i < 500000; i++) printf "ET "; print "ET" }' > expected
 head -n 1 out | cmp - expected
 grep -qx 'No letter was mistimed.' out
 
+# The same with short gaps, after a row of long dashes. Only the first 32 words may be wrong.
+{ yes "+1000 -100" | head -n 20; sed 's/300 100 100 100 100 300 700/230 100 100 100 100 300 390/g' long; } \
+  | "$PROGRAM" > out
+tail -c +96 expected > ending
+grep ' ET$' out | tail -c "$(wc -c < ending)" | cmp - ending
+grep -q 'letter gap 2.3, word gap 3.9$' out
+
 # One pattern of a million dashes is shown whole.
 awk 'BEGIN { for (i = 0; i < 1000000; i++) print "+300 -100" }' | "$PROGRAM" > out
 awk 'BEGIN { printf "["; for (i = 0; i < 1000000; i++) printf "-"; print "]" }' > expected
