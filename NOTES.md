@@ -34,7 +34,9 @@ Rules 3 to 7 are about the durations that remain once bounce is cleaned away, as
 - An unknown pattern is printed as it's settled, so its opening bracket can appear before it ends.
 - The estimates stay apart: a dash is 1.9 to 5.3 dots, an inner gap 0.5 to 2 dots, a letter gap 1.4 to 11 inner gaps, and a word gap 1.7 to 4 letter gaps.
 - After 20 letters in a row of one mark each, with a letter gap of at most 2 dots, the letter gap is taken to be the inner gap, and the word gap to be the letter gap.
-- A letter gap that's over 1.5 times its estimate also draws the word gap's estimate toward it, so lost spaces come back in a few words.
+- A letter gap that's over 1.5 times its estimate also draws the word gap's estimate toward it, so spaces that were lost that way come back in a few words.
+- Starting again from a survey counts as a change of speed or spacing that's believed. It happens at a key-down, takes the speed from the dots alone, and doesn't revise the letters that are held back. The table keeps the faults of the letters that were misread before it.
+- A survey believes a letter gap of 2.2 to 4.5 inner gaps after two words, and any other after six. If it sees no word gap, it counts long pauses as the ends of words, whatever their length, unless the letter gap would be over 4.5 inner gaps. So a crowded hand's lines of one-letter words can be joined into words.
 - README.md says which slowing down is read exactly. Any other sudden change of speed of up to five times is mostly followed at once. A larger one can cost some letters, and so can one of about three times, which makes dots and dashes look like each other, or one that lasts for a single short letter. A real lone dash is read as the first dot of the next letter, if that's in the same word and about three times as slow. A shaky sender is taken to slow down between letters sooner than inside one.
 - The report lists at most five letters, and none whose error rounds to 0%. A letter answers for the gap after it, unless that ends a word. A signal that's read as the start of a new speed or spacing counts as well timed, unless its letter's speed is undone.
 - If whatever reads the output goes away, the program ends quietly with 141.

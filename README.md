@@ -104,10 +104,24 @@ Any other signal is doubtful, and the shakier the sender, the more readily it's 
 
 The rule cuts both ways. Until a sender's crowding has been learned, two letters with a gap of 1.3 dots or less between them are one pattern.
 
-Two kinds of sending have the same timing as something else:
+A long, crowded run of lone marks has the same timing as long inner gaps, and is taken for them. So in Morse, a real drill of Es and Ts that are at most 2 dots apart is joined into other letters after the twentieth.
 
-- **A long, crowded run of lone marks** is taken for long inner gaps. So in Morse, a real drill of Es and Ts that are at most 2 dots apart is joined into other letters after the twentieth.
-- **A long row of one-letter words** isn't taken for wide spacing. So widely spaced letters, as with gaps of 10 and 23 dots from the start, can each come out as a word.
+## A steady hand
+Whatever was tapped before, a steady hand has every letter and space right after 32 words of ordinary text. Its first words may be wrong. The report then has its speed and rhythm to within 5%, before rounding. Ordinary text has both dots and dashes, and words of 2 to 10 letters on average. That's tested in both alphabets, with timing that varies by up to 3%, for this range:
+
+| | From | To |
+|-|-|-|
+| Dot, with the default `--dot` | 40 ms | 300 ms |
+| Dash | 2 dots | 5 dots |
+| Inner gap | 0.55 dots | 1.9 dots |
+| Letter gap | 1.5 inner gaps | 6 inner gaps |
+| Word gap | 1.69 letter gaps | 4 letter gaps, or 2.7 if the letter gap is over 4 inner gaps |
+
+These may never be followed:
+
+- **Lengths that are too close together, or too far apart.** That's a dash outside 1.9 to 5.3 dots, an inner gap outside 0.5 to 2 dots, a letter gap under 1.4 inner gaps, or a word gap outside the range above. With gaps of 3 and 4.5 dots, the words run together.
+- **Gaps that pass for long pauses.** Gaps of 7 and 21 dots are exactly a perfect sender's lines of one-letter words, and are read that way. After crowded sending, a letter gap of 7 inner gaps or more can itself be a pause.
+- **Text that doesn't show the spacing.** One very long word, or a row of one-letter words, is read by the spacing from before it. And if a very long word has half of its letter gaps crowded, or such a row has many even hesitations, it can be taken for ordinary words.
 
 ## Slowing down
 With otherwise perfect timing in the built-in alphabet, a sender who slows by up to five times at a word's first key-down, after three letters or more, is read exactly. There are two limits, since slow dots look like lone dashes:
@@ -119,6 +133,8 @@ The promise doesn't cover **a word gap that's already slow.** One that's 2.3 to 
 
 ## How it works
 Bounce is cleaned out first (src/debouncer.stet), which holds each key-down until over 10 ms of key-up has followed it. The durations that remain become fixed-point logarithms (src/level.stet). Up to eight readings compete (src/beam.stet), each with its own five estimates (src/rhythm.stet), its place in the packed code tree (src/alphabet.stet), and its last 32 choices in one 64-bit word. A reading has to take a signal that's clear to its estimates for what it is. It pays for mistimed signals, for sudden changes of speed, and for patterns that aren't letters (src/costs.stet). That last price grows with the sender's shakiness, so a beginner's run-together letters are split while a perfect sender is taken at their word. A clear pattern doesn't pay it from its first dot or inner gap on. Even a perfect sender pays for a lone dash that isn't a letter, if a much slower mark comes next. It knows no language, so two letters with no gap between them that spell a third, as many do in Morse, are read as the third.
+
+The estimates learn from signals as they were read, so a misreading could keep itself going. Every eighth key-down, if some estimate has no recent signal close to it, a survey sorts the last 32 to 256 key-downs and their gaps by length alone (src/survey.stet). When two surveys find a steady hand that the estimates would misread, the estimates start again from that hand. A shaky hand seldom falls into clean groups, and estimates that are still exactly the starting ones are never replaced.
 
 It decodes about 1.5 million durations a second, in memory that doesn't grow with the input.
 
@@ -142,7 +158,7 @@ These rules go by the lengths that the decoder is handed. That cleaning hands it
 - A duration is measured to within 0.12% and a millionth of the starting dot.
 - Key-ups in a row add up. They're a long pause from three word gaps on, to within 0.2% and a millisecond, or once they pass 10^12 ms.
 - A long pause ends the line and holds nothing back.
-- A long pause changes no estimate. The estimates come only from the other signals, as they were finally read. Gaps between letters and words never change the speed either.
+- A long pause changes no estimate. The estimates come only from the other signals, as they were finally read or as a survey found them. Reading a gap between letters or words never changes the speed either.
 - A clear signal is never taken for something else, unless it's a key-down that's read as a new speed. The factors of 1.3 and 1.7 that make it clear are right to 0.001, as it was measured. It's only tested that a change of speed or spacing is believed at the right times, and that a whole clear pattern is shown as it was tapped.
 - However shaky the sender, a silence that's at least the letter gap's estimate, and far from the inner gap's, is never inside a letter or a pattern.
 
@@ -160,9 +176,9 @@ That the line-up is handed the letters that were printed is only tested.
 - Which reading wins when the timing is doubtful. The packed beam is compared with a plain one, which shares the costs, the estimates and the judging of signals.
 - Accuracy on simulated hands that are shaky, drift, change speed at once, or run letters together. No recording of a real hand has been tried.
 - The promise on slowing down, for every first letter that it covers at 401 speeds, and for drawn words and starting speeds. It can fail at a pattern outside the alphabet (see [REVIEWS.md](REVIEWS.md)).
-- A steady sender's letters are right again by the end of a 32-word passage, whatever was tapped before it. That's tried with dots of 50 to 200 ms and dashes of 2.2 to 4.5 dots. Some other steady hands are never read (see [REVIEWS.md](REVIEWS.md)).
+- The promise on steady hands, for drawn hands and texts, after flailing, shaky sending, other hands and rows of dashes. So what a survey finds, and when the estimates start again from it, are only tested.
 - The report's figures and wording, and the limits on the estimates. Its tallies are compared with plain ones, on drawn changes of speed.
-- Practice: reading its file, the marks' counts and wording, and that perfect sending gets full marks from its durations on, in drawn alphabets. The choice of line-up is compared with a search of all of them, on short texts, and the table's tallies with plain ones. Recording changes neither the text, after any duration, nor the report, on drawn sendings.
+- Practice: reading its file, the marks' counts and wording, and that perfect sending gets full marks from its durations on, in drawn alphabets. The choice of line-up is compared with a search of all of them, on short texts, and the table's tallies with plain ones, which leave out every gap where the text ends a word. Recording changes neither the text, after any duration, nor the report, on drawn sendings.
 
 Tests also try the proved rules on generated sending, in alphabets with up to 12 marks a letter.
 

@@ -1,4 +1,5 @@
 # Reviews
+Each review describes the program at its commit. Since then, these have been fixed: the first review's bug 2 and its gap on spacing out letters, and the second's three bugs and its advice for a lost space.
 
 ## 2027-01-08, at 44e74f9
 Two bugs, both in reading well-timed sending. Neither is new with bounce: no duration in them is near 10 ms.
