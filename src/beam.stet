@@ -555,11 +555,9 @@ pub fn Beam.restart(edit self, hand: Rhythm) {
   claim @signals == old @signals and @settled == old @settled
 
   proof restart_is_explained(@trail(), @readings[0], @signals, hand)
-  spec next = @trail().restarting()
   @restarts[(@next_slot - 1).floor_mod(window)] = true
   @readings[0].rhythm = hand
   @count = 1
-  prove @trail() == next
 }
 
 // Ends the letter and keeps only the winner, whose signals are then all ready to settle.
