@@ -4,29 +4,25 @@
 None.
 
 ## Rules that must always hold
-Rules 3 to 7 are about the durations that remain once bounce is cleaned away, as README.md describes.
+README.md explains the terms. Rules 3 to 7 are about the durations that remain once bounce is cleaned out.
 
 1. A letter that's been printed is never changed.
-2. Perfectly timed sending at the starting speed always decodes exactly.
+2. Perfectly timed sending at the starting speed always decodes exactly. If it's the practice text, every letter is right, with no slip.
 3. A long pause never alters the speed estimate.
-4. A pattern outside the alphabet is shown as its dots and dashes, however long it is. If it's tapped clearly, that holds whatever was tapped before it, except where a change of speed or spacing is believed, in the pattern or next to it. The alphabet is never a reason to read a clear pattern as a change of speed, except for lone marks. README.md says which signals are clear, and each reading is held to its own estimates.
+4. A pattern that's read as outside the alphabet is shown as its dots and dashes, however long it is. A pattern that's clear, by the estimates of the reading that wins, is shown as it was tapped, whatever came before it, unless a change of speed or spacing is believed in it or next to it. Being outside the alphabet never counts against a clear pattern, except a lone mark. It can count against a pattern that begins at a new speed, so that change may be believed too early, inside the clear letter before it: CAT and a slow `.-` give `CAE[.-]`.
 5. The text is never far behind the key: the likeliest reading holds back at most 3 finished letters, and only the last 16 key-downs can still be revised.
-6. No dot or dash is lost or made up: each key-down that remains is in the text exactly once.
+6. No dot or dash is lost or made up: each key-down that remains is in the text exactly once. Stopping by Ctrl-C loses nothing that had been read in full.
 7. However shaky the sender has been, a silence that's as long as their letter gap, and far from their inner gap, is never inside a letter.
-8. Stopping by Ctrl-C loses nothing that had been read in full.
-9. A change of speed that lasts counts against no letter, and one that's undone at the next letter counts against the letter that had it. That's for a change that's read as a new speed. The letters of a slip in practice are the exception: they're measured by the estimates from before the slip, or not at all.
-10. The practice text never changes what's read, when it's printed, or the report's lines above the table.
-11. Each letter of the practice text is exactly one of these: right, in one slip, or not reached.
-12. Sending the practice text perfectly at the starting speed gets every letter right, with no slip.
-13. Bounce inside a key-down, or a stray click inside a silence, never changes the text, the report or the practice marks: they're those of the cleaned durations.
-14. A sending with no key-down or key-up of 10 ms or less is read just as if bounce weren't looked for.
-15. In practice, no letter is blamed for a gap where the text ends a word.
-16. A steady hand in README.md's range has its letters and its spaces right after 32 words of ordinary text, whatever was tapped before.
+8. The text, the report and the practice grades are exactly those of the cleaned durations. Cleaning takes out only bounce and stray clicks, which are 10 ms or less.
+9. A steady hand in README.md's range has its letters and its spaces right after 32 words of ordinary text, whatever was tapped before.
+10. A change of speed that lasts counts against no letter, and one that's undone at the next letter counts against the letter that had it. That's for a change that's read as a new speed. The letters of a slip in practice are the exception: they're measured by the estimates from before the slip, or not at all.
+11. The practice text never changes what's read, when it's printed, or the report's lines above the table.
+12. Each letter of the practice text is exactly one of these: right, in one slip, or not reached.
+13. In practice, no letter is blamed for a gap where the text ends a word.
 
 ## Other rules that a user would notice
 - A duration is from 1 ms to 10^12 ms, and the starting dot from 1 ms to a minute. Joining a key-down past 10^12 ms is a mistake too, at the piece that takes it there.
-- Bounce is 10 ms at every speed, and a `--dot` of 10 or less is accepted. README.md's exception for exactly perfect durations goes by each duration, since a live key can't show whether the rest will be perfect.
-- Two key-downs in a row are a mistake, however short they are. At a mistake, the text before it is printed, and there's no report.
+- At a mistake in the durations, the text before it is printed, and there's no report.
 - A comment ends only at a line feed. The alphabet may start with a byte-order mark, but the durations may not.
 - Silence before the first key-down or after the last is ignored. With no key-down that remains, nothing is printed.
 - A key-down is only read once it can't be joined to another: after over 10 ms of key-up, or at the end of the input, a mistake or Ctrl-C. The gap before it is read as soon as the key-down is over 10 ms.
