@@ -975,6 +975,123 @@ test "perfect one-letter words, a very long word and letters of dots are exact" 
   })
 }
 
+const short_words = "CQ CQ DE SAM CQ CQ DE SAM CQ CQ DE SAM"
+const short_gaps = Hand { letter_gap: 2.0, word_gap: 3.6 }
+
+test "a restart brings the spaces back, and the table keeps the faults before it" with scenarios {
+  with_tool(() => {
+    input = tapped(short_words, short_gaps)
+    stdout = """
+      CQCQDESAMCQCQDESAMCQCQ DE SAM
+
+      Speed: 100 ms a dot, from 100 at the start
+      Rhythm in dots: dash 3.0, inner gap 1.0, letter gap 2.0, word gap 3.6
+      Worst timed  Code  Sent  Off by  Main fault
+      S            --.      3      4%  gap after it 20% short
+      C            ..--     6      4%  gap after it 25% short
+      E            ...      3      3%  gap after it 34% long
+      A            .-.      3      3%  gap after it 18% short
+      M            .-.-     3      3%  gap after it 39% long
+
+      """
+    expect run_command("", input: input) == CommandResult { stdout }
+  })
+}
+
+test "practice counts the spaces lost before a restart, and blames no letter" with scenarios {
+  with_tool(() => {
+    input = tapped(short_words, short_gaps)
+    stdout = """
+      CQCQDESAMCQCQDESAMCQCQ DE SAM
+
+      Speed: 100 ms a dot, from 100 at the start
+      Rhythm in dots: dash 3.0, inner gap 1.0, letter gap 2.0, word gap 3.6
+      Worst timed  Code  Sent  Off by  Main fault
+      S            --.      3      4%  gap after it 20% short
+      C            ..--     6      4%  gap after it 25% short
+      A            .-.      3      3%  gap after it 18% short
+      D            ...-     3      3%  gap after it 20% short
+
+      Practice: 27 of 27 letters right
+      Spaces: 9 lost, 0 added
+
+      """
+    expect run_practice("{short_words}\n", input) == CommandResult { stdout }
+  })
+}
+
+test "the input may have no signs, key-ups in pieces, comments, tabs and CR LF" with scenarios {
+  with_tool(() => {
+    input = "# no signs, and key-ups in pieces\n"
+      + "300 100 300 100 300 -120 -180# H\r\n"
+      + "300\t100 100 100 100 -2000 -100\n"
+      + "100 100 300 100 100"
+    expect run_command("", input: input) == CommandResult { stdout: "HI\nA\n" + perfect_report() }
+  })
+}
+
+test "a long unknown pattern is exact, where perfect sending is as short as bounce" with scenarios {
+  with_tool(() => {
+    input = tapped("HI [.-.-.-.-.-.-.-.-.-.-]E", Hand { dot: 3.0 })
+    stdout = """
+      HI [.-.-.-.-.-.-.-.-.-.-]E
+
+      Speed: 3 ms a dot, from 3 at the start
+      Rhythm in dots: dash 3.0, inner gap 1.0, letter gap 3.0, word gap 7.0
+      Patterns outside the alphabet: 1
+      No letter was mistimed.
+
+      """
+    expect run_command("--dot 3", input: input) == CommandResult { stdout }
+  })
+}
+
+test "only the ten commonest slips are printed" with scenarios {
+  with_tool(() => {
+    input = tapped("THE 1SAM 2SAM 3SAM 4SAM 5SAM 6SAM 7SAM 8SAM 9SAM 0SAM ZSAM ZSAM")
+    stdout = """
+      THE 1SAM 2SAM 3SAM 4SAM 5SAM 6SAM 7SAM 8SAM 9SAM 0SAM ZSAM ZSAM
+
+      Speed: 100 ms a dot, from 100 at the start
+      Rhythm in dots: dash 3.0, inner gap 1.0, letter gap 3.0, word gap 7.0
+      No letter was mistimed.
+
+      Practice: 39 of 39 letters right
+      2x Z extra
+      1x 1 extra
+      1x 2 extra
+      1x 3 extra
+      1x 4 extra
+      1x 5 extra
+      1x 6 extra
+      1x 7 extra
+      1x 8 extra
+      1x 9 extra
+
+      """
+    expect run_practice("THE{" SAM".repeat(12)}\n", input) == CommandResult { stdout }
+  })
+}
+
+test "a duration that isn't a whole number is a mistake" with scenarios {
+  with_tool(() => {
+    input = tapped("HI") + "-700 +1.5 -100 +100\n"
+    problem = "expected whole milliseconds, such as +100 for a key-down or -100 for a key-up"
+    expect run_command("", input: input)
+      == CommandResult { exit_code: 1, stdout: "HI\n", stderr: "handkey: line 2: {problem}\n" }
+  })
+}
+
+test "a repeated code is refused at its line, counting comments" with scenarios {
+  with_tool(() => {
+    write_file("mine", "# mine\n.- A\n-. N\n.- B\n")
+    expect run_command("-a mine", input: "+100\n") == CommandResult {
+      exit_code: 2,
+      stderr: "handkey: can't use the alphabet: line 4: another letter already has this code\n",
+    }
+  })
+}
+
 const beginner: [u8] = embed "../examples/beginner.txt"
 const drill: [u8] = embed "../examples/drill.txt"
 const attempt: [u8] = embed "../examples/attempt.txt"
