@@ -4,16 +4,15 @@ import ./beam { Beam, Signal, estimates_after, kinds_of, perfect_kind, signals_o
 import ./level { Level }
 import ./recording { Recording }
 import ./report { Report }
+import ./restarter { Restarter }
 import ./rhythm { Kind, Rhythm }
 import ./speller { Speller }
-import ./survey { Survey }
 import ./transcript { Draft, draft_of, ends_with_mark, text_of }
 
 pub type Pipeline {
   pub readonly letters: Alphabet,
   pub readonly beam: Beam,
-  survey: Survey = Survey.new(),
-  is_doubted: Bool = false,  // A finding went against the estimates, and nothing has cleared them.
+  restarter: Restarter = Restarter.new(),
   speller: Speller,
   pub readonly timing: Report,
   pub readonly recording: Recording,
@@ -28,7 +27,7 @@ pub type Pipeline {
       draft_of(@letters, @kinds())
     }
   claim @timing.rhythm == estimates_after(@beam.settled)
-  claim @survey == survey_of(@beam.signals)
+  claim @restarter.survey == survey_of(@beam.signals)
   claim @timing.survey == survey_of(signals_of(@beam.settled))
 
   // The end of a line holds nothing back.
@@ -84,32 +83,13 @@ pub fn Pipeline.hear(edit self, is_mark: Bool, heard: Level, edit text: Text) {
   }
 
   @beam.hear(@letters, is_mark, heard)
-  @survey.add(is_mark, heard)
+  @restarter.hear(is_mark, heard)
   @is_line_ended = proof_only(false)
-  if @survey.is_due() { @check_estimates() }
+  if @restarter.survey.is_due() and @restarter.check(@rhythm()) is some(hand) {
+    @beam.restart(hand)
+  }
+
   while @beam.is_overdue() { @settle(edit text) }
-}
-
-// Restarts the estimates at the second finding that they'd misread. One isn't enough, since they
-// may have just followed a change that the survey has hardly seen.
-fn Pipeline.check_estimates(edit self) {
-  proved require @beam.pending > 0
-  claim @beam.signals == old @beam.signals
-  claim if (old @beam).is_in_time() { identical(@beam, old @beam) }
-
-  // A perfect sender is taken at their word, whatever their text is like.
-  estimates = @rhythm()
-  is_trusted = estimates == rhythm.perfect or @survey.bears_out(estimates)
-  finding = if is_trusted { none } else { @survey.finding() }
-  found = finding else {
-    @is_doubted = false
-    return
-  }
-
-  if found.is_misread_by(estimates) {
-    if @is_doubted { @beam.restart(found.hand) }
-    @is_doubted = not @is_doubted
-  }
 }
 
 // Settles all that's held back.
