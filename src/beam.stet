@@ -10,7 +10,10 @@ import ./alphabet { Alphabet, Node, lone_dash, off_tree, root }
 import ./costs { Shakiness }
 import ./level { Level, octave }
 import ./rhythm { Kind, Move, Rhythm, Verdict }
-import ./survey { Survey }
+import ./settled {
+  Settled, Signal, estimates_after, finished_letters, is_reading_of, kinds_of,
+  respects_clear_signals, signals_of, survey_of,
+}
 
 const width = 8
 
@@ -76,50 +79,6 @@ pub type Beam {
   claim every at in 0..@count {
     @trail().explains(@readings[at].history, @readings[at].rhythm)
   }
-
-pub data Settled {
-  move: Move,
-  heard: Level,
-  is_restart: Bool = false,  // After it, the estimates start again from a survey's finding.
-}
-
-pub spec data Signal { is_mark: Bool, heard: Level }
-
-pub spec fn is_reading_of(read: [Settled], signals: [Signal]) -> Bool {
-  read.size == signals.size and every at, signal in signals {
-    read[at].move.kind.is_mark == signal.is_mark and read[at].heard == signal.heard
-  }
-}
-
-pub spec fn kinds_of(read: [Settled]) -> [Kind] { read.map(signal => signal.move.kind) }
-
-pub spec fn signals_of(read: [Settled]) -> [Signal] {
-  read.map(signal => Signal { is_mark: signal.move.kind.is_mark, heard: signal.heard })
-}
-
-pub spec fn survey_of(signals: [Signal]) -> Survey {
-  latest = signals.last() else return Survey.new()
-  var so_far = survey_of(signals[..signals.size - 1])
-  so_far.add(latest.is_mark, latest.heard)
-  so_far
-}
-
-pub spec fn estimates_after(read: [Settled]) -> Rhythm {
-  latest = read.last() else return rhythm.perfect
-  if latest.is_restart and survey_of(signals_of(read)).finding() is some(found) {
-    return found.hand
-  }
-
-  estimates_after(read[..read.size - 1]).after(latest.move, latest.heard)
-}
-
-// Whether README.md's rule allows the way that each signal is read, by the estimates at that point.
-pub spec fn respects_clear_signals(read: [Settled]) -> Bool {
-  opaque
-  every at, signal in read {
-    not estimates_after(read[..at]).rules_out(signal.move, signal.heard, 1299, 1701)
-  }
-}
 
 // The lower of the two bits, for each of this many signals.
 spec fn lower_bits(signals: Int) -> u64 {
@@ -187,10 +146,6 @@ pub spec fn Beam.likeliest(self) -> [Settled] { @trail().read(@readings[0].histo
 
 // The signals that can still be revised, as the cheapest reading has them.
 pub spec fn Beam.held(self) -> [Settled] { @trail().unpack(@readings[0].history, @pending) }
-
-pub spec fn finished_letters(signals: [Settled]) -> Int {
-  signals.count(signal => signal.move.kind is :letter_gap | :word_gap)
-}
 
 pub fn Beam.new() -> Beam {
   claim result.is_in_time() and result.signals.is_empty()

@@ -2,11 +2,12 @@
 // from the durations to the text. Which signals are clear is worked out here, in plain ratios.
 import random
 import ./alphabet { Alphabet }
-import ./beam { Beam, Settled }
+import ./beam { Beam }
 import ./decoder { Decoder }
 import ./level
 import ./rhythm { Kind, Move, Rhythm }
 import ./sender { Hand, passage }
+import ./settled { Settled }
 
 const built_in: [u8] = embed "../alphabets/built-in.txt"
 const morse: [u8] = embed "../alphabets/morse.txt"

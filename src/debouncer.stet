@@ -2,10 +2,10 @@
 part guarantees, proofs/debouncer
 
 import ./alphabet { Alphabet, utf8 }
-import ./beam { Settled, Signal, kinds_of }
 import ./decoder { Decoder, exact_length_is_perfect }
 import ./level { Milliseconds, StartingDot, length }
 import ./rhythm { Kind, Rhythm }
+import ./settled { Settled, Signal, kinds_of }
 import ./transcript { read_back, text_of }
 
 const max_bounce = 10  // in milliseconds

@@ -1,11 +1,12 @@
 // Takes key-downs and key-ups one at a time, and adds to the text as letters are settled.
 import ./alphabet { Alphabet }
-import ./beam { Signal, kinds_of }
+import ./beam
 import ./level { Milliseconds, StartingDot, length }
 import ./marks { Marks }
 import ./pipeline { Pipeline }
 import ./practice { Meant }
 import ./rhythm { Kind, Rhythm }
+import ./settled { Signal, finished_letters, kinds_of }
 
 // What was heard last. A key-up may come in pieces, so it's only a gap once a key-down ends it.
 pub type Latest =
@@ -20,7 +21,7 @@ pub type Decoder {
   pub readonly latest: Latest = :nothing,
 }
   // Fewer than 32 signals can still be revised, and they finish at most 3 letters.
-  claim @pipeline.beam.held().size < 32 and beam.finished_letters(@pipeline.beam.held()) <= 3
+  claim @pipeline.beam.held().size < 32 and finished_letters(@pipeline.beam.held()) <= 3
   claim @pipeline.is_line_ended == (@latest is :nothing)
   claim @latest is :nothing or @pipeline.is_after_mark() == (@latest is not :gap)
 

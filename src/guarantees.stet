@@ -18,14 +18,14 @@ pub fn decode_any_sending(
     result.text.bytes == utf8(text_of(letters, kinds_of(result.read)))
   }
 
-  claim if succeeds { beam.respects_clear_signals(result.read) }
+  claim if succeeds { settled.respects_clear_signals(result.read) }
 
   // However shaky the sender, a silence inside a letter is never both as long as their letter gap
   // and far from their inner gap.
   claim if succeeds {
     every at, signal in result.read {
       if signal.move is :inner_gap {
-        not is_long_silence(beam.estimates_after(result.read[..at]), signal.heard)
+        not is_long_silence(settled.estimates_after(result.read[..at]), signal.heard)
       }
     }
   }
@@ -37,7 +37,7 @@ pub fn decode_any_sending(
   }
 
   // The report's speed and rhythm come from those signals alone.
-  claim if succeeds { result.reported == beam.estimates_after(result.read) }
+  claim if succeeds { result.reported == settled.estimates_after(result.read) }
 
   // Two key-downs in a row are refused, and so is one that's joined past the limit, but nothing
   // else.
@@ -108,7 +108,7 @@ spec fn is_long_silence(estimates: Rhythm, heard: Int) -> Bool {
 }
 
 proof fn marks_are_read_as_marks(read: [Settled], signals: [Signal]) {
-  require beam.is_reading_of(read, signals)
+  require settled.is_reading_of(read, signals)
   claim transcript.marks_among(kinds_of(read)).size == signals.count(signal => signal.is_mark)
 
   if not read.is_empty() {

@@ -1,11 +1,12 @@
 // Carries measured signals through the beam, and into the text, the report and the recording.
 import ./alphabet { Alphabet, utf8 }
-import ./beam { Beam, Signal, estimates_after, kinds_of, perfect_kind, signals_of, survey_of }
+import ./beam { Beam, perfect_kind }
 import ./level { Level }
 import ./recording { Recording }
 import ./report { Report }
 import ./restarter { Restarter }
 import ./rhythm { Kind, Rhythm }
+import ./settled { Signal, estimates_after, kinds_of, signals_of, survey_of }
 import ./speller { Speller }
 import ./transcript { Draft, draft_of, ends_with_mark, text_of }
 
@@ -128,7 +129,7 @@ fn Pipeline.settle(edit self, edit text: Text) {
   claim @beam.is_in_time() == (old @beam).is_in_time()
 
   signal = @beam.settle()
-  proof beam.survey_grows((old @beam).settled, signal)
+  proof settled.survey_grows((old @beam).settled, signal)
   @timing.add(signal)
   @recording.add(signal)
   if signal.move.kind is :letter_gap | :word_gap {

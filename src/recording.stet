@@ -1,5 +1,5 @@
 // Keeps the first letters that are read, with their signals, so that they can be marked at the end.
-import ./beam { Settled }
+import ./settled { Settled }
 
 // A letter, by its position in the alphabet, or a pattern outside it. Its signals end with the gap
 // after it, unless that was a long pause or the end of the input.

@@ -8,9 +8,9 @@
 // of that letter is judged against the rhythm from just before it.
 import unicode
 import ./alphabet { Alphabet }
-import ./beam { Settled }
 import ./level { StartingDot }
 import ./rhythm { Kind, Rhythm }
+import ./settled { Settled }
 import ./survey { Survey }
 
 const max_rows = 5

@@ -162,7 +162,3 @@ proof fn restart_is_explained(trail: Trail, reading: Reading, signals: [Signal],
   prove every at in 0..after.size { after[..at] == before[..at] }
   prove signals_of(after) == signals
 }
-
-pub proof fn survey_grows(read: [Settled], signal: Settled) {
-  claim signals_of(read + [signal])[..read.size] == signals_of(read)
-}
