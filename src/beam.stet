@@ -12,7 +12,7 @@ import ./level { Level, octave }
 import ./rhythm { Kind, Move, Rhythm, Verdict }
 import ./settled {
   Settled, Signal, estimates_after, finished_letters, is_reading_of, kinds_of,
-  respects_clear_signals, signals_of, survey_of,
+  respects_clear_signals, restarts_are_surveyed, signals_of, survey_of,
 }
 
 const width = 8
@@ -60,8 +60,8 @@ pub type Beam {
   readings: [Reading; width],  // The first `count` are alive, with the cheapest first.
   count: Int = 1,
   shakiness: Shakiness,
-  levels: [Level; window] = [0; window],       // a ring of the latest signals
-  restarts: [Bool; window] = [false; window],  // in the same slots
+  levels: [Level; window] = [0; window],         // a ring of the latest signals
+  restarts: [Rhythm?; window] = [none; window],  // in the same slots
   next_slot: Int = 0,
   pub readonly pending: Int = 0,  // how many signals aren't settled yet
   pending_gaps: u64 = 0,  // has the lower of a signal's two bits set if it's such a gap
@@ -89,7 +89,7 @@ spec fn lower_bits(signals: Int) -> u64 {
 spec data Trail {
   settled: List<Settled>,
   levels: [Level; window],
-  restarts: [Bool; window],
+  restarts: [Rhythm?; window],
   next_slot: Int,
   pending: Int,
   pending_gaps: u64,
@@ -118,7 +118,7 @@ spec fn Trail.signal(self, history: u64, age: Int) -> Settled {
   Settled {
     move: moves(bits_at(@pending_gaps, age) % 2 == 0)[bits_at(history, age)],
     heard: @levels[(@next_slot - 1 - age).floor_mod(window)],
-    is_restart: @restarts[(@next_slot - 1 - age).floor_mod(window)],
+    restart: @restarts[(@next_slot - 1 - age).floor_mod(window)],
   }
 }
 
@@ -139,7 +139,9 @@ spec fn Trail.read(self, history: u64) -> [Settled] {
 
 spec fn Trail.explains(self, history: u64, estimates: Rhythm) -> Bool {
   opaque
-  estimates == estimates_after(@read(history)) and respects_clear_signals(@read(history))
+  estimates == estimates_after(@read(history))
+    and respects_clear_signals(@read(history))
+    and restarts_are_surveyed(@read(history))
 }
 
 pub spec fn Beam.likeliest(self) -> [Settled] { @trail().read(@readings[0].history) }
@@ -254,7 +256,7 @@ pub fn Beam.hear(edit self, letters: Alphabet, is_mark: Bool, heard: Level) {
   error = parents[parent_of(best)].rhythm.error(move.kind, heard)
   @shakiness.add(if move.is_jump { 0 } else { error })
   @levels[@next_slot] = heard
-  @restarts[@next_slot] = false
+  @restarts[@next_slot] = none
   @next_slot = (@next_slot + 1) % window
   @pending += 1
   @pending_gaps = (@pending_gaps <<% 2) | u64(not is_mark)
@@ -471,7 +473,7 @@ pub fn Beam.settle(edit self) -> Settled {
 
   @count = kept
   move = if is_gap { gaps[choice] } else { marks[choice] }
-  signal = Settled { move, heard: @levels[slot], is_restart: @restarts[slot] }
+  signal = Settled { move, heard: @levels[slot], restart: @restarts[slot] }
   @settled = proof_only(@settled + [signal])
   proof {
     prove signal == trail.signal(@readings[0].history, @pending)
@@ -510,7 +512,7 @@ pub fn Beam.restart(edit self, hand: Rhythm) {
   claim @signals == old @signals and @settled == old @settled
 
   proof restart_is_explained(@trail(), @readings[0], @signals, hand)
-  @restarts[(@next_slot - 1).floor_mod(window)] = true
+  @restarts[(@next_slot - 1).floor_mod(window)] = hand
   @readings[0].rhythm = hand
   @count = 1
 }

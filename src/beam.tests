@@ -41,6 +41,19 @@ test "settling a signal drops the readings that disagree" {
   expect beam.count == 1
 }
 
+test "a restart is settled with the signal that it came after" {
+  letters = alphabet.parse(four_letters)
+  hand = rhythm.perfect.after(:dot_at_new_speed, octave)
+  var beam = after(letters, [100, 100, 170])
+  beam.restart(hand)
+  expect beam.count == 1 and beam.rhythm(letters) == hand
+
+  beam.hear(letters, false, octave)
+  for at in 0..4 {
+    expect beam.settle().restart == if at == 2 { hand } else { none }
+  }
+}
+
 test "a fourth finished letter is overdue" {
   letters = alphabet.parse(four_letters)
   durations = List.filled_by(16, at => if at % 4 == 3 { 300 } else { 100 })

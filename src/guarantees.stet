@@ -36,8 +36,10 @@ pub fn decode_any_sending(
       == joined(strokes, dot).count(down => remains(down, dot))
   }
 
-  // The report's speed and rhythm come from those signals alone.
+  // The report's speed and rhythm come from those signals alone, as they were read or as a survey
+  // found them.
   claim if succeeds { result.reported == settled.estimates_after(result.read) }
+  claim if succeeds { settled.restarts_are_surveyed(result.read) }
 
   // Two key-downs in a row are refused, and so is one that's joined past the limit, but nothing
   // else.

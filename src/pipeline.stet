@@ -6,7 +6,7 @@ import ./recording { Recording }
 import ./report { Report }
 import ./restarter { Restarter }
 import ./rhythm { Kind, Rhythm }
-import ./settled { Signal, estimates_after, kinds_of, signals_of, survey_of }
+import ./settled { Signal, estimates_after, kinds_of, survey_of }
 import ./speller { Speller }
 import ./transcript { Draft, draft_of, ends_with_mark, text_of }
 
@@ -29,7 +29,6 @@ pub type Pipeline {
     }
   claim @timing.rhythm == estimates_after(@beam.settled)
   claim @restarter.survey == survey_of(@beam.signals)
-  claim @timing.survey == survey_of(signals_of(@beam.settled))
 
   // The end of a line holds nothing back.
   claim if @is_line_ended {
@@ -129,7 +128,6 @@ fn Pipeline.settle(edit self, edit text: Text) {
   claim @beam.is_in_time() == (old @beam).is_in_time()
 
   signal = @beam.settle()
-  proof settled.survey_grows((old @beam).settled, signal)
   @timing.add(signal)
   @recording.add(signal)
   if signal.move.kind is :letter_gap | :word_gap {

@@ -11,7 +11,6 @@ import ./alphabet { Alphabet }
 import ./level { StartingDot }
 import ./rhythm { Kind, Rhythm }
 import ./settled { Settled }
-import ./survey { Survey }
 
 const max_rows = 5
 
@@ -30,7 +29,6 @@ type NewSpeed {
 
 pub type Report {
   pub readonly rhythm: Rhythm,  // follows the settled signals, and so trails the beam's
-  pub readonly survey: Survey,  // of the settled signals too
   current: Tally,               // for the letter that's being spelled
   by_letter: List<Tally>,       // in the alphabet's order
   new_speed: NewSpeed? = none,  // for the latest letter or pattern
@@ -40,7 +38,6 @@ pub type Report {
 pub fn Report.new(letters: Alphabet) -> Report {
   Report {
     rhythm: rhythm.perfect,
-    survey: Survey.new(),
     current: Tally {},
     by_letter: List.filled(letters.letters.size, Tally {}),
   }
@@ -62,11 +59,7 @@ pub inline fn Report.add(edit self, signal: Settled) {
 }
 
 // Learns from a signal without counting it for any letter.
-pub inline fn Report.follow(edit self, signal: Settled) {
-  @rhythm = @rhythm.after(signal.move, signal.heard)
-  @survey.add(signal.move.kind.is_mark, signal.heard)
-  if signal.is_restart and @survey.finding() is some(found) { @rhythm = found.hand }
-}
+pub inline fn Report.follow(edit self, signal: Settled) { @rhythm = signal.teach(@rhythm) }
 
 // Blames the letter before, if this first key-down undoes its speed.
 fn Report.start_letter(edit self, first: Settled) {

@@ -1,4 +1,7 @@
-// A signal as it was finally read, and what a run of them makes of the estimates.
+// A signal as it was finally read.
+//
+// The settled estimates come from these alone. They start out perfect, and each signal either
+// teaches them or brings the ones that they restart from.
 import ./level { Level }
 import ./rhythm { Kind, Move, Rhythm }
 import ./survey { Survey }
@@ -6,8 +9,15 @@ import ./survey { Survey }
 pub data Settled {
   move: Move,
   heard: Level,
-  is_restart: Bool = false,  // After it, the estimates start again from a survey's finding.
+  restart: Rhythm? = none,  // what a survey found, if the estimates start again after this signal
 }
+
+// Returns the estimates after this signal, given those from before it.
+pub fn Settled.teach(self, estimates: Rhythm) -> Rhythm {
+  @restart else estimates.after(@move, @heard)
+}
+
+// The rest is terms for claims.
 
 // A signal as it was heard, before any reading.
 pub spec data Signal { is_mark: Bool, heard: Level }
@@ -33,11 +43,15 @@ pub spec fn survey_of(signals: [Signal]) -> Survey {
 
 pub spec fn estimates_after(read: [Settled]) -> Rhythm {
   latest = read.last() else return rhythm.perfect
-  if latest.is_restart and survey_of(signals_of(read)).finding() is some(found) {
-    return found.hand
-  }
-
+  if latest.restart is some(hand) { return hand }
   estimates_after(read[..read.size - 1]).after(latest.move, latest.heard)
+}
+
+// Whether each restart is from the hand that a survey finds in the signals up to it.
+pub spec fn restarts_are_surveyed(read: [Settled]) -> Bool {
+  latest = read.last() else return true
+  restarts_are_surveyed(read[..read.size - 1])
+    and (latest.restart is none or latest.restart == survey_of(signals_of(read)).finding()?.hand)
 }
 
 // Whether README.md's rule allows the way that each signal is read, by the estimates at that point.
@@ -46,10 +60,6 @@ pub spec fn respects_clear_signals(read: [Settled]) -> Bool {
   every at, signal in read {
     not estimates_after(read[..at]).rules_out(signal.move, signal.heard, 1299, 1701)
   }
-}
-
-pub proof fn survey_grows(read: [Settled], signal: Settled) {
-  claim signals_of(read + [signal])[..read.size] == signals_of(read)
 }
 
 pub spec fn finished_letters(signals: [Settled]) -> Int {

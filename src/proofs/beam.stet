@@ -37,7 +37,7 @@ spec fn Trail.hearing(self, is_mark: Bool, heard: Level) -> Trail {
 
   var levels = @levels, restarts = @restarts
   levels[@next_slot] = heard
-  restarts[@next_slot] = false
+  restarts[@next_slot] = none
   Trail {
     settled: @settled,
     levels,
@@ -72,10 +72,10 @@ proof fn hearing_appends(trail: Trail, history: u64, is_mark: Bool, heard: Level
 proof fn one_more_signal(read: [Settled], signal: Settled) {
   spec estimates = estimates_after(read)
 
-  require respects_clear_signals(read) and not signal.is_restart
+  require respects_clear_signals(read) and restarts_are_surveyed(read) and signal.restart is none
   require rhythm.allows(estimates.judge(signal.move.kind.is_mark, signal.heard), signal.move)
 
-  claim respects_clear_signals(read + [signal])
+  claim respects_clear_signals(read + [signal]) and restarts_are_surveyed(read + [signal])
   claim estimates_after(read + [signal]) == estimates.after(signal.move, signal.heard)
 
   rhythm.judging_follows_the_rule(estimates, signal.move, signal.heard)
@@ -137,28 +137,28 @@ proof fn settling_changes_nothing(trail: Trail, cheapest: u64, reading: Reading)
   prove every age in 0..next.pending { next.signal(history, age) == trail.signal(history, age) }
 }
 
-spec fn Trail.restarting(self) -> Trail {
+spec fn Trail.restarting(self, hand: Rhythm) -> Trail {
   var restarts = @restarts
-  restarts[(@next_slot - 1).floor_mod(window)] = true
+  restarts[(@next_slot - 1).floor_mod(window)] = hand
   Trail { ..self, restarts }
 }
 
 // A restart comes after the newest signal, so each signal is still judged by the same estimates.
 proof fn restart_is_explained(trail: Trail, reading: Reading, signals: [Signal], hand: Rhythm) {
   spec before = trail.read(reading.history)
-  spec after = trail.restarting().read(reading.history)
+  spec after = trail.restarting(hand).read(reading.history)
 
   require 0 < trail.pending <= window and trail.explains(reading.history, reading.rhythm)
   require is_reading_of(before, signals) and survey_of(signals).finding()?.hand == hand
 
-  claim is_reading_of(after, signals) and trail.restarting().explains(reading.history, hand)
+  claim is_reading_of(after, signals) and trail.restarting(hand).explains(reading.history, hand)
 
   spec newest = before.size - 1
   prove every age in 1..window {
-    trail.restarting().signal(reading.history, age) == trail.signal(reading.history, age)
+    trail.restarting(hand).signal(reading.history, age) == trail.signal(reading.history, age)
   }
 
-  prove after == before[..newest] + [Settled { ..before[newest], is_restart: true }]
+  prove after == before[..newest] + [Settled { ..before[newest], restart: hand }]
   prove every at in 0..after.size { after[..at] == before[..at] }
   prove signals_of(after) == signals
 }
