@@ -5,8 +5,10 @@ import ./level { Milliseconds, StartingDot, length }
 import ./marks { Marks }
 import ./pipeline { Pipeline }
 import ./practice { Meant }
+import ./report { summary, worst_letters }
 import ./rhythm { Kind, Rhythm }
 import ./settled { Signal, finished_letters, kinds_of }
+import ./tally { Tally }
 
 // What was heard last. A key-up may come in pieces, so it's only a gap once a key-down ends it.
 pub type Latest =
@@ -60,15 +62,23 @@ pub fn Decoder.new(
 
 pub fn Decoder.rhythm(self) -> Rhythm { @pipeline.rhythm() }
 
-// Covers the letters that have been printed.
-pub fn Decoder.report(self) -> Text { @pipeline.timing.write(@pipeline.letters, @dot) }
+// Covers the letters that have been printed, and is empty if there are none.
+pub fn Decoder.report(self) -> Text {
+  totals = @pipeline.logbook.totals
+  if totals.is_empty() { "" } else { @report_on(totals.by_letter()) }
+}
 
 // Marks the letters that were recorded. The decoder only meets the practice text here, when it has
 // done its reading.
 pub fn Decoder.marked_report(self, text: [Meant]) -> Text {
-  if @pipeline.timing.is_empty() { return "" }
-  marked = Marks(@pipeline.letters, text, @pipeline.recording)
-  @pipeline.timing.summary(@dot) + marked.timing().worst_letters(@pipeline.letters) + marked.write()
+  if @pipeline.logbook.totals.is_empty() { return "" }
+  marked = Marks(@pipeline.letters, text, @pipeline.logbook.recording)
+  @report_on(marked.by_letter()) + marked.write()
+}
+
+fn Decoder.report_on(self, tallies: [Tally]) -> Text {
+  summary(@pipeline.logbook.estimates, @dot, @pipeline.logbook.totals.unknown_patterns)
+    + worst_letters(@pipeline.letters, tallies)
 }
 
 // Ends the silence before a key-down, so that the text needn't wait for that key-down's length.

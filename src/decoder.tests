@@ -400,7 +400,7 @@ test "a long pause leaves the estimates alone, and its length changes nothing la
   long.feed(later + [-level.max_milliseconds], edit long_text)
   expect short_text == long_text and short.report() == long.report()
 
-  // The report replays the settled signals, and has to arrive at the same speed.
+  // The logbook follows the settled signals, and has to arrive at the same speed.
   dot = 100.0 * level.to_ratio(F64(short.rhythm().dot))
   expect short.report().contains("Speed: {dot.to_fixed(0)} ms")
 }
@@ -435,7 +435,7 @@ test "the first letters are recorded as they're printed, and that changes nothin
   decoder.end_line(edit text)
   expect text == plain_text and decoder.report() == plain.report()
 
-  recording = decoder.pipeline.recording
+  recording = decoder.pipeline.logbook.recording
   var recorded = ""
   for sent in recording.sent {
     recorded.add(
@@ -445,11 +445,19 @@ test "the first letters are recorded as they're printed, and that changes nothin
     if sent.ends_word() { recorded.push(' ') }
   }
 
-  if recording.next_key_down is some(next) {
-    expect next.move.kind.is_mark and recording.sent.size == limit
+  if recording.is_cut_short() {
+    expect recording.sent.size == limit
     expect text.replace("\n", " ").starts_with(recorded) and recorded.size < text.size
   } else {
     expect recorded == text.replace("\n", " ") and recording.sent.size <= limit
+  }
+
+  // The last one answers for just what it would with no limit.
+  var whole = Decoder(letters, 100, 100), whole_text = ""
+  whole.feed(flailing(seed, 100), edit whole_text)
+  whole.end_line(edit whole_text)
+  for at in 0..recording.sent.size {
+    expect recording.tally(at) == whole.pipeline.logbook.recording.tally(at)
   }
 }
 

@@ -75,7 +75,7 @@ pub fn decode_any_sending(
     marks_are_read_as_marks(read, decoder.signals())
   }
 
-  Decoded { text, reported: decoder.pipeline.timing.rhythm, read: proof_only(read) }
+  Decoded { text, reported: decoder.pipeline.logbook.estimates, read: proof_only(read) }
 }
 
 spec fn has_two_key_downs_in_a_row(strokes: [Stroke]) -> Bool {

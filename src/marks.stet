@@ -3,8 +3,8 @@ import ./alphabet { Alphabet }
 import ./lineup { Stretch }
 import ./practice { Meant }
 import ./recording { Recording, Sent }
-import ./report { Report }
 import ./rhythm { Kind }
+import ./tally { Tally }
 
 // Only this many of the letters that are read are marked.
 pub const max_letters = 4000
@@ -44,53 +44,45 @@ fn Marks.sides(self, stretch: Stretch) -> Sides {
 
 pub fn Marks.write(self) -> Text {
   var text = "\n" + @score() + @spaces() + @commonest_slips()
-  if @recording.next_key_down is not none {
-    text.add("Only the first {@recording.limit} were marked.\n")
-  }
+  if @recording.is_cut_short() { text.add("Only the first {@recording.limit} were marked.\n") }
 
   text
 }
 
-// Plays the recording into a new report, which blames the letters that were meant. It hears every
-// signal, so its estimates are those that the sender had at the time.
-pub fn Marks.timing(self) -> Report {
-  var timing = Report(@letters)
+// Returns tallies that blame the letters that were meant, in the alphabet's order.
+pub fn Marks.by_letter(self) -> List<Tally> {
+  var tallies = List.filled(@letters.letters.size, Tally {})
   for stretch in @stretches {
     sides = @sides(stretch)
-    if not stretch.is_right and sides.fault(@letters) is :wrong_gaps | :wrong_lengths {
-      sides.measure_as_meant(@letters, edit timing)
-    }
-
-    for at, letter in sides.sent {
-      ends_word = stretch.is_right and sides.meant[at].ends_word
-      for signal in letter.signals {
-        is_lost_space = ends_word and signal.move.kind is :letter_gap
-        if is_lost_space { timing.follow(signal) } else { timing.add(signal) }
+    if stretch.is_right {
+      for at, letter in sides.meant {
+        var tally = @recording.tally(stretch.read.start + at)
+        if letter.ends_word { tally.leave_out(:letter_gap) }  // That would be a lost space.
+        tallies[letter.position].add(tally)
       }
-
-      timing.end_letter(if stretch.is_right { letter.position } else { none })
+    } else if sides.fault(@letters) is :wrong_gaps | :wrong_lengths {
+      sides.measure_as_meant(@letters, edit tallies)
     }
   }
 
-  if @recording.next_key_down is some(signal) { timing.add(signal) }
-  timing
+  tallies
 }
 
-// Call this before the report hears the slip, whose sides have to have equally many marks.
-fn Sides.measure_as_meant(self, letters: Alphabet, edit timing: Report) {
+// Measures a slip by the estimates from before it. Its sides have to have equally many marks.
+fn Sides.measure_as_meant(self, letters: Alphabet, edit tallies: List<Tally>) {
+  estimates = @sent[0].timing.before
   signals = @sent.flat_map(letter => letter.signals)
   var at = 0
   for letter in @meant {
-    var errors = List<(Kind, Int)>()
+    edit tally = tallies[letter.position]
+    tally.times_sent += 1
     for kind in letter.kinds(letters) {
       // A long pause, or the end of the input, leaves no signal where the text has a gap.
       signal = signals.get(at) else continue
-      if signal.move.kind.is_mark != kind.is_mark { continue }
-      if kind is not :word_gap { errors.push((kind, timing.rhythm.error(kind, signal.heard))) }
+      if signal.kind.is_mark != kind.is_mark { continue }
+      tally.add_signal(kind, estimates.error(kind, signal.heard))
       at += 1
     }
-
-    timing.add_misread(letter.position, errors)
   }
 }
 

@@ -1,9 +1,8 @@
-// Carries measured signals through the beam, and into the text, the report and the recording.
+// Carries measured signals through the beam, and into the text and the logbook.
 import ./alphabet { Alphabet, utf8 }
 import ./beam { Beam, perfect_kind }
 import ./level { Level }
-import ./recording { Recording }
-import ./report { Report }
+import ./logbook { Logbook }
 import ./restarter { Restarter }
 import ./rhythm { Kind, Rhythm }
 import ./settled { Signal, estimates_after, kinds_of, survey_of }
@@ -15,11 +14,10 @@ pub type Pipeline {
   pub readonly beam: Beam,
   restarter: Restarter = Restarter.new(),
   speller: Speller,
-  pub readonly timing: Report,
-  pub readonly recording: Recording,
+  pub readonly logbook: Logbook,
   pub readonly is_line_ended: ProofOnly<Bool> = proof_only(true),
 }
-  // The text spells the settled signals, and the report has the estimates that they teach.
+  // The text spells the settled signals, and the logbook has the estimates that they teach.
   claim @speller.fits(@letters)
   claim @speller.draft
     == if @is_line_blank() {
@@ -27,7 +25,7 @@ pub type Pipeline {
     } else {
       draft_of(@letters, @kinds())
     }
-  claim @timing.rhythm == estimates_after(@beam.settled)
+  claim @logbook.estimates == estimates_after(@beam.settled)
   claim @restarter.survey == survey_of(@beam.signals)
 
   // The end of a line holds nothing back.
@@ -65,9 +63,8 @@ spec fn Pipeline.is_line_blank(self) -> Bool {
 pub fn Pipeline.new(take letters: Alphabet, letters_to_record: Size) -> Pipeline {
   claim result.is_line_ended and result.beam.signals.is_empty() and result.printed().is_empty()
 
-  timing = Report(letters)
-  recording = Recording(letters_to_record)
-  Pipeline { letters, beam: Beam.new(), speller: Speller.new(), timing, recording }
+  logbook = Logbook(letters, letters_to_record)
+  Pipeline { letters, beam: Beam.new(), speller: Speller.new(), logbook }
 }
 
 pub fn Pipeline.rhythm(self) -> Rhythm { @beam.rhythm(@letters) }
@@ -113,14 +110,12 @@ pub fn Pipeline.end_line(edit self, edit text: Text) {
     @settle(edit text)
   }
 
-  position = @speller.letter(@letters)
-  @timing.end_letter(position)
-  @recording.end_letter(position)
+  @logbook.end_letter(@speller.letter(@letters))
   @speller.end_line(@letters, edit text)
   @is_line_ended = proof_only(true)
 }
 
-// Moves the oldest signal out of the beam, and into the text, the report and the recording.
+// Moves the oldest signal out of the beam, and into the text and the logbook.
 fn Pipeline.settle(edit self, edit text: Text) {
   claim text.starts_with(old text)
   claim @printed() == (old self).printed() + text.bytes[old text.size..]
@@ -128,13 +123,7 @@ fn Pipeline.settle(edit self, edit text: Text) {
   claim @beam.is_in_time() == (old @beam).is_in_time()
 
   signal = @beam.settle()
-  @timing.add(signal)
-  @recording.add(signal)
-  if signal.move.kind is :letter_gap | :word_gap {
-    position = @speller.letter(@letters)
-    @timing.end_letter(position)
-    @recording.end_letter(position)
-  }
-
+  @logbook.add(signal)
+  if signal.move.kind is :letter_gap | :word_gap { @logbook.end_letter(@speller.letter(@letters)) }
   @speller.add(@letters, signal.move.kind, edit text)
 }
