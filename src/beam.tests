@@ -1,7 +1,7 @@
 import random
-import ./sender { Hand, passage }
+import ./decoding { alphabet_of }
+import ./sender { Hand, built_in, morse, passage }
 
-const morse: [u8] = embed "../alphabets/morse.txt"
 const four_letters = ".- A\n-. N\n.. I\n-- M"
 
 // Hears marks and gaps in turn, starting with a mark, where a dot is 100 ms.
@@ -128,8 +128,8 @@ test "a clear pattern is read as it was tapped, whatever came before it" (
   is_morse: Bool,
 ) {
   var rng = random.new(seed)
-  codes = if is_morse { sender.codes_of(morse) } else { sender.codes_of() }
-  letters = if is_morse { alphabet.parse(morse.utf8_lossy()) } else { alphabet.built_in() }
+  file = if is_morse { morse } else { built_in }
+  (codes, letters) = (sender.codes_of(file), alphabet_of(file))
   var checked = 0
   for _ in 0..20 {
     var beam = Beam.new(), settled = List<Settled>()

@@ -3,16 +3,17 @@
 import random
 import ./alphabet { Alphabet }
 import ./beam { Beam }
-import ./decoder { Decoder }
+import ./decoding { alphabet_of, decode }
 import ./level
 import ./rhythm { Kind, Move, Rhythm }
-import ./sender { Hand, passage }
+import ./sender { Hand, built_in, morse, passage }
 import ./settled { Settled }
 
-const built_in: [u8] = embed "../alphabets/built-in.txt"
-const morse: [u8] = embed "../alphabets/morse.txt"
-
 data Tap { kind: Kind, duration: Int }
+
+fn durations_of(taps: [Tap]) -> List<Int> {
+  taps.map(tap => if tap.kind.is_mark { tap.duration } else { -tap.duration })
+}
 
 // Returns an estimate in milliseconds, for a starting dot of 100.
 fn expected_ms(estimates: Rhythm, kind: Kind) -> F64 {
@@ -79,21 +80,6 @@ fn tap_closely(marks: Str, start: Rhythm, spread: F64, edit rng: random.Rng) -> 
   taps
 }
 
-// Key-downs and key-ups take turns.
-fn decode(letters: Alphabet, durations: [Int]) -> Text {
-  var decoder = Decoder(letters, 100), text = ""
-  for at, duration in durations {
-    if at % 2 == 0 {
-      decoder.key_down(duration, edit text)
-    } else {
-      decoder.key_up(duration.abs(), edit text)
-    }
-  }
-
-  decoder.end_line(edit text)
-  text
-}
-
 // Returns how each duration is read in the end. A long pause isn't read at all.
 fn settle_all(letters: Alphabet, durations: [Int]) -> List<Settled?> {
   var beam = Beam.new(), settled = List<Settled?>()
@@ -126,7 +112,7 @@ fn estimates_at(letters: Alphabet, durations: [Int], count: Int) -> Rhythm {
 test "a clear pattern is shown as it was tapped, whatever came before it" {
   set_time_limit(120s)
   file = each(built_in, morse)
-  (codes, letters) = (sender.codes_of(file), alphabet.parse(file.utf8_lossy()))
+  (codes, letters) = (sender.codes_of(file), alphabet_of(file))
   var rng = random.new(1), checked = 0, checked_after_revision = 0, lost = 0
   for _ in 0..10_000 {
     hand = Hand { letter_gap: 2.0 + 2.0 * rng.float(), jitter: 0.4 * rng.float() }
@@ -135,10 +121,10 @@ test "a clear pattern is shown as it was tapped, whatever came before it" {
     at_first = estimates_at(letters, before, before.size)
     marks = draw_marks(edit rng)
     taps = tap_closely(marks, at_first, if rng.chance(0.5) { 1.29 } else { 1.05 }, edit rng)
-    durations = before + taps.map(tap => tap.duration)
+    durations = before + durations_of(taps)
     letter = codes.keys().first_where(name => codes[name] == marks)
-    ending = if letter is some(name) { "{name}\n" } else { "[{marks}]\n" }
-    text = decode(letters, durations)
+    ending = if letter is some(name) { "{name}" } else { "[{marks}]" }
+    text = decode(durations, file)
 
     // The pattern may have revised the letters before it, and the estimates with them.
     in_the_end = estimates_at(letters, durations, before.size)
@@ -174,9 +160,9 @@ test "a clear pattern is shown between two shaky letters" {
     for tap in taps { estimates = tap.teach(estimates) }
     taps.push(tap_closely(".", estimates, 1.15, edit rng)[0])  // the gap after the pattern
 
-    durations = before + taps.map(tap => tap.duration) + hand.tap(words, rng.below(1 << 30))
+    durations = before + durations_of(taps) + hand.tap(words, rng.below(1 << 30))
     if are_clear(taps, estimates_at(letters, durations, before.size)) {
-      expect decode(letters, durations).contains("[{marks}]")
+      expect decode(durations).contains("[{marks}]")
       checked += 1
     }
   }
@@ -195,9 +181,9 @@ test "a clear pattern is shown after a silence of any length from the letter gap
     silence = expected_ms(estimates, :letter_gap) * F64(7).pow(rng.float())
     var taps = tap_closely(marks, estimates, 1.05, edit rng)
     taps[0] = Tap { kind: :word_gap, duration: silence.ceil().to_int_clamped(1, 1 << 32) }
-    durations = before + taps.map(tap => tap.duration)
+    durations = before + durations_of(taps)
     if are_clear(taps, estimates_at(letters, durations, before.size)) {
-      expect decode(letters, durations).ends_with("[{marks}]\n")
+      expect decode(durations).ends_with("[{marks}]")
       checked += 1
     }
   }

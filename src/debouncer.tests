@@ -1,4 +1,5 @@
 import random
+import ./decoding { run_decoder }
 import ./marks
 import ./practice
 import ./sender { Hand, passage }
@@ -24,13 +25,8 @@ fn answer(durations: [Int], dot: StartingDot = 100) -> Text {
 
 // The same from the decoder alone, which takes each duration as it is.
 fn plain_answer(durations: [Int], dot: StartingDot = 100) -> Text {
-  var decoder = Decoder(alphabet.built_in(), dot, marks.max_letters), text = ""
-  for ms in durations {
-    if ms > 0 { decoder.key_down(ms, edit text) } else { decoder.key_up(-ms, edit text) }
-  }
-
-  decoder.end_line(edit text)
-  text + reports(decoder)
+  run = run_decoder(durations, dot: dot, letters_to_record: marks.max_letters)
+  run.text + reports(run.decoder)
 }
 
 // The rule as README.md gives it, in one pass over the whole sending for each step.

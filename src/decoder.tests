@@ -1,25 +1,6 @@
 import random
-import ./sender { Hand, between, flailing, passage }
-
-const morse: [u8] = embed "../alphabets/morse.txt"
-
-// Key-ups are negative.
-fn Decoder.feed(edit self, durations: [Int], edit text: Text) {
-  for duration in durations {
-    if duration > 0 { @key_down(duration, edit text) } else { @key_up(-duration, edit text) }
-  }
-}
-
-fn decode(durations: [Int], dot: StartingDot = 100) -> Text {
-  decode_in(alphabet.built_in(), durations, dot)
-}
-
-fn decode_in(letters: Alphabet, durations: [Int], dot: StartingDot = 100) -> Text {
-  var decoder = Decoder(letters, dot), text = ""
-  decoder.feed(durations, edit text)
-  decoder.end_line(edit text)
-  text.trim_suffix("\n")
-}
+import ./decoding { alphabet_of, decode, feed, run_decoder }
+import ./sender { Hand, between, built_in, flailing, morse, passage }
 
 // Returns the mistakes in four sendings of the passage, which are about 600 characters in all.
 fn mistakes_of(hand: Hand) -> Int {
@@ -34,10 +15,12 @@ fn mistakes_of(hand: Hand) -> Int {
 test "perfect sending decodes exactly, at any starting speed" {
   dot = each(1, 7, 100, 60_000)
   text = "{passage} 0123456789 .,?!'-/: [.] [--][......]E[-----][.-.-.-.-.-.-.-.-.-.-.-.-.-.-]"
-  expect decode(Hand { dot: F64(dot) }.send(text), dot) == text
+  expect decode(Hand { dot: F64(dot) }.send(text), dot: dot) == text
 }
 
-test "silence alone has no text" { expect decode([]) == "" and decode([-100, -9000]) == "" }
+test "silence alone has no text" {
+  expect run_decoder([]).text == "" and run_decoder([-100, -9000]).text == ""
+}
 
 test "a key-up may come in pieces" {
   e = Hand {}.send("E")
@@ -46,7 +29,7 @@ test "a key-up may come in pieces" {
 
 test "a letter is printed once three more are finished" {
   var decoder = Decoder(alphabet.built_in(), 100), text = ""
-  decoder.feed(Hand {}.send("TEASE"), edit text)
+  feed(edit decoder, Hand {}.send("TEASE"), edit text)
   expect text == "T"
 
   // A long pause prints the rest at once.
@@ -56,11 +39,11 @@ test "a letter is printed once three more are finished" {
 
 test "a letter is printed as soon as the key-down that finishes three more begins" {
   var decoder = Decoder(alphabet.built_in(), 100), text = ""
-  decoder.feed(Hand {}.send("TEAS") + [-300], edit text)
+  feed(edit decoder, Hand {}.send("TEAS") + [-300], edit text)
   expect text == ""
   decoder.begin_key_down(edit text)
   expect text == "T"
-  decoder.feed(Hand {}.send("E") + [-2100], edit text)
+  feed(edit decoder, Hand {}.send("E") + [-2100], edit text)
   expect text == "TEASE\n"
 }
 
@@ -135,25 +118,20 @@ test "a steady hand's unknown patterns are shown as they were tapped" {
 // Nearly every short pattern is a letter in Morse, so the tree gives little help.
 test "Morse is read too" {
   hand = each(Hand { jitter: 0.1 }, Hand { last_dot: 250.0, letter_gap: 2.3, jitter: 0.1 })
-  var decoder = Decoder(alphabet.parse(morse.utf8_lossy()), 100), text = ""
-  decoder.feed(hand.tap(sender.encode(passage, sender.codes_of(morse))), edit text)
-  decoder.end_line(edit text)
-  expect text == "{passage}\n"
+  expect decode(hand.send(passage, file: morse), morse) == passage
 }
 
 // A lone mark is a letter in Morse, so nothing in the alphabet speaks against a row of Es and Ts.
 test "long inner gaps don't go on being taken for letter gaps" {
   hand = Hand { inner_gap: 1.8, letter_gap: 4.0, word_gap: 9.0 }
-  durations = hand.tap(sender.encode(passage, sender.codes_of(morse)))
-  text = decode_in(alphabet.parse(morse.utf8_lossy()), durations)
+  text = decode(hand.send(passage, file: morse), morse)
   expect text.ends_with(passage.trim_prefix("THE QUICK"))
 }
 
 test "a long drill of lone marks is read as letters, unless it's crowded" {
   drill = "ETTE TEET ".repeat(20) + "TEE"
   hand = Hand { letter_gap: each(2.3, 3.0), jitter: each(0.0, 0.05) }
-  durations = hand.tap(sender.encode(drill, sender.codes_of(morse)))
-  expect decode_in(alphabet.parse(morse.utf8_lossy()), durations) == drill
+  expect decode(hand.send(drill, file: morse), morse) == drill
 }
 
 test "the spaces come back when a sender stops lingering between words" {
@@ -166,28 +144,18 @@ test "the spaces come back when a sender stops lingering between words" {
 test "a clear pattern isn't taken for letters at another speed" {
   hi = [130, -70, 75, -125, 140, -80, 70, -290, 125, -135, 75, -700]
   dots = ".".repeat(each(6, 8, 40))
-  var decoder = Decoder(alphabet.parse(morse.utf8_lossy()), 100), text = ""
-  decoder.feed(hi, edit text)
-  decoder.feed(Hand {}.tap(dots), edit text)
-  decoder.end_line(edit text)
-  expect text == "HI [{dots}]\n"
+  expect decode(hi + Hand {}.tap(dots), morse) == "HI [{dots}]"
 }
 
 // These dots drift, so a reading with a slightly new speed becomes cheaper than the clear one.
 test "a clear pattern isn't dropped for a doubtful one that's much like it" {
   th: List<Int> = [216, -312, 113, -107, 144, -86, 98, -90, 130, -334]
   dots = [100, -83, 129, -107, 139, -125, 135, -132, 148, -86, 122, -88, 133]
-  var decoder = Decoder(alphabet.parse(morse.utf8_lossy()), 100), text = ""
-  decoder.feed(th + dots, edit text)
-  decoder.end_line(edit text)
-  expect text == "TH[.......]\n"
+  expect decode(th + dots, morse) == "TH[.......]"
 }
 
 test "a lone clear mark at the end of a line isn't taken for a new speed" {
-  var decoder = Decoder(alphabet.parse(". E\n-. N"), 100), text = ""
-  decoder.feed([400, -65, 145, -700, 300], edit text)
-  decoder.end_line(edit text)
-  expect text == "N [-]\n"
+  expect decode([400, -65, 145, -700, 300], ". E\n-. N") == "N [-]"
 }
 
 // If the word gap were a letter gap at a new spacing, the gap after the dot would be doubtful.
@@ -247,7 +215,7 @@ test "perfect sending decodes exactly, in any alphabet" (
   var decoder = Decoder(alphabet.parse(file), dot), text = "", expected = ""
   for at, (pattern, after) in message {
     marks = pattern.marks(known)
-    decoder.feed(Hand { dot: F64(dot) }.tap(marks), edit text)
+    feed(edit decoder, Hand { dot: F64(dot) }.tap(marks), edit text)
     expected.add(if known.find(marks) is some(i) { "{names[i]}" } else { "[{marks}]" })
 
     (dots, separator) = match if at == message.size - 1 { Break.pause } else { after } {
@@ -275,10 +243,8 @@ test "perfect sending decodes exactly, where every code of up to 12 marks is a l
     expected.push_char(name)
   }
 
-  var decoder = Decoder(alphabet.parse(file), 100), text = ""
-  decoder.feed(Hand {}.tap(patterns.join(" ") + "/-------------"), edit text)
-  decoder.end_line(edit text)
-  expect text == "{expected} [-------------]\n"
+  durations = Hand {}.tap(patterns.join(" ") + "/-------------")
+  expect decode(durations, file) == "{expected} [-------------]"
 }
 
 // Returns a steady hand whose rhythm is inside NOTES.md's limits on the estimates.
@@ -296,8 +262,8 @@ fn draw_hand(edit rng: random.Rng) -> Hand {
 }
 
 test "a steady sender is soon read correctly, whatever came before" (seed: u32, is_morse: Bool) {
-  codes = if is_morse { sender.codes_of(morse) } else { sender.codes_of() }
-  letters = if is_morse { alphabet.parse(morse.utf8_lossy()) } else { alphabet.built_in() }
+  file = if is_morse { morse } else { built_in }
+  codes = sender.codes_of(file)
   var rng = random.new(seed)
   start = sender.encode("THE QUICK BROWN FOX JUMPS OVER THE LAZY DOG", codes)
   earlier = match rng.below(3) {
@@ -307,10 +273,10 @@ test "a steady sender is soon read correctly, whatever came before" (seed: u32, 
   }
 
   (signals, ending) = (sender.encode(passage, codes), " THE WEATHER IN THE NORTH OF TOWN")
-  expect decode_in(letters, earlier + [-700] + Hand {}.tap(signals)).ends_with(ending)
+  expect decode(earlier + [-700] + Hand {}.tap(signals), file).ends_with(ending)
 
   // Wide gaps between letters are also what one-letter words look like, so they may stay spaces.
-  personal = decode_in(letters, earlier + [-700] + draw_hand(edit rng).tap(signals, seed))
+  personal = decode(earlier + [-700] + draw_hand(edit rng).tap(signals, seed), file)
   words = personal.words().list()
   expect words.join("").ends_with(ending.replace(" ", ""))
   expect words.last_items(7).all(word => ending.contains(word))
@@ -324,11 +290,11 @@ fn draw_word(size: Int, edit rng: random.Rng) -> Text {
 
 test "any letter that doesn't begin with three dots is read at any speed down to a fifth" {
   set_time_limit(120s)
-  (letters, before) = (alphabet.built_in(), Hand {}.send("THE "))
+  before = Hand {}.send("THE ")
   for name, code in sender.codes_of() {
     if code.starts_with("...") { continue }
     for dot in 100..=500 {
-      expect decode_in(letters, before + Hand { dot: F64(dot) }.tap(code)) == "THE {name}"
+      expect decode(before + Hand { dot: F64(dot) }.tap(code)) == "THE {name}"
     }
   }
 }
@@ -338,7 +304,6 @@ test "a perfect sender who slows by up to five times at a word is read exactly" 
   dot: StartingDot,
 ) {
   var rng = random.new(seed)
-  letters = alphabet.built_in()
   earlier =
     draw_word(1, edit rng) + " ".repeat(rng.below(2)) + draw_word(2 + rng.below(4), edit rng)
   later = draw_word(rng.below(3), edit rng) + " " + draw_word(1 + rng.below(3), edit rng)
@@ -349,7 +314,7 @@ test "a perfect sender who slows by up to five times at a word is read exactly" 
   slow = Hand { dot: F64(if rng.chance(0.25) { 3 * dot } else { dot + rng.below(4 * dot + 1) }) }
   for name, code in sender.codes_of() {
     if code.starts_with("...") { continue }
-    expect decode_in(letters, before + slow.send("{name}{later}"), dot)
+    expect decode(before + slow.send("{name}{later}"), dot: dot)
       == "{earlier}{separator}{name}{later}"
   }
 }
@@ -363,13 +328,13 @@ test "the text only grows, keeps up, and ends with every key-down in it" (
   seed: u32,
   is_morse: Bool,
 ) {
-  codes = if is_morse { sender.codes_of(morse) } else { sender.codes_of() }
-  letters = if is_morse { alphabet.parse(morse.utf8_lossy()) } else { alphabet.built_in() }
+  file = if is_morse { morse } else { built_in }
+  codes = sender.codes_of(file)
   longest_code = if is_morse { 6 } else { 5 }
-  var decoder = Decoder(letters, 100), text = ""
+  var decoder = Decoder(alphabet_of(file), 100), text = ""
   for at, duration in flailing(seed, 40) {
     before = copy text
-    decoder.feed([duration], edit text)
+    feed(edit decoder, [duration], edit text)
     expect text.starts_with(before)
     expect 0 <= at / 2 + 1 - marks_in(text, codes) <= 16 + longest_code
   }
@@ -384,7 +349,7 @@ test "a long pause leaves the estimates alone, and its length changes nothing la
   extra: u32,
 ) {
   var short = Decoder(alphabet.built_in(), 100), short_text = ""
-  short.feed(flailing(seed, Int(key_downs) % 30 + 1), edit short_text)
+  feed(edit short, flailing(seed, Int(key_downs) % 30 + 1), edit short_text)
   var long = copy short, long_text = copy short_text
 
   before = short.rhythm()
@@ -396,8 +361,8 @@ test "a long pause leaves the estimates alone, and its length changes nothing la
   expect short_text.ends_with("\n")
 
   later = flailing(Int(seed) + 1, 10)
-  short.feed(later + [-level.max_milliseconds], edit short_text)
-  long.feed(later + [-level.max_milliseconds], edit long_text)
+  feed(edit short, later + [-level.max_milliseconds], edit short_text)
+  feed(edit long, later + [-level.max_milliseconds], edit long_text)
   expect short_text == long_text and short.report() == long.report()
 
   // The logbook follows the settled signals, and has to arrive at the same speed.
@@ -409,8 +374,11 @@ test "the shortest and longest durations, in any mix" {
   dot = each(1, 60_000)
   (down, up) = (each(1, level.max_milliseconds), each(1, level.max_milliseconds))
   var decoder = Decoder(alphabet.built_in(), dot), text = ""
-  for _ in 0..1000 { decoder.feed([down, -up, -up], edit text) }
-  for _ in 0..20 { decoder.feed([1, -1, level.max_milliseconds, -1], edit text) }
+  for _ in 0..1000 { feed(edit decoder, [down, -up, -up], edit text) }
+  for _ in 0..20 {
+    feed(edit decoder, [1, -1, level.max_milliseconds, -1], edit text)
+  }
+
   decoder.end_line(edit text)
   expect marks_in(text, sender.codes_of()) == 1040
   expect decoder.report().starts_with("\nSpeed: ")
@@ -426,8 +394,8 @@ test "the first letters are recorded as they're printed, and that changes nothin
   var plain = Decoder(letters, 100), plain_text = ""
   var decoder = Decoder(letters, 100, limit), text = ""
   for duration in flailing(seed, 100) {
-    plain.feed([duration], edit plain_text)
-    decoder.feed([duration], edit text)
+    feed(edit plain, [duration], edit plain_text)
+    feed(edit decoder, [duration], edit text)
     expect text == plain_text
   }
 
@@ -453,9 +421,7 @@ test "the first letters are recorded as they're printed, and that changes nothin
   }
 
   // The last one answers for just what it would with no limit.
-  var whole = Decoder(letters, 100, 100), whole_text = ""
-  whole.feed(flailing(seed, 100), edit whole_text)
-  whole.end_line(edit whole_text)
+  whole = run_decoder(flailing(seed, 100), letters_to_record: 100).decoder
   for at in 0..recording.sent.size {
     expect recording.tally(at) == whole.pipeline.logbook.recording.tally(at)
   }
@@ -482,7 +448,7 @@ test "sending a practice text perfectly gets every letter right, in any alphabet
       :pause => (21, " ")
     }
 
-    decoder.feed(Hand { dot: F64(dot) }.tap(known[at]) + [-dots * dot], edit printed)
+    feed(edit decoder, Hand { dot: F64(dot) }.tap(known[at]) + [-dots * dot], edit printed)
     text.add("{names[at]}{separator}")
   }
 
@@ -492,10 +458,7 @@ test "sending a practice text perfectly gets every letter right, in any alphabet
 }
 
 test "any sending is marked against any text, and the lines above the table stay" (seed: u32) {
-  letters = alphabet.parse(morse.utf8_lossy())
-  var decoder = Decoder(letters, 100, marks.max_letters), text = ""
-  decoder.feed(flailing(seed, 100), edit text)
-  decoder.end_line(edit text)
+  decoder = run_decoder(flailing(seed, 100), morse, 100, marks.max_letters).decoder
   (above_table, _) = decoder.report().cut_text("Worst timed")
-  expect decoder.marked_report(practice.parse(passage, letters)).starts_with(above_table)
+  expect decoder.marked_report(practice.parse(passage, alphabet_of(morse))).starts_with(above_table)
 }

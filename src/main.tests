@@ -1,9 +1,7 @@
 // These tests run the real main on a simulated machine.
 import random
 import server/scenarios { CommandResult, becomes_true, run_command, start_command, write_file }
-import ./sender { Hand }
-
-const morse: [u8] = embed "../alphabets/morse.txt"
+import ./sender { Hand, morse }
 
 fn tapped(text: Str, hand: Hand = Hand {}) -> Text {
   hand.send(text).map(ms => "{ms}").join(" ") + "\n"

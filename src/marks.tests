@@ -1,27 +1,16 @@
 import random
-import ./decoder { Decoder }
+import ./decoding { rows, run_decoder }
 import ./sender { Hand }
 
-// Key-ups are negative.
-fn report_on(text: Str, durations: [Int], limit: Size = max_letters) -> Text {
-  letters = alphabet.built_in()
-  var decoder = Decoder(letters, 100, limit), printed = ""
-  for duration in durations {
-    if duration > 0 {
-      decoder.key_down(duration, edit printed)
-    } else {
-      decoder.key_up(-duration, edit printed)
-    }
-  }
-
-  decoder.end_line(edit printed)
-  decoder.marked_report(practice.parse(text, letters))
+fn practice_report(text: Str, durations: [Int], limit: Size = max_letters) -> Text {
+  decoder = run_decoder(durations, letters_to_record: limit).decoder
+  decoder.marked_report(practice.parse(text, alphabet.built_in()))
 }
 
 // Sends some lines in perfect time, and returns the lines of the marks with bars between them.
 fn marks_for(text: Str, sent: Str, limit: Size = max_letters) -> Text {
   durations = sent.lines().flat_map(line => Hand {}.send(line) + [-3000])
-  (_, marks) = report_on(text, durations, limit).cut_text("\n\nPractice: ")
+  (_, marks) = practice_report(text, durations, limit).cut_text("\n\nPractice: ")
   (marks else panic("there are no marks")).lines().join(" | ")
 }
 
@@ -74,27 +63,24 @@ test "letters past the limit aren't marked" {
     == "4 of 4 letters right, 1 not reached | Only the first 4 were marked."
 }
 
-test "there are no marks on silence" { expect report_on("HI", [-5000]) == "" }
+test "there are no marks on silence" { expect practice_report("HI", [-5000]) == "" }
 
-// Returns the words of the table's rows.
-fn rows(text: Str, durations: [Int], limit: Size = max_letters) -> List<Text> {
-  (report, _) = report_on(text, durations, limit).cut_text("\nPractice: ")
-  (_, table_text) = report.cut_text("Main fault\n")
-  (table_text else "").lines().map(line => line.words().list().join(" "))
+fn blamed(text: Str, durations: [Int], limit: Size = max_letters) -> List<Text> {
+  rows(practice_report(text, durations, limit))
 }
 
 test "a slip's marks count for the letter that was meant" {
   // O is .--, so two of its five signals are a third as long as they should be. 3^(2/5) is 1.55.
-  expect rows("TO", Hand {}.send("TE")) == ["O .-- 1 55% dashes 67% short"]
+  expect blamed("TO", Hand {}.send("TE")) == ["O .-- 1 55% dashes 67% short"]
 }
 
 test "a slip's letter answers for the gap after it, unless the text ends a word there" {
-  expect rows("THEN", Hand {}.send("T[---...]N")) == ["H --- 1 20% gap after it 67% short"]
-  expect rows("TH EN", Hand {}.send("T[---...]N")) == []
+  expect blamed("THEN", Hand {}.send("T[---...]N")) == ["H --- 1 20% gap after it 67% short"]
+  expect blamed("TH EN", Hand {}.send("T[---...]N")) == []
 
   // That goes for its last letter too, however the gap was read.
-  expect rows("THE", Hand {}.send("T[-][--] E")) == ["H --- 1 38% inner gaps 73% long"]
-  expect rows("TH E", Hand {}.send("T[-][--]E")) == ["H --- 1 25% inner gaps 73% long"]
+  expect blamed("THE", Hand {}.send("T[-][--] E")) == ["H --- 1 38% inner gaps 73% long"]
+  expect blamed("TH E", Hand {}.send("T[-][--]E")) == ["H --- 1 25% inner gaps 73% long"]
 }
 
 // Only S and D end its words, and neither is anywhere else.
@@ -114,41 +100,42 @@ test "no letter is blamed for a gap where the text ends a word, whatever is sent
     durations += hand.tap("{code} ", rng.below(1 << 30))
   }
 
-  expect not rows(text, durations).any(row => row[0] is 'S' | 'D' and row.contains("gap after it"))
+  expect not blamed(text, durations)
+    .any(row => row[0] is 'S' | 'D' and row.contains("gap after it"))
 }
 
 test "a long pause in a slip isn't measured" {
   (start, pause) = (Hand {}.send("T[-]"), [-3000])
-  expect rows("THE", start + pause + Hand {}.send("[--]E")) == []
+  expect blamed("THE", start + pause + Hand {}.send("[--]E")) == []
 
   // The signals after it are still taken for the right ones. One of these four is 3 times too long.
-  expect rows("THE", start + pause + Hand {}.send("[-][-]") + pause + Hand {}.send("E"))
+  expect blamed("THE", start + pause + Hand {}.send("[-][-]") + pause + Hand {}.send("E"))
     == ["H --- 1 32% inner gaps 200% long"]
 }
 
 test "a slip is measured by the estimates from before it, even if a new speed begins in it" {
   durations = Hand {}.send("THE ") + Hand { dot: 200.0 }.send("[---...] SAM")
-  expect rows("THE H E SAM", durations)
+  expect blamed("THE H E SAM", durations)
     == ["E ... 2 41% dots 41% long", "H --- 2 37% dashes 41% long"]
 }
 
 test "other slips count for no letter, nor in Sent" {
   (e, long_e) = (Hand {}.send("E "), [100, -100, 100, -100, 120])
-  expect rows("Q", long_e) == []
-  expect rows("SAM E", e + Hand {}.send("SAM ") + long_e) == ["E ... 1 4% dots 6% long"]
-  expect rows("S EAM E", Hand {}.send("S AM ") + long_e) == ["E ... 1 4% dots 6% long"]
+  expect blamed("Q", long_e) == []
+  expect blamed("SAM E", e + Hand {}.send("SAM ") + long_e) == ["E ... 1 4% dots 6% long"]
+  expect blamed("S EAM E", Hand {}.send("S AM ") + long_e) == ["E ... 1 4% dots 6% long"]
 }
 
 test "a right letter is blamed for a speed that a slip undoes, or a letter past the limit" {
   durations = Hand {}.send("THE ") + Hand { dot: 50.0 }.tap("..... ") + Hand {}.send("UICK")
   (text, limit) = each(("THE QUICK", 8), ("THE Q0ICK", 8), ("THE QUICK", 4))
-  expect rows(text, durations, limit) == ["Q ..... 1 100% dots 50% short"]
-  expect rows(text, durations, 3) == []
+  expect blamed(text, durations, limit) == ["Q ..... 1 100% dots 50% short"]
+  expect blamed(text, durations, 3) == []
 }
 
 test "letters are measured by the estimates that a survey found" {
   sent = "CQ DE ".repeat(16) + "SAM ".repeat(8)
-  worst = rows(sent, Hand { letter_gap: 2.0, word_gap: 3.6 }.send(sent))
+  worst = blamed(sent, Hand { letter_gap: 2.0, word_gap: 3.6 }.send(sent))
   expect not worst.is_empty() and worst.all(row => row[0] is 'C' | 'D')
 }
 

@@ -1,26 +1,5 @@
-import ./decoder { Decoder }
+import ./decoding { report_on, rows }
 import ./sender { Hand }
-
-// Key-ups are negative.
-fn report_on(durations: [Int]) -> Text {
-  var decoder = Decoder(alphabet.built_in(), 100), text = ""
-  for duration in durations {
-    if duration > 0 {
-      decoder.key_down(duration, edit text)
-    } else {
-      decoder.key_up(-duration, edit text)
-    }
-  }
-
-  decoder.end_line(edit text)
-  decoder.report()
-}
-
-// Returns the words of the table's rows.
-fn rows(report: Str) -> List<Text> {
-  (_, table_text) = report.cut_text("Main fault\n")
-  (table_text else "").lines().map(line => line.words().list().join(" "))
-}
 
 test "perfect sending has nothing to mend" {
   expect report_on(Hand {}.send("HELLO [.] WORLD")) == """

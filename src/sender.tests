@@ -1,7 +1,10 @@
 // A simulated hand, for the tests. It shares no code with the decoder.
 import random
 
-const built_in_file: [u8] = embed "../alphabets/built-in.txt"
+pub const built_in: [u8] = embed "../alphabets/built-in.txt"
+pub const morse: [u8] = embed "../alphabets/morse.txt"
+
+pub const sentence = "THE QUICK BROWN FOX JUMPS OVER THE LAZY DOG"
 
 pub const passage = "THE QUICK BROWN FOX JUMPS OVER THE LAZY DOG AND THEN I WENT HOME TO SEE A "
   + "FRIEND WHO HAD SENT ME THIS NOTE ABOUT THE WEATHER IN THE NORTH OF TOWN"
@@ -18,7 +21,7 @@ pub data Hand {
 }
 
 // Returns each letter of an alphabet's file, with its code.
-pub fn codes_of(file: [u8] = built_in_file) -> Map<Char, Text> {
+pub fn codes_of(file: [u8] = built_in) -> Map<Char, Text> {
   var codes = Map<Char, Text>()
   for line in file.utf8_lossy().lines() {
     if line.words().list() is [code, name] and not code.starts_with("#") {
@@ -68,7 +71,9 @@ pub fn Hand.tap(self, signals: Str, seed: Int = 0) -> List<Int> {
   durations
 }
 
-pub fn Hand.send(self, text: Str, seed: Int = 0) -> List<Int> { @tap(encode(text), seed) }
+pub fn Hand.send(self, text: Str, seed: Int = 0, file: [u8] = built_in) -> List<Int> {
+  @tap(encode(text, codes_of(file)), seed)
+}
 
 fn Hand.wobble(self, length: F64, edit rng: random.Rng) -> Int {
   (length * (@jitter * rng.normal()).exp()).round().to_int_clamped(1, 1 << 40)

@@ -1,35 +1,8 @@
 // Tries README.md's promise that a steady hand is read correctly after 32 words of ordinary text,
 // whatever was tapped before.
 import random
-import ./alphabet
-import ./decoder { Decoder }
-import ./sender { Hand, between, flailing, passage }
-
-const built_in: [u8] = embed "../alphabets/built-in.txt"
-const morse: [u8] = embed "../alphabets/morse.txt"
-
-const sentence = "THE QUICK BROWN FOX JUMPS OVER THE LAZY DOG"
-
-data Decoded { text: Text, report: Text }
-
-// Key-ups are negative.
-fn decode(file: [u8], durations: [Int]) -> Decoded {
-  var decoder = Decoder(alphabet.parse(file.utf8_lossy()), 100), text = ""
-  for duration in durations {
-    if duration > 0 {
-      decoder.key_down(duration, edit text)
-    } else {
-      decoder.key_up(-duration, edit text)
-    }
-  }
-
-  decoder.end_line(edit text)
-  Decoded { text, report: decoder.report() }
-}
-
-fn tap(file: [u8], hand: Hand, text: Str, seed: Int = 0) -> List<Int> {
-  hand.tap(sender.encode(text, sender.codes_of(file)), seed)
-}
+import ./decoding { decode, run_decoder }
+import ./sender { Hand, between, built_in, flailing, morse, passage, sentence }
 
 // Returns this many words, by repeating a text.
 fn repeated(text: Str, count: Int) -> List<Text> {
@@ -39,10 +12,10 @@ fn repeated(text: Str, count: Int) -> List<Text> {
 
 // Expects all that follows the 32nd word to be right, and returns the report.
 fn expect_followed(file: [u8], before: [Int], hand: Hand, words: [Text], seed: Int = 0) -> Text {
-  decoded = decode(file, before + tap(file, hand, words.join(" "), seed))
+  run = run_decoder(before + hand.send(words.join(" "), seed, file), file)
   ending = words[32..].map(word => " {word}").join("") + "\n"
-  expect decoded.text.last_bytes(ending.size) == ending
-  decoded.report
+  expect run.text.last_bytes(ending.size) == ending
+  run.decoder.report()
 }
 
 // How the report begins for a hand whose lengths are whole tenths of a dot.
@@ -54,7 +27,7 @@ fn summary(hand: Hand) -> Text {
 
 test "words come back when a sender stops crowding" {
   file = each(built_in, morse)
-  before = tap(file, Hand { letter_gap: 1.5 }, "SAM") + [-5000]
+  before = Hand { letter_gap: 1.5 }.send("SAM", file: file) + [-5000]
   report = expect_followed(file, before, Hand {}, repeated(sentence, each(32, 900)))
   expect report.starts_with(summary(Hand {}))
 }
@@ -64,8 +37,8 @@ test "an uneven sender who stops crowding seldom gains over ten spaces" {
   var over_ten = 0
   for seed in 0..200 {
     before = Hand { letter_gap: 1.5, jitter: 0.1 }.send("SAM", 200 + seed) + [-5000]
-    decoded = decode(built_in, before + Hand { jitter: 0.1 }.send(text, seed))
-    if decoded.text.count(" ") > text.count(" ") + 10 { over_ten += 1 }
+    decoded = decode(before + Hand { jitter: 0.1 }.send(text, seed))
+    if decoded.count(" ") > text.count(" ") + 10 { over_ten += 1 }
   }
 
   expect over_ten <= 20
@@ -120,9 +93,9 @@ fn draw_before(file: [u8], edit rng: random.Rng) -> List<Int> {
     hand = draw_hand(edit rng)
     durations += match rng.below(5) {
       0 => flailing(seed, 1 + rng.below(60))
-      1 => tap(file, Hand { jitter: 0.7 * rng.float() }, text, seed)
-      2 => tap(file, Hand { letter_gap: draw_length(1.2, 11.0, edit rng) }, text)
-      3 => tap(file, hand, text, seed)
+      1 => Hand { jitter: 0.7 * rng.float() }.send(text, seed, file)
+      2 => Hand { letter_gap: draw_length(1.2, 11.0, edit rng) }.send(text, file: file)
+      3 => hand.send(text, seed, file)
       else => Hand { ..hand, dot: draw_length(20.0, 2000.0, edit rng) }.tap("-".repeat(text.size))
     }
 
@@ -180,20 +153,20 @@ test "a steady hand's letters, spaces and rhythm are right after 32 words" (seed
 test "words come back for a sender who pauses after each" {
   words = repeated(sentence, 18)
   before = Hand { letter_gap: 1.5 }.send("SAM") + [-5000]
-  decoded = decode(built_in, before + words.flat_map(word => Hand {}.send(word) + [-5000]))
-  expect decoded.text.ends_with("\n{words[9..].join("\n")}\n")
+  decoded = decode(before + words.flat_map(word => Hand {}.send(word) + [-5000]))
+  expect decoded.ends_with("\n{words[9..].join("\n")}")
 }
 
 test "dashes come back even in one very long word" {
   hand = Hand { dash: 2.0, inner_gap: 1.8, letter_gap: 5.4 }
   word = sentence.replace(" ", "")
-  expect decode(built_in, hand.send(word.repeat(2))).text.ends_with("{word}\n")
+  expect decode(hand.send(word.repeat(2))).ends_with(word)
 }
 
 test "an uneven hand's odd text isn't taken for another rhythm" (seed: u32) {
   text = each("S A M ", "SAM", "ERE EQR ").repeat(40) + "E"
   file = each(built_in, morse)
-  expect decode(file, tap(file, Hand { jitter: 0.05 }, text, seed)).text == "{text}\n"
+  expect decode(Hand { jitter: 0.05 }.send(text, seed, file), file) == text
 }
 
 // To a survey, the slow dots are more of the old dashes.
@@ -201,21 +174,21 @@ test "a survey doesn't undo a change of speed, wherever in the text that comes" 
   slow = Hand { dot: each(230.0, 300.0) }.send("TO SAM")
   for size in 3..passage.size {
     text = passage[..size].trim()
-    expect decode(built_in, Hand {}.send("{text} ") + slow).text == "{text} TO SAM\n"
+    expect decode(Hand {}.send("{text} ") + slow) == "{text} TO SAM"
   }
 }
 
 // Morse has a letter for each lone mark, and the spacing is too wide for the rule on crowded ones.
 test "inner gaps don't stay letter gaps where the word gaps are taken for pauses" {
   earlier = Hand { dash: 2.0, inner_gap: 0.5, letter_gap: 2.2, word_gap: 3.7 }
-  before = tap(morse, earlier, sentence) + [-10_000]
+  before = earlier.send(sentence, file: morse) + [-10_000]
   hand = Hand { dot: 150.0, dash: 4.2, inner_gap: 1.7, letter_gap: 9.4, word_gap: 22.7 }
   _ = expect_followed(morse, before, hand, repeated("IT IS TIME TO EAT", 60))
 }
 
 test "a hand is found though every gap of it is taken for a long pause" {
   earlier = Hand { dot: 60.0, dash: 2.0, inner_gap: 0.6, letter_gap: 0.9, word_gap: 1.5 }
-  before = tap(morse, earlier, sentence) + [-10_000]
+  before = earlier.send(sentence, file: morse) + [-10_000]
   hand = Hand { dot: 300.0, dash: 4.0, inner_gap: 1.9, letter_gap: 2.9, word_gap: 4.9 }
   _ = expect_followed(morse, before, hand, repeated("IT IS TO BE", 60))
 }
@@ -230,7 +203,7 @@ test "a very crowded hand that's been learned isn't restarted" {
       durations += hand.send("HELLO SAM", 8 * seed + line) + [-5000]
     }
 
-    expect decode(built_in, durations).text.ends_with("HELLO SAM\n".repeat(8))
+    expect run_decoder(durations).text.ends_with("HELLO SAM\n".repeat(8))
   }
 }
 
@@ -239,7 +212,6 @@ test "a text with as many word gaps as letter gaps is followed, wherever it star
   for dots in 1..=64 {
     before = Hand {}.tap(".".repeat(dots)) + [-5000]
     words = repeated("I AM AT A DESK", 40)
-    expect decode(built_in, before + hand.send(words.join(" "))).text
-      .ends_with(" {words[24..].join(" ")}\n")
+    expect decode(before + hand.send(words.join(" "))).ends_with(" {words[24..].join(" ")}")
   }
 }
