@@ -1,6 +1,6 @@
 import random
 import ./decoding { alphabet_of, decode, feed, run_decoder }
-import ./sender { Hand, between, built_in, flailing, morse, passage }
+import ./sender { Hand, built_in, flailing, morse, passage }
 
 // Returns the mistakes in four sendings of the passage, which are about 600 characters in all.
 fn mistakes_of(hand: Hand) -> Int {
@@ -245,41 +245,6 @@ test "perfect sending decodes exactly, where every code of up to 12 marks is a l
 
   durations = Hand {}.tap(patterns.join(" ") + "/-------------")
   expect decode(durations, file) == "{expected} [-------------]"
-}
-
-// Returns a steady hand whose rhythm is inside NOTES.md's limits on the estimates.
-fn draw_hand(edit rng: random.Rng) -> Hand {
-  inner_gap = between(0.55, 1.9, edit rng)
-  letter_gap = inner_gap * between(1.9, 5.0, edit rng)
-  Hand {
-    dot: between(50.0, 200.0, edit rng),
-    dash: between(2.2, 4.5, edit rng),
-    inner_gap,
-    letter_gap,
-    word_gap: letter_gap * between(1.9, 4.0, edit rng),
-    jitter: 0.03,
-  }
-}
-
-test "a steady sender is soon read correctly, whatever came before" (seed: u32, is_morse: Bool) {
-  file = if is_morse { morse } else { built_in }
-  codes = sender.codes_of(file)
-  var rng = random.new(seed)
-  start = sender.encode("THE QUICK BROWN FOX JUMPS OVER THE LAZY DOG", codes)
-  earlier = match rng.below(3) {
-    0 => flailing(seed, 1 + rng.below(30))
-    1 => Hand { jitter: 0.7 * rng.float() }.tap(start, seed)
-    else => draw_hand(edit rng).tap(start, seed)
-  }
-
-  (signals, ending) = (sender.encode(passage, codes), " THE WEATHER IN THE NORTH OF TOWN")
-  expect decode(earlier + [-700] + Hand {}.tap(signals), file).ends_with(ending)
-
-  // Wide gaps between letters are also what one-letter words look like, so they may stay spaces.
-  personal = decode(earlier + [-700] + draw_hand(edit rng).tap(signals, seed), file)
-  words = personal.words().list()
-  expect words.join("").ends_with(ending.replace(" ", ""))
-  expect words.last_items(7).all(word => ending.contains(word))
 }
 
 // Returns a word of built-in letters.

@@ -150,6 +150,22 @@ test "a steady hand's letters, spaces and rhythm are right after 32 words" (seed
   }
 }
 
+// That's sooner than is promised, and the perfect hand is one that's never drawn.
+test "the passage is right after 25 words, from a perfect hand or a steady one" (
+  seed: u32,
+  is_morse: Bool,
+) {
+  var rng = random.new(seed)
+  file = if is_morse { morse } else { built_in }
+  for _ in 0..3 {
+    before = draw_before(file, edit rng)
+    for hand in [Hand {}, draw_hand(edit rng)] {
+      text = decode(before + hand.send(passage, seed, file), file)
+      expect text.ends_with(" THE WEATHER IN THE NORTH OF TOWN")
+    }
+  }
+}
+
 test "words come back for a sender who pauses after each" {
   words = repeated(sentence, 18)
   before = Hand { letter_gap: 1.5 }.send("SAM") + [-5000]
