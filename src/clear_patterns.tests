@@ -3,8 +3,9 @@
 import random
 import ./alphabet { Alphabet }
 import ./beam { Beam }
-import ./decoding { alphabet_of, decode }
+import ./decoding { alphabet_of, decode, run_decoder }
 import ./level
+import ./restarter { Restarter }
 import ./rhythm { Kind, Move, Rhythm }
 import ./sender { Hand, built_in, morse, passage }
 import ./settled { Settled }
@@ -80,9 +81,10 @@ fn tap_closely(marks: Str, start: Rhythm, spread: F64, edit rng: random.Rng) -> 
   taps
 }
 
-// Returns how each duration is read in the end. A long pause isn't read at all.
+// Returns how each duration is read in the end, by driving a beam and its restarts as the decoder
+// does. A long pause isn't read at all.
 fn settle_all(letters: Alphabet, durations: [Int]) -> List<Settled?> {
-  var beam = Beam.new(), settled = List<Settled?>()
+  var beam = Beam.new(), restarter = Restarter.new(), settled = List<Settled?>()
   for at, duration in durations + [level.max_milliseconds] {
     heard = level.measure(duration.abs(), 100)
     if at % 2 == 1 and beam.rhythm(letters).is_pause(heard) {
@@ -91,6 +93,11 @@ fn settle_all(letters: Alphabet, durations: [Int]) -> List<Settled?> {
       settled.push(none)
     } else {
       beam.hear(letters, at % 2 == 0, heard)
+      restarter.hear(at % 2 == 0, heard)
+      if restarter.survey.is_due() and restarter.check(beam.rhythm(letters)) is some(hand) {
+        beam.restart(hand)
+      }
+
       while beam.is_overdue() { settled.push(beam.settle()) }
     }
   }
@@ -102,10 +109,17 @@ fn settle_all(letters: Alphabet, durations: [Int]) -> List<Settled?> {
 fn estimates_at(letters: Alphabet, durations: [Int], count: Int) -> Rhythm {
   var estimates = rhythm.perfect
   for reading in settle_all(letters, durations)[..count] {
-    if reading is some(signal) { estimates = estimates.after(signal.move, signal.heard) }
+    if reading is some(signal) { estimates = signal.teach(estimates) }
   }
 
   estimates
+}
+
+test "the estimates that these tests go by are the decoder's, even after a restart" {
+  letters = alphabet.built_in()
+  durations = Hand { letter_gap: 2.0, word_gap: 3.6 }.send("CQ DE ".repeat(8) + "SAM")
+  expect settle_all(letters, durations).any(signal => signal?.restart is not none)
+  expect estimates_at(letters, durations, durations.size) == run_decoder(durations).decoder.rhythm()
 }
 
 // The seed is fixed, so that the counts can show how many patterns were really checked.
