@@ -80,75 +80,6 @@ pub type Beam {
     @trail().explains(@readings[at].history, @readings[at].rhythm)
   }
 
-// The lower of the two bits, for each of this many signals.
-spec fn lower_bits(signals: Int) -> u64 {
-  if 0 < signals <= window { u64(0x5555_5555_5555_5555) >> (64 - 2 * signals) } else { 0 }
-}
-
-// What all the readings share about the signals so far.
-spec data Trail {
-  settled: List<Settled>,
-  levels: [Level; window],
-  restarts: [Rhythm?; window],
-  next_slot: Int,
-  pending: Int,
-  pending_gaps: u64,
-}
-
-spec fn Beam.trail(self) -> Trail {
-  Trail {
-    settled: @settled,
-    levels: @levels,
-    restarts: @restarts,
-    next_slot: @next_slot,
-    pending: @pending,
-    pending_gaps: @pending_gaps,
-  }
-}
-
-// The two bits of one signal. The newest has the age 0.
-spec fn bits_at(word: u64, age: Int) -> Int {
-  claim 0 <= result < 4
-
-  if 0 <= age < window { Int((word >> (2 * age)) & 3) } else { 0 }
-}
-
-spec fn Trail.signal(self, history: u64, age: Int) -> Settled {
-  opaque
-  Settled {
-    move: moves(bits_at(@pending_gaps, age) % 2 == 0)[bits_at(history, age)],
-    heard: @levels[(@next_slot - 1 - age).floor_mod(window)],
-    restart: @restarts[(@next_slot - 1 - age).floor_mod(window)],
-  }
-}
-
-// This many of the latest signals, as a history reads them, with the oldest first.
-spec fn Trail.unpack(self, history: u64, count: Int) -> [Settled] {
-  decreases count
-  claim result.size == max(count, 0)
-  claim every at, signal in result { signal == @signal(history, count - 1 - at) }
-
-  if count <= 0 { [] } else { [@signal(history, count - 1)] + @unpack(history, count - 1) }
-}
-
-// All the signals so far, as a history reads them.
-spec fn Trail.read(self, history: u64) -> [Settled] {
-  opaque
-  @settled + @unpack(history, @pending)
-}
-
-spec fn Trail.explains(self, history: u64, estimates: Rhythm) -> Bool {
-  opaque
-  estimates == estimates_after(@read(history))
-    and respects_clear_signals(@read(history))
-    and restarts_are_surveyed(@read(history))
-}
-
-pub spec fn Beam.likeliest(self) -> [Settled] { @trail().read(@readings[0].history) }
-
-// The signals that can still be revised, as the cheapest reading has them.
-pub spec fn Beam.held(self) -> [Settled] { @trail().unpack(@readings[0].history, @pending) }
-
 pub fn Beam.new() -> Beam {
   claim result.is_in_time() and result.signals.is_empty()
 
@@ -166,35 +97,6 @@ fn candidate(cost: Int, parent: Int, choice: Int) -> Candidate {
 fn cost_of(packed: Candidate) -> Int { packed / (width * 4) }
 fn parent_of(packed: Candidate) -> Int { packed / 4 % width }
 fn choice_of(packed: Candidate) -> Int { packed % 4 }
-
-// Whether the cheapest reading has found every signal perfectly timed at the starting speed.
-pub spec fn Beam.is_in_time(self) -> Bool {
-  @shakiness.mean == 0 and @readings[0].cost == 0 and @readings[0].rhythm == rhythm.perfect
-}
-
-// Whether this signal is perfectly timed too, if it's read as this move.
-spec fn Beam.stays_in_time(self, move: Move, heard: Level) -> Bool {
-  @is_in_time() and not move.is_jump and heard == rhythm.perfect.estimate(move.kind)
-}
-
-// The kind that a signal is, if it's perfectly timed at the starting speed.
-pub spec fn perfect_kind(is_mark: Bool, heard: Int) -> Kind? {
-  Kind.all.first_where(kind => kind.is_mark == is_mark and heard == rhythm.perfect.estimate(kind))
-}
-
-// Whether a candidate respects what its signal clearly is, by the estimates of its own reading.
-spec fn is_allowed(
-  parents: [Reading; width],
-  is_mark: Bool,
-  heard: Level,
-  packed: Candidate,
-) -> Bool {
-  packed >= 0
-    and rhythm.allows(
-      parents[parent_of(packed)].rhythm.judge(is_mark, heard),
-      moves(is_mark)[choice_of(packed)],
-    )
-}
 
 fn moves(is_mark: Bool) -> [Move; 4] {
   if is_mark { marks } else { gaps }
@@ -530,4 +432,27 @@ pub fn Beam.stop(edit self, letters: Alphabet) {
 
   @readings[0] = Reading { ..@readings[@winner(letters)], cost: 0, node: root, clarity: :starting }
   @count = 1
+}
+
+// The rest is the terms that the claims above give to callers.
+
+// All the signals so far, as the cheapest reading has them.
+pub spec fn Beam.likeliest(self) -> [Settled] { @trail().read(@readings[0].history) }
+
+// The signals that can still be revised, as the cheapest reading has them.
+pub spec fn Beam.held(self) -> [Settled] { @trail().unpack(@readings[0].history, @pending) }
+
+// Whether the cheapest reading has found every signal perfectly timed at the starting speed.
+pub spec fn Beam.is_in_time(self) -> Bool {
+  @shakiness.mean == 0 and @readings[0].cost == 0 and @readings[0].rhythm == rhythm.perfect
+}
+
+// Whether this signal is perfectly timed too, if it's read as this move.
+spec fn Beam.stays_in_time(self, move: Move, heard: Level) -> Bool {
+  @is_in_time() and not move.is_jump and heard == rhythm.perfect.estimate(move.kind)
+}
+
+// The kind that a signal is, if it's perfectly timed at the starting speed.
+pub spec fn perfect_kind(is_mark: Bool, heard: Int) -> Kind? {
+  Kind.all.first_where(kind => kind.is_mark == is_mark and heard == rhythm.perfect.estimate(kind))
 }

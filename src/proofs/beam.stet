@@ -1,5 +1,83 @@
-// Lemmas that tie the beam's packed words to plain lists of signals.
+// Terms and lemmas that tie the beam's packed words to plain lists of signals.
 part of beam
+
+// The lower of the two bits, for each of this many signals.
+spec fn lower_bits(signals: Int) -> u64 {
+  if 0 < signals <= window { u64(0x5555_5555_5555_5555) >> (64 - 2 * signals) } else { 0 }
+}
+
+// What all the readings share about the signals so far.
+spec data Trail {
+  settled: List<Settled>,
+  levels: [Level; window],
+  restarts: [Rhythm?; window],
+  next_slot: Int,
+  pending: Int,
+  pending_gaps: u64,
+}
+
+spec fn Beam.trail(self) -> Trail {
+  Trail {
+    settled: @settled,
+    levels: @levels,
+    restarts: @restarts,
+    next_slot: @next_slot,
+    pending: @pending,
+    pending_gaps: @pending_gaps,
+  }
+}
+
+// The two bits of one signal. The newest has the age 0.
+spec fn bits_at(word: u64, age: Int) -> Int {
+  claim 0 <= result < 4
+
+  if 0 <= age < window { Int((word >> (2 * age)) & 3) } else { 0 }
+}
+
+spec fn Trail.signal(self, history: u64, age: Int) -> Settled {
+  opaque
+  Settled {
+    move: moves(bits_at(@pending_gaps, age) % 2 == 0)[bits_at(history, age)],
+    heard: @levels[(@next_slot - 1 - age).floor_mod(window)],
+    restart: @restarts[(@next_slot - 1 - age).floor_mod(window)],
+  }
+}
+
+// This many of the latest signals, as a history reads them, with the oldest first.
+spec fn Trail.unpack(self, history: u64, count: Int) -> [Settled] {
+  decreases count
+  claim result.size == max(count, 0)
+  claim every at, signal in result { signal == @signal(history, count - 1 - at) }
+
+  if count <= 0 { [] } else { [@signal(history, count - 1)] + @unpack(history, count - 1) }
+}
+
+// All the signals so far, as a history reads them.
+spec fn Trail.read(self, history: u64) -> [Settled] {
+  opaque
+  @settled + @unpack(history, @pending)
+}
+
+spec fn Trail.explains(self, history: u64, estimates: Rhythm) -> Bool {
+  opaque
+  estimates == estimates_after(@read(history))
+    and respects_clear_signals(@read(history))
+    and restarts_are_surveyed(@read(history))
+}
+
+// Whether a candidate respects what its signal clearly is, by the estimates of its own reading.
+spec fn is_allowed(
+  parents: [Reading; width],
+  is_mark: Bool,
+  heard: Level,
+  packed: Candidate,
+) -> Bool {
+  packed >= 0
+    and rhythm.allows(
+      parents[parent_of(packed)].rhythm.judge(is_mark, heard),
+      moves(is_mark)[choice_of(packed)],
+    )
+}
 
 proof fn one_more_bit(word: u64, age: Int) {
   require 0 <= age < window
