@@ -4,7 +4,7 @@
 // reading in every way that its rhythm allows, and the cheapest few are kept. A signal is settled
 // the way the cheapest reading has it, and the readings that disagree are dropped then, so nothing
 // that's left can contradict it later.
-part proofs/beam
+part packing, proofs/beam
 
 import ./alphabet { Alphabet, Node, lone_dash, off_tree, root }
 import ./costs { Shakiness }
@@ -26,20 +26,13 @@ const alike = octave / 4
 // The most finished letters that are held back.
 const max_held_letters = 3
 
-// A history has two bits for each of this many signals, with the newest lowest.
-const window = 32
-
-// Each is listed in the order of its two bits in a history.
-const marks = [Move.dot, :dash, :dot_at_new_speed, :dash_at_new_speed]
-const gaps = [Move.inner_gap, :letter_gap, :word_gap, :letter_gap_at_new_spacing]
-
 type Cost = Int where 0 <= it < margin  // above the cheapest reading's
 
 type Reading {
   cost: Cost,
   rhythm: Rhythm,
   node: Node,
-  history: u64,
+  history: History,
   clarity: Clarity = :starting,
   is_after_stray_dash: Bool = false,  // A letter gap has just ended a lone dash that's no letter.
 }
@@ -64,7 +57,7 @@ pub type Beam {
   restarts: [Rhythm?; window] = [none; window],  // in the same slots
   next_slot: Int = 0,
   pub readonly pending: Int = 0,  // how many signals aren't settled yet
-  pending_gaps: u64 = 0,  // has the lower of a signal's two bits set if it's such a gap
+  pending_gaps: GapFlags = 0,
   pub readonly signals: ProofOnly<List<Signal>> = proof_only([]),  // all that it has heard
   pub readonly settled: ProofOnly<List<Settled>> = proof_only([]),
 } where 1 <= count <= width, 0 <= pending <= window, 0 <= next_slot < window
@@ -87,30 +80,16 @@ pub fn Beam.new() -> Beam {
   Beam { readings: [first; width], shakiness: Shakiness.new() }
 }
 
-// A way to extend a reading. It's packed as cost, parent and choice, so that it sorts as a number.
-type Candidate = Int
-
-fn candidate(cost: Int, parent: Int, choice: Int) -> Candidate {
-  (cost * width + parent) * 4 + choice
-}
-
-fn cost_of(packed: Candidate) -> Int { packed / (width * 4) }
-fn parent_of(packed: Candidate) -> Int { packed / 4 % width }
-fn choice_of(packed: Candidate) -> Int { packed % 4 }
-
-fn moves(is_mark: Bool) -> [Move; 4] {
-  if is_mark { marks } else { gaps }
-}
-
 pub fn Beam.hear(edit self, letters: Alphabet, is_mark: Bool, heard: Level) {
   require @pending < window
   claim never allocates
   claim @signals == old @signals + [Signal { is_mark, heard }] and @settled == old @settled
 
   // While the timing is perfect, the cheapest reading is what was sent, whatever the alphabet.
-  claim every choice in 0..4 {
+  claim every choice in 0..choice_count {
     if (old self).stays_in_time(moves(is_mark)[choice], heard) {
-      @is_in_time() and @readings[0].history == (old @readings[0].history <<% 2) | u64(choice)
+      @is_in_time()
+        and @readings[0].history == (old @readings[0].history <<% choice_bits) | u64(choice)
     }
   }
 
@@ -119,12 +98,12 @@ pub fn Beam.hear(edit self, letters: Alphabet, is_mark: Bool, heard: Level) {
   }
 
   spec trail = @trail()
-  var ranked = [0; width * 4]
+  var ranked = [0; max_candidates]
   count = @rank(letters, is_mark, heard, edit ranked)
   parents = @readings
   best = ranked[0]
   @readings[0] = extend(parents, letters, is_mark, heard, best, 0)
-  prove every choice in 0..4 {
+  prove every choice in 0..choice_count {
     if (old self).stays_in_time(moves(is_mark)[choice], heard) {
       parent_of(best) == 0 and choice_of(best) == choice and @readings[0].rhythm == rhythm.perfect
     }
@@ -161,7 +140,7 @@ pub fn Beam.hear(edit self, letters: Alphabet, is_mark: Bool, heard: Level) {
   @restarts[@next_slot] = none
   @next_slot = (@next_slot + 1) % window
   @pending += 1
-  @pending_gaps = (@pending_gaps <<% 2) | u64(not is_mark)
+  @pending_gaps = with_newest(@pending_gaps, Int(not is_mark))
   @signals = proof_only(@signals + [Signal { is_mark, heard }])
   proof {
     prove @trail() == next
@@ -181,19 +160,19 @@ fn Beam.rank(
   letters: Alphabet,
   is_mark: Bool,
   heard: Level,
-  edit ranked: [Candidate; width * 4],
+  edit ranked: [Candidate; max_candidates],
 ) -> Int {
   claim result > 0 and every i in 0..result { is_allowed(@readings, is_mark, heard, ranked[i]) }
   claim every i in 0..result { parent_of(ranked[i]) < @count }
-  claim every sent in 0..4 {
+  claim every sent in 0..choice_count {
     if @stays_in_time(moves(is_mark)[sent], heard) { ranked[0] == candidate(0, 0, sent) }
   }
 
   var count = 0
   for parent in 0..@count {
-    invariant 0 <= count <= 4 * parent and every i in 0..count { ranked[0] <= ranked[i] }
+    invariant 0 <= count <= choice_count * parent and every i in 0..count { ranked[0] <= ranked[i] }
 
-    for choice in 0..4 {
+    for choice in 0..choice_count {
       // No verdict rules out both of the first two choices, so there's always a candidate.
       invariant if count == 0 {
         parent == 0 and every earlier in 0..min(choice, 2) {
@@ -201,7 +180,7 @@ fn Beam.rank(
         }
       }
 
-      invariant every sent in 0..4 {
+      invariant every sent in 0..choice_count {
         if @stays_in_time(moves(is_mark)[sent], heard) {
           if parent > 0 or choice > sent {
             count > 0 and ranked[0] == sent
@@ -265,7 +244,7 @@ inline fn extend(
     cost,
     rhythm: parent.rhythm.after(move, heard),
     node: parent.next_node(letters, move.kind),
-    history: (parent.history <<% 2) | u64(choice_of(packed)),
+    history: with_newest(parent.history, choice_of(packed)),
     clarity: next_clarity(parent.clarity, parent.rhythm.judge(is_mark, heard), move),
     is_after_stray_dash: move is :letter_gap
       and parent.node == lone_dash
@@ -274,7 +253,7 @@ inline fn extend(
 }
 
 // Adds a candidate to the first `count`, which are in order.
-fn insert_in_order(edit slots: [Candidate; width * 4], count: Size, new: Candidate) {
+fn insert_in_order(edit slots: [Candidate; max_candidates], count: Size, new: Candidate) {
   require count < slots.size
   proved require every i in 0..count { slots[0] <= slots[i] }
   claim every i in 0..count + 1 { slots[0] <= slots[i] }
@@ -325,14 +304,13 @@ fn Reading.stands_in_for(self, other: Reading) -> Bool {
     and not (@clarity is :doubtful and other.clarity is :clear)
 }
 
-// Returns how many finished letters the cheapest reading holds back. Of the gaps, only the inner
-// one has neither of its bits set.
+// Returns how many finished letters the cheapest reading holds back.
 fn Beam.held_letters(self) -> Int {
   claim result == finished_letters(@held())
 
   history = @readings[0].history
   proof bits_count_letters(@trail(), history, @pending)
-  ((history | (history >> 1)) & @pending_gaps).count_ones()
+  count_letter_ends(history, @pending_gaps)
 }
 
 pub fn Beam.is_overdue(self) -> Bool {
@@ -352,10 +330,10 @@ pub fn Beam.settle(edit self) -> Settled {
   spec trail = @trail()
   slot = (@next_slot + window - @pending) % window
   @pending -= 1
-  shift = 2 * @pending
-  choice = (@readings[0].history >> shift) & 3
-  is_gap = (@pending_gaps >> shift) & 1 == 1
-  @pending_gaps &= ~(u64(1) << shift)
+  age = @pending
+  choice = choice_at(@readings[0].history, age)
+  move = moves(not is_gap_at(@pending_gaps, age))[choice]
+  @pending_gaps = without_flag(@pending_gaps, age)
 
   spec cheapest = @readings[0]
   spec next = trail.settling(cheapest.history)
@@ -366,7 +344,7 @@ pub fn Beam.settle(edit self) -> Settled {
     invariant every later in at..@count { @readings[later] == old @readings[later] }
     invariant every i in 0..kept { next.explains(@readings[i].history, @readings[i].rhythm) }
 
-    if (@readings[at].history >> shift) & 3 == choice {
+    if choice_at(@readings[at].history, age) == choice {
       proof settling_changes_nothing(trail, cheapest.history, @readings[at])
       @readings[kept] = @readings[at]
       kept += 1
@@ -374,7 +352,6 @@ pub fn Beam.settle(edit self) -> Settled {
   }
 
   @count = kept
-  move = if is_gap { gaps[choice] } else { marks[choice] }
   signal = Settled { move, heard: @levels[slot], restart: @restarts[slot] }
   @settled = proof_only(@settled + [signal])
   proof {

@@ -1,4 +1,5 @@
-// Terms and lemmas that tie the beam's packed words to plain lists of signals.
+// Terms and lemmas that tie the beam's packed words to plain lists of signals. They spell the bits
+// out for themselves, since they're what the functions on histories are checked against.
 part of beam
 
 // The lower of the two bits, for each of this many signals.
