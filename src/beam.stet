@@ -98,7 +98,7 @@ pub fn Beam.hear(edit self, letters: Alphabet, is_mark: Bool, heard: Level) {
   }
 
   spec trail = @trail()
-  var ranked = [0; max_candidates]
+  var ranked: [Candidate; max_candidates] = [0; max_candidates]
   count = @rank(letters, is_mark, heard, edit ranked)
   parents = @readings
   best = ranked[0]
@@ -205,27 +205,19 @@ inline fn Beam.price(self, letters: Alphabet, parent: Int, move: Move, heard: Le
   claim if parent == 0 and @is_in_time() { (result == 0) == @stays_in_time(move, heard) }
 
   reading = @readings[parent]
+  error = reading.rhythm.error(move.kind, heard)
+  if move.is_jump and not may_jump(parent, error) { return none }
   verdict = reading.rhythm.judge(move.kind.is_mark, heard)
   if not rhythm.allows(verdict, move) { return none }
-  error = reading.rhythm.error(move.kind, heard)
 
-  // Only the cheapest reading may jump, or jumps would crowd the others out of the beam.
-  if move.is_jump and (parent > 0 or error.abs() > costs.max_jump) { return none }
-  var timing_cost = if move.is_jump { @shakiness.jump(error) } else { costs.misfit(error) }
-  if move is :dot_at_new_speed and verdict is :dash and reading.node != root {
-    timing_cost += @shakiness.slowing_in_letter()
-  }
-
-  if reading.is_after_stray_dash and reading.rhythm.is_much_slower(move, heard) {
-    timing_cost += @shakiness.slowing_after_stray_dash(move.is_jump)
-  }
-
-  // A clear pattern is meant. If it had a price, a made-up change of speed could undercut it.
-  is_meant = reading.clarity is :clear and next_clarity(:clear, verdict, move) is not :doubtful
-  spelling_cost = if is_meant { 0 } else { reading.spelling_cost(letters, @shakiness, move.kind) }
-  break_cost = if move is :word_gap { @shakiness.word_break() } else { 0 }
-  reading.cost + timing_cost + spelling_cost + break_cost
+  reading.cost
+    + timing_cost(@shakiness, move, error)
+    + reading.slowing_cost(@shakiness, verdict, move, heard)
+    + reading.text_cost(letters, @shakiness, verdict, move)
 }
+
+// Only the cheapest reading may jump, or jumps would crowd the others out of the beam.
+fn may_jump(parent: Int, distance: Int) -> Bool { parent == 0 and distance.abs() <= costs.max_jump }
 
 inline fn extend(
   parents: [Reading; width],
@@ -279,6 +271,45 @@ fn Reading.next_node(self, letters: Alphabet, kind: Kind) -> Node {
     :inner_gap => @node
     :letter_gap | :word_gap => root
   }
+}
+
+// The cost of a signal's distance from its estimate.
+inline fn timing_cost(shakiness: Shakiness, move: Move, error: Int) -> Int {
+  if move.is_jump { shakiness.jump(error) } else { costs.misfit(error) }
+}
+
+// The further cost of slowing down where people seldom do.
+inline fn Reading.slowing_cost(
+  self,
+  shakiness: Shakiness,
+  verdict: Verdict,
+  move: Move,
+  heard: Level,
+) -> Int {
+  var cost = 0
+  if move is :dot_at_new_speed and verdict is :dash and @node != root {
+    cost += shakiness.slowing_in_letter()
+  }
+
+  if @is_after_stray_dash and @rhythm.is_much_slower(move, heard) {
+    cost += shakiness.slowing_after_stray_dash(move.is_jump)
+  }
+
+  cost
+}
+
+// The cost of what a move would put in the text.
+inline fn Reading.text_cost(
+  self,
+  letters: Alphabet,
+  shakiness: Shakiness,
+  verdict: Verdict,
+  move: Move,
+) -> Int {
+  // A clear pattern is meant. If it had a price, a made-up change of speed could undercut it.
+  is_meant = @clarity is :clear and next_clarity(:clear, verdict, move) is not :doubtful
+  spelling = if is_meant { 0 } else { @spelling_cost(letters, shakiness, move.kind) }
+  spelling + if move is :word_gap { shakiness.word_break() } else { 0 }
 }
 
 fn Reading.spelling_cost(self, letters: Alphabet, shakiness: Shakiness, kind: Kind) -> Int {

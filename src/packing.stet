@@ -37,7 +37,7 @@ fn count_letter_ends(history: History, flags: GapFlags) -> Int {
 }
 
 // A way to extend a reading. It's packed as cost, parent and choice, so that it sorts as a number.
-type Candidate = Int
+type Candidate = Int where it >= 0
 
 const max_candidates = width * choice_count
 
