@@ -274,12 +274,12 @@ fn Reading.next_node(self, letters: Alphabet, kind: Kind) -> Node {
 }
 
 // The cost of a signal's distance from its estimate.
-inline fn timing_cost(shakiness: Shakiness, move: Move, error: Int) -> Int {
+fn timing_cost(shakiness: Shakiness, move: Move, error: Int) -> Int {
   if move.is_jump { shakiness.jump(error) } else { costs.misfit(error) }
 }
 
 // The further cost of slowing down where people seldom do.
-inline fn Reading.slowing_cost(
+fn Reading.slowing_cost(
   self,
   shakiness: Shakiness,
   verdict: Verdict,
@@ -299,7 +299,7 @@ inline fn Reading.slowing_cost(
 }
 
 // The cost of what a move would put in the text.
-inline fn Reading.text_cost(
+fn Reading.text_cost(
   self,
   letters: Alphabet,
   shakiness: Shakiness,

@@ -180,8 +180,9 @@ pub proof fn judging_follows_the_rule(estimates: Rhythm, move: Move, heard: Leve
   level.compare(estimates.letter_gap, heard, near_span)
 }
 
-// Returns the estimates after one more signal that's read this way.
-pub fn Rhythm.after(self, move: Move, heard: Level) -> Rhythm {
+// Returns the estimates after one more signal that's read this way. It runs for each reading of
+// each signal, and as a call it would add 4% to all the instructions that are run.
+pub inline fn Rhythm.after(self, move: Move, heard: Level) -> Rhythm {
   // People stop to think between letters, so those gaps say nothing about their speed.
   claim if move.kind is :letter_gap | :word_gap { result.dot == @dot }
   claim if heard == @estimate(move.kind) and @lone_marks < max_lone_marks {
