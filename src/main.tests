@@ -1,10 +1,24 @@
 // These tests run the real main on a simulated machine.
 import random
 import server/scenarios { CommandResult, becomes_true, run_command, start_command, write_file }
-import ./sender { Hand, morse }
+import ./sender { Hand, built_in, morse }
 
-fn tapped(text: Str, hand: Hand = Hand {}) -> Text {
-  hand.send(text).map(ms => "{ms}").join(" ") + "\n"
+// Returns the input for a script such as "TH -120 E SHED". The hand sends its words, with word gaps
+// between them. A signed number is one duration, and a key-up takes the place of a word gap.
+fn tapped(script: Str, hand: Hand = Hand {}, file: [u8] = built_in) -> Text {
+  var durations = List<Int>()
+  for word in script.words() {
+    next: List<Int> = if word[0] is '+' | '-' and word.to_int() is some(ms) {
+      [ms]
+    } else {
+      hand.send(word, durations.size, file)
+    }
+
+    if next[0] > 0 and durations.last() is some(last) and last > 0 { durations += hand.send(" ") }
+    durations += next
+  }
+
+  durations.map(ms => "{ms}").join(" ") + "\n"
 }
 
 fn with_tool(scene: fn()) {
@@ -161,12 +175,11 @@ test "a reader that goes away ends the tool quietly" with scenarios {
   })
 }
 
+const shaky_hi = "+390 -70 +250 -110 +230 -290 +320 -80 +70 -110 +130"
+
 test "eight exact dots after a wobbly HI are shown" with scenarios {
   with_tool(() => {
-    input = """
-      +390 -70 +250 -110 +230 -290 +320 -80 +70 -110 +130 -700 +100 -100 +100 -100 +100 -100 +100
-      -100 +100 -100 +100 -100 +100 -100 +100
-      """
+    input = tapped("{shaky_hi} [........]")
     stdout = """
       HI [........]
 
@@ -184,12 +197,14 @@ test "eight exact dots after a wobbly HI are shown" with scenarios {
 
 test "an exact --.-- isn't read as 9" with scenarios {
   with_tool(() => {
-    input = """
-      +380 -100 +210 -130 +260 -300 +120 -70 +120 -100 +120 -280 +80 -90 +90 -80 +290 -70 +100
-      -260 +120 -70 +80 -80 +390 -100 +70 -340 +120 -60 +380 -120 +310 -700 +300 -100 +300 -100
-      +100 -100 +300 -100 +300 -700 +300 -140 +350 -130 +90 -310 +110 -110 +390 -80 +90 -270 +100
-      -120 +430 -100 +100 -130 +300
+    shaky_hello = """
+      +380 -100 +210 -130 +260 -300 +120 -70 +120 -100 +120 -280 +80 -90 +90 -80 +290 -70 +100 -260
+      +120 -70 +80 -80 +390 -100 +70 -340 +120 -60 +380 -120 +310
       """
+    shaky_sam = """
+      +300 -140 +350 -130 +90 -310 +110 -110 +390 -80 +90 -270 +100 -120 +430 -100 +100 -130 +300
+      """
+    input = tapped("{shaky_hello} [--.--] {shaky_sam}")
     stdout = """
       HELLO [--.--] SAM
 
@@ -210,11 +225,12 @@ test "an exact --.-- isn't read as 9" with scenarios {
 
 test "a long exact pattern isn't split into letters" with scenarios {
   with_tool(() => {
-    input = """
-      +340 -140 +220 -140 +110 -230 +90 -100 +140 -80 +90 -320 +70 -110 +110 -90 +90 -700 +300
-      -100 +100 -100 +300 -100 +100 -100 +300 -100 +100 -100 +300 -700 +350 -90 +110 -110 +90 -90
-      +290 -300 +90 -130 +330 -130 +250 -300 +80 -120 +290 -130 +100 -90 +100
+    shaky_see = "+340 -140 +220 -140 +110 -230 +90 -100 +140 -80 +90 -320 +70 -110 +110 -90 +90"
+    shaky_you = """
+      +350 -90 +110 -110 +90 -90 +290 -300 +90 -130 +330 -130 +250 -300 +80 -120 +290 -130 +100 -90
+      +100
       """
+    input = tapped("{shaky_see} [-.-.-.-] {shaky_you}")
     stdout = """
       SEE [-.-.-.-] YOU
 
@@ -235,11 +251,12 @@ test "a long exact pattern isn't split into letters" with scenarios {
 
 test "a short exact pattern isn't joined to the next word" with scenarios {
   with_tool(() => {
-    input = """
+    shaky_good = """
       +220 -140 +90 -110 +120 -70 +100 -290 +80 -110 +300 -120 +290 -390 +130 -100 +390 -100 +260
-      -410 +80 -150 +130 -80 +100 -100 +370 -700 +100 -100 +300 -700 +110 -110 +250 -130 +100 -370
-      +120 -120 +100 -120 +230
+      -410 +80 -150 +130 -80 +100 -100 +370
       """
+    shaky_at = "+110 -110 +250 -130 +100 -370 +120 -120 +100 -120 +230"
+    input = tapped("{shaky_good} [.-] {shaky_at}")
     stdout = """
       GOOD [.-] AT
 
@@ -260,11 +277,12 @@ test "a short exact pattern isn't joined to the next word" with scenarios {
 
 test "six exact dots are shown in Morse" with scenarios {
   with_tool(() => {
-    input = """
+    shaky_hello = """
       +100 -70 +120 -80 +120 -120 +80 -250 +70 -220 +80 -110 +240 -130 +80 -70 +130 -310 +120 -70
-      +280 -120 +100 -100 +100 -200 +240 -70 +320 -140 +390 -700 +100 -100 +100 -100 +100 -100
-      +100 -100 +100 -100 +100 -700 +100 -100 +120 -80 +120 -310 +90 -120 +320 -320 +360 -110 +340
+      +280 -120 +100 -100 +100 -200 +240 -70 +320 -140 +390
       """
+    shaky_sam = "+100 -100 +120 -80 +120 -310 +90 -120 +320 -320 +360 -110 +340"
+    input = tapped("{shaky_hello} [......] {shaky_sam}")
     stdout = """
       HELLO [......] SAM
 
@@ -285,11 +303,11 @@ test "six exact dots are shown in Morse" with scenarios {
 
 test "a doubtful gap still splits two letters" with scenarios {
   with_tool(() => {
-    input = """
-      +310 -130 +240 -120 +280 -280 +150 -100 +100 -120 +130 -300 +110 -80 +90 -90 +220 -70 +70
-      -280 +100 -90 +100 -80 +300 -100 +120 -250 +90 -60 +270 -60 +220 -700 +100 -100 +100 -100
-      +100 -170 +100 -100 +100 -100 +300
+    shaky_hello = """
+      +310 -130 +240 -120 +280 -280 +150 -100 +100 -120 +130 -300 +110 -80 +90 -90 +220 -70 +70 -280
+      +100 -90 +100 -80 +300 -100 +120 -250 +90 -60 +270 -60 +220
       """
+    input = tapped("{shaky_hello} E -170 T")
     stdout = """
       HELLO ET
 
@@ -310,12 +328,22 @@ test "a doubtful gap still splits two letters" with scenarios {
 test "letters that are always crowded are still told apart" with scenarios {
   with_tool(() => {
     input = """
-      +340 -120 +310 -100 +310 -210 +100 -90 +90 -110 +80 -230 +110 -120 +110 -100 +310 -80 +100
-      -220 +90 -110 +110 -90 +300 -90 +110 -250 +100 -120 +260 -100 +300 -590 +90 -100 +280 -100
-      +300 -100 +340 -200 +90 -100 +100 -110 +100 -100 +90 -180 +90 -110 +300 -100 +280 -190 +100
-      -100 +320 -110 +100 -110 +300 -650 +90 -130 +100 -80 +310 -180 +290 -100 +290 -120 +310 -190
-      +120 -90 +90 -100 +110 -510 +320 -100 +250 -90 +100 -160 +370 -100 +300 -120 +320 -200 +100
-      -100 +110 -90 +120 -170 +110 -110 +100 -90 +100 -100 +270
+      +340 -120 +310 -100 +310 -210            # H
+      +100 -90 +90 -110 +80 -230               # E
+      +110 -120 +110 -100 +310 -80 +100 -220   # L
+      +90 -110 +110 -90 +300 -90 +110 -250     # L
+      +100 -120 +260 -100 +300 -590            # O
+      +90 -100 +280 -100 +300 -100 +340 -200   # F
+      +90 -100 +100 -110 +100 -100 +90 -180    # R
+      +90 -110 +300 -100 +280 -190             # O
+      +100 -100 +320 -110 +100 -110 +300 -650  # M
+      +90 -130 +100 -80 +310 -180              # T
+      +290 -100 +290 -120 +310 -190            # H
+      +120 -90 +90 -100 +110 -510              # E
+      +320 -100 +250 -90 +100 -160             # S
+      +370 -100 +300 -120 +320 -200            # H
+      +100 -100 +110 -90 +120 -170             # E
+      +110 -110 +100 -90 +100 -100 +270        # D
       """
     stdout = """
       HELLO FROM THE SHED
@@ -336,9 +364,7 @@ test "letters that are always crowded are still told apart" with scenarios {
 
 test "two seconds of silence aren't inside a letter" with scenarios {
   with_tool(() => {
-    input = """
-      +390 -70 +250 -110 +230 -290 +320 -80 +70 -110 +130 -2000 +100 -700 +100 -100 +300 -100 +100
-      """
+    input = tapped("{shaky_hi} -2000 [.] A")
     stdout = """
       HI [.] A
 
@@ -357,9 +383,7 @@ test "two seconds of silence aren't inside a letter" with scenarios {
 
 test "a silence of four dots shows a broken letter" with scenarios {
   with_tool(() => {
-    input = """
-      +390 -70 +250 -110 +230 -290 +320 -80 +70 -110 +130 -700 +100 -100 +300 -420 +300 -100 +300
-      """
+    input = tapped("{shaky_hi} [.-] -420 [--]")
     stdout = """
       HI [.-][--]
 
@@ -377,12 +401,7 @@ test "a silence of four dots shows a broken letter" with scenarios {
 
 test "a letter that's rushed is reported" with scenarios {
   with_tool(() => {
-    input = """
-      +100 -100 +100 -100 +300 -300 +300 -100 +300 -100 +300 -300 +100 -100 +100 -100 +100 -700
-      +50 -50 +50 -50 +50 -50 +50 -50 +50 -150 +100 -100 +300 -100 +100 -100 +100 -300 +300 -100
-      +100 -100 +100 -300 +100 -100 +100 -100 +300 -100 +300 -300 +300 -100 +300 -100 +100 -100
-      +300
-      """
+    input = tapped("THE -700") + tapped("Q -150", Hand { dot: 50.0 }) + tapped("UICK")
     stdout = """
       THE QUICK
 
@@ -398,13 +417,7 @@ test "a letter that's rushed is reported" with scenarios {
 
 test "a letter that's rushed once in two is reported by its average" with scenarios {
   with_tool(() => {
-    input = """
-      +100 -100 +100 -100 +300 -300 +300 -100 +300 -100 +300 -300 +100 -100 +100 -100 +100 -700
-      +50 -50 +50 -50 +50 -50 +50 -50 +50 -150 +100 -100 +300 -100 +100 -100 +100 -300 +300 -100
-      +100 -100 +100 -300 +100 -100 +100 -100 +300 -100 +300 -300 +300 -100 +300 -100 +100 -100
-      +300 -700 +100 -100 +100 -100 +100 -100 +100 -100 +100 -300 +100 -100 +300 -100 +100 -100
-      +100 -300 +300 -100 +100 -100 +100 -300 +100 -100 +100 -100 +100 -100 +100 -100 +300
-      """
+    input = tapped("THE -700") + tapped("Q -150", Hand { dot: 50.0 }) + tapped("UICK QUIZ")
     stdout = """
       THE QUICK QUIZ
 
@@ -420,11 +433,7 @@ test "a letter that's rushed once in two is reported by its average" with scenar
 
 test "a new speed that lasts isn't reported" with scenarios {
   with_tool(() => {
-    input = """
-      +100 -100 +100 -100 +300 -300 +300 -100 +300 -100 +300 -300 +100 -100 +100 -100 +100 -700
-      +50 -50 +50 -50 +50 -50 +50 -50 +50 -150 +50 -50 +150 -50 +50 -50 +50 -150 +150 -50 +50 -50
-      +50 -150 +50 -50 +50 -50 +150 -50 +150 -150 +150 -50 +150 -50 +50 -50 +150
-      """
+    input = tapped("THE -700") + tapped("QUICK", Hand { dot: 50.0 })
     stdout = """
       THE QUICK
 
@@ -439,11 +448,7 @@ test "a new speed that lasts isn't reported" with scenarios {
 
 test "a word that's three times as slow is read, though it starts with two dots" with scenarios {
   with_tool(() => {
-    input = """
-      +100 -100 +100 -100 +300 -300 +300 -100 +300 -100 +300 -300 +100 -100 +100 -100 +100 -700
-      +300 -300 +300 -300 +900 -300 +900 -900 +300 -300 +900 -300 +900 -900 +300 -300 +300 -300
-      +900 -300 +300 -900 +300 -300 +300 -300 +300 -300 +900
-      """
+    input = tapped("THE -700") + tapped("COLD", Hand { dot: 300.0 })
     stdout = """
       THE COLD
 
@@ -458,13 +463,7 @@ test "a word that's three times as slow is read, though it starts with two dots"
 
 test "a word that's three times as slow is read, though it starts with a dot" with scenarios {
   with_tool(() => {
-    input = """
-      +240 -80 +240 -80 +240 -240 +80 -80 +80 -80 +80 -240 +80 -80 +80 -80 +240 -80 +80 -240 +80
-      -80 +80 -80 +240 -80 +80 -240 +80 -80 +240 -80 +240 -560 +240 -240 +720 -240 +720 -240 +720
-      -720 +240 -240 +240 -240 +240 -240 +240 -720 +240 -240 +720 -240 +720 -720 +240 -240 +720
-      -240 +240 -240 +720 -1680 +720 -240 +720 -240 +240 -720 +240 -240 +720 -240 +240 -720 +240
-      -240 +720 -240 +240 -240 +720
-      """
+    input = tapped("HELLO -560", Hand { dot: 80.0 }) + tapped("FROM SAM", Hand { dot: 240.0 })
     stdout = """
       HELLO FROM SAM
 
@@ -479,10 +478,7 @@ test "a word that's three times as slow is read, though it starts with a dot" wi
 
 test "two lone dashes aren't taken for dots that are three times as slow" with scenarios {
   with_tool(() => {
-    input = """
-      +100 -100 +100 -100 +300 -300 +300 -100 +300 -100 +300 -300 +100 -100 +100 -100 +100 -700
-      +300 -300 +300 -300 +100 -100 +300 -100 +300
-      """
+    input = tapped("THE [-][-]O")
     stdout = """
       THE [-][-]O
 
@@ -503,13 +499,7 @@ fn run_practice(text: [u8], input: Str, args: Str = "--practice drill") -> Comma
 
 test "stopping early leaves the rest of a practice text not reached" with scenarios {
   with_tool(() => {
-    input = """
-      +240 -80 +240 -80 +240 -240 +80 -80 +80 -80 +80 -240 +80 -80 +80 -80 +240 -80 +80 -240 +80
-      -80 +80 -80 +240 -80 +80 -240 +80 -80 +240 -80 +240 -560 +80 -80 +240 -80 +240 -80 +240 -240
-      +80 -80 +80 -80 +80 -80 +80 -240 +80 -80 +240 -80 +240 -240 +80 -80 +240 -80 +80 -80 +240
-      -3200 +80 -80 +80 -80 +240 -240 +240 -80 +240 -80 +240 -240 +80 -80 +80 -80 +80 -560 +240 -80
-      +240 -80 +80
-      """
+    input = tapped("HELLO FROM -3200 THE S", Hand { dot: 80.0 })
     stdout = """
       HELLO FROM
       THE S
@@ -528,11 +518,8 @@ test "stopping early leaves the rest of a practice text not reached" with scenar
 
 test "short dashes are blamed on the O that was meant" with scenarios {
   with_tool(() => {
-    input = """
-      +300 -100 +100 -100 +100 -100 +100 -300 +100 -100 +120 -100 +120 -300 +100 -100 +120 -100
-      +120 -300 +100 -100 +100 -100 +100 -100 +300 -700 +100 -100 +300 -100 +300 -100 +300 -300
-      +100 -100 +120 -100 +120 -300 +300 -100 +300 -100 +300 -100 +300
-      """
+    short_o = "+100 -100 +120 -100 +120"
+    input = tapped("G -300 {short_o} -300 {short_o} -300 D F -300 {short_o} -300 X")
     stdout = """
       GEED FEX
 
@@ -555,11 +542,7 @@ test "short dashes are blamed on the O that was meant" with scenarios {
 
 test "letters that are run together are a slip with wrong gaps" with scenarios {
   with_tool(() => {
-    input = """
-      +100 -100 +100 -100 +300 -300 +300 -100 +300 -100 +300 -120 +100 -100 +100 -100 +100 -700
-      +300 -100 +300 -100 +100 -300 +300 -100 +300 -100 +300 -120 +100 -100 +100 -100 +100 -300
-      +100 -100 +100 -100 +100 -100 +300
-      """
+    input = tapped("TH -120 E SH -120 ED")
     stdout = """
       T[---...] S[---...]D
 
@@ -581,16 +564,7 @@ test "letters that are run together are a slip with wrong gaps" with scenarios {
 
 test "lost and added spaces, and slips that count for no letter" with scenarios {
   with_tool(() => {
-    input = """
-      +300 -100 +300 -100 +300 -300 +100 -100 +100 -100 +100 -300 +100 -100 +100 -100 +300 -100
-      +100 -300 +100 -100 +300 -100 +300 -700 +100 -100 +300 -100 +300 -100 +300 -300 +100 -100
-      +100 -100 +100 -100 +100 -700 +100 -100 +300 -100 +300 -300 +100 -100 +300 -100 +100 -100
-      +300 -300 +100 -100 +100 -100 +300 -300 +300 -100 +300 -100 +300 -300 +100 -100 +100 -100
-      +100 -700 +100 -100 +100 -100 +100 -100 +100 -100 +100 -100 +100 -100 +100 -100 +100 -700
-      +100 -100 +300 -100 +300 -300 +100 -100 +100 -100 +300 -100 +100 -300 +100 -100 +100 -100
-      +100 -100 +300 -700 +300 -100 +300 -100 +100 -300 +300 -100 +300 -100 +300 -300 +300 -100
-      +100 -100 +100 -100 +300 -300 +100 -100 +100 -100 +100 -100 +300
-      """
+    input = tapped("HELO FR OMTHE [........] OLD SHYD")
     stdout = """
       HELO FR OMTHE [........] OLD SHYD
 
@@ -612,12 +586,7 @@ test "lost and added spaces, and slips that count for no letter" with scenarios 
 
 test "a slow letter that's read as dashes has wrong lengths" with scenarios {
   with_tool(() => {
-    input = """
-      +100 -100 +100 -100 +300 -300 +300 -100 +300 -100 +300 -300 +100 -100 +100 -100 +100 -700
-      +300 -300 +300 -300 +300 -300 +300 -300 +300 -900 +100 -100 +300 -100 +100 -100 +100 -300
-      +300 -100 +100 -100 +100 -300 +100 -100 +100 -100 +300 -100 +300 -300 +300 -100 +300 -100
-      +100 -100 +300
-      """
+    input = tapped("THE -700") + tapped("Q -900", Hand { dot: 300.0 }) + tapped("UICK")
     stdout = """
       THE [-][-][-][-][-] UICK
 
@@ -637,12 +606,10 @@ test "a slow letter that's read as dashes has wrong lengths" with scenarios {
 
 test "a letter that falls apart in Morse has wrong gaps" with scenarios {
   with_tool(() => {
-    input = """
-      +100 -100 +100 -100 +100 -300 +121 -300 +121 -700 +300 -300 +100 -100 +100 -100 +100 -100
-      +100 -300 +121 -700 +300 -250 +100 -250 +300 -250 +100 -300 +300 -100 +300 -100 +300 -300
-      +100 -100 +300 -100 +100 -100 +100 -300 +300 -100 +100 -100 +100 -700 +100 -100 +100 -100
-      +100 -300 +121 -300 +100 -100 +300
-      """
+    (long_e, loose_c) = ("+121", "+300 -250 +100 -250 +300 -250 +100")
+    script =
+      "S -300 {long_e} -300 {long_e} TH -300 {long_e} {loose_c} -300 OLD S -300 {long_e} -300 A"
+    input = tapped(script, file: morse)
     stdout = """
       SEE THE TETEOLD SEA
 
@@ -666,10 +633,7 @@ test "a letter that falls apart in Morse has wrong gaps" with scenarios {
 
 test "a letter that's left out just before an early stop" with scenarios {
   with_tool(() => {
-    input = """
-      +300 -100 +300 -100 +300 -300 +100 -100 +100 -100 +100 -300 +100 -100 +100 -100 +300 -100
-      +100 -300 +100 -100 +300 -100 +300
-      """
+    input = tapped("HELO")
     stdout = """
       HELO
 
@@ -732,8 +696,8 @@ test "practice follows a live key, and Ctrl-C prints the marks" with scenarios {
 test "a short key-up joins two key-downs" with scenarios {
   with_tool(() => {
     input = """
-      +3 -2 +295 -100 +290 -4 +6 -100 +3 -2 +290 -4 +1 -300 +2 -1 +2 -1 +294 -100 +100 -100 +45 -10
-      +45
+      +3 -2 +295 -100 +290 -4 +6 -100 +3 -2 +290 -4 +1 -300  # H
+      +2 -1 +2 -1 +294 -100 +100 -100 +45 -10 +45            # I
       """
     expect run_command("", input: input) == CommandResult { stdout: "HI\n" + perfect_report() }
   })
@@ -742,8 +706,9 @@ test "a short key-up joins two key-downs" with scenarios {
 test "a stray click is part of its silence" with scenarios {
   with_tool(() => {
     input = """
-      +300 -45 +10 -45 +300 -100 +300 -150 +2 -3 +2 -143 +300 -100 +100 -100 +100 -200 +4 -200 +6
-      -290 +100 -100 +300 -100 +100
+      +300 -45 +10 -45 +300 -100 +300 -150 +2 -3 +2 -143  # H
+      +300 -100 +100 -100 +100 -200 +4 -200 +6 -290       # I
+      +100 -100 +300 -100 +100                            # A
       """
     expect run_command("", input: input) == CommandResult { stdout: "HI A\n" + perfect_report() }
   })
@@ -751,9 +716,7 @@ test "a stray click is part of its silence" with scenarios {
 
 test "a click can be part of a long pause" with scenarios {
   with_tool(() => {
-    input = """
-      +5 -400 +100 -100 +300 -100 +100 -1500 +4 -1500 +300 -100 +100 -100 +300 -3000 +7 -3000 +2
-      """
+    input = tapped("+5 -400 A -1500 +4 -1500 N -3000 +7 -3000 +2")
     expect run_command("", input: input) == CommandResult { stdout: "A\nN\n" + perfect_report() }
   })
 }
@@ -827,7 +790,7 @@ test "two key-downs in a row are a mistake, even if one is short" with scenarios
 
 test "a key-down that's joined past the longest duration is a mistake" with scenarios {
   with_tool(() => {
-    expect run_command("", input: tapped("HI ") + "+999999999999 -1\n+1\n") == CommandResult {
+    expect run_command("", input: tapped("HI -700") + "+999999999999 -1\n+1\n") == CommandResult {
       exit_code: 1,
       stdout: "HI [-]\n",
       stderr: "handkey: line 3: a duration has to be from 1 to 1,000,000,000,000 milliseconds\n",
@@ -847,7 +810,7 @@ test "Ctrl-C in the middle of bounce keeps the key-down, and drops a click" with
   with_tool(() => {
     process = start_command("")
     process.type_text(
-      tapped("HELLO ") + "+100 -100 +100 -100 +3 -2 +95 " + each("", "-4 ", "-50 +4 ")
+      tapped("HELLO -700") + "+100 -100 +100 -100 +3 -2 +95 " + each("", "-4 ", "-50 +4 ")
     )
     expect becomes_true(1s, () => process.stdout() == "HE")
     process.signal(:int)
@@ -858,10 +821,7 @@ test "Ctrl-C in the middle of bounce keeps the key-down, and drops a click" with
 
 test "practice doesn't call a short word gap long" with scenarios {
   with_tool(() => {
-    input = """
-      +300 -100 +300 -100 +300 -300 +300 -100 +100 -100 +100 -400 +300 -100 +300 -100 +100 -300 +100
-      -100 +300 -100 +100 -300 +100 -100 +300 -100 +100 -100 +300
-      """
+    input = tapped("HI -400 SAM")
     stdout = """
       HISAM
 
@@ -881,10 +841,7 @@ test "practice doesn't call a short word gap long" with scenarios {
 
 test "without practice, a lost space is a long letter gap" with scenarios {
   with_tool(() => {
-    input = """
-      +300 -100 +300 -100 +300 -300 +300 -100 +100 -100 +100 -400 +300 -100 +300 -100 +100 -300 +100
-      -100 +300 -100 +100 -300 +100 -100 +300 -100 +100 -100 +300
-      """
+    input = tapped("HI -400 SAM")
     stdout = """
       HISAM
 
@@ -902,10 +859,8 @@ test "without practice, a lost space is a long letter gap" with scenarios {
 
 test "a lost space is left out of its letter's average" with scenarios {
   with_tool(() => {
-    input = """
-      +300 -100 +300 -100 +300 -360 +366 -100 +100 -100 +100 -400 +300 -100 +300 -100 +100 -300 +100
-      -100 +300 -100 +100 -300 +100 -100 +300 -100 +100 -100 +300
-      """
+    long_i = "+366 -100 +100 -100 +100"
+    input = tapped("H -360 {long_i} -400 SAM")
     stdout = """
       HISAM
 
@@ -928,10 +883,7 @@ test "a lost space is left out of its letter's average" with scenarios {
 
 test "a lost space isn't blamed on the right letter before a slip" with scenarios {
   with_tool(() => {
-    input = """
-      +300 -100 +300 -100 +300 -300 +300 -100 +100 -100 +100 -400 +300 -100 +300 -100 +300 -100 +300
-      -300 +100 -100 +300 -100 +100 -300 +100 -100 +300 -100 +100 -100 +300
-      """
+    input = tapped("HI -400 XAM")
     stdout = """
       HIXAM
 
