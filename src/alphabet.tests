@@ -1,3 +1,6 @@
+import server/scenarios { CommandResult, becomes_true, run_command, start_command, write_file }
+import ./main { perfect_report, run_practice, tapped, with_tool }
+
 fn Alphabet.walk(self, code: Str) -> Node {
   var node: Node = root
   for mark in code.bytes { node = @child(node, mark == '-') }
@@ -54,10 +57,37 @@ test "a mistake is reported with its line" {
   expect parse("# nothing\n") fails :no_letters
 }
 
+test "a repeated code is refused at its line, counting comments" with scenarios {
+  with_tool(() => {
+    write_file("mine", "# mine\n.- A\n-. N\n.- B\n")
+    expect run_command("-a mine", input: "+100\n") == CommandResult {
+      exit_code: 2,
+      stderr: "handkey: can't use the alphabet: line 4: another letter already has this code\n",
+    }
+  })
+}
+
 // A no-break space, a zero-width space, a soft hyphen and a byte-order mark.
 test "a letter that can't be seen is refused" {
   symbol = each("\u{a0}", "\u{200b}", "\u{ad}", "\u{feff}")
   expect parse(". {symbol}") fails :line(1, :bad_symbol)
+}
+
+test "the blank Braille cell isn't a letter" with scenarios {
+  with_tool(() => {
+    write_file("mine", "- T\n. \u{2800}\n")
+    problem = "line 2: a letter has to be visible, and can't be a square bracket"
+    expect run_command("-a mine", input: "+300 -300 +100\n")
+      == CommandResult { exit_code: 2, stderr: "handkey: can't use the alphabet: {problem}\n" }
+  })
+}
+
+test "another Braille cell and a combining accent are letters" with scenarios {
+  with_tool(() => {
+    write_file("mine", "- \u{2801}\n.- E\n. \u{301}\n")
+    expect run_command("-a mine", input: "+300 -700 +100 -100 +300 -300 +100\n")
+      == CommandResult { stdout: "\u{2801} E\u{301}\n" + perfect_report() }
+  })
 }
 
 // Unicode has no property for the letters, symbols and marks that it draws as nothing, so these
@@ -92,4 +122,23 @@ test "no two built-in letters run together into a third" {
       expect alphabet.walk(pattern(first.node) + pattern(second.node)) == off_tree
     }
   }
+}
+
+test "--alphabet replaces the built-in one" with scenarios {
+  with_tool(() => {
+    expect run_command("--alphabet runes", input: "100 300 300 100 100 700 300").stdout
+      .starts_with("ᚠᚢ [-]\n")
+    expect run_command("-a clash hello") == CommandResult {
+      exit_code: 2,
+      stderr: "handkey: can't use the alphabet: line 2: another letter already has this code\n",
+    }
+
+    expect run_command("-a empty hello") == CommandResult {
+      exit_code: 2,
+      stderr: "handkey: can't use the alphabet: it has no letters\n",
+    }
+
+    expect run_command("-a x hello")
+      == CommandResult { exit_code: 2, stderr: "handkey: \"x\": no such file or folder\n" }
+  })
 }

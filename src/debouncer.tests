@@ -1,5 +1,7 @@
 import random
+import server/scenarios { CommandResult, becomes_true, run_command, start_command, write_file }
 import ./decoding { run_decoder }
+import ./main { perfect_report, run_practice, tapped, with_tool }
 import ./marks
 import ./practice
 import ./sender { Hand, passage }
@@ -85,6 +87,73 @@ test "short key-ups join key-downs, and then short key-downs are silence" {
   expect answer(inside_letter(sent), 20) == plain_answer(inside_letter(clean), 20)
 }
 
+test "a short key-up joins two key-downs" with scenarios {
+  with_tool(() => {
+    input = """
+      +3 -2 +295 -100 +290 -4 +6 -100 +3 -2 +290 -4 +1 -300  # H
+      +2 -1 +2 -1 +294 -100 +100 -100 +45 -10 +45            # I
+      """
+    expect run_command("", input: input) == CommandResult { stdout: "HI\n" + perfect_report() }
+  })
+}
+
+test "short key-ups add up before they join" with scenarios {
+  with_tool(() => {
+    input = "+60 -60 +85 -5 -5 +85 -420 +180 -25 +5 -30 +180 -60 +180\n"
+    stdout = """
+      [.-] H
+
+      Speed: 60 ms a dot, from 60 at the start
+      Rhythm in dots: dash 3.0, inner gap 1.0, letter gap 3.0, word gap 7.0
+      Patterns outside the alphabet: 1
+      No letter was mistimed.
+
+      """
+    expect run_command("--dot 60", input: input) == CommandResult { stdout }
+  })
+}
+
+test "key-ups that add up to 11 ms don't join" with scenarios {
+  with_tool(() => {
+    input = "+100 -6 -5 +100 -100 +100\n"
+    stdout = """
+      E
+
+      Speed: 98 ms a dot, from 100 at the start
+      Rhythm in dots: dash 3.0, inner gap 0.9, letter gap 3.0, word gap 7.0
+      Worst timed  Code  Sent  Off by  Main fault
+      E            ...      1     60%  inner gaps 65% short
+
+      """
+    expect run_command("", input: input) == CommandResult { stdout }
+  })
+}
+
+test "a stray click is part of its silence" with scenarios {
+  with_tool(() => {
+    input = """
+      +300 -45 +10 -45 +300 -100 +300 -150 +2 -3 +2 -143  # H
+      +300 -100 +100 -100 +100 -200 +4 -200 +6 -290       # I
+      +100 -100 +300 -100 +100                            # A
+      """
+    expect run_command("", input: input) == CommandResult { stdout: "HI A\n" + perfect_report() }
+  })
+}
+
+test "a click can be part of a long pause" with scenarios {
+  with_tool(() => {
+    input = tapped("+5 -400 A -1500 +4 -1500 N -3000 +7 -3000 +2")
+    expect run_command("", input: input) == CommandResult { stdout: "A\nN\n" + perfect_report() }
+  })
+}
+
+test "clicks alone print nothing" with scenarios {
+  with_tool(() => {
+    input = "+4 -500 +3 -4 +3 -3000 +10\n"
+    expect run_command("", input: input) == CommandResult {}
+  })
+}
+
 test "a short key-up at either end joins nothing" {
   expect answer([-5, 100, -5]) == plain_answer([100])
   expect answer([-5, 8, -5]) == ""
@@ -95,11 +164,32 @@ test "two key-downs need a key-up between them, however short they are" {
   expect answer([3, -2, 3, 3]) fails MissingKeyUp {}
 }
 
+test "two key-downs in a row are a mistake, even if one is short" with scenarios {
+  with_tool(() => {
+    input = "+100 -100 +300 -100 +100 -3000 +3 +297\n"
+    expect run_command("", input: input) == CommandResult {
+      exit_code: 1,
+      stdout: "A\n",
+      stderr: "handkey: line 1: two key-downs with no key-up between\n",
+    }
+  })
+}
+
 test "a joined key-down has the limit of any duration, and a silence has none" {
   longest = level.max_milliseconds
   expect answer([longest - 3, -2, 1]) == plain_answer([longest])
   expect answer([longest - 3, -2, 2]) fails KeyDownTooLong {}
   expect answer([100, -5, -longest, 5, -longest, 100]) == plain_answer([100, -longest, 100])
+}
+
+test "a key-down that's joined past the longest duration is a mistake" with scenarios {
+  with_tool(() => {
+    expect run_command("", input: tapped("HI -700") + "+999999999999 -1\n+1\n") == CommandResult {
+      exit_code: 1,
+      stdout: "HI [-]\n",
+      stderr: "handkey: line 3: a duration has to be from 1 to 1,000,000,000,000 milliseconds\n",
+    }
+  })
 }
 
 test "perfect sending decodes exactly, even where it's as short as bounce" {
@@ -108,6 +198,30 @@ test "perfect sending decodes exactly, even where it's as short as bounce" {
   durations = Hand { dot: F64(dot) }.send(text)
   expect answer(durations, dot).starts_with("{text}\n")
   expect answer(durations, dot) == plain_answer(durations, dot)
+}
+
+test "perfect sending isn't taken for bounce at the fastest starting speeds" with scenarios {
+  with_tool(() => {
+    dot = each(1, 3, 10)
+    expect run_command("--dot {dot}", input: tapped("HELLO SAM", Hand { dot: F64(dot) }))
+      == CommandResult { stdout: "HELLO SAM\n" + perfect_report(dot) }
+  })
+}
+
+test "a long unknown pattern is exact, where perfect sending is as short as bounce" with scenarios {
+  with_tool(() => {
+    input = tapped("HI [.-.-.-.-.-.-.-.-.-.-]E", Hand { dot: 3.0 })
+    stdout = """
+      HI [.-.-.-.-.-.-.-.-.-.-]E
+
+      Speed: 3 ms a dot, from 3 at the start
+      Rhythm in dots: dash 3.0, inner gap 1.0, letter gap 3.0, word gap 7.0
+      Patterns outside the alphabet: 1
+      No letter was mistimed.
+
+      """
+    expect run_command("--dot 3", input: input) == CommandResult { stdout }
+  })
 }
 
 test "all else is still bounce at such a speed" {
@@ -167,6 +281,23 @@ test "bounce and clicks change nothing, and nor does looking for them" (seed: u3
   expect answer(noisy) == plain_answer(clean)
 }
 
+test "bounce doesn't show in the practice marks" with scenarios {
+  with_tool(() => {
+    input = "+3 -2 +295 -100 +300 -100 +300 -140 +6 -154 +300 -100 +96 -3 +1 -100 +100\n"
+    stdout = """
+      HI
+
+      Speed: 100 ms a dot, from 100 at the start
+      Rhythm in dots: dash 3.0, inner gap 1.0, letter gap 3.0, word gap 7.0
+      No letter was mistimed.
+
+      Practice: 2 of 2 letters right, 3 not reached
+
+      """
+    expect run_practice("Hi Sam\n", input) == CommandResult { stdout }
+  })
+}
+
 test "with the key-down that's waiting, only the last 16 can be revised" {
   var debouncer = Debouncer(alphabet.built_in(), 100), text = ""
   for sent in 1..=24 {
@@ -184,6 +315,19 @@ test "a long pause with clicks in it ends the line as soon as it's long enough" 
   expect text == ""
   debouncer.key_up(10, edit text)
   expect text == "HI\n"
+}
+
+test "Ctrl-C in the middle of bounce keeps the key-down, and drops a click" with scenarios {
+  with_tool(() => {
+    process = start_command("")
+    process.type_text(
+      tapped("HELLO -700") + "+100 -100 +100 -100 +3 -2 +95 " + each("", "-4 ", "-50 +4 ")
+    )
+    expect becomes_true(1s, () => process.stdout() == "HE")
+    process.signal(:int)
+    expect process.wait_for_exit(1s) == 130
+    expect process.stdout() == "HELLO E\n" + perfect_report() and process.stderr() == ""
+  })
 }
 
 // A claim only covers the calls that return, so these show that the proved ones do.

@@ -1,11 +1,12 @@
-// These tests run the real main on a simulated machine.
+// These tests run the real main on a simulated machine. They cover its input, its options and
+// Ctrl-C. Every other rule has its cases beside its other tests, which use the helpers here.
 import random
 import server/scenarios { CommandResult, becomes_true, run_command, start_command, write_file }
 import ./sender { Hand, built_in, morse }
 
 // Returns the input for a script such as "TH -120 E SHED". The hand sends its words, with word gaps
 // between them. A signed number is one duration, and a key-up takes the place of a word gap.
-fn tapped(script: Str, hand: Hand = Hand {}, file: [u8] = built_in) -> Text {
+pub fn tapped(script: Str, hand: Hand = Hand {}, file: [u8] = built_in) -> Text {
   var durations = List<Int>()
   for word in script.words() {
     next: List<Int> = if word[0] is '+' | '-' and word.to_int() is some(ms) {
@@ -21,7 +22,7 @@ fn tapped(script: Str, hand: Hand = Hand {}, file: [u8] = built_in) -> Text {
   durations.map(ms => "{ms}").join(" ") + "\n"
 }
 
-fn with_tool(scene: fn()) {
+pub fn with_tool(scene: fn()) {
   files: [(Str, [u8])] = [
     ("hello", tapped("HELLO WORLD")),
     ("runes", "\u{feff}# two runes\r\n. ᚠ\r\n-. ᚢ\r\n"),
@@ -33,7 +34,7 @@ fn with_tool(scene: fn()) {
   scenarios.run(main, autostart: false, files: files, scene)
 }
 
-fn perfect_report(dot: Int = 100) -> Text {
+pub fn perfect_report(dot: Int = 100) -> Text {
   """
 
     Speed: {dot} ms a dot, from {dot} at the start
@@ -41,6 +42,11 @@ fn perfect_report(dot: Int = 100) -> Text {
     No letter was mistimed.
 
     """
+}
+
+pub fn run_practice(text: [u8], input: Str, args: Str = "--practice drill") -> CommandResult {
+  write_file("drill", text)
+  run_command(args, input: input)
 }
 
 test "it reads a file or standard input" with scenarios {
@@ -52,30 +58,21 @@ test "it reads a file or standard input" with scenarios {
   })
 }
 
+test "the input may have no signs, key-ups in pieces, comments, tabs and CR LF" with scenarios {
+  with_tool(() => {
+    input = "# no signs, and key-ups in pieces\n"
+      + "300 100 300 100 300 -120 -180# H\r\n"
+      + "300\t100 100 100 100 -2000 -100\n"
+      + "100 100 300 100 100"
+    expect run_command("", input: input) == CommandResult { stdout: "HI\nA\n" + perfect_report() }
+  })
+}
+
 test "--dot sets the starting speed" with scenarios {
   with_tool(() => {
     expect run_command("--dot 300", input: tapped("E", Hand { dot: 300.0 })).stdout
       == "E\n" + perfect_report(300)
     expect run_command(each("--dot 0", "--dot 60001", "--dot x")).exit_code == 2
-  })
-}
-
-test "--alphabet replaces the built-in one" with scenarios {
-  with_tool(() => {
-    expect run_command("--alphabet runes", input: "100 300 300 100 100 700 300").stdout
-      .starts_with("ᚠᚢ [-]\n")
-    expect run_command("-a clash hello") == CommandResult {
-      exit_code: 2,
-      stderr: "handkey: can't use the alphabet: line 2: another letter already has this code\n",
-    }
-
-    expect run_command("-a empty hello") == CommandResult {
-      exit_code: 2,
-      stderr: "handkey: can't use the alphabet: it has no letters\n",
-    }
-
-    expect run_command("-a x hello")
-      == CommandResult { exit_code: 2, stderr: "handkey: \"x\": no such file or folder\n" }
   })
 }
 
@@ -157,6 +154,15 @@ test "a mistake in the input is reported after the text before it" with scenario
       stdout: "HI\n",
       stderr: "handkey: line 3: a duration has to be from 1 to 1,000,000,000,000 milliseconds\n",
     }
+  })
+}
+
+test "a duration that isn't a whole number is a mistake" with scenarios {
+  with_tool(() => {
+    input = tapped("HI") + "-700 +1.5 -100 +100\n"
+    problem = "expected whole milliseconds, such as +100 for a key-down or -100 for a key-up"
+    expect run_command("", input: input)
+      == CommandResult { exit_code: 1, stdout: "HI\n", stderr: "handkey: line 2: {problem}\n" }
   })
 }
 
@@ -492,11 +498,6 @@ test "two lone dashes aren't taken for dots that are three times as slow" with s
   })
 }
 
-fn run_practice(text: [u8], input: Str, args: Str = "--practice drill") -> CommandResult {
-  write_file("drill", text)
-  run_command(args, input: input)
-}
-
 test "stopping early leaves the rest of a practice text not reached" with scenarios {
   with_tool(() => {
     input = tapped("HELLO FROM -3200 THE S", Hand { dot: 80.0 })
@@ -693,132 +694,6 @@ test "practice follows a live key, and Ctrl-C prints the marks" with scenarios {
   })
 }
 
-test "a short key-up joins two key-downs" with scenarios {
-  with_tool(() => {
-    input = """
-      +3 -2 +295 -100 +290 -4 +6 -100 +3 -2 +290 -4 +1 -300  # H
-      +2 -1 +2 -1 +294 -100 +100 -100 +45 -10 +45            # I
-      """
-    expect run_command("", input: input) == CommandResult { stdout: "HI\n" + perfect_report() }
-  })
-}
-
-test "a stray click is part of its silence" with scenarios {
-  with_tool(() => {
-    input = """
-      +300 -45 +10 -45 +300 -100 +300 -150 +2 -3 +2 -143  # H
-      +300 -100 +100 -100 +100 -200 +4 -200 +6 -290       # I
-      +100 -100 +300 -100 +100                            # A
-      """
-    expect run_command("", input: input) == CommandResult { stdout: "HI A\n" + perfect_report() }
-  })
-}
-
-test "a click can be part of a long pause" with scenarios {
-  with_tool(() => {
-    input = tapped("+5 -400 A -1500 +4 -1500 N -3000 +7 -3000 +2")
-    expect run_command("", input: input) == CommandResult { stdout: "A\nN\n" + perfect_report() }
-  })
-}
-
-test "clicks alone print nothing" with scenarios {
-  with_tool(() => {
-    input = "+4 -500 +3 -4 +3 -3000 +10\n"
-    expect run_command("", input: input) == CommandResult {}
-  })
-}
-
-test "short key-ups add up before they join" with scenarios {
-  with_tool(() => {
-    input = "+60 -60 +85 -5 -5 +85 -420 +180 -25 +5 -30 +180 -60 +180\n"
-    stdout = """
-      [.-] H
-
-      Speed: 60 ms a dot, from 60 at the start
-      Rhythm in dots: dash 3.0, inner gap 1.0, letter gap 3.0, word gap 7.0
-      Patterns outside the alphabet: 1
-      No letter was mistimed.
-
-      """
-    expect run_command("--dot 60", input: input) == CommandResult { stdout }
-  })
-}
-
-test "key-ups that add up to 11 ms don't join" with scenarios {
-  with_tool(() => {
-    input = "+100 -6 -5 +100 -100 +100\n"
-    stdout = """
-      E
-
-      Speed: 98 ms a dot, from 100 at the start
-      Rhythm in dots: dash 3.0, inner gap 0.9, letter gap 3.0, word gap 7.0
-      Worst timed  Code  Sent  Off by  Main fault
-      E            ...      1     60%  inner gaps 65% short
-
-      """
-    expect run_command("", input: input) == CommandResult { stdout }
-  })
-}
-
-test "bounce doesn't show in the practice marks" with scenarios {
-  with_tool(() => {
-    input = "+3 -2 +295 -100 +300 -100 +300 -140 +6 -154 +300 -100 +96 -3 +1 -100 +100\n"
-    stdout = """
-      HI
-
-      Speed: 100 ms a dot, from 100 at the start
-      Rhythm in dots: dash 3.0, inner gap 1.0, letter gap 3.0, word gap 7.0
-      No letter was mistimed.
-
-      Practice: 2 of 2 letters right, 3 not reached
-
-      """
-    expect run_practice("Hi Sam\n", input) == CommandResult { stdout }
-  })
-}
-
-test "two key-downs in a row are a mistake, even if one is short" with scenarios {
-  with_tool(() => {
-    input = "+100 -100 +300 -100 +100 -3000 +3 +297\n"
-    expect run_command("", input: input) == CommandResult {
-      exit_code: 1,
-      stdout: "A\n",
-      stderr: "handkey: line 1: two key-downs with no key-up between\n",
-    }
-  })
-}
-
-test "a key-down that's joined past the longest duration is a mistake" with scenarios {
-  with_tool(() => {
-    expect run_command("", input: tapped("HI -700") + "+999999999999 -1\n+1\n") == CommandResult {
-      exit_code: 1,
-      stdout: "HI [-]\n",
-      stderr: "handkey: line 3: a duration has to be from 1 to 1,000,000,000,000 milliseconds\n",
-    }
-  })
-}
-
-test "perfect sending isn't taken for bounce at the fastest starting speeds" with scenarios {
-  with_tool(() => {
-    dot = each(1, 3, 10)
-    expect run_command("--dot {dot}", input: tapped("HELLO SAM", Hand { dot: F64(dot) }))
-      == CommandResult { stdout: "HELLO SAM\n" + perfect_report(dot) }
-  })
-}
-
-test "Ctrl-C in the middle of bounce keeps the key-down, and drops a click" with scenarios {
-  with_tool(() => {
-    process = start_command("")
-    process.type_text(
-      tapped("HELLO -700") + "+100 -100 +100 -100 +3 -2 +95 " + each("", "-4 ", "-50 +4 ")
-    )
-    expect becomes_true(1s, () => process.stdout() == "HE")
-    process.signal(:int)
-    expect process.wait_for_exit(1s) == 130
-    expect process.stdout() == "HELLO E\n" + perfect_report() and process.stderr() == ""
-  })
-}
-
 test "practice doesn't call a short word gap long" with scenarios {
   with_tool(() => {
     input = tapped("HI -400 SAM")
@@ -900,23 +775,6 @@ test "a lost space isn't blamed on the right letter before a slip" with scenario
   })
 }
 
-test "the blank Braille cell isn't a letter" with scenarios {
-  with_tool(() => {
-    write_file("mine", "- T\n. \u{2800}\n")
-    problem = "line 2: a letter has to be visible, and can't be a square bracket"
-    expect run_command("-a mine", input: "+300 -300 +100\n")
-      == CommandResult { exit_code: 2, stderr: "handkey: can't use the alphabet: {problem}\n" }
-  })
-}
-
-test "another Braille cell and a combining accent are letters" with scenarios {
-  with_tool(() => {
-    write_file("mine", "- \u{2801}\n.- E\n. \u{301}\n")
-    expect run_command("-a mine", input: "+300 -700 +100 -100 +300 -300 +100\n")
-      == CommandResult { stdout: "\u{2801} E\u{301}\n" + perfect_report() }
-  })
-}
-
 test "perfect one-letter words, a very long word and letters of dots are exact" with scenarios {
   with_tool(() => {
     text = "A B C D E F G H I J ".repeat(4) + "HELLOFROMTHESHED".repeat(4) + " ERE EQR".repeat(20)
@@ -970,32 +828,6 @@ test "practice counts the spaces lost before a restart, and blames no letter" wi
   })
 }
 
-test "the input may have no signs, key-ups in pieces, comments, tabs and CR LF" with scenarios {
-  with_tool(() => {
-    input = "# no signs, and key-ups in pieces\n"
-      + "300 100 300 100 300 -120 -180# H\r\n"
-      + "300\t100 100 100 100 -2000 -100\n"
-      + "100 100 300 100 100"
-    expect run_command("", input: input) == CommandResult { stdout: "HI\nA\n" + perfect_report() }
-  })
-}
-
-test "a long unknown pattern is exact, where perfect sending is as short as bounce" with scenarios {
-  with_tool(() => {
-    input = tapped("HI [.-.-.-.-.-.-.-.-.-.-]E", Hand { dot: 3.0 })
-    stdout = """
-      HI [.-.-.-.-.-.-.-.-.-.-]E
-
-      Speed: 3 ms a dot, from 3 at the start
-      Rhythm in dots: dash 3.0, inner gap 1.0, letter gap 3.0, word gap 7.0
-      Patterns outside the alphabet: 1
-      No letter was mistimed.
-
-      """
-    expect run_command("--dot 3", input: input) == CommandResult { stdout }
-  })
-}
-
 test "only the ten commonest slips are printed" with scenarios {
   with_tool(() => {
     input = tapped("THE 1SAM 2SAM 3SAM 4SAM 5SAM 6SAM 7SAM 8SAM 9SAM 0SAM ZSAM ZSAM")
@@ -1020,25 +852,6 @@ test "only the ten commonest slips are printed" with scenarios {
 
       """
     expect run_practice("THE{" SAM".repeat(12)}\n", input) == CommandResult { stdout }
-  })
-}
-
-test "a duration that isn't a whole number is a mistake" with scenarios {
-  with_tool(() => {
-    input = tapped("HI") + "-700 +1.5 -100 +100\n"
-    problem = "expected whole milliseconds, such as +100 for a key-down or -100 for a key-up"
-    expect run_command("", input: input)
-      == CommandResult { exit_code: 1, stdout: "HI\n", stderr: "handkey: line 2: {problem}\n" }
-  })
-}
-
-test "a repeated code is refused at its line, counting comments" with scenarios {
-  with_tool(() => {
-    write_file("mine", "# mine\n.- A\n-. N\n.- B\n")
-    expect run_command("-a mine", input: "+100\n") == CommandResult {
-      exit_code: 2,
-      stderr: "handkey: can't use the alphabet: line 4: another letter already has this code\n",
-    }
   })
 }
 
