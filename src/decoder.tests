@@ -1,5 +1,6 @@
 import random
 import ./decoding { alphabet_of, decode, feed, run_decoder }
+import ./drawn { Break, Code, CodeSize, drawn_alphabet, marks_of }
 import ./sender { Hand, built_in, flailing, morse, passage }
 
 // Returns the mistakes in four sendings of the passage, which are about 600 characters in all.
@@ -180,15 +181,6 @@ test "a real lone dash is kept, if what follows doesn't make it a slow dot" {
 
 // The tests from here on try NOTES.md's rules on generated sending.
 
-type Break = letter | word | pause
-
-// A code has 1 to 12 marks, which are the low bits of a number. Its length is drawn separately, so
-// that short codes are as common as long ones.
-type CodeSize = Int where 1 <= it <= 12
-data Code { size: CodeSize, bits: u16 }
-
-fn Code.marks(self) -> Text { marks_of((1 << @size) + @bits % (1 << @size)) }
-
 // A number picks one of the alphabet's letters.
 type Pattern = letter(u8) | cut_short(u8, CodeSize) | run_on(u8, Code) | other(Code)
 
@@ -208,9 +200,7 @@ test "perfect sending decodes exactly, in any alphabet" (
   dot: StartingDot,
 ) {
   names = "Aé.ᚠ-🔑#HIJKLMNOPQRSTUVWXYZ".char_list()
-  known = Set.of((codes + [first_code]).map(code => code.marks())).keys().first_items(names.size)
-  var file = ""
-  for at, code in known { file.add("{code} {names[at]}\n") }
+  (known, file) = drawn_alphabet(codes + [first_code], names)
 
   var decoder = Decoder(alphabet.parse(file), dot), text = "", expected = ""
   for at, (pattern, after) in message {
@@ -230,9 +220,6 @@ test "perfect sending decodes exactly, in any alphabet" (
 
   expect text == expected
 }
-
-// The bits below a number's top one are its marks.
-fn marks_of(number: Int) -> Text { number.to_radix(2)[1..].replace("0", ".").replace("1", "-") }
 
 test "perfect sending decodes exactly, where every code of up to 12 marks is a letter" {
   var file = "", expected = "", patterns = List<Text>()
@@ -347,83 +334,4 @@ test "the shortest and longest durations, in any mix" {
   decoder.end_line(edit text)
   expect marks_in(text, sender.codes_of()) == 1040
   expect decoder.report().starts_with("\nSpeed: ")
-}
-
-type Limit = Int where 0 <= it <= 60
-
-test "the first letters are recorded as they're printed, and that changes nothing" (
-  seed: u32,
-  limit: Limit,
-) {
-  letters = alphabet.built_in()
-  var plain = Decoder(letters, 100), plain_text = ""
-  var decoder = Decoder(letters, 100, limit), text = ""
-  for duration in flailing(seed, 100) {
-    feed(edit plain, [duration], edit plain_text)
-    feed(edit decoder, [duration], edit text)
-    expect text == plain_text
-  }
-
-  plain.end_line(edit plain_text)
-  decoder.end_line(edit text)
-  expect text == plain_text and decoder.report() == plain.report()
-
-  recording = decoder.pipeline.logbook.recording
-  var recorded = ""
-  for sent in recording.sent {
-    recorded.add(
-      if sent.position is some(at) { "{letters.letters[at].symbol}" } else { "[{sent.pattern()}]" }
-    )
-
-    if sent.ends_word() { recorded.push(' ') }
-  }
-
-  if recording.is_cut_short() {
-    expect recording.sent.size == limit
-    expect text.replace("\n", " ").starts_with(recorded) and recorded.size < text.size
-  } else {
-    expect recorded == text.replace("\n", " ") and recording.sent.size <= limit
-  }
-
-  // The last one answers for just what it would with no limit.
-  whole = run_decoder(flailing(seed, 100), letters_to_record: 100).decoder
-  for at in 0..recording.sent.size {
-    expect recording.tally(at) == whole.pipeline.logbook.recording.tally(at)
-  }
-}
-
-test "sending a practice text perfectly gets every letter right, in any alphabet" (
-  first_code: Code,
-  codes: List<Code>,
-  message: List<(u8, Break)>,
-  dot: StartingDot,
-) {
-  names = "Aaé.ᚠ-🔑#HIJKLMNOPQRSTUVWXYZ".char_list()
-  known = Set.of((codes + [first_code]).map(code => code.marks())).keys().first_items(names.size)
-  var file = ""
-  for at, code in known { file.add("{code} {names[at]}\n") }
-
-  letters = alphabet.parse(file)
-  var decoder = Decoder(letters, dot, marks.max_letters), printed = "", text = ""
-  for (number, after) in message + [(0, :pause)] {
-    at = Int(number) % known.size
-    (dots, separator) = match after {
-      :letter => (3, "")
-      :word => (7, " ")
-      :pause => (21, " ")
-    }
-
-    feed(edit decoder, Hand { dot: F64(dot) }.tap(known[at]) + [-dots * dot], edit printed)
-    text.add("{names[at]}{separator}")
-  }
-
-  count = message.size + 1
-  expect decoder.marked_report(practice.parse(text, letters))
-    == decoder.report() + "\nPractice: {count} of {count} letters right\n"
-}
-
-test "any sending is marked against any text, and the lines above the table stay" (seed: u32) {
-  decoder = run_decoder(flailing(seed, 100), morse, 100, marks.max_letters).decoder
-  (above_table, _) = decoder.report().cut_text("Worst timed")
-  expect decoder.marked_report(practice.parse(passage, alphabet_of(morse))).starts_with(above_table)
 }

@@ -498,283 +498,6 @@ test "two lone dashes aren't taken for dots that are three times as slow" with s
   })
 }
 
-test "stopping early leaves the rest of a practice text not reached" with scenarios {
-  with_tool(() => {
-    input = tapped("HELLO FROM -3200 THE S", Hand { dot: 80.0 })
-    stdout = """
-      HELLO FROM
-      THE S
-
-      Speed: 80 ms a dot, from 80 at the start
-      Rhythm in dots: dash 3.0, inner gap 1.0, letter gap 3.0, word gap 7.0
-      No letter was mistimed.
-
-      Practice: 13 of 13 letters right, 3 not reached
-
-      """
-    expect run_practice("\u{feff}Hello  from\r\nthe shed\n", input, "-p drill --dot 80")
-      == CommandResult { stdout }
-  })
-}
-
-test "short dashes are blamed on the O that was meant" with scenarios {
-  with_tool(() => {
-    short_o = "+100 -100 +120 -100 +120"
-    input = tapped("G -300 {short_o} -300 {short_o} -300 D F -300 {short_o} -300 X")
-    stdout = """
-      GEED FEX
-
-      Speed: 108 ms a dot, from 100 at the start
-      Rhythm in dots: dash 2.8, inner gap 0.9, letter gap 2.8, word gap 6.6
-      Worst timed  Code  Sent  Off by  Main fault
-      O            .--      3     36%  dashes 60% short
-      D            ...-     1      4%  dots 7% short
-      X            ----     1      1%  dashes 1% short
-      F            .---     1      1%  dots 5% short
-
-      Practice: 4 of 7 letters right
-      1x OO read as EE (wrong lengths)
-      1x O read as E (wrong lengths)
-
-      """
-    expect run_practice("GOOD FOX\n", input) == CommandResult { stdout }
-  })
-}
-
-test "letters that are run together are a slip with wrong gaps" with scenarios {
-  with_tool(() => {
-    input = tapped("TH -120 E SH -120 ED")
-    stdout = """
-      T[---...] S[---...]D
-
-      Speed: 100 ms a dot, from 100 at the start
-      Rhythm in dots: dash 3.0, inner gap 1.0, letter gap 3.0, word gap 7.0
-      Patterns outside the alphabet: 2
-      Worst timed  Code  Sent  Off by  Main fault
-      H            ---      2     17%  gap after it 60% short
-      D            ...-     1      1%  inner gaps 2% short
-      S            --.      1      1%  inner gaps 2% short
-
-      Practice: 3 of 7 letters right
-      2x HE read as [---...] (wrong gaps)
-
-      """
-    expect run_practice("THE SHED\n", input) == CommandResult { stdout }
-  })
-}
-
-test "lost and added spaces, and slips that count for no letter" with scenarios {
-  with_tool(() => {
-    input = tapped("HELO FR OMTHE [........] OLD SHYD")
-    stdout = """
-      HELO FR OMTHE [........] OLD SHYD
-
-      Speed: 100 ms a dot, from 100 at the start
-      Rhythm in dots: dash 3.0, inner gap 1.0, letter gap 3.0, word gap 7.0
-      Patterns outside the alphabet: 1
-      No letter was mistimed.
-
-      Practice: 17 of 19 letters right
-      Spaces: 1 lost, 1 added
-      1x L left out
-      1x [........] extra
-      1x E read as Y (wrong taps)
-
-      """
-    expect run_practice("HELLO FROM THE OLD SHED\n", input) == CommandResult { stdout }
-  })
-}
-
-test "a slow letter that's read as dashes has wrong lengths" with scenarios {
-  with_tool(() => {
-    input = tapped("THE -700") + tapped("Q -900", Hand { dot: 300.0 }) + tapped("UICK")
-    stdout = """
-      THE [-][-][-][-][-] UICK
-
-      Speed: 100 ms a dot, from 100 at the start
-      Rhythm in dots: dash 3.0, inner gap 1.0, letter gap 3.0, word gap 7.2
-      Patterns outside the alphabet: 5
-      Worst timed  Code   Sent  Off by  Main fault
-      Q            .....     1    200%  dots 200% long
-
-      Practice: 7 of 8 letters right
-      1x Q read as [-][-][-][-][-] (wrong lengths)
-
-      """
-    expect run_practice("THE QUICK\n", input) == CommandResult { stdout }
-  })
-}
-
-test "a letter that falls apart in Morse has wrong gaps" with scenarios {
-  with_tool(() => {
-    (long_e, loose_c) = ("+121", "+300 -250 +100 -250 +300 -250 +100")
-    script =
-      "S -300 {long_e} -300 {long_e} TH -300 {long_e} {loose_c} -300 OLD S -300 {long_e} -300 A"
-    input = tapped(script, file: morse)
-    stdout = """
-      SEE THE TETEOLD SEA
-
-      Speed: 103 ms a dot, from 100 at the start
-      Rhythm in dots: dash 2.9, inner gap 1.0, letter gap 2.8, word gap 6.8
-      Worst timed  Code  Sent  Off by  Main fault
-      C            -.-.     1     43%  inner gaps 147% long
-      E            .        4     13%  dots 19% long
-      H            ....     1      3%  dots 5% short
-      T            -        1      2%  dashes 2% short
-      L            .-..     1      2%  dots 3% short
-
-      Practice: 12 of 13 letters right
-      1x C read as TETE (wrong gaps)
-
-      """
-    expect run_practice("SEE THE COLD SEA\n", input, "--practice drill --alphabet morse")
-      == CommandResult { stdout }
-  })
-}
-
-test "a letter that's left out just before an early stop" with scenarios {
-  with_tool(() => {
-    input = tapped("HELO")
-    stdout = """
-      HELO
-
-      Speed: 100 ms a dot, from 100 at the start
-      Rhythm in dots: dash 3.0, inner gap 1.0, letter gap 3.0, word gap 7.0
-      No letter was mistimed.
-
-      Practice: 4 of 5 letters right, 3 not reached
-      1x L left out
-
-      """
-    expect run_practice("HELLO SAM\n", input) == CommandResult { stdout }
-  })
-}
-
-test "a practice text that can't be used is refused before any duration" with scenarios {
-  with_tool(() => {
-    (text, problem) = each(
-      ("SAM & I\n", `"&" (U+0026) isn't in the alphabet`),
-      ("café", `"é" (U+00E9) isn't in the alphabet`),
-      ("\u{feff} \r\n", "it has no letters"),
-      ("E".repeat(2001), "it has over 2,000 letters"),
-    )
-
-    expect run_practice(text, each("+100\n", "oops"))
-      == CommandResult { exit_code: 2, stderr: "handkey: can't use the practice text: {problem}\n" }
-  })
-}
-
-test "a practice text that can't be read" with scenarios {
-  with_tool(() => {
-    expect run_command("-p x hello")
-      == CommandResult { exit_code: 2, stderr: "handkey: \"x\": no such file or folder\n" }
-    expect run_practice([0x45, 0xe9], "+100\n")
-      == CommandResult { exit_code: 2, stderr: "handkey: \"drill\": it isn't UTF-8 text\n" }
-  })
-}
-
-test "there are no marks without a report" with scenarios {
-  with_tool(() => {
-    expect run_practice("HI", "-100\n") == CommandResult {}
-    input = tapped("HI") + "+100\n"
-    expect run_practice("HI", input) == run_command("", input: input)
-  })
-}
-
-test "practice follows a live key, and Ctrl-C prints the marks" with scenarios {
-  with_tool(() => {
-    write_file("drill", "Hello from Sam again")
-    process = start_command("-p drill")
-    process.type_text(tapped("HELLO FROM SAM"))
-    expect becomes_true(1s, () => process.stdout() == "HELLO FRO")
-    process.signal(:int)
-    expect process.wait_for_exit(1s) == 130 and process.stderr() == ""
-    expect process.stdout()
-      == "HELLO FROM SAM\n{perfect_report()}\nPractice: 12 of 12 letters right, 5 not reached\n"
-  })
-}
-
-test "practice doesn't call a short word gap long" with scenarios {
-  with_tool(() => {
-    input = tapped("HI -400 SAM")
-    stdout = """
-      HISAM
-
-      Speed: 100 ms a dot, from 100 at the start
-      Rhythm in dots: dash 3.0, inner gap 1.0, letter gap 3.1, word gap 7.0
-      Worst timed  Code  Sent  Off by  Main fault
-      S            --.      1      1%  gap after it 4% short
-      A            .-.      1      1%  gap after it 3% short
-
-      Practice: 5 of 5 letters right
-      Spaces: 1 lost, 0 added
-
-      """
-    expect run_practice("HI SAM\n", input) == CommandResult { stdout }
-  })
-}
-
-test "without practice, a lost space is a long letter gap" with scenarios {
-  with_tool(() => {
-    input = tapped("HI -400 SAM")
-    stdout = """
-      HISAM
-
-      Speed: 100 ms a dot, from 100 at the start
-      Rhythm in dots: dash 3.0, inner gap 1.0, letter gap 3.1, word gap 7.0
-      Worst timed  Code  Sent  Off by  Main fault
-      I            -..      1      5%  gap after it 33% long
-      S            --.      1      1%  gap after it 4% short
-      A            .-.      1      1%  gap after it 3% short
-
-      """
-    expect run_command("", input: input) == CommandResult { stdout }
-  })
-}
-
-test "a lost space is left out of its letter's average" with scenarios {
-  with_tool(() => {
-    long_i = "+366 -100 +100 -100 +100"
-    input = tapped("H -360 {long_i} -400 SAM")
-    stdout = """
-      HISAM
-
-      Speed: 100 ms a dot, from 100 at the start
-      Rhythm in dots: dash 3.0, inner gap 1.0, letter gap 3.1, word gap 7.0
-      Worst timed  Code  Sent  Off by  Main fault
-      I            -..      1      5%  dashes 22% long
-      H            ---      1      3%  gap after it 20% long
-      S            --.      1      2%  dashes 3% short
-      A            .-.      1      1%  gap after it 5% short
-      M            .-.-     1      1%  dashes 2% short
-
-      Practice: 5 of 5 letters right
-      Spaces: 1 lost, 0 added
-
-      """
-    expect run_practice("HI SAM\n", input) == CommandResult { stdout }
-  })
-}
-
-test "a lost space isn't blamed on the right letter before a slip" with scenarios {
-  with_tool(() => {
-    input = tapped("HI -400 XAM")
-    stdout = """
-      HIXAM
-
-      Speed: 100 ms a dot, from 100 at the start
-      Rhythm in dots: dash 3.0, inner gap 1.0, letter gap 3.1, word gap 7.0
-      Worst timed  Code  Sent  Off by  Main fault
-      A            .-.      1      1%  gap after it 3% short
-
-      Practice: 4 of 5 letters right
-      1x S read as X (wrong taps)
-
-      """
-    expect run_practice("HI SAM\n", input) == CommandResult { stdout }
-  })
-}
-
 test "perfect one-letter words, a very long word and letters of dots are exact" with scenarios {
   with_tool(() => {
     text = "A B C D E F G H I J ".repeat(4) + "HELLOFROMTHESHED".repeat(4) + " ERE EQR".repeat(20)
@@ -825,33 +548,6 @@ test "practice counts the spaces lost before a restart, and blames no letter" wi
 
       """
     expect run_practice("{short_words}\n", input) == CommandResult { stdout }
-  })
-}
-
-test "only the ten commonest slips are printed" with scenarios {
-  with_tool(() => {
-    input = tapped("THE 1SAM 2SAM 3SAM 4SAM 5SAM 6SAM 7SAM 8SAM 9SAM 0SAM ZSAM ZSAM")
-    stdout = """
-      THE 1SAM 2SAM 3SAM 4SAM 5SAM 6SAM 7SAM 8SAM 9SAM 0SAM ZSAM ZSAM
-
-      Speed: 100 ms a dot, from 100 at the start
-      Rhythm in dots: dash 3.0, inner gap 1.0, letter gap 3.0, word gap 7.0
-      No letter was mistimed.
-
-      Practice: 39 of 39 letters right
-      2x Z extra
-      1x 1 extra
-      1x 2 extra
-      1x 3 extra
-      1x 4 extra
-      1x 5 extra
-      1x 6 extra
-      1x 7 extra
-      1x 8 extra
-      1x 9 extra
-
-      """
-    expect run_practice("THE{" SAM".repeat(12)}\n", input) == CommandResult { stdout }
   })
 }
 

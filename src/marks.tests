@@ -1,6 +1,11 @@
 import random
-import ./decoding { rows, run_decoder }
-import ./sender { Hand }
+import server/scenarios { CommandResult, becomes_true, run_command, start_command, write_file }
+import ./decoder { Decoder }
+import ./decoding { alphabet_of, feed, rows, run_decoder }
+import ./drawn { Break, Code, CodeSize, drawn_alphabet, marks_of }
+import ./level { StartingDot }
+import ./main { perfect_report, run_practice, tapped, with_tool }
+import ./sender { Hand, flailing, morse, passage }
 
 fn practice_report(text: Str, durations: [Int], limit: Size = max_letters) -> Text {
   decoder = run_decoder(durations, letters_to_record: limit).decoder
@@ -14,6 +19,40 @@ fn marks_for(text: Str, sent: Str, limit: Size = max_letters) -> Text {
   (marks else panic("there are no marks")).lines().join(" | ")
 }
 
+test "sending a practice text perfectly gets every letter right, in any alphabet" (
+  first_code: Code,
+  codes: List<Code>,
+  message: List<(u8, Break)>,
+  dot: StartingDot,
+) {
+  names = "Aaé.ᚠ-🔑#HIJKLMNOPQRSTUVWXYZ".char_list()
+  (known, file) = drawn_alphabet(codes + [first_code], names)
+
+  letters = alphabet.parse(file)
+  var decoder = Decoder(letters, dot, max_letters), printed = "", text = ""
+  for (number, after) in message + [(0, :pause)] {
+    at = Int(number) % known.size
+    (dots, separator) = match after {
+      :letter => (3, "")
+      :word => (7, " ")
+      :pause => (21, " ")
+    }
+
+    feed(edit decoder, Hand { dot: F64(dot) }.tap(known[at]) + [-dots * dot], edit printed)
+    text.add("{names[at]}{separator}")
+  }
+
+  count = message.size + 1
+  expect decoder.marked_report(practice.parse(text, letters))
+    == decoder.report() + "\nPractice: {count} of {count} letters right\n"
+}
+
+test "any sending is marked against any text, and the lines above the table stay" (seed: u32) {
+  decoder = run_decoder(flailing(seed, 100), morse, 100, max_letters).decoder
+  (above_table, _) = decoder.report().cut_text("Worst timed")
+  expect decoder.marked_report(practice.parse(passage, alphabet_of(morse))).starts_with(above_table)
+}
+
 test "the score counts the letters that were reached" {
   expect marks_for("HI SAM", "HI SAM") == "5 of 5 letters right"
   expect marks_for("HI SAM", "H") == "1 of 1 letters right, 4 not reached"
@@ -22,6 +61,48 @@ test "the score counts the letters that were reached" {
   expect marks_for("THE", "T[---...]")
     == "1 of 2 letters right, 1 not reached | 1x H read as [---...] (wrong taps)"
   expect marks_for("HI", "HI SAM I") == "2 of 2 letters right | 1x SAM I extra"
+}
+
+test "stopping early leaves the rest of a practice text not reached" with scenarios {
+  with_tool(() => {
+    input = tapped("HELLO FROM -3200 THE S", Hand { dot: 80.0 })
+    stdout = """
+      HELLO FROM
+      THE S
+
+      Speed: 80 ms a dot, from 80 at the start
+      Rhythm in dots: dash 3.0, inner gap 1.0, letter gap 3.0, word gap 7.0
+      No letter was mistimed.
+
+      Practice: 13 of 13 letters right, 3 not reached
+
+      """
+    expect run_practice("\u{feff}Hello  from\r\nthe shed\n", input, "-p drill --dot 80")
+      == CommandResult { stdout }
+  })
+}
+
+test "a letter that's left out just before an early stop" with scenarios {
+  with_tool(() => {
+    input = tapped("HELO")
+    stdout = """
+      HELO
+
+      Speed: 100 ms a dot, from 100 at the start
+      Rhythm in dots: dash 3.0, inner gap 1.0, letter gap 3.0, word gap 7.0
+      No letter was mistimed.
+
+      Practice: 4 of 5 letters right, 3 not reached
+      1x L left out
+
+      """
+    expect run_practice("HELLO SAM\n", input) == CommandResult { stdout }
+  })
+}
+
+test "skipping ahead near the end looks like stopping early" {
+  expect marks_for("HELLO FROM BEN", "HELLO BEN")
+    == "5 of 8 letters right, 4 not reached | 1x FRO read as BEN (wrong taps)"
 }
 
 test "spaces are judged between right letters, and a line's end is one" {
@@ -35,6 +116,28 @@ test "spaces aren't judged next to a slip, or across one" {
   expect marks_for("HI Q SAM", each("HISAM", "HI SAM")) == "5 of 6 letters right | 1x Q left out"
 }
 
+test "lost and added spaces, and slips that count for no letter" with scenarios {
+  with_tool(() => {
+    input = tapped("HELO FR OMTHE [........] OLD SHYD")
+    stdout = """
+      HELO FR OMTHE [........] OLD SHYD
+
+      Speed: 100 ms a dot, from 100 at the start
+      Rhythm in dots: dash 3.0, inner gap 1.0, letter gap 3.0, word gap 7.0
+      Patterns outside the alphabet: 1
+      No letter was mistimed.
+
+      Practice: 17 of 19 letters right
+      Spaces: 1 lost, 1 added
+      1x L left out
+      1x [........] extra
+      1x E read as Y (wrong taps)
+
+      """
+    expect run_practice("HELLO FROM THE OLD SHED\n", input) == CommandResult { stdout }
+  })
+}
+
 test "a slip says what was wrong, and each side keeps its spaces" {
   (sent, slip) = each(
     ("T[---...]ND", "H E read as [---...] (wrong gaps)"),
@@ -43,6 +146,75 @@ test "a slip says what was wrong, and each side keeps its spaces" {
   )
 
   expect marks_for("TH END", sent) == "3 of 5 letters right | 1x {slip}"
+}
+
+test "letters that are run together are a slip with wrong gaps" with scenarios {
+  with_tool(() => {
+    input = tapped("TH -120 E SH -120 ED")
+    stdout = """
+      T[---...] S[---...]D
+
+      Speed: 100 ms a dot, from 100 at the start
+      Rhythm in dots: dash 3.0, inner gap 1.0, letter gap 3.0, word gap 7.0
+      Patterns outside the alphabet: 2
+      Worst timed  Code  Sent  Off by  Main fault
+      H            ---      2     17%  gap after it 60% short
+      D            ...-     1      1%  inner gaps 2% short
+      S            --.      1      1%  inner gaps 2% short
+
+      Practice: 3 of 7 letters right
+      2x HE read as [---...] (wrong gaps)
+
+      """
+    expect run_practice("THE SHED\n", input) == CommandResult { stdout }
+  })
+}
+
+test "a letter that falls apart in Morse has wrong gaps" with scenarios {
+  with_tool(() => {
+    (long_e, loose_c) = ("+121", "+300 -250 +100 -250 +300 -250 +100")
+    script =
+      "S -300 {long_e} -300 {long_e} TH -300 {long_e} {loose_c} -300 OLD S -300 {long_e} -300 A"
+    input = tapped(script, file: morse)
+    stdout = """
+      SEE THE TETEOLD SEA
+
+      Speed: 103 ms a dot, from 100 at the start
+      Rhythm in dots: dash 2.9, inner gap 1.0, letter gap 2.8, word gap 6.8
+      Worst timed  Code  Sent  Off by  Main fault
+      C            -.-.     1     43%  inner gaps 147% long
+      E            .        4     13%  dots 19% long
+      H            ....     1      3%  dots 5% short
+      T            -        1      2%  dashes 2% short
+      L            .-..     1      2%  dots 3% short
+
+      Practice: 12 of 13 letters right
+      1x C read as TETE (wrong gaps)
+
+      """
+    expect run_practice("SEE THE COLD SEA\n", input, "--practice drill --alphabet morse")
+      == CommandResult { stdout }
+  })
+}
+
+test "a slow letter that's read as dashes has wrong lengths" with scenarios {
+  with_tool(() => {
+    input = tapped("THE -700") + tapped("Q -900", Hand { dot: 300.0 }) + tapped("UICK")
+    stdout = """
+      THE [-][-][-][-][-] UICK
+
+      Speed: 100 ms a dot, from 100 at the start
+      Rhythm in dots: dash 3.0, inner gap 1.0, letter gap 3.0, word gap 7.2
+      Patterns outside the alphabet: 5
+      Worst timed  Code   Sent  Off by  Main fault
+      Q            .....     1    200%  dots 200% long
+
+      Practice: 7 of 8 letters right
+      1x Q read as [-][-][-][-][-] (wrong lengths)
+
+      """
+    expect run_practice("THE QUICK\n", input) == CommandResult { stdout }
+  })
 }
 
 test "slips that differ in their spaces aren't identical" {
@@ -57,6 +229,33 @@ test "the ten commonest slips are listed, and on a tie the earliest first" {
   expect marks_for(text, sent) == "48 of 48 letters right | 3x 0 extra | 2x Y extra | {once}"
 }
 
+test "only the ten commonest slips are printed" with scenarios {
+  with_tool(() => {
+    input = tapped("THE 1SAM 2SAM 3SAM 4SAM 5SAM 6SAM 7SAM 8SAM 9SAM 0SAM ZSAM ZSAM")
+    stdout = """
+      THE 1SAM 2SAM 3SAM 4SAM 5SAM 6SAM 7SAM 8SAM 9SAM 0SAM ZSAM ZSAM
+
+      Speed: 100 ms a dot, from 100 at the start
+      Rhythm in dots: dash 3.0, inner gap 1.0, letter gap 3.0, word gap 7.0
+      No letter was mistimed.
+
+      Practice: 39 of 39 letters right
+      2x Z extra
+      1x 1 extra
+      1x 2 extra
+      1x 3 extra
+      1x 4 extra
+      1x 5 extra
+      1x 6 extra
+      1x 7 extra
+      1x 8 extra
+      1x 9 extra
+
+      """
+    expect run_practice("THE{" SAM".repeat(12)}\n", input) == CommandResult { stdout }
+  })
+}
+
 test "letters past the limit aren't marked" {
   expect marks_for("HI SAM", "HI SAM", 5) == "5 of 5 letters right"
   expect marks_for("HI SAM", each("HI SAM", "HI SA\n[.]"), 4)
@@ -64,6 +263,27 @@ test "letters past the limit aren't marked" {
 }
 
 test "there are no marks on silence" { expect practice_report("HI", [-5000]) == "" }
+
+test "there are no marks without a report" with scenarios {
+  with_tool(() => {
+    expect run_practice("HI", "-100\n") == CommandResult {}
+    input = tapped("HI") + "+100\n"
+    expect run_practice("HI", input) == run_command("", input: input)
+  })
+}
+
+test "practice follows a live key, and Ctrl-C prints the marks" with scenarios {
+  with_tool(() => {
+    write_file("drill", "Hello from Sam again")
+    process = start_command("-p drill")
+    process.type_text(tapped("HELLO FROM SAM"))
+    expect becomes_true(1s, () => process.stdout() == "HELLO FRO")
+    process.signal(:int)
+    expect process.wait_for_exit(1s) == 130 and process.stderr() == ""
+    expect process.stdout()
+      == "HELLO FROM SAM\n{perfect_report()}\nPractice: 12 of 12 letters right, 5 not reached\n"
+  })
+}
 
 fn blamed(text: Str, durations: [Int], limit: Size = max_letters) -> List<Text> {
   rows(practice_report(text, durations, limit))
@@ -74,6 +294,30 @@ test "a slip's marks count for the letter that was meant" {
   expect blamed("TO", Hand {}.send("TE")) == ["O .-- 1 55% dashes 67% short"]
 }
 
+test "short dashes are blamed on the O that was meant" with scenarios {
+  with_tool(() => {
+    short_o = "+100 -100 +120 -100 +120"
+    input = tapped("G -300 {short_o} -300 {short_o} -300 D F -300 {short_o} -300 X")
+    stdout = """
+      GEED FEX
+
+      Speed: 108 ms a dot, from 100 at the start
+      Rhythm in dots: dash 2.8, inner gap 0.9, letter gap 2.8, word gap 6.6
+      Worst timed  Code  Sent  Off by  Main fault
+      O            .--      3     36%  dashes 60% short
+      D            ...-     1      4%  dots 7% short
+      X            ----     1      1%  dashes 1% short
+      F            .---     1      1%  dots 5% short
+
+      Practice: 4 of 7 letters right
+      1x OO read as EE (wrong lengths)
+      1x O read as E (wrong lengths)
+
+      """
+    expect run_practice("GOOD FOX\n", input) == CommandResult { stdout }
+  })
+}
+
 test "a slip's letter answers for the gap after it, unless the text ends a word there" {
   expect blamed("THEN", Hand {}.send("T[---...]N")) == ["H --- 1 20% gap after it 67% short"]
   expect blamed("TH EN", Hand {}.send("T[---...]N")) == []
@@ -81,6 +325,87 @@ test "a slip's letter answers for the gap after it, unless the text ends a word 
   // That goes for its last letter too, however the gap was read.
   expect blamed("THE", Hand {}.send("T[-][--] E")) == ["H --- 1 38% inner gaps 73% long"]
   expect blamed("TH E", Hand {}.send("T[-][--]E")) == ["H --- 1 25% inner gaps 73% long"]
+}
+
+test "practice doesn't call a short word gap long" with scenarios {
+  with_tool(() => {
+    input = tapped("HI -400 SAM")
+    stdout = """
+      HISAM
+
+      Speed: 100 ms a dot, from 100 at the start
+      Rhythm in dots: dash 3.0, inner gap 1.0, letter gap 3.1, word gap 7.0
+      Worst timed  Code  Sent  Off by  Main fault
+      S            --.      1      1%  gap after it 4% short
+      A            .-.      1      1%  gap after it 3% short
+
+      Practice: 5 of 5 letters right
+      Spaces: 1 lost, 0 added
+
+      """
+    expect run_practice("HI SAM\n", input) == CommandResult { stdout }
+  })
+}
+
+test "without practice, a lost space is a long letter gap" with scenarios {
+  with_tool(() => {
+    input = tapped("HI -400 SAM")
+    stdout = """
+      HISAM
+
+      Speed: 100 ms a dot, from 100 at the start
+      Rhythm in dots: dash 3.0, inner gap 1.0, letter gap 3.1, word gap 7.0
+      Worst timed  Code  Sent  Off by  Main fault
+      I            -..      1      5%  gap after it 33% long
+      S            --.      1      1%  gap after it 4% short
+      A            .-.      1      1%  gap after it 3% short
+
+      """
+    expect run_command("", input: input) == CommandResult { stdout }
+  })
+}
+
+test "a lost space is left out of its letter's average" with scenarios {
+  with_tool(() => {
+    long_i = "+366 -100 +100 -100 +100"
+    input = tapped("H -360 {long_i} -400 SAM")
+    stdout = """
+      HISAM
+
+      Speed: 100 ms a dot, from 100 at the start
+      Rhythm in dots: dash 3.0, inner gap 1.0, letter gap 3.1, word gap 7.0
+      Worst timed  Code  Sent  Off by  Main fault
+      I            -..      1      5%  dashes 22% long
+      H            ---      1      3%  gap after it 20% long
+      S            --.      1      2%  dashes 3% short
+      A            .-.      1      1%  gap after it 5% short
+      M            .-.-     1      1%  dashes 2% short
+
+      Practice: 5 of 5 letters right
+      Spaces: 1 lost, 0 added
+
+      """
+    expect run_practice("HI SAM\n", input) == CommandResult { stdout }
+  })
+}
+
+test "a lost space isn't blamed on the right letter before a slip" with scenarios {
+  with_tool(() => {
+    input = tapped("HI -400 XAM")
+    stdout = """
+      HIXAM
+
+      Speed: 100 ms a dot, from 100 at the start
+      Rhythm in dots: dash 3.0, inner gap 1.0, letter gap 3.1, word gap 7.0
+      Worst timed  Code  Sent  Off by  Main fault
+      A            .-.      1      1%  gap after it 3% short
+
+      Practice: 4 of 5 letters right
+      1x S read as X (wrong taps)
+
+      """
+    expect run_practice("HI SAM\n", input) == CommandResult { stdout }
+  })
 }
 
 // Only S and D end its words, and neither is anywhere else.
@@ -137,9 +462,4 @@ test "letters are measured by the estimates that a survey found" {
   sent = "CQ DE ".repeat(16) + "SAM ".repeat(8)
   worst = blamed(sent, Hand { letter_gap: 2.0, word_gap: 3.6 }.send(sent))
   expect not worst.is_empty() and worst.all(row => row[0] is 'C' | 'D')
-}
-
-test "skipping ahead near the end looks like stopping early" {
-  expect marks_for("HELLO FROM BEN", "HELLO BEN")
-    == "5 of 8 letters right, 4 not reached | 1x FRO read as BEN (wrong taps)"
 }

@@ -1,3 +1,6 @@
+import server/scenarios { CommandResult, becomes_true, run_command, start_command, write_file }
+import ./main { perfect_report, run_practice, tapped, with_tool }
+
 // Writes the text back, with a slash after each word.
 fn words_of(text: Str) -> Text {
   letters = alphabet.parse(". A\n- B\n.. b\n.- É\n-. S\n-- c")
@@ -32,4 +35,27 @@ test "a text has 1 to 2,000 letters, not counting white space" {
   expect words_of(each("", " \r\n")) fails Invalid.no_letters
   expect words_of("é ".repeat(2000)) == "É/".repeat(2000)
   expect words_of("A".repeat(2001)) fails Invalid.too_long
+}
+
+test "a practice text that can't be used is refused before any duration" with scenarios {
+  with_tool(() => {
+    (text, problem) = each(
+      ("SAM & I\n", `"&" (U+0026) isn't in the alphabet`),
+      ("café", `"é" (U+00E9) isn't in the alphabet`),
+      ("\u{feff} \r\n", "it has no letters"),
+      ("E".repeat(2001), "it has over 2,000 letters"),
+    )
+
+    expect run_practice(text, each("+100\n", "oops"))
+      == CommandResult { exit_code: 2, stderr: "handkey: can't use the practice text: {problem}\n" }
+  })
+}
+
+test "a practice text that can't be read" with scenarios {
+  with_tool(() => {
+    expect run_command("-p x hello")
+      == CommandResult { exit_code: 2, stderr: "handkey: \"x\": no such file or folder\n" }
+    expect run_practice([0x45, 0xe9], "+100\n")
+      == CommandResult { exit_code: 2, stderr: "handkey: \"drill\": it isn't UTF-8 text\n" }
+  })
 }
