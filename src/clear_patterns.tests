@@ -1,10 +1,12 @@
 // Tries README.md's promise that a pattern whose signals are all clear is shown as it was tapped,
 // from the durations to the text. Which signals are clear is worked out here, in plain ratios.
 import random
+import server/scenarios { CommandResult, becomes_true, run_command, start_command, write_file }
 import ./alphabet { Alphabet }
 import ./beam { Beam }
 import ./decoding { alphabet_of, decode, run_decoder }
 import ./level
+import ./main { perfect_report, run_practice, tapped, with_tool }
 import ./restarter { Restarter }
 import ./rhythm { Kind, Move, Rhythm }
 import ./sender { Hand, built_in, morse, passage }
@@ -203,4 +205,196 @@ test "a clear pattern is shown after a silence of any length from the letter gap
   }
 
   expect checked >= 900
+}
+
+test "a steady hand's unknown patterns are shown as they were tapped" {
+  text = "WHEN IN DOUBT [........] SEND [.-] OR [-.-.-.]ING"
+  expect decode(Hand { jitter: 0.08 }.send(text, each(0..8))) == text
+}
+
+// At three times the speed, a dot and an inner gap would be Morse's T and a letter gap.
+test "a clear pattern isn't taken for letters at another speed" {
+  hi = [130, -70, 75, -125, 140, -80, 70, -290, 125, -135, 75, -700]
+  dots = ".".repeat(each(6, 8, 40))
+  expect decode(hi + Hand {}.tap(dots), morse) == "HI [{dots}]"
+}
+
+// These dots drift, so a reading with a slightly new speed becomes cheaper than the clear one.
+test "a clear pattern isn't dropped for a doubtful one that's much like it" {
+  th: List<Int> = [216, -312, 113, -107, 144, -86, 98, -90, 130, -334]
+  dots = [100, -83, 129, -107, 139, -125, 135, -132, 148, -86, 122, -88, 133]
+  expect decode(th + dots, morse) == "TH[.......]"
+}
+
+test "a lone clear mark at the end of a line isn't taken for a new speed" {
+  expect decode([400, -65, 145, -700, 300], ". E\n-. N") == "N [-]"
+}
+
+// If the word gap were a letter gap at a new spacing, the gap after the dot would be doubtful.
+test "a lone clear dot isn't joined to the next letter" {
+  th: List<Int> = [95, -77, 154, -129, 374, -461, 550, -116, 275, -96, 219]
+  expect decode(th + [-568, 85, -255] + [88, -141, 106, -117, 96]) == "TH [.]E"
+}
+
+const shaky_hi = "+390 -70 +250 -110 +230 -290 +320 -80 +70 -110 +130"
+
+test "eight exact dots after a wobbly HI are shown" with scenarios {
+  with_tool(() => {
+    input = tapped("{shaky_hi} [........]")
+    stdout = """
+      HI [........]
+
+      Speed: 100 ms a dot, from 100 at the start
+      Rhythm in dots: dash 2.9, inner gap 1.0, letter gap 3.0, word gap 7.0
+      Patterns outside the alphabet: 1
+      Worst timed  Code  Sent  Off by  Main fault
+      I            -..      1     26%  dots uneven
+      H            ---      1     24%  dashes uneven
+
+      """
+    expect run_command("", input: input) == CommandResult { stdout }
+  })
+}
+
+test "an exact --.-- isn't read as 9" with scenarios {
+  with_tool(() => {
+    shaky_hello = """
+      +380 -100 +210 -130 +260 -300 +120 -70 +120 -100 +120 -280 +80 -90 +90 -80 +290 -70 +100 -260
+      +120 -70 +80 -80 +390 -100 +70 -340 +120 -60 +380 -120 +310
+      """
+    shaky_sam = """
+      +300 -140 +350 -130 +90 -310 +110 -110 +390 -80 +90 -270 +100 -120 +430 -100 +100 -130 +300
+      """
+    input = tapped("{shaky_hello} [--.--] {shaky_sam}")
+    stdout = """
+      HELLO [--.--] SAM
+
+      Speed: 102 ms a dot, from 100 at the start
+      Rhythm in dots: dash 3.3, inner gap 1.1, letter gap 3.0, word gap 7.2
+      Patterns outside the alphabet: 1
+      Worst timed  Code  Sent  Off by  Main fault
+      O            .--      1     30%  inner gaps uneven
+      L            ..-.     2     20%  dots 11% short
+      H            ---      1     19%  dashes uneven
+      E            ...      1     18%  dots 18% long
+      S            --.      1     17%  inner gaps 37% long
+
+      """
+    expect run_command("", input: input) == CommandResult { stdout }
+  })
+}
+
+test "a long exact pattern isn't split into letters" with scenarios {
+  with_tool(() => {
+    shaky_see = "+340 -140 +220 -140 +110 -230 +90 -100 +140 -80 +90 -320 +70 -110 +110 -90 +90"
+    shaky_you = """
+      +350 -90 +110 -110 +90 -90 +290 -300 +90 -130 +330 -130 +250 -300 +80 -120 +290 -130 +100 -90
+      +100
+      """
+    input = tapped("{shaky_see} [-.-.-.-] {shaky_you}")
+    stdout = """
+      SEE [-.-.-.-] YOU
+
+      Speed: 97 ms a dot, from 100 at the start
+      Rhythm in dots: dash 3.1, inner gap 1.1, letter gap 3.1, word gap 7.3
+      Patterns outside the alphabet: 1
+      Worst timed  Code  Sent  Off by  Main fault
+      S            --.      1     28%  inner gaps 36% long
+      E            ...      2     20%  dots uneven
+      O            .--      1     16%  inner gaps 28% long
+      U            .-..     1     13%  inner gaps uneven
+      Y            -..-     1     11%  inner gaps uneven
+
+      """
+    expect run_command("", input: input) == CommandResult { stdout }
+  })
+}
+
+test "a short exact pattern isn't joined to the next word" with scenarios {
+  with_tool(() => {
+    shaky_good = """
+      +220 -140 +90 -110 +120 -70 +100 -290 +80 -110 +300 -120 +290 -390 +130 -100 +390 -100 +260
+      -410 +80 -150 +130 -80 +100 -100 +370
+      """
+    shaky_at = "+110 -110 +250 -130 +100 -370 +120 -120 +100 -120 +230"
+    input = tapped("{shaky_good} [.-] {shaky_at}")
+    stdout = """
+      GOOD [.-] AT
+
+      Speed: 104 ms a dot, from 100 at the start
+      Rhythm in dots: dash 2.8, inner gap 1.1, letter gap 3.2, word gap 6.8
+      Patterns outside the alphabet: 1
+      Worst timed  Code  Sent  Off by  Main fault
+      D            ...-     1     24%  inner gaps uneven
+      G            -...     1     20%  inner gaps uneven
+      O            .--      2     18%  gap after it 31% long
+      T            ..-      1     15%  dashes 25% short
+      A            .-.      1     13%  inner gaps 15% long
+
+      """
+    expect run_command("", input: input) == CommandResult { stdout }
+  })
+}
+
+test "six exact dots are shown in Morse" with scenarios {
+  with_tool(() => {
+    shaky_hello = """
+      +100 -70 +120 -80 +120 -120 +80 -250 +70 -220 +80 -110 +240 -130 +80 -70 +130 -310 +120 -70
+      +280 -120 +100 -100 +100 -200 +240 -70 +320 -140 +390
+      """
+    shaky_sam = "+100 -100 +120 -80 +120 -310 +90 -120 +320 -320 +360 -110 +340"
+    input = tapped("{shaky_hello} [......] {shaky_sam}")
+    stdout = """
+      HELLO [......] SAM
+
+      Speed: 106 ms a dot, from 100 at the start
+      Rhythm in dots: dash 3.1, inner gap 1.0, letter gap 2.8, word gap 6.8
+      Patterns outside the alphabet: 1
+      Worst timed  Code  Sent  Off by  Main fault
+      E            .        1     36%  dots 30% short
+      O            ---      1     32%  inner gaps uneven
+      H            ....     1     22%  inner gaps uneven
+      L            .-..     2     21%  inner gaps uneven
+      A            .-       1     14%  inner gaps 24% long
+
+      """
+    expect run_command("--alphabet morse", input: input) == CommandResult { stdout }
+  })
+}
+
+test "two seconds of silence aren't inside a letter" with scenarios {
+  with_tool(() => {
+    input = tapped("{shaky_hi} -2000 [.] A")
+    stdout = """
+      HI [.] A
+
+      Speed: 100 ms a dot, from 100 at the start
+      Rhythm in dots: dash 3.0, inner gap 1.0, letter gap 3.0, word gap 7.4
+      Patterns outside the alphabet: 1
+      Worst timed  Code  Sent  Off by  Main fault
+      I            -..      1     26%  dots uneven
+      H            ---      1     24%  dashes uneven
+      A            .-.      1      2%  inner gaps 4% long
+
+      """
+    expect run_command("", input: input) == CommandResult { stdout }
+  })
+}
+
+test "a silence of four dots shows a broken letter" with scenarios {
+  with_tool(() => {
+    input = tapped("{shaky_hi} [.-] -420 [--]")
+    stdout = """
+      HI [.-][--]
+
+      Speed: 100 ms a dot, from 100 at the start
+      Rhythm in dots: dash 3.0, inner gap 1.0, letter gap 3.1, word gap 7.0
+      Patterns outside the alphabet: 2
+      Worst timed  Code  Sent  Off by  Main fault
+      I            -..      1     26%  dots uneven
+      H            ---      1     24%  dashes uneven
+
+      """
+    expect run_command("", input: input) == CommandResult { stdout }
+  })
 }

@@ -111,11 +111,6 @@ test "letters that are run together are told apart" {
   expect total <= 6
 }
 
-test "a steady hand's unknown patterns are shown as they were tapped" {
-  text = "WHEN IN DOUBT [........] SEND [.-] OR [-.-.-.]ING"
-  expect decode(Hand { jitter: 0.08 }.send(text, each(0..8))) == text
-}
-
 // Nearly every short pattern is a letter in Morse, so the tree gives little help.
 test "Morse is read too" {
   hand = each(Hand { jitter: 0.1 }, Hand { last_dot: 250.0, letter_gap: 2.3, jitter: 0.1 })
@@ -139,30 +134,6 @@ test "the spaces come back when a sender stops lingering between words" {
   lingering = Hand { letter_gap: 4.0, word_gap: 16.0 }.send(passage + " ")
   expect decode(lingering + Hand {}.send(passage))
     .ends_with(passage.trim_prefix("THE QUICK BROWN FOX"))
-}
-
-// At three times the speed, a dot and an inner gap would be Morse's T and a letter gap.
-test "a clear pattern isn't taken for letters at another speed" {
-  hi = [130, -70, 75, -125, 140, -80, 70, -290, 125, -135, 75, -700]
-  dots = ".".repeat(each(6, 8, 40))
-  expect decode(hi + Hand {}.tap(dots), morse) == "HI [{dots}]"
-}
-
-// These dots drift, so a reading with a slightly new speed becomes cheaper than the clear one.
-test "a clear pattern isn't dropped for a doubtful one that's much like it" {
-  th: List<Int> = [216, -312, 113, -107, 144, -86, 98, -90, 130, -334]
-  dots = [100, -83, 129, -107, 139, -125, 135, -132, 148, -86, 122, -88, 133]
-  expect decode(th + dots, morse) == "TH[.......]"
-}
-
-test "a lone clear mark at the end of a line isn't taken for a new speed" {
-  expect decode([400, -65, 145, -700, 300], ". E\n-. N") == "N [-]"
-}
-
-// If the word gap were a letter gap at a new spacing, the gap after the dot would be doubtful.
-test "a lone clear dot isn't joined to the next letter" {
-  th: List<Int> = [95, -77, 154, -129, 374, -461, 550, -116, 275, -96, 219]
-  expect decode(th + [-568, 85, -255] + [88, -141, 106, -117, 96]) == "TH [.]E"
 }
 
 // At a third of the speed, E looks just like three clear dashes that are each a pattern.
