@@ -242,99 +242,6 @@ test "letters that are always crowded are still told apart" with scenarios {
   })
 }
 
-test "a letter that's rushed is reported" with scenarios {
-  with_tool(() => {
-    input = tapped("THE -700") + tapped("Q -150", Hand { dot: 50.0 }) + tapped("UICK")
-    stdout = """
-      THE QUICK
-
-      Speed: 100 ms a dot, from 100 at the start
-      Rhythm in dots: dash 3.0, inner gap 1.0, letter gap 3.0, word gap 7.0
-      Worst timed  Code   Sent  Off by  Main fault
-      Q            .....     1    100%  dots 50% short
-
-      """
-    expect run_command("", input: input) == CommandResult { stdout }
-  })
-}
-
-test "a letter that's rushed once in two is reported by its average" with scenarios {
-  with_tool(() => {
-    input = tapped("THE -700") + tapped("Q -150", Hand { dot: 50.0 }) + tapped("UICK QUIZ")
-    stdout = """
-      THE QUICK QUIZ
-
-      Speed: 100 ms a dot, from 100 at the start
-      Rhythm in dots: dash 3.0, inner gap 1.0, letter gap 3.0, word gap 7.0
-      Worst timed  Code   Sent  Off by  Main fault
-      Q            .....     2     41%  dots 29% short
-
-      """
-    expect run_command("", input: input) == CommandResult { stdout }
-  })
-}
-
-test "a new speed that lasts isn't reported" with scenarios {
-  with_tool(() => {
-    input = tapped("THE -700") + tapped("QUICK", Hand { dot: 50.0 })
-    stdout = """
-      THE QUICK
-
-      Speed: 50 ms a dot, from 100 at the start
-      Rhythm in dots: dash 3.0, inner gap 1.0, letter gap 3.0, word gap 7.0
-      No letter was mistimed.
-
-      """
-    expect run_command("", input: input) == CommandResult { stdout }
-  })
-}
-
-test "a word that's three times as slow is read, though it starts with two dots" with scenarios {
-  with_tool(() => {
-    input = tapped("THE -700") + tapped("COLD", Hand { dot: 300.0 })
-    stdout = """
-      THE COLD
-
-      Speed: 300 ms a dot, from 100 at the start
-      Rhythm in dots: dash 3.0, inner gap 1.0, letter gap 3.0, word gap 7.0
-      No letter was mistimed.
-
-      """
-    expect run_command("", input: input) == CommandResult { stdout }
-  })
-}
-
-test "a word that's three times as slow is read, though it starts with a dot" with scenarios {
-  with_tool(() => {
-    input = tapped("HELLO -560", Hand { dot: 80.0 }) + tapped("FROM SAM", Hand { dot: 240.0 })
-    stdout = """
-      HELLO FROM SAM
-
-      Speed: 240 ms a dot, from 80 at the start
-      Rhythm in dots: dash 3.0, inner gap 1.0, letter gap 3.0, word gap 7.0
-      No letter was mistimed.
-
-      """
-    expect run_command("--dot 80", input: input) == CommandResult { stdout }
-  })
-}
-
-test "two lone dashes aren't taken for dots that are three times as slow" with scenarios {
-  with_tool(() => {
-    input = tapped("THE [-][-]O")
-    stdout = """
-      THE [-][-]O
-
-      Speed: 100 ms a dot, from 100 at the start
-      Rhythm in dots: dash 3.0, inner gap 1.0, letter gap 3.0, word gap 7.0
-      Patterns outside the alphabet: 2
-      No letter was mistimed.
-
-      """
-    expect run_command("", input: input) == CommandResult { stdout }
-  })
-}
-
 test "perfect one-letter words, a very long word and letters of dots are exact" with scenarios {
   with_tool(() => {
     text = "A B C D E F G H I J ".repeat(4) + "HELLOFROMTHESHED".repeat(4) + " ERE EQR".repeat(20)

@@ -1,4 +1,6 @@
+import server/scenarios { CommandResult, becomes_true, run_command, start_command, write_file }
 import ./decoding { report_on, rows }
+import ./main { perfect_report, run_practice, tapped, with_tool }
 import ./sender { Hand }
 
 test "perfect sending has nothing to mend" {
@@ -77,4 +79,51 @@ test "a letter of five marks is blamed for a speed of its own, and not for one t
     expect undone.size == 1 and undone[0].starts_with("{letter} {code} 1 {off_by} ")
     expect report_on(before + Hand { dot }.send("AND")).ends_with("No letter was mistimed.\n")
   }
+}
+
+test "a new speed that lasts isn't reported" with scenarios {
+  with_tool(() => {
+    input = tapped("THE -700") + tapped("QUICK", Hand { dot: 50.0 })
+    stdout = """
+      THE QUICK
+
+      Speed: 50 ms a dot, from 100 at the start
+      Rhythm in dots: dash 3.0, inner gap 1.0, letter gap 3.0, word gap 7.0
+      No letter was mistimed.
+
+      """
+    expect run_command("", input: input) == CommandResult { stdout }
+  })
+}
+
+test "a letter that's rushed is reported" with scenarios {
+  with_tool(() => {
+    input = tapped("THE -700") + tapped("Q -150", Hand { dot: 50.0 }) + tapped("UICK")
+    stdout = """
+      THE QUICK
+
+      Speed: 100 ms a dot, from 100 at the start
+      Rhythm in dots: dash 3.0, inner gap 1.0, letter gap 3.0, word gap 7.0
+      Worst timed  Code   Sent  Off by  Main fault
+      Q            .....     1    100%  dots 50% short
+
+      """
+    expect run_command("", input: input) == CommandResult { stdout }
+  })
+}
+
+test "a letter that's rushed once in two is reported by its average" with scenarios {
+  with_tool(() => {
+    input = tapped("THE -700") + tapped("Q -150", Hand { dot: 50.0 }) + tapped("UICK QUIZ")
+    stdout = """
+      THE QUICK QUIZ
+
+      Speed: 100 ms a dot, from 100 at the start
+      Rhythm in dots: dash 3.0, inner gap 1.0, letter gap 3.0, word gap 7.0
+      Worst timed  Code   Sent  Off by  Main fault
+      Q            .....     2     41%  dots 29% short
+
+      """
+    expect run_command("", input: input) == CommandResult { stdout }
+  })
 }
