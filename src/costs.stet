@@ -1,6 +1,6 @@
 // What a reading pays for each thing that it asks us to believe. The cheapest reading wins.
 //
-// The weights were tuned on simulated senders like those in decoder.tests.
+// The weights were tuned on simulated senders like those in uneven_hands.tests.
 import ./level { octave }
 import ./rhythm { slip }
 

@@ -2,113 +2,11 @@ import ./decoding { alphabet_of, decode, feed, run_decoder }
 import ./drawn { Break, Code, CodeSize, drawn_alphabet, marks_of }
 import ./sender { Hand, built_in, flailing, morse, passage }
 
-// Returns the mistakes in four sendings of the passage, which are about 600 characters in all.
-fn mistakes_of(hand: Hand) -> Int {
-  var total = 0
-  for seed in 0..4 {
-    total += sender.mistakes(passage, decode(hand.send(passage, seed)))
-  }
-
-  total
-}
-
 test "perfect sending decodes exactly, at any starting speed" {
   dot = each(1, 7, 100, 60_000)
   text = "{passage} 0123456789 .,?!'-/: [.] [--][......]E[-----][.-.-.-.-.-.-.-.-.-.-.-.-.-.-]"
   expect decode(Hand { dot: F64(dot) }.send(text), dot: dot) == text
 }
-
-test "silence alone has no text" {
-  expect run_decoder([]).text == "" and run_decoder([-100, -9000]).text == ""
-}
-
-test "a key-up may come in pieces" {
-  e = Hand {}.send("E")
-  expect decode(e + [-100, -100, -100] + e + [-350, -350] + e + [-2000, -100] + e) == "EE E\nE"
-}
-
-test "a letter is printed once three more are finished" {
-  var decoder = Decoder(alphabet.built_in(), 100), text = ""
-  feed(edit decoder, Hand {}.send("TEASE"), edit text)
-  expect text == "T"
-
-  // A long pause prints the rest at once.
-  decoder.key_up(2100, edit text)
-  expect text == "TEASE\n"
-}
-
-test "a letter is printed as soon as the key-down that finishes three more begins" {
-  var decoder = Decoder(alphabet.built_in(), 100), text = ""
-  feed(edit decoder, Hand {}.send("TEAS") + [-300], edit text)
-  expect text == ""
-  decoder.begin_key_down(edit text)
-  expect text == "T"
-  feed(edit decoder, Hand {}.send("E") + [-2100], edit text)
-  expect text == "TEASE\n"
-}
-
-test "an uneven hand is read" {
-  expect mistakes_of(Hand { jitter: 0.1 }) == 0
-  expect mistakes_of(Hand { jitter: 0.2 }) <= 24
-}
-
-test "a drifting speed is followed" {
-  expect mistakes_of(Hand { last_dot: each(35.0, 300.0), jitter: 0.1 }) <= 1
-}
-
-test "a sender who is far from the starting speed is found" {
-  expect mistakes_of(Hand { dot: each(35.0, 60.0, 170.0, 280.0), jitter: 0.1 }) <= 2
-}
-
-test "wide gaps between letters aren't taken for spaces" {
-  expect mistakes_of(Hand { letter_gap: 5.5, word_gap: 13.0, jitter: 0.1 }) <= 6
-}
-
-test "a personal rhythm is learned" {
-  expect mistakes_of(Hand { dash: 4.2, inner_gap: 0.7, letter_gap: 2.5, jitter: 0.1 }) <= 1
-  expect mistakes_of(Hand { dash: 2.1, inner_gap: 1.3, word_gap: 6.0, jitter: 0.1 }) <= 6
-}
-
-test "letters that are run together are told apart" {
-  expect mistakes_of(Hand { letter_gap: 1.8, word_gap: 5.0, jitter: 0.15 }) <= 6
-
-  // One sending's first letter gap is 127 ms, which is clearly an inner gap to the estimates then.
-  hand = Hand { dash: 2.6, letter_gap: 1.5, word_gap: 4.0, jitter: 0.1 }
-  var total = 0
-  for seed in 0..4 {
-    expected = if seed == 1 { "[..----]" + passage.trim_prefix("TH") } else { copy passage }
-    total += sender.mistakes(expected, decode(hand.send(passage, seed)))
-  }
-
-  expect total <= 6
-}
-
-// Nearly every short pattern is a letter in Morse, so the tree gives little help.
-test "Morse is read too" {
-  hand = each(Hand { jitter: 0.1 }, Hand { last_dot: 250.0, letter_gap: 2.3, jitter: 0.1 })
-  expect decode(hand.send(passage, file: morse), morse) == passage
-}
-
-// A lone mark is a letter in Morse, so nothing in the alphabet speaks against a row of Es and Ts.
-test "long inner gaps don't go on being taken for letter gaps" {
-  hand = Hand { inner_gap: 1.8, letter_gap: 4.0, word_gap: 9.0 }
-  text = decode(hand.send(passage, file: morse), morse)
-  expect text.ends_with(passage.trim_prefix("THE QUICK"))
-}
-
-test "a long drill of lone marks is read as letters, unless it's crowded" {
-  drill = "ETTE TEET ".repeat(20) + "TEE"
-  hand = Hand { letter_gap: each(2.3, 3.0), jitter: each(0.0, 0.05) }
-  expect decode(hand.send(drill, file: morse), morse) == drill
-}
-
-test "the spaces come back when a sender stops lingering between words" {
-  lingering = Hand { letter_gap: 4.0, word_gap: 16.0 }.send(passage + " ")
-  expect decode(lingering + Hand {}.send(passage))
-    .ends_with(passage.trim_prefix("THE QUICK BROWN FOX"))
-}
-
-// The tests from here on try NOTES.md's rules on generated sending.
 
 // A number picks one of the alphabet's letters.
 type Pattern = letter(u8) | cut_short(u8, CodeSize) | run_on(u8, Code) | other(Code)
@@ -163,28 +61,13 @@ test "perfect sending decodes exactly, where every code of up to 12 marks is a l
   expect decode(durations, file) == "{expected} [-------------]"
 }
 
-// Returns how many dots and dashes a text stands for, even if it stops inside a pattern.
-fn marks_in(text: Str, codes: Map<Char, Text>) -> Int {
-  sender.encode(text.replace("\n", " "), codes).bytes.count(signal => signal is '.' | '-')
+test "silence alone has no text" {
+  expect run_decoder([]).text == "" and run_decoder([-100, -9000]).text == ""
 }
 
-test "the text only grows, keeps up, and ends with every key-down in it" (
-  seed: u32,
-  is_morse: Bool,
-) {
-  file = if is_morse { morse } else { built_in }
-  codes = sender.codes_of(file)
-  longest_code = if is_morse { 6 } else { 5 }
-  var decoder = Decoder(alphabet_of(file), 100), text = ""
-  for at, duration in flailing(seed, 40) {
-    before = copy text
-    feed(edit decoder, [duration], edit text)
-    expect text.starts_with(before)
-    expect 0 <= at / 2 + 1 - marks_in(text, codes) <= 16 + longest_code
-  }
-
-  decoder.end_line(edit text)
-  expect marks_in(text, codes) == 40
+test "a key-up may come in pieces" {
+  e = Hand {}.send("E")
+  expect decode(e + [-100, -100, -100] + e + [-350, -350] + e + [-2000, -100] + e) == "EE E\nE"
 }
 
 test "a long pause leaves the estimates alone, and its length changes nothing later" (
@@ -212,6 +95,50 @@ test "a long pause leaves the estimates alone, and its length changes nothing la
   // The logbook follows the settled signals, and has to arrive at the same speed.
   dot = 100.0 * level.to_ratio(F64(short.rhythm().dot))
   expect short.report().contains("Speed: {dot.to_fixed(0)} ms")
+}
+
+test "a letter is printed once three more are finished" {
+  var decoder = Decoder(alphabet.built_in(), 100), text = ""
+  feed(edit decoder, Hand {}.send("TEASE"), edit text)
+  expect text == "T"
+
+  // A long pause prints the rest at once.
+  decoder.key_up(2100, edit text)
+  expect text == "TEASE\n"
+}
+
+test "a letter is printed as soon as the key-down that finishes three more begins" {
+  var decoder = Decoder(alphabet.built_in(), 100), text = ""
+  feed(edit decoder, Hand {}.send("TEAS") + [-300], edit text)
+  expect text == ""
+  decoder.begin_key_down(edit text)
+  expect text == "T"
+  feed(edit decoder, Hand {}.send("E") + [-2100], edit text)
+  expect text == "TEASE\n"
+}
+
+// Returns how many dots and dashes a text stands for, even if it stops inside a pattern.
+fn marks_in(text: Str, codes: Map<Char, Text>) -> Int {
+  sender.encode(text.replace("\n", " "), codes).bytes.count(signal => signal is '.' | '-')
+}
+
+test "the text only grows, keeps up, and ends with every key-down in it" (
+  seed: u32,
+  is_morse: Bool,
+) {
+  file = if is_morse { morse } else { built_in }
+  codes = sender.codes_of(file)
+  longest_code = if is_morse { 6 } else { 5 }
+  var decoder = Decoder(alphabet_of(file), 100), text = ""
+  for at, duration in flailing(seed, 40) {
+    before = copy text
+    feed(edit decoder, [duration], edit text)
+    expect text.starts_with(before)
+    expect 0 <= at / 2 + 1 - marks_in(text, codes) <= 16 + longest_code
+  }
+
+  decoder.end_line(edit text)
+  expect marks_in(text, codes) == 40
 }
 
 test "the shortest and longest durations, in any mix" {

@@ -181,120 +181,6 @@ test "a reader that goes away ends the tool quietly" with scenarios {
   })
 }
 
-test "a doubtful gap still splits two letters" with scenarios {
-  with_tool(() => {
-    shaky_hello = """
-      +310 -130 +240 -120 +280 -280 +150 -100 +100 -120 +130 -300 +110 -80 +90 -90 +220 -70 +70 -280
-      +100 -90 +100 -80 +300 -100 +120 -250 +90 -60 +270 -60 +220
-      """
-    input = tapped("{shaky_hello} E -170 T")
-    stdout = """
-      HELLO ET
-
-      Speed: 101 ms a dot, from 100 at the start
-      Rhythm in dots: dash 2.7, inner gap 0.9, letter gap 2.6, word gap 6.8
-      Worst timed  Code  Sent  Off by  Main fault
-      O            .--      1     24%  inner gaps 32% short
-      E            ...      2     18%  dots 12% long
-      L            ..-.     2     17%  inner gaps 13% short
-      H            ---      1     15%  inner gaps 23% long
-      T            ..-      1      9%  inner gaps 15% long
-
-      """
-    expect run_command("", input: input) == CommandResult { stdout }
-  })
-}
-
-test "letters that are always crowded are still told apart" with scenarios {
-  with_tool(() => {
-    input = """
-      +340 -120 +310 -100 +310 -210            # H
-      +100 -90 +90 -110 +80 -230               # E
-      +110 -120 +110 -100 +310 -80 +100 -220   # L
-      +90 -110 +110 -90 +300 -90 +110 -250     # L
-      +100 -120 +260 -100 +300 -590            # O
-      +90 -100 +280 -100 +300 -100 +340 -200   # F
-      +90 -100 +100 -110 +100 -100 +90 -180    # R
-      +90 -110 +300 -100 +280 -190             # O
-      +100 -100 +320 -110 +100 -110 +300 -650  # M
-      +90 -130 +100 -80 +310 -180              # T
-      +290 -100 +290 -120 +310 -190            # H
-      +120 -90 +90 -100 +110 -510              # E
-      +320 -100 +250 -90 +100 -160             # S
-      +370 -100 +300 -120 +320 -200            # H
-      +100 -100 +110 -90 +120 -170             # E
-      +110 -110 +100 -90 +100 -100 +270        # D
-      """
-    stdout = """
-      HELLO FROM THE SHED
-
-      Speed: 102 ms a dot, from 100 at the start
-      Rhythm in dots: dash 2.9, inner gap 1.0, letter gap 2.0, word gap 6.4
-      Worst timed  Code  Sent  Off by  Main fault
-      T            ..-      1     17%  inner gaps uneven
-      S            --.      1     13%  gap after it 28% short
-      E            ...      3     13%  dots uneven
-      L            ..-.     2     11%  inner gaps uneven
-      H            ---      3     10%  gap after it 20% short
-
-      """
-    expect run_command("", input: input) == CommandResult { stdout }
-  })
-}
-
-test "perfect one-letter words, a very long word and letters of dots are exact" with scenarios {
-  with_tool(() => {
-    text = "A B C D E F G H I J ".repeat(4) + "HELLOFROMTHESHED".repeat(4) + " ERE EQR".repeat(20)
-    expect run_command("", input: tapped(text))
-      == CommandResult { stdout: "{text}\n" + perfect_report() }
-  })
-}
-
-const short_words = "CQ CQ DE SAM CQ CQ DE SAM CQ CQ DE SAM"
-const short_gaps = Hand { letter_gap: 2.0, word_gap: 3.6 }
-
-test "a restart brings the spaces back, and the table keeps the faults before it" with scenarios {
-  with_tool(() => {
-    input = tapped(short_words, short_gaps)
-    stdout = """
-      CQCQDESAMCQCQDESAMCQCQ DE SAM
-
-      Speed: 100 ms a dot, from 100 at the start
-      Rhythm in dots: dash 3.0, inner gap 1.0, letter gap 2.0, word gap 3.6
-      Worst timed  Code  Sent  Off by  Main fault
-      S            --.      3      4%  gap after it 20% short
-      C            ..--     6      4%  gap after it 25% short
-      E            ...      3      3%  gap after it 34% long
-      A            .-.      3      3%  gap after it 18% short
-      M            .-.-     3      3%  gap after it 39% long
-
-      """
-    expect run_command("", input: input) == CommandResult { stdout }
-  })
-}
-
-test "practice counts the spaces lost before a restart, and blames no letter" with scenarios {
-  with_tool(() => {
-    input = tapped(short_words, short_gaps)
-    stdout = """
-      CQCQDESAMCQCQDESAMCQCQ DE SAM
-
-      Speed: 100 ms a dot, from 100 at the start
-      Rhythm in dots: dash 3.0, inner gap 1.0, letter gap 2.0, word gap 3.6
-      Worst timed  Code  Sent  Off by  Main fault
-      S            --.      3      4%  gap after it 20% short
-      C            ..--     6      4%  gap after it 25% short
-      A            .-.      3      3%  gap after it 18% short
-      D            ...-     3      3%  gap after it 20% short
-
-      Practice: 27 of 27 letters right
-      Spaces: 9 lost, 0 added
-
-      """
-    expect run_practice("{short_words}\n", input) == CommandResult { stdout }
-  })
-}
-
 const beginner: [u8] = embed "../examples/beginner.txt"
 const drill: [u8] = embed "../examples/drill.txt"
 const attempt: [u8] = embed "../examples/attempt.txt"

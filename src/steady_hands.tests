@@ -1,7 +1,9 @@
 // Tries README.md's promise that a steady hand is read correctly after 32 words of ordinary text,
 // whatever was tapped before.
 import random
+import server/scenarios { CommandResult, becomes_true, run_command, start_command, write_file }
 import ./decoding { decode, run_decoder }
+import ./main { perfect_report, run_practice, tapped, with_tool }
 import ./sender { Hand, between, built_in, flailing, morse, passage, sentence }
 
 // Returns this many words, by repeating a text.
@@ -48,6 +50,51 @@ test "short words with short gaps get their spaces" {
   hand = each(Hand { letter_gap: 2.0, word_gap: 3.6 }, Hand { letter_gap: 2.3, word_gap: 3.9 })
   words = repeated("CQ CQ DE SAM", each(32, 400))
   expect expect_followed(each(built_in, morse), [], hand, words).starts_with(summary(hand))
+}
+
+const short_words = "CQ CQ DE SAM CQ CQ DE SAM CQ CQ DE SAM"
+const short_gaps = Hand { letter_gap: 2.0, word_gap: 3.6 }
+
+test "a restart brings the spaces back, and the table keeps the faults before it" with scenarios {
+  with_tool(() => {
+    input = tapped(short_words, short_gaps)
+    stdout = """
+      CQCQDESAMCQCQDESAMCQCQ DE SAM
+
+      Speed: 100 ms a dot, from 100 at the start
+      Rhythm in dots: dash 3.0, inner gap 1.0, letter gap 2.0, word gap 3.6
+      Worst timed  Code  Sent  Off by  Main fault
+      S            --.      3      4%  gap after it 20% short
+      C            ..--     6      4%  gap after it 25% short
+      E            ...      3      3%  gap after it 34% long
+      A            .-.      3      3%  gap after it 18% short
+      M            .-.-     3      3%  gap after it 39% long
+
+      """
+    expect run_command("", input: input) == CommandResult { stdout }
+  })
+}
+
+test "practice counts the spaces lost before a restart, and blames no letter" with scenarios {
+  with_tool(() => {
+    input = tapped(short_words, short_gaps)
+    stdout = """
+      CQCQDESAMCQCQDESAMCQCQ DE SAM
+
+      Speed: 100 ms a dot, from 100 at the start
+      Rhythm in dots: dash 3.0, inner gap 1.0, letter gap 2.0, word gap 3.6
+      Worst timed  Code  Sent  Off by  Main fault
+      S            --.      3      4%  gap after it 20% short
+      C            ..--     6      4%  gap after it 25% short
+      A            .-.      3      3%  gap after it 18% short
+      D            ...-     3      3%  gap after it 20% short
+
+      Practice: 27 of 27 letters right
+      Spaces: 9 lost, 0 added
+
+      """
+    expect run_practice("{short_words}\n", input) == CommandResult { stdout }
+  })
 }
 
 test "short dashes with long inner gaps don't stay dots" {
@@ -177,6 +224,14 @@ test "dashes come back even in one very long word" {
   hand = Hand { dash: 2.0, inner_gap: 1.8, letter_gap: 5.4 }
   word = sentence.replace(" ", "")
   expect decode(hand.send(word.repeat(2))).ends_with(word)
+}
+
+test "perfect one-letter words, a very long word and letters of dots are exact" with scenarios {
+  with_tool(() => {
+    text = "A B C D E F G H I J ".repeat(4) + "HELLOFROMTHESHED".repeat(4) + " ERE EQR".repeat(20)
+    expect run_command("", input: tapped(text))
+      == CommandResult { stdout: "{text}\n" + perfect_report() }
+  })
 }
 
 test "an uneven hand's odd text isn't taken for another rhythm" (seed: u32) {
