@@ -1,5 +1,5 @@
-import server/scenarios { CommandResult, becomes_true, run_command, start_command, write_file }
-import ./main { perfect_report, run_practice, tapped, with_tool }
+import server/scenarios { CommandResult, run_command, write_file }
+import ./main { perfect_report, with_tool }
 
 fn Alphabet.walk(self, code: Str) -> Node {
   var node: Node = root

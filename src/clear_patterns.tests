@@ -1,12 +1,12 @@
 // Tries README.md's promise that a pattern whose signals are all clear is shown as it was tapped,
 // from the durations to the text. Which signals are clear is worked out here, in plain ratios.
 import random
-import server/scenarios { CommandResult, becomes_true, run_command, start_command, write_file }
+import server/scenarios { CommandResult, run_command }
 import ./alphabet { Alphabet }
 import ./beam { Beam }
 import ./decoding { alphabet_of, decode, run_decoder }
 import ./level
-import ./main { perfect_report, run_practice, tapped, with_tool }
+import ./main { tapped, with_tool }
 import ./restarter { Restarter }
 import ./rhythm { Kind, Move, Rhythm }
 import ./sender { Hand, built_in, morse, passage }

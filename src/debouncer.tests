@@ -1,5 +1,5 @@
 import random
-import server/scenarios { CommandResult, becomes_true, run_command, start_command, write_file }
+import server/scenarios { CommandResult, becomes_true, run_command, start_command }
 import ./decoding { run_decoder }
 import ./main { perfect_report, run_practice, tapped, with_tool }
 import ./marks

@@ -2,7 +2,7 @@ import random
 import server/scenarios { CommandResult, becomes_true, run_command, start_command, write_file }
 import ./decoder { Decoder }
 import ./decoding { alphabet_of, feed, rows, run_decoder }
-import ./drawn { Break, Code, CodeSize, drawn_alphabet, marks_of }
+import ./drawn { Break, Code, drawn_alphabet }
 import ./level { StartingDot }
 import ./main { perfect_report, run_practice, tapped, with_tool }
 import ./sender { Hand, flailing, morse, passage }

@@ -1,5 +1,5 @@
-import server/scenarios { CommandResult, becomes_true, run_command, start_command, write_file }
-import ./main { perfect_report, run_practice, tapped, with_tool }
+import server/scenarios { CommandResult, run_command }
+import ./main { run_practice, with_tool }
 
 // Writes the text back, with a slash after each word.
 fn words_of(text: Str) -> Text {

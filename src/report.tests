@@ -1,6 +1,6 @@
-import server/scenarios { CommandResult, becomes_true, run_command, start_command, write_file }
+import server/scenarios { CommandResult, run_command }
 import ./decoding { report_on, rows }
-import ./main { perfect_report, run_practice, tapped, with_tool }
+import ./main { tapped, with_tool }
 import ./sender { Hand }
 
 test "perfect sending has nothing to mend" {

@@ -1,9 +1,9 @@
 // Tries how a change of speed is read, including README.md's promise on slowing down.
 import random
-import server/scenarios { CommandResult, becomes_true, run_command, start_command, write_file }
+import server/scenarios { CommandResult, run_command }
 import ./decoding { decode }
 import ./level { StartingDot }
-import ./main { perfect_report, run_practice, tapped, with_tool }
+import ./main { tapped, with_tool }
 import ./sender { Hand }
 
 test "a sudden change of speed is followed" {

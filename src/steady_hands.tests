@@ -1,7 +1,7 @@
 // Tries README.md's promise that a steady hand is read correctly after 32 words of ordinary text,
 // whatever was tapped before.
 import random
-import server/scenarios { CommandResult, becomes_true, run_command, start_command, write_file }
+import server/scenarios { CommandResult, run_command }
 import ./decoding { decode, run_decoder }
 import ./main { perfect_report, run_practice, tapped, with_tool }
 import ./sender { Hand, between, built_in, flailing, morse, passage, sentence }

@@ -1,7 +1,7 @@
 // Tries how well hands are read that are shaky, drift, or have a spacing of their own.
-import server/scenarios { CommandResult, becomes_true, run_command, start_command, write_file }
+import server/scenarios { CommandResult, run_command }
 import ./decoding { decode }
-import ./main { perfect_report, run_practice, tapped, with_tool }
+import ./main { tapped, with_tool }
 import ./sender { Hand, morse, passage }
 
 // Returns the mistakes in four sendings of the passage, which are about 600 characters in all.
