@@ -138,7 +138,7 @@ The estimates learn from signals as they were read, so a misreading could keep i
 
 It decodes about 1.5 million durations a second, in memory that doesn't grow with the input.
 
-For practice, the decoder records the signals of its first 4,000 letters (src/recording.stet), and only meets the text once it has finished. The letters are lined up (src/lineup.stet), and the recording is played into a new table (src/marks.stet). That takes about 10 MB at most, except that a pattern outside the alphabet is kept whole, at about 20 bytes a mark.
+For practice, the decoder records the signals of its first 4,000 letters (src/recording.stet), and only meets the text once it has finished. The letters are lined up (src/lineup.stet), and the recording is played into a new table (src/grading.stet). That takes about 10 MB at most, except that a pattern outside the alphabet is kept whole, at about 20 bytes a mark.
 
 ## How it's checked
 The proofs are about the text that the decoder returns, for any alphabet and starting speed. The main claims are in [src/guarantees.stet](src/guarantees.stet), and [src/transcript.stet](src/transcript.stet) says what text some signals should give.

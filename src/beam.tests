@@ -200,7 +200,9 @@ fn PlainBeam.extended(self, reading: PlainReading, move: Move, heard: Level) -> 
 
   if reading.previous == "-" and not @codes.has("-") and reading.moves.last() == :letter_gap {
     expected = reading.rhythm.estimate(if move is :dot_at_new_speed { :dot } else { :dash })
-    if heard - expected > rhythm.slip { cost += @shakiness.slowing_after_stray_dash(move.is_jump) }
+    if heard - expected > rhythm.gross_error {
+      cost += @shakiness.slowing_after_stray_dash(move.is_jump)
+    }
   }
 
   var pattern = copy reading.pattern, spelling = 0

@@ -2,18 +2,22 @@
 //
 // The weights were tuned on simulated senders like those in uneven_hands.tests.
 import ./level { octave }
-import ./rhythm { slip }
+import ./rhythm { gross_error }
 
 // The unit is the square of an error of one octave.
 pub const unit = octave * octave
 
-// Small errors cost their square. Past a slip the cost grows slowly, so that one stuck key doesn't
-// outweigh all the signals around it.
+// Small errors cost their square. Past a gross one the cost grows slowly, so that one stuck key
+// doesn't outweigh all the signals around it.
 pub fn misfit(error: Int) -> Int {
   claim result >= 0 and (result == 0) == (error == 0)
 
   size = error.abs()
-  if size <= slip { size * size } else { slip * slip + (size - slip) * (octave / 2) }
+  if size <= gross_error {
+    size * size
+  } else {
+    gross_error * gross_error + (size - gross_error) * (octave / 2)
+  }
 }
 
 // A running mean of the squared errors. It sets how far the alphabet may overrule doubtful timing:
@@ -61,7 +65,8 @@ pub fn Shakiness.slowing_in_letter(self) -> Int { @unknown_pattern() }
 
 // The further cost of a much slower mark, just after a lone dash that isn't a letter. That dash was
 // more likely a slow dot, so its price is made up to a minimum, even for a perfect sender. Taking
-// the mark for a slip is cheaper than a jump at the dash, while a late jump only ties with that.
+// the mark for a gross error is cheaper than a jump at the dash, while a late jump only ties with
+// that.
 pub fn Shakiness.slowing_after_stray_dash(self, is_jump: Bool) -> Int {
   least = if is_jump { unit / 64 } else { unit / 2 }
   max(least - @unknown_pattern(), 0)

@@ -2,7 +2,7 @@ import random
 import server/scenarios { CommandResult, becomes_true, run_command, start_command }
 import ./decoding { run_decoder }
 import ./main { perfect_report, run_practice, tapped, with_tool }
-import ./marks
+import ./grading
 import ./practice
 import ./sender { Hand, passage }
 
@@ -14,12 +14,12 @@ fn Debouncer.feed(edit self, durations: [Int], edit text: Text) {
 }
 
 fn reports(decoder: Decoder) -> Text {
-  decoder.report() + decoder.marked_report(practice.parse("THE QUICK FOX", alphabet.built_in()))
+  decoder.report() + decoder.graded_report(practice.parse("THE QUICK FOX", alphabet.built_in()))
 }
 
-// Returns the text, the report and the practice marks.
+// Returns the text, the report and the practice grades.
 fn answer(durations: [Int], dot: StartingDot = 100) -> Text {
-  var debouncer = Debouncer(alphabet.built_in(), dot, marks.max_letters), text = ""
+  var debouncer = Debouncer(alphabet.built_in(), dot, grading.max_graded_letters), text = ""
   debouncer.feed(durations, edit text)
   debouncer.finish(edit text)
   text + reports(debouncer.decoder)
@@ -27,7 +27,7 @@ fn answer(durations: [Int], dot: StartingDot = 100) -> Text {
 
 // The same from the decoder alone, which takes each duration as it is.
 fn plain_answer(durations: [Int], dot: StartingDot = 100) -> Text {
-  run = run_decoder(durations, dot: dot, letters_to_record: marks.max_letters)
+  run = run_decoder(durations, dot: dot, letters_to_record: grading.max_graded_letters)
   run.text + reports(run.decoder)
 }
 
@@ -281,7 +281,7 @@ test "bounce and clicks change nothing, and nor does looking for them" (seed: u3
   expect answer(noisy) == plain_answer(clean)
 }
 
-test "bounce doesn't show in the practice marks" with scenarios {
+test "bounce doesn't show in the practice grades" with scenarios {
   with_tool(() => {
     input = "+3 -2 +295 -100 +300 -100 +300 -140 +6 -154 +300 -100 +96 -3 +1 -100 +100\n"
     stdout = """

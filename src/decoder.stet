@@ -2,7 +2,7 @@
 import ./alphabet { Alphabet }
 import ./beam
 import ./level { Milliseconds, StartingDot, length }
-import ./marks { Marks }
+import ./grading { Grading }
 import ./pipeline { Pipeline }
 import ./practice { Meant }
 import ./report { summary, worst_letters }
@@ -68,12 +68,12 @@ pub fn Decoder.report(self) -> Text {
   if totals.is_empty() { "" } else { @report_on(totals.by_letter()) }
 }
 
-// Marks the letters that were recorded. The decoder only meets the practice text here, when it has
+// Grades the letters that were recorded. The decoder only meets the practice text here, when it has
 // done its reading.
-pub fn Decoder.marked_report(self, text: [Meant]) -> Text {
+pub fn Decoder.graded_report(self, text: [Meant]) -> Text {
   if @pipeline.logbook.totals.is_empty() { return "" }
-  marked = Marks(@pipeline.letters, text, @pipeline.logbook.recording)
-  @report_on(marked.by_letter()) + marked.write()
+  grades = Grading(@pipeline.letters, text, @pipeline.logbook.recording)
+  @report_on(grades.by_letter()) + grades.write()
 }
 
 fn Decoder.report_on(self, tallies: [Tally]) -> Text {

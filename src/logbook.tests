@@ -2,7 +2,7 @@
 import random
 import ./level
 import ./lineup
-import ./marks { Marks }
+import ./grading { Grading }
 import ./practice { Meant }
 import ./rhythm { Kind, Move }
 import ./tally { Tally }
@@ -151,5 +151,5 @@ test "the tallies in practice agree with plain ones, whatever the slips" (seed: 
     tally_slip(meant, sending[stretch.read.start..stretch.read.end], edit tallies)
   }
 
-  expect Marks(letters, text, logbook.recording).by_letter() == tallies
+  expect Grading(letters, text, logbook.recording).by_letter() == tallies
 }

@@ -7,7 +7,7 @@ import ./alphabet { Alphabet }
 import ./debouncer { Debouncer, KeyDownTooLong, MissingKeyUp }
 import ./input { Key, Scanner }
 import ./level { Milliseconds, StartingDot }
-import ./marks
+import ./grading
 import ./practice { Meant }
 
 // Decodes hand-tapped dots and dashes. Reads durations in milliseconds from FILE or standard input,
@@ -53,7 +53,8 @@ fn main() -> u8 {
 fn run(options: Options) {
   letters = load_alphabet(options.alphabet)
   meant = load_practice(options.practice, letters)
-  var debouncer = Debouncer(letters, options.dot, if meant is none { 0 } else { marks.max_letters })
+  var debouncer =
+    Debouncer(letters, options.dot, if meant is none { 0 } else { grading.max_graded_letters })
   (_, received) =
     sockets.until_signal([:int], forever, () => decode(options.file, meant, edit debouncer))
   if received is some(signal) { Signals.exit_with_signal(signal) }
@@ -70,7 +71,7 @@ fn decode(file: cli.FileOrDash?, meant: List<Meant>?, edit debouncer: Debouncer)
 
   finish(edit debouncer, edit text)
   decoder = debouncer.decoder
-  print(if meant is some(letters) { decoder.marked_report(letters) } else { decoder.report() })
+  print(if meant is some(letters) { decoder.graded_report(letters) } else { decoder.report() })
 }
 
 fn load_alphabet(file: cli.File?) -> Alphabet {

@@ -3,7 +3,7 @@ import unicode
 import ./alphabet { Alphabet }
 import ./rhythm { Kind }
 
-const max_letters = 2000
+const max_text_letters = 2000
 
 // One letter of the text, by its position in the alphabet.
 pub data Meant { position: Size, ends_word: Bool }
@@ -45,7 +45,7 @@ pub fn parse(text: Str, letters: Alphabet) -> List<Meant> {
       end_word(edit meant)
     } else {
       position = position_for(symbol, letters) else fail Invalid.unknown(symbol)
-      if meant.size == max_letters { fail Invalid.too_long }
+      if meant.size == max_text_letters { fail Invalid.too_long }
       meant.push(Meant { position, ends_word: false })
     }
   }

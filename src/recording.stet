@@ -1,4 +1,4 @@
-// Keeps the first letters that are read, with their signals, so that they can be marked at the end.
+// Keeps the first letters that are read, with their signals, so that they can be graded at the end.
 import ./level { Level }
 import ./rhythm { Kind }
 import ./settled { Settled }

@@ -55,8 +55,8 @@ const max_letter_gap = octave * 7 / 2
 const min_word_gap = octave * 3 / 4
 const max_word_gap = octave * 2
 
-// An error past this, a factor of 1.74, is a slip. It teaches no more than one of this size would.
-pub const slip = octave * 4 / 5
+// An error past this, a factor of 1.74, is gross. It teaches no more than one of this size would.
+pub const gross_error = octave * 4 / 5
 
 // The share of an error that moves the speed, and the further share that moves its own kind.
 const speed_divisor = 16
@@ -100,7 +100,7 @@ pub fn Rhythm.error(self, kind: Kind, heard: Level) -> Int { heard - @estimate(k
 
 // Whether a mark starts a much slower speed, or is much too long even for a dash at this one.
 pub fn Rhythm.is_much_slower(self, move: Move, heard: Level) -> Bool {
-  move.kind.is_mark and @error(if move.is_jump { move.kind } else { :dash }, heard) > slip
+  move.kind.is_mark and @error(if move.is_jump { move.kind } else { :dash }, heard) > gross_error
 }
 
 pub fn Rhythm.is_pause(self, silence: Level) -> Bool {
@@ -230,7 +230,7 @@ fn Rhythm.jump(self, kind: Kind, heard: Level) -> Rhythm {
 }
 
 fn Rhythm.learn(self, kind: Kind, heard: Level) -> Rhythm {
-  error = @error(kind, heard).clamp(-slip, slip)
+  error = @error(kind, heard).clamp(-gross_error, gross_error)
   speed = if kind is :letter_gap | :word_gap { 0 } else { error / speed_divisor }
   own = speed + error / kind_divisor
   learned = @shifted(each_kind => if each_kind == kind { own } else { speed })
@@ -244,7 +244,7 @@ fn Rhythm.learn(self, kind: Kind, heard: Level) -> Rhythm {
 // If only the gaps that are read as word gaps taught that estimate, it could never come back from
 // being so long that none is.
 fn Rhythm.with_word_gap_toward(self, heard: Level) -> Rhythm {
-  step = @error(:word_gap, heard).clamp(-slip, 0) / kind_divisor
+  step = @error(:word_gap, heard).clamp(-gross_error, 0) / kind_divisor
   @shifted(kind => if kind is :word_gap { step } else { 0 })
 }
 

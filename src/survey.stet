@@ -204,5 +204,5 @@ fn Survey.groups(self, ring: Ring, span: Int) -> List<Group>? {
     }
   }
 
-  if groups.all(group => group.width() <= rhythm.slip) { groups } else { none }
+  if groups.all(group => group.width() <= rhythm.gross_error) { groups } else { none }
 }

@@ -9,12 +9,12 @@ word="100 100 100 100 100 300 100 100 100 100 300 700"
 yes "$word" | head -n 1000 | "$PROGRAM" --practice drill > out
 [ "$(tail -n 1 out)" = "Practice: 2000 of 2000 letters right" ]
 
-# Exactly 4,000 letters are all marked. Of a million, the same ones are, and the rest is as ever.
+# Exactly 4,000 letters are all graded. Of a million, the same ones are, and the rest is as ever.
 awk 'BEGIN { print ""; print "Practice: 2000 of 2000 letters right"
-  printf "1x"; for (i = 0; i < 1000; i++) printf " ET"; print " extra" }' > marks
+  printf "1x"; for (i = 0; i < 1000; i++) printf " ET"; print " extra" }' > grades
 for words in 2000 500000; do
   yes "$word" | head -n "$words" > long
-  "$PROGRAM" long | cat - marks > expected
+  "$PROGRAM" long | cat - grades > expected
   [ "$words" = 2000 ] || echo "Only the first 4000 were marked." >> expected
   "$PROGRAM" -p drill long | cmp - expected
 done

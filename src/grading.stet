@@ -1,4 +1,4 @@
-// Marks the letters that were read against the practice text.
+// Grades the letters that were read against the practice text.
 import ./alphabet { Alphabet }
 import ./lineup { Stretch }
 import ./practice { Meant }
@@ -6,12 +6,12 @@ import ./recording { Recording, Sent }
 import ./rhythm { Kind }
 import ./tally { Tally }
 
-// Only this many of the letters that are read are marked.
-pub const max_letters = 4000
+// Only this many of the letters that are read are graded.
+pub const max_graded_letters = 4000
 
 const max_slip_lines = 10
 
-pub type Marks {
+pub type Grading {
   letters: read Alphabet,
   text: [Meant],
   recording: read Recording,
@@ -26,23 +26,23 @@ type Fault = left_out | extra | wrong_gaps | wrong_lengths | wrong_taps
 // A slip as it's shown.
 type Slip { meant: Text, read: Text, fault: Fault }
 
-pub fn Marks.new(letters: Alphabet, text: [Meant], recording: Recording) -> Marks {
+pub fn Grading.new(letters: Alphabet, text: [Meant], recording: Recording) -> Grading {
   stretches = lineup.line_up(
     text.map(letter => letter.position),
     recording.sent.map(letter => letter.position),
   )
 
-  Marks { letters, text, recording, stretches }
+  Grading { letters, text, recording, stretches }
 }
 
-fn Marks.sides(self, stretch: Stretch) -> Sides {
+fn Grading.sides(self, stretch: Stretch) -> Sides {
   Sides {
     meant: @text[stretch.meant.start..stretch.meant.end],
     sent: @recording.sent[stretch.read.start..stretch.read.end],
   }
 }
 
-pub fn Marks.write(self) -> Text {
+pub fn Grading.write(self) -> Text {
   var text = "\n" + @score() + @spaces() + @commonest_slips()
   if @recording.is_cut_short() { text.add("Only the first {@recording.limit} were marked.\n") }
 
@@ -50,7 +50,7 @@ pub fn Marks.write(self) -> Text {
 }
 
 // Returns tallies that blame the letters that were meant, in the alphabet's order.
-pub fn Marks.by_letter(self) -> List<Tally> {
+pub fn Grading.by_letter(self) -> List<Tally> {
   var tallies = List.filled(@letters.letters.size, Tally {})
   for stretch in @stretches {
     sides = @sides(stretch)
@@ -86,7 +86,7 @@ fn Sides.measure_as_meant(self, letters: Alphabet, edit tallies: List<Tally>) {
   }
 }
 
-fn Marks.score(self) -> Text {
+fn Grading.score(self) -> Text {
   reached = lineup.reached(@stretches)
   right = @stretches.filter(stretch => stretch.is_right).sum(stretch => stretch.meant.size())
   rest = if reached < @text.size { ", {@text.size - reached} not reached" } else { "" }
@@ -94,7 +94,7 @@ fn Marks.score(self) -> Text {
 }
 
 // Only the spaces inside a stretch of right letters are judged.
-fn Marks.spaces(self) -> Text {
+fn Grading.spaces(self) -> Text {
   var lost = 0, added = 0
   for stretch in @stretches {
     if not stretch.is_right { continue }
@@ -108,7 +108,7 @@ fn Marks.spaces(self) -> Text {
   if lost == 0 and added == 0 { "" } else { "Spaces: {lost} lost, {added} added\n" }
 }
 
-fn Marks.commonest_slips(self) -> Text {
+fn Grading.commonest_slips(self) -> Text {
   var counts = Map<Slip, Int>()
   for stretch in @stretches {
     if not stretch.is_right { counts.increment(@sides(stretch).slip(@letters)) }

@@ -7,16 +7,16 @@ import ./level { StartingDot }
 import ./main { perfect_report, run_practice, tapped, with_tool }
 import ./sender { Hand, flailing, morse, passage }
 
-fn practice_report(text: Str, durations: [Int], limit: Size = max_letters) -> Text {
+fn practice_report(text: Str, durations: [Int], limit: Size = max_graded_letters) -> Text {
   decoder = run_decoder(durations, letters_to_record: limit).decoder
-  decoder.marked_report(practice.parse(text, alphabet.built_in()))
+  decoder.graded_report(practice.parse(text, alphabet.built_in()))
 }
 
-// Sends some lines in perfect time, and returns the lines of the marks with bars between them.
-fn marks_for(text: Str, sent: Str, limit: Size = max_letters) -> Text {
+// Sends some lines in perfect time, and returns the lines of the grades with bars between them.
+fn grades_for(text: Str, sent: Str, limit: Size = max_graded_letters) -> Text {
   durations = sent.lines().flat_map(line => Hand {}.send(line) + [-3000])
-  (_, marks) = practice_report(text, durations, limit).cut_text("\n\nPractice: ")
-  (marks else panic("there are no marks")).lines().join(" | ")
+  (_, grades) = practice_report(text, durations, limit).cut_text("\n\nPractice: ")
+  (grades else panic("there are no grades")).lines().join(" | ")
 }
 
 test "sending a practice text perfectly gets every letter right, in any alphabet" (
@@ -29,7 +29,7 @@ test "sending a practice text perfectly gets every letter right, in any alphabet
   (known, file) = drawn_alphabet(codes + [first_code], names)
 
   letters = alphabet.parse(file)
-  var decoder = Decoder(letters, dot, max_letters), printed = "", text = ""
+  var decoder = Decoder(letters, dot, max_graded_letters), printed = "", text = ""
   for (number, after) in message + [(0, :pause)] {
     at = Int(number) % known.size
     (dots, separator) = match after {
@@ -43,24 +43,24 @@ test "sending a practice text perfectly gets every letter right, in any alphabet
   }
 
   count = message.size + 1
-  expect decoder.marked_report(practice.parse(text, letters))
+  expect decoder.graded_report(practice.parse(text, letters))
     == decoder.report() + "\nPractice: {count} of {count} letters right\n"
 }
 
-test "any sending is marked against any text, and the lines above the table stay" (seed: u32) {
-  decoder = run_decoder(flailing(seed, 100), morse, 100, max_letters).decoder
+test "any sending is graded against any text, and the lines above the table stay" (seed: u32) {
+  decoder = run_decoder(flailing(seed, 100), morse, 100, max_graded_letters).decoder
   (above_table, _) = decoder.report().cut_text("Worst timed")
-  expect decoder.marked_report(practice.parse(passage, alphabet_of(morse))).starts_with(above_table)
+  expect decoder.graded_report(practice.parse(passage, alphabet_of(morse))).starts_with(above_table)
 }
 
 test "the score counts the letters that were reached" {
-  expect marks_for("HI SAM", "HI SAM") == "5 of 5 letters right"
-  expect marks_for("HI SAM", "H") == "1 of 1 letters right, 4 not reached"
-  expect marks_for("HI SAM", "Q")
+  expect grades_for("HI SAM", "HI SAM") == "5 of 5 letters right"
+  expect grades_for("HI SAM", "H") == "1 of 1 letters right, 4 not reached"
+  expect grades_for("HI SAM", "Q")
     == "0 of 1 letters right, 4 not reached | 1x H read as Q (wrong taps)"
-  expect marks_for("THE", "T[---...]")
+  expect grades_for("THE", "T[---...]")
     == "1 of 2 letters right, 1 not reached | 1x H read as [---...] (wrong taps)"
-  expect marks_for("HI", "HI SAM I") == "2 of 2 letters right | 1x SAM I extra"
+  expect grades_for("HI", "HI SAM I") == "2 of 2 letters right | 1x SAM I extra"
 }
 
 test "stopping early leaves the rest of a practice text not reached" with scenarios {
@@ -101,19 +101,19 @@ test "a letter that's left out just before an early stop" with scenarios {
 }
 
 test "skipping ahead near the end looks like stopping early" {
-  expect marks_for("HELLO FROM BEN", "HELLO BEN")
+  expect grades_for("HELLO FROM BEN", "HELLO BEN")
     == "5 of 8 letters right, 4 not reached | 1x FRO read as BEN (wrong taps)"
 }
 
 test "spaces are judged between right letters, and a line's end is one" {
-  expect marks_for("HI\nSAM I", "HI SAM\nI") == "6 of 6 letters right"
-  expect marks_for("HI SAM", "H\nI S AM") == "5 of 5 letters right | Spaces: 0 lost, 2 added"
-  expect marks_for("HI SAM", "HISAM") == "5 of 5 letters right | Spaces: 1 lost, 0 added"
+  expect grades_for("HI\nSAM I", "HI SAM\nI") == "6 of 6 letters right"
+  expect grades_for("HI SAM", "H\nI S AM") == "5 of 5 letters right | Spaces: 0 lost, 2 added"
+  expect grades_for("HI SAM", "HISAM") == "5 of 5 letters right | Spaces: 1 lost, 0 added"
 }
 
 test "spaces aren't judged next to a slip, or across one" {
-  expect marks_for("HI SAM", each("HIQSAM", "HI Q SAM")) == "5 of 5 letters right | 1x Q extra"
-  expect marks_for("HI Q SAM", each("HISAM", "HI SAM")) == "5 of 6 letters right | 1x Q left out"
+  expect grades_for("HI SAM", each("HIQSAM", "HI Q SAM")) == "5 of 5 letters right | 1x Q extra"
+  expect grades_for("HI Q SAM", each("HISAM", "HI SAM")) == "5 of 6 letters right | 1x Q left out"
 }
 
 test "lost and added spaces, and slips that count for no letter" with scenarios {
@@ -145,7 +145,7 @@ test "a slip says what was wrong, and each side keeps its spaces" {
     ("TS IND", "H E read as S I (wrong lengths)"),
   )
 
-  expect marks_for("TH END", sent) == "3 of 5 letters right | 1x {slip}"
+  expect grades_for("TH END", sent) == "3 of 5 letters right | 1x {slip}"
 }
 
 test "letters that are run together are a slip with wrong gaps" with scenarios {
@@ -218,7 +218,7 @@ test "a slow letter that's read as dashes has wrong lengths" with scenarios {
 }
 
 test "slips that differ in their spaces aren't identical" {
-  expect marks_for("ABCD EFGH", "AQQBCD EQ QFGH")
+  expect grades_for("ABCD EFGH", "AQQBCD EQ QFGH")
     == "8 of 8 letters right | 1x QQ extra | 1x Q Q extra"
 }
 
@@ -226,7 +226,7 @@ test "the ten commonest slips are listed, and on a tie the earliest first" {
   text = "THE " + "SAM ".repeat(15)
   sent = "THE " + "987654321Z0Y0Y0".char_list().map(extra => "{extra}SAM").join(" ")
   once = "98765432".char_list().map(extra => "1x {extra} extra").join(" | ")
-  expect marks_for(text, sent) == "48 of 48 letters right | 3x 0 extra | 2x Y extra | {once}"
+  expect grades_for(text, sent) == "48 of 48 letters right | 3x 0 extra | 2x Y extra | {once}"
 }
 
 test "only the ten commonest slips are printed" with scenarios {
@@ -256,15 +256,15 @@ test "only the ten commonest slips are printed" with scenarios {
   })
 }
 
-test "letters past the limit aren't marked" {
-  expect marks_for("HI SAM", "HI SAM", 5) == "5 of 5 letters right"
-  expect marks_for("HI SAM", each("HI SAM", "HI SA\n[.]"), 4)
+test "letters past the limit aren't graded" {
+  expect grades_for("HI SAM", "HI SAM", 5) == "5 of 5 letters right"
+  expect grades_for("HI SAM", each("HI SAM", "HI SA\n[.]"), 4)
     == "4 of 4 letters right, 1 not reached | Only the first 4 were marked."
 }
 
-test "there are no marks on silence" { expect practice_report("HI", [-5000]) == "" }
+test "there are no grades on silence" { expect practice_report("HI", [-5000]) == "" }
 
-test "there are no marks without a report" with scenarios {
+test "there are no grades without a report" with scenarios {
   with_tool(() => {
     expect run_practice("HI", "-100\n") == CommandResult {}
     input = tapped("HI") + "+100\n"
@@ -272,7 +272,7 @@ test "there are no marks without a report" with scenarios {
   })
 }
 
-test "practice follows a live key, and Ctrl-C prints the marks" with scenarios {
+test "practice follows a live key, and Ctrl-C prints the grades" with scenarios {
   with_tool(() => {
     write_file("drill", "Hello from Sam again")
     process = start_command("-p drill")
@@ -285,7 +285,7 @@ test "practice follows a live key, and Ctrl-C prints the marks" with scenarios {
   })
 }
 
-fn blamed(text: Str, durations: [Int], limit: Size = max_letters) -> List<Text> {
+fn blamed(text: Str, durations: [Int], limit: Size = max_graded_letters) -> List<Text> {
   rows(practice_report(text, durations, limit))
 }
 
