@@ -184,7 +184,7 @@ pub fn Alphabet.find(self, node: Node) -> Size? {
 }
 
 // Returns the dots and dashes that lead to a node.
-pub fn pattern(node: Node) -> Text {
+pub fn pattern_of(node: Node) -> Text {
   claim result.bytes == utf8(marks_to(node))
 
   var marks = ""

@@ -28,20 +28,20 @@ test "the longest code is a letter, and one more mark is off the tree" {
 test "the tree agrees with a plain list of codes" (numbers: List<u8>, asked: u8) {
   var codes = List<Text>(), file = ""
   for number in numbers + [2] {
-    code = pattern(Int(number) + 2)
+    code = pattern_of(Int(number) + 2)
     if codes.has(code) { continue }
     codes.push(code)
     file.add("{code} {Char.of(u32(0x100 + codes.size)) else '?'}\n")
   }
 
   alphabet = parse(file)
-  for code in codes + [pattern(Int(asked) + 2)] {
+  for code in codes + [pattern_of(Int(asked) + 2)] {
     expect alphabet.find(alphabet.walk(code)) == codes.find(code)
     expect (alphabet.walk(code) != off_tree) == codes.any(other => other.starts_with(code))
   }
 }
 
-test pattern {
+test pattern_of {
   root     => ""
   0b10     => "."
   0b1_0110 => ".--."
@@ -119,7 +119,7 @@ test "no two built-in letters run together into a third" {
   expect alphabet.letters.size == 44
   for first in alphabet.letters {
     for second in alphabet.letters {
-      expect alphabet.walk(pattern(first.node) + pattern(second.node)) == off_tree
+      expect alphabet.walk(pattern_of(first.node) + pattern_of(second.node)) == off_tree
     }
   }
 }

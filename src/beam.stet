@@ -80,7 +80,7 @@ pub fn Beam.new() -> Beam {
   Beam { readings: [first; width], shakiness: Shakiness.new() }
 }
 
-pub fn Beam.hear(edit self, letters: Alphabet, is_mark: Bool, heard: Level) {
+pub fn Beam.hear(edit self, alphabet: Alphabet, is_mark: Bool, heard: Level) {
   require @pending < window
   claim never allocates
   claim @signals == old @signals + [Signal { is_mark, heard }] and @settled == old @settled
@@ -99,10 +99,10 @@ pub fn Beam.hear(edit self, letters: Alphabet, is_mark: Bool, heard: Level) {
 
   spec trail = @trail()
   var ranked: [Candidate; max_candidates] = [0; max_candidates]
-  count = @rank(letters, is_mark, heard, edit ranked)
+  count = @rank(alphabet, is_mark, heard, edit ranked)
   parents = @readings
   best = ranked[0]
-  @readings[0] = extend(parents, letters, is_mark, heard, best, 0)
+  @readings[0] = extend(parents, alphabet, is_mark, heard, best, 0)
   prove every choice in 0..choice_count {
     if (old self).stays_in_time(moves(is_mark)[choice], heard) {
       parent_of(best) == 0 and choice_of(best) == choice and @readings[0].rhythm == rhythm.perfect
@@ -126,7 +126,7 @@ pub fn Beam.hear(edit self, letters: Alphabet, is_mark: Bool, heard: Level) {
 
     proof child_is_explained(trail, parents, is_mark, heard, packed)
     cost = Cost.of(cost_of(packed) - cost_of(best)) else break
-    child = extend(parents, letters, is_mark, heard, packed, cost)
+    child = extend(parents, alphabet, is_mark, heard, packed, cost)
     if @readings[..@count].any(kept => kept.stands_in_for(child)) { continue }
     @readings[@count] = child
     @count += 1
@@ -157,7 +157,7 @@ pub fn Beam.hear(edit self, letters: Alphabet, is_mark: Bool, heard: Level) {
 // Lists the ways to extend the readings, cheapest first, and returns how many there are.
 fn Beam.rank(
   self,
-  letters: Alphabet,
+  alphabet: Alphabet,
   is_mark: Bool,
   heard: Level,
   edit ranked: [Candidate; max_candidates],
@@ -190,7 +190,7 @@ fn Beam.rank(
         }
       }
 
-      cost = @price(letters, parent, moves(is_mark)[choice], heard) else continue
+      cost = @price(alphabet, parent, moves(is_mark)[choice], heard) else continue
       insert_in_order(edit ranked, count, candidate(cost, parent, choice))
       count += 1
     }
@@ -200,7 +200,7 @@ fn Beam.rank(
 }
 
 // Returns the whole cost of a reading after one more move, or none if it may not make that move.
-inline fn Beam.price(self, letters: Alphabet, parent: Int, move: Move, heard: Level) -> Int? {
+inline fn Beam.price(self, alphabet: Alphabet, parent: Int, move: Move, heard: Level) -> Int? {
   claim if result is some(cost) { cost >= 0 }
   claim if parent == 0 and @is_in_time() { (result == 0) == @stays_in_time(move, heard) }
 
@@ -213,7 +213,7 @@ inline fn Beam.price(self, letters: Alphabet, parent: Int, move: Move, heard: Le
   reading.cost
     + timing_cost(@shakiness, move, error)
     + reading.slowing_cost(@shakiness, verdict, move, heard)
-    + reading.text_cost(letters, @shakiness, verdict, move)
+    + reading.text_cost(alphabet, @shakiness, verdict, move)
 }
 
 // Only the cheapest reading may jump, or jumps would crowd the others out of the beam.
@@ -221,7 +221,7 @@ fn may_jump(parent: Int, distance: Int) -> Bool { parent == 0 and distance.abs()
 
 inline fn extend(
   parents: [Reading; width],
-  letters: Alphabet,
+  alphabet: Alphabet,
   is_mark: Bool,
   heard: Level,
   packed: Candidate,
@@ -235,12 +235,12 @@ inline fn extend(
   Reading {
     cost,
     rhythm: parent.rhythm.after(move, heard),
-    node: parent.next_node(letters, move.kind),
+    node: parent.next_node(alphabet, move.kind),
     history: with_newest(parent.history, choice_of(packed)),
     clarity: next_clarity(parent.clarity, parent.rhythm.judge(is_mark, heard), move),
     is_after_stray_dash: move is :letter_gap
       and parent.node == lone_dash
-      and not letters.is_letter(lone_dash),
+      and not alphabet.is_letter(lone_dash),
   }
 }
 
@@ -265,9 +265,9 @@ fn insert_in_order(edit slots: [Candidate; max_candidates], count: Size, new: Ca
   slots[at] = new
 }
 
-fn Reading.next_node(self, letters: Alphabet, kind: Kind) -> Node {
+fn Reading.next_node(self, alphabet: Alphabet, kind: Kind) -> Node {
   match kind {
-    :dot | :dash => letters.child(@node, kind is :dash)
+    :dot | :dash => alphabet.child(@node, kind is :dash)
     :inner_gap => @node
     :letter_gap | :word_gap => root
   }
@@ -301,29 +301,29 @@ fn Reading.slowing_cost(
 // The cost of what a move would put in the text.
 fn Reading.text_cost(
   self,
-  letters: Alphabet,
+  alphabet: Alphabet,
   shakiness: Shakiness,
   verdict: Verdict,
   move: Move,
 ) -> Int {
   // A clear pattern is meant. If it had a price, a made-up change of speed could undercut it.
   is_meant = @clarity is :clear and next_clarity(:clear, verdict, move) is not :doubtful
-  spelling = if is_meant { 0 } else { @spelling_cost(letters, shakiness, move.kind) }
+  spelling = if is_meant { 0 } else { @spelling_cost(alphabet, shakiness, move.kind) }
   spelling + if move is :word_gap { shakiness.word_break() } else { 0 }
 }
 
-fn Reading.spelling_cost(self, letters: Alphabet, shakiness: Shakiness, kind: Kind) -> Int {
+fn Reading.spelling_cost(self, alphabet: Alphabet, shakiness: Shakiness, kind: Kind) -> Int {
   match kind {
     :dot | :dash if @node == off_tree => shakiness.mark_off_tree()
-    :dot | :dash if @next_node(letters, kind) == off_tree => shakiness.unknown_pattern()
+    :dot | :dash if @next_node(alphabet, kind) == off_tree => shakiness.unknown_pattern()
     :dot | :dash | :inner_gap => 0
-    :letter_gap | :word_gap => @ending_cost(letters, shakiness)
+    :letter_gap | :word_gap => @ending_cost(alphabet, shakiness)
   }
 }
 
 // The cost of ending the letter here. A pattern that's off the tree paid when it left.
-fn Reading.ending_cost(self, letters: Alphabet, shakiness: Shakiness) -> Int {
-  if @node == off_tree or letters.is_letter(@node) { 0 } else { shakiness.unknown_pattern() }
+fn Reading.ending_cost(self, alphabet: Alphabet, shakiness: Shakiness) -> Int {
+  if @node == off_tree or alphabet.is_letter(@node) { 0 } else { shakiness.unknown_pattern() }
 }
 
 // Whether this reading makes a dearer one needless. A doubtful pattern can't stand in for a clear
@@ -394,13 +394,13 @@ pub fn Beam.settle(edit self) -> Settled {
 }
 
 // Returns the position of the reading that would win if the sending stopped here.
-fn Beam.winner(self, letters: Alphabet) -> Int {
+fn Beam.winner(self, alphabet: Alphabet) -> Int {
   claim 0 <= result < @count
 
   var winner = 0, lowest = Int.max_value()
   for at, reading in @readings[..@count] {
     var cost: Int = reading.cost
-    if reading.clarity is :doubtful { cost += reading.ending_cost(letters, @shakiness) }
+    if reading.clarity is :doubtful { cost += reading.ending_cost(alphabet, @shakiness) }
     if cost < lowest { (winner, lowest) = (at, cost) }
   }
 
@@ -409,11 +409,11 @@ fn Beam.winner(self, letters: Alphabet) -> Int {
 
 // Returns the estimates of the sender's rhythm. They're the winner's and not the cheapest
 // reading's, so that a pause, which keeps only the winner, can't change them.
-pub fn Beam.rhythm(self, letters: Alphabet) -> Rhythm {
+pub fn Beam.rhythm(self, alphabet: Alphabet) -> Rhythm {
   claim if @pending == 0 { result == estimates_after(@likeliest()) }
   claim if @is_in_time() { result == rhythm.perfect }
 
-  @readings[@winner(letters)].rhythm
+  @readings[@winner(alphabet)].rhythm
 }
 
 // Keeps only the cheapest reading, and gives it the estimates that a survey has just found.
@@ -428,9 +428,9 @@ pub fn Beam.restart(edit self, hand: Rhythm) {
 }
 
 // Ends the letter and keeps only the winner, whose signals are then all ready to settle.
-pub fn Beam.stop(edit self, letters: Alphabet) {
-  claim @rhythm(letters) == (old self).rhythm(letters)
-  claim estimates_after(@likeliest()) == (old self).rhythm(letters)
+pub fn Beam.stop(edit self, alphabet: Alphabet) {
+  claim @rhythm(alphabet) == (old self).rhythm(alphabet)
+  claim estimates_after(@likeliest()) == (old self).rhythm(alphabet)
   claim @signals == old @signals and @settled == old @settled
   claim if (old self).is_in_time() {
     @is_in_time()
@@ -438,7 +438,7 @@ pub fn Beam.stop(edit self, letters: Alphabet) {
       and @likeliest() == (old self).likeliest()
   }
 
-  @readings[0] = Reading { ..@readings[@winner(letters)], cost: 0, node: root, clarity: :starting }
+  @readings[0] = Reading { ..@readings[@winner(alphabet)], cost: 0, node: root, clarity: :starting }
   @count = 1
 }
 

@@ -5,19 +5,19 @@ import ./sender { Hand, built_in, morse, passage }
 const four_letters = ".- A\n-. N\n.. I\n-- M"
 
 // Hears marks and gaps in turn, starting with a mark, where a dot is 100 ms.
-fn after(letters: Alphabet, durations: [Int]) -> Beam {
+fn after(alphabet: Alphabet, durations: [Int]) -> Beam {
   var beam = Beam.new()
   for at, duration in durations {
-    beam.hear(letters, at % 2 == 0, level.measure(duration, 100))
+    beam.hear(alphabet, at % 2 == 0, level.measure(duration, 100))
   }
 
   beam
 }
 
 fn read(durations: [Int]) -> Text {
-  letters = alphabet.parse(four_letters)
-  var beam = after(letters, durations), names = List<Text>()
-  beam.stop(letters)
+  alphabet = alphabet.parse(four_letters)
+  var beam = after(alphabet, durations), names = List<Text>()
+  beam.stop(alphabet)
   while beam.pending > 0 { names.push(beam.settle().move.kind.name) }
   names.join(" ")
 }
@@ -34,37 +34,37 @@ test "later marks revise a doubtful gap" {
 }
 
 test "settling a signal drops the readings that disagree" {
-  letters = alphabet.parse(four_letters)
-  var beam = after(letters, [170])
+  alphabet = alphabet.parse(four_letters)
+  var beam = after(alphabet, [170])
   expect beam.count == 4  // a dot or a dash, at this speed or a new one
   expect beam.settle() == Settled { move: :dot, heard: level.measure(170, 100) }
   expect beam.count == 1
 }
 
 test "a restart is settled with the signal that it came after" {
-  letters = alphabet.parse(four_letters)
+  alphabet = alphabet.parse(four_letters)
   hand = rhythm.perfect.after(:dot_at_new_speed, octave)
-  var beam = after(letters, [100, 100, 170])
+  var beam = after(alphabet, [100, 100, 170])
   beam.restart(hand)
-  expect beam.count == 1 and beam.rhythm(letters) == hand
+  expect beam.count == 1 and beam.rhythm(alphabet) == hand
 
-  beam.hear(letters, false, octave)
+  beam.hear(alphabet, false, octave)
   for at in 0..4 {
     expect beam.settle().restart == if at == 2 { hand } else { none }
   }
 }
 
 test "a fourth finished letter is overdue" {
-  letters = alphabet.parse(four_letters)
+  alphabet = alphabet.parse(four_letters)
   durations = List.filled_by(16, at => if at % 4 == 3 { 300 } else { 100 })
-  expect not after(letters, durations[..15]).is_overdue()
-  expect after(letters, durations).is_overdue()
+  expect not after(alphabet, durations[..15]).is_overdue()
+  expect after(alphabet, durations).is_overdue()
 }
 
 test "a full window is overdue, even inside one pattern" {
-  letters = alphabet.parse(four_letters)
-  expect not after(letters, [100; 31]).is_overdue()
-  expect after(letters, [100; 32]).is_overdue()
+  alphabet = alphabet.parse(four_letters)
+  expect not after(alphabet, [100; 31]).is_overdue()
+  expect after(alphabet, [100; 32]).is_overdue()
 }
 
 // README.md's rule on clear signals, in plain ratios. Levels are rounded, so a signal that's just
@@ -87,13 +87,13 @@ fn expect_clear_signal_kept(estimates: Rhythm, signal: Settled) {
 
 test "a clear signal is settled as what it is, however shaky the sender" (seed: u32) {
   var rng = random.new(seed), beam = Beam.new(), estimates = rhythm.perfect
-  letters = alphabet.parse(four_letters)
+  alphabet = alphabet.parse(four_letters)
   jitter = 0.5 * rng.float()
   for at in 0..120 {
     is_mark = at % 2 == 0
     length = [100.0, 300.0, 100.0, 700.0][rng.below(if is_mark { 2 } else { 4 })]
     duration = (length * (jitter * rng.normal()).exp()).to_int_clamped(1, 9999)
-    beam.hear(letters, is_mark, level.measure(duration, 100))
+    beam.hear(alphabet, is_mark, level.measure(duration, 100))
     while beam.is_overdue() {
       signal = beam.settle()
       expect_clear_signal_kept(estimates, signal)
@@ -103,8 +103,8 @@ test "a clear signal is settled as what it is, however shaky the sender" (seed: 
 }
 
 // Hears a mark or a gap, whichever is next, and adds what that settles.
-fn Beam.follow(edit self, letters: Alphabet, heard: Level, edit settled: List<Settled>) {
-  @hear(letters, (settled.size + @pending) % 2 == 0, heard)
+fn Beam.follow(edit self, alphabet: Alphabet, heard: Level, edit settled: List<Settled>) {
+  @hear(alphabet, (settled.size + @pending) % 2 == 0, heard)
   while @is_overdue() { settled.push(@settle()) }
 }
 
@@ -129,7 +129,7 @@ test "a clear pattern is read as it was tapped, whatever came before it" (
 ) {
   var rng = random.new(seed)
   file = if is_morse { morse } else { built_in }
-  (codes, letters) = (sender.codes_of(file), alphabet_of(file))
+  (codes, alphabet) = (sender.codes_of(file), alphabet_of(file))
   var checked = 0
   for _ in 0..20 {
     var beam = Beam.new(), settled = List<Settled>()
@@ -137,24 +137,24 @@ test "a clear pattern is read as it was tapped, whatever came before it" (
     words = sender.encode(passage[..1 + rng.below(20)].trim(), codes)
     before = hand.tap(words, rng.below(1 << 30))
     for duration in before {
-      beam.follow(letters, level.measure(duration.abs(), 100), edit settled)
+      beam.follow(alphabet, level.measure(duration.abs(), 100), edit settled)
     }
 
     // Each signal is within 20% of its estimate, which is clear unless the estimates are crowded.
-    start = beam.rhythm(letters)
+    start = beam.rhythm(alphabet)
     pattern = draw_pattern(edit rng)
     var estimates = start, is_clear = true
     for kind in pattern {
       heard = estimates.estimate(kind) + rng.below(octave / 2) - octave / 4
       is_clear = is_clear and estimates.judge(kind.is_mark, heard) is not :doubtful
-      beam.follow(letters, heard, edit settled)
+      beam.follow(alphabet, heard, edit settled)
       estimates = estimates.after(
         Move.all.first_where(move => move.kind == kind) else panic("each kind has a move"),
         heard,
       )
     }
 
-    beam.stop(letters)
+    beam.stop(alphabet)
     while beam.pending > 0 { settled.push(beam.settle()) }
 
     // If the earlier signals were revised, so were the estimates that the pattern was clear to.
@@ -279,7 +279,7 @@ test "the packed beam agrees with a plain one" (seed: u32, is_dash_a_letter: Boo
   var rng = random.new(seed)
   lone = if is_dash_a_letter { "-" } else { "." }
   codes: List<Text> = [".-", "-.", "...", "..-.", "--", "--.--", lone]
-  letters = alphabet.parse(".- A\n-. B\n... C\n..-. D\n-- E\n--.-- F\n{lone} G")
+  alphabet = alphabet.parse(".- A\n-. B\n... C\n..-. D\n-- E\n--.-- F\n{lone} G")
   first = PlainReading { cost: 0, rhythm: rhythm.perfect, pattern: "", moves: [] }
   var plain = PlainBeam { codes, readings: [first], shakiness: Shakiness.new() }, beam = Beam.new()
 
@@ -293,7 +293,7 @@ test "the packed beam agrees with a plain one" (seed: u32, is_dash_a_letter: Boo
     duration = length * (jitter * rng.normal()).exp() * if at < slows_at { 1.0 } else { 3.0 }
     heard = level.measure(duration.to_int_clamped(1, 9999), 100)
     levels.push_back(heard)
-    beam.hear(letters, is_mark, heard)
+    beam.hear(alphabet, is_mark, heard)
     for move in plain.hear(is_mark, heard) {
       expect beam.is_overdue()
       expect beam.settle() == Settled { move, heard: levels.pop_front() else panic("too many") }

@@ -85,18 +85,18 @@ fn tap_closely(marks: Str, start: Rhythm, spread: F64, edit rng: random.Rng) -> 
 
 // Returns how each duration is read in the end, by driving a beam and its restarts as the decoder
 // does. A long pause isn't read at all.
-fn settle_all(letters: Alphabet, durations: [Int]) -> List<Settled?> {
+fn settle_all(alphabet: Alphabet, durations: [Int]) -> List<Settled?> {
   var beam = Beam.new(), restarter = Restarter.new(), settled = List<Settled?>()
   for at, duration in durations + [level.max_milliseconds] {
     heard = level.measure(duration.abs(), 100)
-    if at % 2 == 1 and beam.rhythm(letters).is_pause(heard) {
-      beam.stop(letters)
+    if at % 2 == 1 and beam.rhythm(alphabet).is_pause(heard) {
+      beam.stop(alphabet)
       while beam.pending > 0 { settled.push(beam.settle()) }
       settled.push(none)
     } else {
-      beam.hear(letters, at % 2 == 0, heard)
+      beam.hear(alphabet, at % 2 == 0, heard)
       restarter.hear(at % 2 == 0, heard)
-      if restarter.survey.is_due() and restarter.check(beam.rhythm(letters)) is some(hand) {
+      if restarter.survey.is_due() and restarter.check(beam.rhythm(alphabet)) is some(hand) {
         beam.restart(hand)
       }
 
@@ -108,9 +108,9 @@ fn settle_all(letters: Alphabet, durations: [Int]) -> List<Settled?> {
 }
 
 // Returns the estimates after the first few durations, as those are read once all have been heard.
-fn estimates_at(letters: Alphabet, durations: [Int], count: Int) -> Rhythm {
+fn estimates_at(alphabet: Alphabet, durations: [Int], count: Int) -> Rhythm {
   var estimates = rhythm.perfect
-  for reading in settle_all(letters, durations)[..count] {
+  for reading in settle_all(alphabet, durations)[..count] {
     if reading is some(signal) { estimates = signal.teach(estimates) }
   }
 
@@ -118,23 +118,24 @@ fn estimates_at(letters: Alphabet, durations: [Int], count: Int) -> Rhythm {
 }
 
 test "the estimates that these tests go by are the decoder's, even after a restart" {
-  letters = alphabet.built_in()
+  alphabet = alphabet.built_in()
   durations = Hand { letter_gap: 2.0, word_gap: 3.6 }.send("CQ DE ".repeat(8) + "SAM")
-  expect settle_all(letters, durations).any(signal => signal?.restart is not none)
-  expect estimates_at(letters, durations, durations.size) == run_decoder(durations).decoder.rhythm()
+  expect settle_all(alphabet, durations).any(signal => signal?.restart is not none)
+  expect estimates_at(alphabet, durations, durations.size)
+    == run_decoder(durations).decoder.rhythm()
 }
 
 // The seed is fixed, so that the counts can show how many patterns were really checked.
 test "a clear pattern is shown as it was tapped, whatever came before it" {
   set_time_limit(120s)
   file = each(built_in, morse)
-  (codes, letters) = (sender.codes_of(file), alphabet_of(file))
+  (codes, alphabet) = (sender.codes_of(file), alphabet_of(file))
   var rng = random.new(1), checked = 0, checked_after_revision = 0, lost = 0
   for _ in 0..10_000 {
     hand = Hand { letter_gap: 2.0 + 2.0 * rng.float(), jitter: 0.4 * rng.float() }
     words = sender.encode(passage[..1 + rng.below(20)].trim(), codes)
     before = hand.tap(words, rng.below(1 << 30))
-    at_first = estimates_at(letters, before, before.size)
+    at_first = estimates_at(alphabet, before, before.size)
     marks = draw_marks(edit rng)
     taps = tap_closely(marks, at_first, if rng.chance(0.5) { 1.29 } else { 1.05 }, edit rng)
     durations = before + durations_of(taps)
@@ -143,7 +144,7 @@ test "a clear pattern is shown as it was tapped, whatever came before it" {
     text = decode(durations, file)
 
     // The pattern may have revised the letters before it, and the estimates with them.
-    in_the_end = estimates_at(letters, durations, before.size)
+    in_the_end = estimates_at(alphabet, durations, before.size)
     if are_clear(taps, in_the_end) {
       expect text.ends_with(ending)
       checked += 1
@@ -164,20 +165,20 @@ test "a clear pattern is shown as it was tapped, whatever came before it" {
 test "a clear pattern is shown between two shaky letters" {
   set_time_limit(120s)
   marks = each(".", "..", ".-", "-.", "--", "......")
-  (codes, letters) = (sender.codes_of(), alphabet.built_in())
+  (codes, alphabet) = (sender.codes_of(), alphabet.built_in())
   var rng = random.new(1), checked = 0
   for _ in 0..1500 {
     hand = Hand { letter_gap: 2.0 + 2.0 * rng.float(), jitter: 0.4 * rng.float() }
     words = sender.encode(passage[..1 + rng.below(10)].trim(), codes)
     before = hand.tap(words, rng.below(1 << 30))
 
-    var estimates = estimates_at(letters, before, before.size)
+    var estimates = estimates_at(alphabet, before, before.size)
     var taps = tap_closely(marks, estimates, 1.15, edit rng)
     for tap in taps { estimates = tap.teach(estimates) }
     taps.push(tap_closely(".", estimates, 1.15, edit rng)[0])  // the gap after the pattern
 
     durations = before + durations_of(taps) + hand.tap(words, rng.below(1 << 30))
-    if are_clear(taps, estimates_at(letters, durations, before.size)) {
+    if are_clear(taps, estimates_at(alphabet, durations, before.size)) {
       expect decode(durations).contains("[{marks}]")
       checked += 1
     }
@@ -188,17 +189,17 @@ test "a clear pattern is shown between two shaky letters" {
 
 test "a clear pattern is shown after a silence of any length from the letter gap up" {
   marks = each(".", ".-", "--")
-  letters = alphabet.built_in()
+  alphabet = alphabet.built_in()
   var rng = random.new(1), checked = 0
   for _ in 0..1000 {
     words = sender.encode(passage[..1 + rng.below(10)].trim())
     before = Hand { jitter: 0.4 * rng.float() }.tap(words, rng.below(1 << 30))
-    estimates = estimates_at(letters, before, before.size)
+    estimates = estimates_at(alphabet, before, before.size)
     silence = expected_ms(estimates, :letter_gap) * F64(7).pow(rng.float())
     var taps = tap_closely(marks, estimates, 1.05, edit rng)
     taps[0] = Tap { kind: :word_gap, duration: silence.ceil().to_int_clamped(1, 1 << 32) }
     durations = before + durations_of(taps)
-    if are_clear(taps, estimates_at(letters, durations, before.size)) {
+    if are_clear(taps, estimates_at(alphabet, durations, before.size)) {
       expect decode(durations).ends_with("[{marks}]")
       checked += 1
     }

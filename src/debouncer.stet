@@ -32,11 +32,11 @@ fn is_click(down: Milliseconds, dot: StartingDot) -> Bool {
 fn joins(up: BriefKeyUp, dot: StartingDot) -> Bool { up != dot and up != 3 * dot and up != 7 * dot }
 
 pub fn Debouncer.new(
-  take letters: Alphabet,
+  take alphabet: Alphabet,
   dot: StartingDot,
   letters_to_record: Size = 0,
 ) -> Debouncer {
-  Debouncer { decoder: Decoder(letters, dot, letters_to_record) }
+  Debouncer { decoder: Decoder(alphabet, dot, letters_to_record) }
 }
 
 pub fn Debouncer.key_down(edit self, duration: Milliseconds, edit text: Text) {

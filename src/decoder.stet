@@ -53,11 +53,11 @@ spec fn Decoder.new_signals(self, duration: Milliseconds) -> [Signal] {
 }
 
 pub fn Decoder.new(
-  take letters: Alphabet,
+  take alphabet: Alphabet,
   dot: StartingDot,
   letters_to_record: Size = 0,
 ) -> Decoder {
-  Decoder { dot, pipeline: Pipeline(letters, letters_to_record) }
+  Decoder { dot, pipeline: Pipeline(alphabet, letters_to_record) }
 }
 
 pub fn Decoder.rhythm(self) -> Rhythm { @pipeline.rhythm() }
@@ -72,13 +72,13 @@ pub fn Decoder.report(self) -> Text {
 // done its reading.
 pub fn Decoder.graded_report(self, text: [Meant]) -> Text {
   if @pipeline.logbook.totals.is_empty() { return "" }
-  grades = Grading(@pipeline.letters, text, @pipeline.logbook.recording)
+  grades = Grading(@pipeline.alphabet, text, @pipeline.logbook.recording)
   @report_on(grades.by_letter()) + grades.write()
 }
 
 fn Decoder.report_on(self, tallies: [Tally]) -> Text {
   summary(@pipeline.logbook.estimates, @dot, @pipeline.logbook.totals.unknown_patterns)
-    + worst_letters(@pipeline.letters, tallies)
+    + worst_letters(@pipeline.alphabet, tallies)
 }
 
 // Ends the silence before a key-down, so that the text needn't wait for that key-down's length.

@@ -12,7 +12,7 @@ pub const max_graded_letters = 4000
 const max_slip_lines = 10
 
 pub type Grading {
-  letters: read Alphabet,
+  alphabet: read Alphabet,
   text: [Meant],
   recording: read Recording,
   stretches: List<Stretch>,
@@ -26,13 +26,13 @@ type Fault = left_out | extra | wrong_gaps | wrong_lengths | wrong_taps
 // A slip as it's shown.
 type Slip { meant: Text, read: Text, fault: Fault }
 
-pub fn Grading.new(letters: Alphabet, text: [Meant], recording: Recording) -> Grading {
+pub fn Grading.new(alphabet: Alphabet, text: [Meant], recording: Recording) -> Grading {
   stretches = lineup.line_up(
     text.map(letter => letter.position),
     recording.sent.map(letter => letter.position),
   )
 
-  Grading { letters, text, recording, stretches }
+  Grading { alphabet, text, recording, stretches }
 }
 
 fn Grading.sides(self, stretch: Stretch) -> Sides {
@@ -51,7 +51,7 @@ pub fn Grading.write(self) -> Text {
 
 // Returns tallies that blame the letters that were meant, in the alphabet's order.
 pub fn Grading.by_letter(self) -> List<Tally> {
-  var tallies = List.filled(@letters.letters.size, Tally {})
+  var tallies = List.filled(@alphabet.letters.size, Tally {})
   for stretch in @stretches {
     sides = @sides(stretch)
     if stretch.is_right {
@@ -60,8 +60,8 @@ pub fn Grading.by_letter(self) -> List<Tally> {
         if letter.ends_word { tally.leave_out(:letter_gap) }  // That would be a lost space.
         tallies[letter.position].add(tally)
       }
-    } else if sides.fault(@letters) is :wrong_gaps | :wrong_lengths {
-      sides.measure_as_meant(@letters, edit tallies)
+    } else if sides.fault(@alphabet) is :wrong_gaps | :wrong_lengths {
+      sides.measure_as_meant(@alphabet, edit tallies)
     }
   }
 
@@ -69,14 +69,14 @@ pub fn Grading.by_letter(self) -> List<Tally> {
 }
 
 // Measures a slip by the estimates from before it. Its sides have to have equally many marks.
-fn Sides.measure_as_meant(self, letters: Alphabet, edit tallies: List<Tally>) {
+fn Sides.measure_as_meant(self, alphabet: Alphabet, edit tallies: List<Tally>) {
   estimates = @sent[0].timing.before
   signals = @sent.flat_map(letter => letter.signals)
   var at = 0
   for letter in @meant {
     edit tally = tallies[letter.position]
     tally.times_sent += 1
-    for kind in letter.kinds(letters) {
+    for kind in letter.kinds(alphabet) {
       // A long pause, or the end of the input, leaves no signal where the text has a gap.
       signal = signals.get(at) else continue
       if signal.kind.is_mark != kind.is_mark { continue }
@@ -111,7 +111,7 @@ fn Grading.spaces(self) -> Text {
 fn Grading.commonest_slips(self) -> Text {
   var counts = Map<Slip, Int>()
   for stretch in @stretches {
-    if not stretch.is_right { counts.increment(@sides(stretch).slip(@letters)) }
+    if not stretch.is_right { counts.increment(@sides(stretch).slip(@alphabet)) }
   }
 
   // The map is in order of first appearance, and the sort is stable.
@@ -121,16 +121,16 @@ fn Grading.commonest_slips(self) -> Text {
     .join("")
 }
 
-fn Sides.slip(self, letters: Alphabet) -> Slip {
+fn Sides.slip(self, alphabet: Alphabet) -> Slip {
   var meant = "", read = ""
   for letter in @meant {
-    meant.push_char(letters.letters[letter.position].symbol)
+    meant.push_char(alphabet.letters[letter.position].symbol)
     if letter.ends_word { meant.push(' ') }
   }
 
   for letter in @sent {
     if letter.position is some(at) {
-      read.push_char(letters.letters[at].symbol)
+      read.push_char(alphabet.letters[at].symbol)
     } else {
       read.add("[{letter.pattern()}]")
     }
@@ -138,14 +138,14 @@ fn Sides.slip(self, letters: Alphabet) -> Slip {
     if letter.ends_word() { read.push(' ') }
   }
 
-  Slip { meant: meant.trim_end(), read: read.trim_end(), fault: @fault(letters) }
+  Slip { meant: meant.trim_end(), read: read.trim_end(), fault: @fault(alphabet) }
 }
 
-fn Sides.fault(self, letters: Alphabet) -> Fault {
+fn Sides.fault(self, alphabet: Alphabet) -> Fault {
   if @sent.is_empty() { return :left_out }
   if @meant.is_empty() { return :extra }
 
-  wanted = @meant.map(letter => letter.pattern(letters)).join("")
+  wanted = @meant.map(letter => letter.pattern(alphabet)).join("")
   tapped = @sent.map(letter => letter.pattern()).join("")
   if wanted == tapped { return :wrong_gaps }
   if wanted.size == tapped.size { :wrong_lengths } else { :wrong_taps }

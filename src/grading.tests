@@ -28,8 +28,8 @@ test "sending a practice text perfectly gets every letter right, in any alphabet
   names = "Aaé.ᚠ-🔑#HIJKLMNOPQRSTUVWXYZ".char_list()
   (known, file) = drawn_alphabet(codes + [first_code], names)
 
-  letters = alphabet.parse(file)
-  var decoder = Decoder(letters, dot, max_graded_letters), printed = "", text = ""
+  alphabet = alphabet.parse(file)
+  var decoder = Decoder(alphabet, dot, max_graded_letters), printed = "", text = ""
   for (number, after) in message + [(0, :pause)] {
     at = Int(number) % known.size
     (dots, separator) = match after {
@@ -43,7 +43,7 @@ test "sending a practice text perfectly gets every letter right, in any alphabet
   }
 
   count = message.size + 1
-  expect decoder.graded_report(practice.parse(text, letters))
+  expect decoder.graded_report(practice.parse(text, alphabet))
     == decoder.report() + "\nPractice: {count} of {count} letters right\n"
 }
 

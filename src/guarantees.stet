@@ -8,14 +8,14 @@ pub type Stroke = down(Milliseconds) | up(Milliseconds)
 pub data Decoded { text: Text, reported: Rhythm, read: ProofOnly<List<Settled>> }
 
 pub fn decode_any_sending(
-  letters: Alphabet,
+  alphabet: Alphabet,
   dot: StartingDot,
   strokes: [Stroke],
   letters_to_record: Size = 0,
 ) -> Decoded {
   // The text spells the signals as they were read, and none is read against the rule on clear ones.
   claim if succeeds {
-    result.text.bytes == utf8(text_of(letters, kinds_of(result.read)))
+    result.text.bytes == utf8(text_of(alphabet, kinds_of(result.read)))
   }
 
   claim if succeeds { settled.respects_clear_signals(result.read) }
@@ -32,7 +32,7 @@ pub fn decode_any_sending(
 
   // Reading the text back gives one dot or dash for each key-down that remains.
   claim if succeeds {
-    read_back(letters, text_of(letters, kinds_of(result.read))).size
+    read_back(alphabet, text_of(alphabet, kinds_of(result.read))).size
       == joined(strokes, dot).count(down => remains(down, dot))
   }
 
@@ -50,9 +50,9 @@ pub fn decode_any_sending(
     }
   }
 
-  var debouncer = Debouncer(letters, dot, letters_to_record), text = ""
+  var debouncer = Debouncer(alphabet, dot, letters_to_record), text = ""
   for at, stroke in strokes {
-    invariant identical(debouncer.decoder.pipeline.letters, letters)
+    invariant identical(debouncer.decoder.pipeline.alphabet, alphabet)
       and debouncer.decoder.dot == dot
     invariant text.bytes == debouncer.decoder.printed()
     invariant debouncer.is_after(joined(strokes[..at], dot), key_up_at_end(strokes[..at]))
@@ -71,7 +71,7 @@ pub fn decode_any_sending(
   spec read = decoder.pipeline.beam.settled
   proof {
     prove read == decoder.pipeline.beam.likeliest()
-    transcript.text_has_each_mark_once(letters, kinds_of(read))
+    transcript.text_has_each_mark_once(alphabet, kinds_of(read))
     marks_are_read_as_marks(read, decoder.signals())
   }
 
@@ -127,18 +127,18 @@ pub spec fn is_message(kinds: [Kind]) -> Bool {
 
 // Sends each signal for its exact length, with this long pause between two marks in a row.
 pub fn decode_perfect_sending(
-  letters: Alphabet,
+  alphabet: Alphabet,
   dot: StartingDot,
   message: [Kind],
   pause: Milliseconds,
   letters_to_record: Size = 0,
 ) -> Text {
   proved require is_message(message) and pause >= 21 * dot
-  claim succeeds and result.bytes == utf8(text_of(letters, message))
+  claim succeeds and result.bytes == utf8(text_of(alphabet, message))
 
-  var debouncer = Debouncer(letters, dot, letters_to_record), text = ""
+  var debouncer = Debouncer(alphabet, dot, letters_to_record), text = ""
   for at, kind in message {
-    invariant identical(debouncer.decoder.pipeline.letters, letters)
+    invariant identical(debouncer.decoder.pipeline.alphabet, alphabet)
       and debouncer.decoder.dot == dot
     invariant text.bytes == debouncer.decoder.printed()
     invariant debouncer.is_exact() and debouncer.sent() == message[..at]

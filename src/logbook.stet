@@ -13,8 +13,8 @@ pub type Logbook {
   pub readonly recording: Recording,
 }
 
-pub fn Logbook.new(letters: Alphabet, letters_to_record: Size) -> Logbook {
-  Logbook { totals: Totals(letters), recording: Recording(letters_to_record) }
+pub fn Logbook.new(alphabet: Alphabet, letters_to_record: Size) -> Logbook {
+  Logbook { totals: Totals(alphabet), recording: Recording(letters_to_record) }
 }
 
 pub fn Logbook.add(edit self, signal: Settled) {

@@ -113,9 +113,9 @@ fn tally_slip(meant: [Meant], sending: [Sent], edit tallies: List<Tally>) {
 }
 
 test "the tallies in practice agree with plain ones, whatever the slips" (seed: u32) {
-  letters = alphabet.parse(". A\n-. B\n.. C\n-.- D")
+  alphabet = alphabet.parse(". A\n-. B\n.. C\n-.- D")
   var rng = random.new(seed), estimates = rhythm.perfect
-  var logbook = Logbook(letters, 20 + rng.below(20)), sending = List<Sent>(), text = List<Meant>()
+  var logbook = Logbook(alphabet, 20 + rng.below(20)), sending = List<Sent>(), text = List<Meant>()
   for _ in 0..30 {
     sent = draw_sent(edit estimates, edit rng)
     for signal in sent.signals { logbook.add(signal) }
@@ -151,5 +151,5 @@ test "the tallies in practice agree with plain ones, whatever the slips" (seed: 
     tally_slip(meant, sending[stretch.read.start..stretch.read.end], edit tallies)
   }
 
-  expect Grading(letters, text, logbook.recording).by_letter() == tallies
+  expect Grading(alphabet, text, logbook.recording).by_letter() == tallies
 }

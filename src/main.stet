@@ -51,10 +51,10 @@ fn main() -> u8 {
 }
 
 fn run(options: Options) {
-  letters = load_alphabet(options.alphabet)
-  meant = load_practice(options.practice, letters)
+  alphabet = load_alphabet(options.alphabet)
+  meant = load_practice(options.practice, alphabet)
   var debouncer =
-    Debouncer(letters, options.dot, if meant is none { 0 } else { grading.max_graded_letters })
+    Debouncer(alphabet, options.dot, if meant is none { 0 } else { grading.max_graded_letters })
   (_, received) =
     sockets.until_signal([:int], forever, () => decode(options.file, meant, edit debouncer))
   if received is some(signal) { Signals.exit_with_signal(signal) }
@@ -71,7 +71,7 @@ fn decode(file: cli.FileOrDash?, meant: List<Meant>?, edit debouncer: Debouncer)
 
   finish(edit debouncer, edit text)
   decoder = debouncer.decoder
-  print(if meant is some(letters) { decoder.graded_report(letters) } else { decoder.report() })
+  print(if meant is some(alphabet) { decoder.graded_report(alphabet) } else { decoder.report() })
 }
 
 fn load_alphabet(file: cli.File?) -> Alphabet {
@@ -80,9 +80,9 @@ fn load_alphabet(file: cli.File?) -> Alphabet {
   alphabet.parse(text) catch e { fail Failure.bad_alphabet(e) }
 }
 
-fn load_practice(file: cli.File?, letters: Alphabet) -> List<Meant>? {
+fn load_practice(file: cli.File?, alphabet: Alphabet) -> List<Meant>? {
   text = read_text(try file)
-  practice.parse(text, letters) catch e { fail Failure.bad_practice(e) }
+  practice.parse(text, alphabet) catch e { fail Failure.bad_practice(e) }
 }
 
 // Drops a byte-order mark.

@@ -10,7 +10,7 @@ import ./speller { Speller }
 import ./transcript { Draft, draft_of, ends_with_mark, text_of }
 
 pub type Pipeline {
-  pub readonly letters: Alphabet,
+  pub readonly alphabet: Alphabet,
   pub readonly beam: Beam,
   restarter: Restarter = Restarter.new(),
   speller: Speller,
@@ -18,19 +18,19 @@ pub type Pipeline {
   pub readonly is_line_ended: ProofOnly<Bool> = proof_only(true),
 }
   // The text spells the settled signals, and the logbook has the estimates that they teach.
-  claim @speller.fits(@letters)
+  claim @speller.fits(@alphabet)
   claim @speller.draft
     == if @is_line_blank() {
-      Draft { finished: text_of(@letters, @kinds()) }
+      Draft { finished: text_of(@alphabet, @kinds()) }
     } else {
-      draft_of(@letters, @kinds())
+      draft_of(@alphabet, @kinds())
     }
   claim @logbook.estimates == estimates_after(@beam.settled)
   claim @restarter.survey == survey_of(@beam.signals)
 
   // The end of a line holds nothing back.
   claim if @is_line_ended {
-    @beam.pending == 0 and @printed() == utf8(text_of(@letters, @kinds()))
+    @beam.pending == 0 and @printed() == utf8(text_of(@alphabet, @kinds()))
   }
 
   // A line starts and ends with a mark, and has a gap between any two.
@@ -60,14 +60,14 @@ spec fn Pipeline.is_line_blank(self) -> Bool {
       and next.is_mark)
 }
 
-pub fn Pipeline.new(take letters: Alphabet, letters_to_record: Size) -> Pipeline {
+pub fn Pipeline.new(take alphabet: Alphabet, letters_to_record: Size) -> Pipeline {
   claim result.is_line_ended and result.beam.signals.is_empty() and result.printed().is_empty()
 
-  logbook = Logbook(letters, letters_to_record)
-  Pipeline { letters, beam: Beam.new(), speller: Speller.new(), logbook }
+  logbook = Logbook(alphabet, letters_to_record)
+  Pipeline { alphabet, beam: Beam.new(), speller: Speller.new(), logbook }
 }
 
-pub fn Pipeline.rhythm(self) -> Rhythm { @beam.rhythm(@letters) }
+pub fn Pipeline.rhythm(self) -> Rhythm { @beam.rhythm(@alphabet) }
 
 pub fn Pipeline.hear(edit self, is_mark: Bool, heard: Level, edit text: Text) {
   proved require is_mark == (@is_line_ended or not @is_after_mark())
@@ -79,7 +79,7 @@ pub fn Pipeline.hear(edit self, is_mark: Bool, heard: Level, edit text: Text) {
     @beam.is_in_time() and kinds_of(@beam.likeliest()) == kinds_of((old @beam).likeliest()) + [kind]
   }
 
-  @beam.hear(@letters, is_mark, heard)
+  @beam.hear(@alphabet, is_mark, heard)
   @restarter.hear(is_mark, heard)
   @is_line_ended = proof_only(false)
   if @restarter.survey.is_due() and @restarter.check(@rhythm()) is some(hand) {
@@ -99,7 +99,7 @@ pub fn Pipeline.end_line(edit self, edit text: Text) {
     @beam.is_in_time() and @beam.likeliest() == (old @beam).likeliest()
   }
 
-  @beam.stop(@letters)
+  @beam.stop(@alphabet)
   spec read = @beam.likeliest()
   while @beam.pending > 0 {
     invariant text.starts_with(old text)
@@ -110,8 +110,8 @@ pub fn Pipeline.end_line(edit self, edit text: Text) {
     @settle(edit text)
   }
 
-  @logbook.end_letter(@speller.letter(@letters))
-  @speller.end_line(@letters, edit text)
+  @logbook.end_letter(@speller.letter(@alphabet))
+  @speller.end_line(@alphabet, edit text)
   @is_line_ended = proof_only(true)
 }
 
@@ -124,6 +124,6 @@ fn Pipeline.settle(edit self, edit text: Text) {
 
   signal = @beam.settle()
   @logbook.add(signal)
-  if signal.move.kind is :letter_gap | :word_gap { @logbook.end_letter(@speller.letter(@letters)) }
-  @speller.add(@letters, signal.move.kind, edit text)
+  if signal.move.kind is :letter_gap | :word_gap { @logbook.end_letter(@speller.letter(@alphabet)) }
+  @speller.add(@alphabet, signal.move.kind, edit text)
 }

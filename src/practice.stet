@@ -1,6 +1,6 @@
 // The text that the sender means to send.
 import unicode
-import ./alphabet { Alphabet }
+import ./alphabet { Alphabet, pattern_of }
 import ./rhythm { Kind }
 
 const max_text_letters = 2000
@@ -9,14 +9,14 @@ const max_text_letters = 2000
 pub data Meant { position: Size, ends_word: Bool }
 
 // Returns its dots and dashes.
-pub fn Meant.pattern(self, letters: Alphabet) -> Text {
-  alphabet.pattern(letters.letters[@position].node)
+pub fn Meant.pattern(self, alphabet: Alphabet) -> Text {
+  pattern_of(alphabet.letters[@position].node)
 }
 
 // Returns the signals that send it, with the gap after it.
-pub fn Meant.kinds(self, letters: Alphabet) -> List<Kind> {
+pub fn Meant.kinds(self, alphabet: Alphabet) -> List<Kind> {
   var kinds = List<Kind>()
-  for mark in @pattern(letters).bytes {
+  for mark in @pattern(alphabet).bytes {
     if not kinds.is_empty() { kinds.push(:inner_gap) }
     kinds.push(if mark == '-' { :dash } else { :dot })
   }
@@ -38,13 +38,13 @@ pub Invalid is Shown {
   }
 }
 
-pub fn parse(text: Str, letters: Alphabet) -> List<Meant> {
+pub fn parse(text: Str, alphabet: Alphabet) -> List<Meant> {
   var meant = List<Meant>()
   for symbol in text.chars {
     if symbol.is_space() {
       end_word(edit meant)
     } else {
-      position = position_for(symbol, letters) else fail Invalid.unknown(symbol)
+      position = position_for(symbol, alphabet) else fail Invalid.unknown(symbol)
       if meant.size == max_text_letters { fail Invalid.too_long }
       meant.push(Meant { position, ends_word: false })
     }
@@ -60,8 +60,8 @@ fn end_word(edit meant: List<Meant>) {
 }
 
 // A character outside the alphabet stands for its capital.
-fn position_for(symbol: Char, letters: Alphabet) -> Size? {
+fn position_for(symbol: Char, alphabet: Alphabet) -> Size? {
   capital = unicode.upper_char(symbol)
-  letters.letters.find_where(letter => letter.symbol == symbol)
-    else letters.letters.find_where(letter => letter.symbol == capital)
+  alphabet.letters.find_where(letter => letter.symbol == symbol)
+    else alphabet.letters.find_where(letter => letter.symbol == capital)
 }

@@ -3,10 +3,10 @@ import ./main { run_practice, with_tool }
 
 // Writes the text back, with a slash after each word.
 fn words_of(text: Str) -> Text {
-  letters = alphabet.parse(". A\n- B\n.. b\n.- É\n-. S\n-- c")
+  alphabet = alphabet.parse(". A\n- B\n.. b\n.- É\n-. S\n-- c")
   var words = ""
-  for meant in parse(text, letters) {
-    words.push_char(letters.letters[meant.position].symbol)
+  for meant in parse(text, alphabet) {
+    words.push_char(alphabet.letters[meant.position].symbol)
     if meant.ends_word { words.push('/') }
   }
 

@@ -9,9 +9,9 @@ test "the first letters are recorded as they're printed, and that changes nothin
   seed: u32,
   limit: Limit,
 ) {
-  letters = alphabet.built_in()
-  var plain = Decoder(letters, 100), plain_text = ""
-  var decoder = Decoder(letters, 100, limit), text = ""
+  alphabet = alphabet.built_in()
+  var plain = Decoder(alphabet, 100), plain_text = ""
+  var decoder = Decoder(alphabet, 100, limit), text = ""
   for duration in flailing(seed, 100) {
     feed(edit plain, [duration], edit plain_text)
     feed(edit decoder, [duration], edit text)
@@ -26,7 +26,7 @@ test "the first letters are recorded as they're printed, and that changes nothin
   var recorded = ""
   for sent in recording.sent {
     recorded.add(
-      if sent.position is some(at) { "{letters.letters[at].symbol}" } else { "[{sent.pattern()}]" }
+      if sent.position is some(at) { "{alphabet.letters[at].symbol}" } else { "[{sent.pattern()}]" }
     )
 
     if sent.ends_word() { recorded.push(' ') }

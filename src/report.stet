@@ -1,6 +1,6 @@
 // Writes the report on a sender's timing.
 import unicode
-import ./alphabet { Alphabet }
+import ./alphabet { Alphabet, pattern_of }
 import ./level { StartingDot }
 import ./rhythm { Kind, Rhythm }
 import ./tally { Tally }
@@ -27,7 +27,7 @@ fn in_dots(estimates: Rhythm, kind: Kind) -> Text {
 }
 
 // The table. The tallies are in the alphabet's order.
-pub fn worst_letters(letters: Alphabet, tallies: [Tally]) -> Text {
+pub fn worst_letters(alphabet: Alphabet, tallies: [Tally]) -> Text {
   var mistimed = List<Int>()
   for at, tally in tallies {
     if tally.times_sent > 0 and percent(tally.mean_error()) > 0 { mistimed.push(at) }
@@ -38,11 +38,11 @@ pub fn worst_letters(letters: Alphabet, tallies: [Tally]) -> Text {
 
   var rows: List<List<Text>> = [["Worst timed", "Code", "Sent", "Off by", "Main fault"]]
   for at in mistimed.first_items(max_rows) {
-    letter = letters.letters[at]
+    letter = alphabet.letters[at]
     tally = tallies[at]
     rows.push([
       "{letter.symbol}",
-      alphabet.pattern(letter.node),
+      pattern_of(letter.node),
       "{tally.times_sent}",
       "{percent(tally.mean_error())}%",
       main_fault(tally),

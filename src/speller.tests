@@ -1,6 +1,6 @@
 // Spells dots and dashes, with a space for a letter gap and a slash for a word gap.
 fn spell(signals: Str) -> Text {
-  letters = alphabet.parse(".- A\n.-.. L\n.. é")
+  alphabet = alphabet.parse(".- A\n.-.. L\n.. é")
   var speller = Speller.new(), text = ""
   for signal in signals.bytes {
     kind: Kind = match signal {
@@ -11,10 +11,10 @@ fn spell(signals: Str) -> Text {
       else => :inner_gap
     }
 
-    speller.add(letters, kind, edit text)
+    speller.add(alphabet, kind, edit text)
   }
 
-  speller.end_line(letters, edit text)
+  speller.end_line(alphabet, edit text)
   text
 }
 

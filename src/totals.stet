@@ -9,8 +9,8 @@ pub type Totals {
   pub readonly unknown_patterns: Int = 0,
 }
 
-pub fn Totals.new(letters: Alphabet) -> Totals {
-  Totals { earlier: List.filled(letters.letters.size, Tally {}) }
+pub fn Totals.new(alphabet: Alphabet) -> Totals {
+  Totals { earlier: List.filled(alphabet.letters.size, Tally {}) }
 }
 
 // Adds the letter at this position in the alphabet, or a pattern outside it.
