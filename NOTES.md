@@ -26,17 +26,18 @@ README.md explains the terms. Rules 3 to 7 are about the durations that remain o
 - A comment ends only at a line feed. The alphabet may start with a byte-order mark, but the durations may not.
 - Silence before the first key-down or after the last is ignored. With no key-down that remains, nothing is printed.
 - A key-down is only read once it can't be joined to another: after over 10 ms of key-up, or at the end of the input, a mistake or Ctrl-C. The gap before it is read as soon as the key-down is over 10 ms.
-- A letter is one visible character other than a square bracket, and has one code. A combining accent counts as visible, and the blank Braille cell doesn't. A code has at most 12 marks, so that a letter fits inside what can be revised. An unknown pattern has no limit.
+- A letter is one visible character other than a square bracket, and has one code. A combining accent counts as visible, and the blank Braille cell doesn't. A code has at most 12 marks, so that a letter fits inside what can be revised.
 - An unknown pattern is printed as it's settled, so its opening bracket can appear before it ends.
 - The estimates stay apart: a dash is 1.9 to 5.3 dots, an inner gap 0.5 to 2 dots, a letter gap 1.4 to 11 inner gaps, and a word gap 1.7 to 4 letter gaps.
 - After 20 letters in a row of one mark each, with a letter gap of at most 2 dots, the letter gap is taken to be the inner gap, and the word gap to be the letter gap.
 - A letter gap that's over 1.5 times its estimate also draws the word gap's estimate toward it, so spaces that were lost that way come back in a few words.
-- Starting again from a survey counts as a change of speed or spacing that's believed. It happens at a key-down, takes the speed from the dots alone, and doesn't revise the letters that are held back. The table keeps the faults of the letters that were misread before it.
-- A survey believes a letter gap of 2.2 to 4.5 inner gaps after two words, and any other after six. If it sees no word gap, it counts long pauses as the ends of words, whatever their length, unless the letter gap would be over 4.5 inner gaps. So a crowded hand's lines of one-letter words can be joined into words.
-- README.md says which slowing down is read exactly. Any other sudden change of speed of up to five times is mostly followed at once. A larger one can cost some letters, and so can one of about three times, which makes dots and dashes look like each other, or one that lasts for a single short letter. A real lone dash is read as the first dot of the next letter, if that's in the same word and about three times as slow. A shaky sender is taken to slow down between letters sooner than inside one.
+- A survey is taken at every eighth key-down, if some estimate has no recent signal close to it. Estimates that are still exactly the starting ones are never replaced.
+- A restart counts as a change of speed or spacing that's believed. It happens at a key-down, takes the speed from the dots alone, and doesn't revise the letters that are held back. The table keeps the faults of the letters that were misread before it.
+- A survey believes a letter gap of 2.2 to 4.5 inner gaps after two words, and any other after six. If it sees no word gap, it counts long pauses as the ends of words, whatever their length, unless the letter gap would be over 4.5 inner gaps.
+- A shaky sender is taken to slow down between letters sooner than inside one.
 - The report lists at most five letters, and none whose error rounds to 0%. A letter answers for the gap after it, unless that ends a word. A signal that's read as the start of a new speed or spacing counts as well timed, unless its letter's speed is undone.
 - If whatever reads the output goes away, the program ends quietly with 141.
 - After Ctrl-C, the program waits as long as it takes for its output to be read. A second Ctrl-C, 200 ms or more later, ends it at once, as other signals do.
 - In a practice text, white space is any of Unicode's. A capital is a single character, so ß doesn't stand for SS, and an accent that's written as a separate character is a character of its own.
 - A line's end inside a slip is shown as a space. Slips that differ only in their spaces get a line each.
-- The last letter that's marked still answers for the gap after it, unless the text ends a word there, and for a new speed that the next letter undoes.
+- The last letter that's graded still answers for the gap after it, unless the text ends a word there, and for a new speed that the next letter undoes.

@@ -160,8 +160,8 @@ test "a clear pattern is shown as it was tapped, whatever came before it" {
   expect lost <= 15
 }
 
-// The letters that follow can revise a pattern too. The seed is fixed, since NOTES.md gives a rare
-// exception.
+// The letters that follow can revise a pattern too. The seed is fixed, since NOTES.md's rule 4 has
+// a rare exception.
 test "a clear pattern is shown between two shaky letters" {
   set_time_limit(120s)
   marks = each(".", "..", ".-", "-.", "--", "......")
