@@ -1,4 +1,3 @@
-import arrays
 import ./rhythm { perfect }
 import ./sender { Hand, passage }
 
@@ -14,7 +13,8 @@ fn after_short_gaps() -> Restarter {
 
 // The gaps are in milliseconds, and all else is perfect.
 fn with_gaps(letter_gap: Int, word_gap: Int) -> Rhythm {
-  Rhythm.nearest_to(arrays.map([100, 300, 100, letter_gap, word_gap], ms => level.measure(ms, 100)))
+  (letter, word) = (level.measure(letter_gap, 100), level.measure(word_gap, 100))
+  Rhythm.nearest_to([perfect.dot, perfect.dash, perfect.inner_gap, letter, word])
 }
 
 test "every second objection restarts the estimates" {
